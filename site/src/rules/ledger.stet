@@ -1,0 +1,88 @@
+// The ledger records every bite there has ever been. The fishes' memories are read from it, and
+// so is the history of every mussel that wasn't a founder.
+import ./calendar { Day, LureDay, Year }
+import ./fish { Fish }
+import ./lure { Lure }
+import ./mussel { Mussel }
+import ./travels
+import ./valley { Barrier, Reach }
+import ./wariness { Memory, Verdict }
+
+// Larvae that drop off in one year are grown this many years later.
+pub const years_to_grow = 2
+
+// A fish coming up to a mother's lure. `open` has the passages that were open that year.
+pub data Encounter {
+  year: Year,
+  day: LureDay,
+  fish: Fish,
+  open: List<Barrier>,
+  mother: Mussel,
+  father: Mussel,
+}
+
+pub data Drop { day: Day, reach: Reach }
+
+pub fn Encounter.reach(self) -> Reach { travels.place(@fish, @day, @open) }
+
+// Where and when the larvae leave a fish that bit. It's none if they die on it.
+pub fn Encounter.drop(self) -> Drop? {
+  claim (result is none) == (@fish.kind is :carp | :sunfish)
+  claim if result is some(drop) {
+    @fish.kind.ride_days == drop.day - @day and drop.reach == travels.place(@fish, drop.day, @open)
+  }
+
+  day = @day + try @fish.kind.ride_days
+  Drop { day, reach: travels.place(@fish, day, @open) }
+}
+
+// Whether this bite's larvae are grown mussels, living in `reach`, by `year`.
+pub fn Encounter.has_settled(self, reach: Reach, year: Int) -> Bool {
+  @drop()?.reach == reach and @year + years_to_grow <= year
+}
+
+// A fish remembers the lures that it bit, and knows nothing of any other fish's.
+pub fn memories(bites: [Encounter], fish: Fish) -> List<Memory> {
+  bites
+    .filter(bite => bite.fish == fish)
+    .map(bite => Memory { year: bite.year, lure: bite.mother.lure })
+}
+
+pub fn verdict(bites: [Encounter], fish: Fish, lure: Lure, year: Year) -> Verdict {
+  wariness.decide(fish.kind, memories(bites, fish), lure, year)
+}
+
+// A mussel is either a founder in its own reach, or it grew up where one of these bites left it.
+pub spec fn belongs(one: Mussel, reach: Reach, year: Int, bites: [Encounter]) -> Bool {
+  match one.ride {
+    none => mussel.founders(reach).has(one)
+    some(ride) => ride < bites.size and bites[ride].has_settled(reach, year)
+  }
+}
+
+pub spec fn has_true_parents(encounter: Encounter, bites: [Encounter]) -> Bool {
+  belongs(encounter.mother, encounter.reach(), encounter.year, bites)
+    and belongs(encounter.father, encounter.reach(), encounter.year, bites)
+}
+
+pub type Ledger { pub readonly bites: List<Encounter> }
+  // Each fish chose to bite, given just what it had bitten before.
+  claim every at, bite in @bites {
+    verdict(@bites[..at], bite.fish, bite.mother.lure, bite.year) == :bites
+  }
+  // The parents of each brood were where the fish was, and got there by an earlier ride or were
+  // founders. So every ride leads back to the founders.
+  claim every at, bite in @bites { has_true_parents(bite, @bites[..at]) }
+
+pub fn Ledger.new() -> Ledger { Ledger { bites: [] } }
+
+// Shows a lure to a fish, and records the bite if there is one.
+pub fn Ledger.offer(edit self, encounter: Encounter) -> Verdict {
+  proved require has_true_parents(encounter, @bites)
+  claim result == verdict(old @bites, encounter.fish, encounter.mother.lure, encounter.year)
+  claim @bites == if result == :bites { old @bites + [encounter] } else { old @bites }
+
+  answer = verdict(@bites, encounter.fish, encounter.mother.lure, encounter.year)
+  if answer == :bites { @bites.push(encounter) }
+  answer
+}
