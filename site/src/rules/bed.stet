@@ -1,0 +1,61 @@
+// A bed is the mussels of one reach, with the keeper's choice of parents and month.
+import ./calendar { Month }
+import ./mussel { Mussel }
+
+pub const capacity = 12
+
+// Any mussel can be either parent, and it's the mother's lure that the fish see.
+pub type Role = mother | father
+
+// `first_ride` is the bite that started the bed, and is none for the keeper's first three beds.
+// `mussels` has the oldest first. A bed with no `month` is resting.
+pub type Bed {
+  pub readonly first_ride: Size?,
+  pub readonly mussels: List<Mussel>,
+  pub readonly mother: Mussel,
+  pub readonly father: Mussel,
+  pub readonly month: Month? = none,
+}
+  claim @mussels.has(@mother) and @mussels.has(@father)
+
+pub fn Bed.new(take mussels: List<Mussel>) -> Bed {
+  require mussels.size >= 2
+
+  Bed { first_ride: mussels[0].ride, mother: mussels[0], father: mussels[1], mussels }
+}
+
+pub fn Bed.role_of(self, one: Mussel) -> Role? {
+  if one == @mother { :mother } else if one == @father { :father } else { none }
+}
+
+// Choosing one parent for the other's role swaps them. A mussel from elsewhere is ignored.
+pub fn Bed.choose(edit self, role: Role, id: Size) {
+  chosen = @mussels.first_where(one => one.id == id) else return
+  match role {
+    :mother => {
+      if chosen == @father { @father = @mother }
+      @mother = chosen
+    }
+    :father => {
+      if chosen == @mother { @mother = @father }
+      @father = chosen
+    }
+  }
+}
+
+pub fn Bed.schedule(edit self, month: Month?) { @month = month }
+
+// In a full bed, the oldest mussel that isn't a parent makes way.
+pub fn Bed.welcome(edit self, newcomer: Mussel) {
+  claim @mussels.has(newcomer)
+  claim every one in @mussels { one == newcomer or (old @mussels).has(one) }
+  claim @mother == old @mother and @father == old @father and @first_ride == old @first_ride
+
+  if @mussels.size >= capacity {
+    if @mussels.find_where(one => one != @mother and one != @father) is some(oldest) {
+      _ = @mussels.remove(oldest)
+    }
+  }
+
+  @mussels.push(newcomer)
+}

@@ -1,0 +1,56 @@
+// The fish passages that the keeper has built, and the grants that are left to build more.
+import ./valley { Barrier }
+
+const first_grants = 2
+
+pub type Passages {
+  pub readonly built: List<Barrier> = [],
+  pub readonly open: List<Barrier> = [],
+  earned: Int = first_grants,
+}
+  claim every barrier in @open { @built.has(barrier) }
+  claim @built.sum(barrier => barrier.cost) <= @earned
+
+pub fn Passages.new() -> Passages { Passages {} }
+
+pub fn Passages.grants(self) -> Int {
+  claim result >= 0
+
+  @earned - @built.sum(barrier => barrier.cost)
+}
+
+pub fn Passages.earn(edit self, grants: Size) { @earned += grants }
+
+pub fn Passages.can_open(self, barrier: Barrier) -> Bool {
+  @built.has(barrier) or barrier.cost <= @grants()
+}
+
+// A passage is paid for once, when it's first opened.
+pub fn Passages.let_through(edit self, barrier: Barrier) {
+  claim @open.has(barrier) == old @can_open(barrier)
+  claim if (old @built).has(barrier) { @grants() == old @grants() }
+
+  if not @can_open(barrier) { return }
+  if not @built.has(barrier) { @built.push(barrier) }
+  if not @open.has(barrier) { @open.push(barrier) }
+}
+
+pub fn Passages.shut(edit self, barrier: Barrier) {
+  claim not @open.has(barrier)
+
+  @open.retain(other => other != barrier)
+}
+
+test "a passage needs its grants, and is only paid for once" {
+  var passages = Passages()
+  passages.let_through(:weir)
+  expect passages.open.is_empty() and passages.grants() == 2
+  passages.earn(1)
+  passages.let_through(:weir)
+  expect passages.open == [:weir] and passages.grants() == 0
+  passages.shut(:weir)
+  expect passages.open.is_empty()
+  passages.let_through(:weir)
+  passages.let_through(:weir)
+  expect passages.open == [:weir] and passages.grants() == 0
+}
