@@ -1,0 +1,130 @@
+// The whole game's state, and how a year changes it.
+import random { Rng }
+import ./bed { Bed, Role }
+import ./calendar { Month, Year }
+import ./ledger { Encounter, Ledger }
+import ./lure
+import ./mussel { Mussel }
+import ./passages { Passages }
+import ./season { Look }
+import ./valley { Barrier, Reach }
+
+// How many of a brood live to be grown.
+pub const young_a_ride = 3
+
+// Something that the keeper decides before a year begins.
+pub type Order =
+  | choose(reach: Reach, role: Role, id: Size)
+  | schedule(reach: Reach, month: Month?)
+  | open(barrier: Barrier)
+  | shut(barrier: Barrier)
+
+// Every mussel in a bed belongs there, and a bed that no ride started is one of the first three.
+spec fn is_traced(bed: Bed, reach: Reach, year: Int, bites: [Encounter]) -> Bool {
+  has_origin = match bed.first_ride {
+    none => reach is :mouth | :landing | :heron
+    some(ride) => ride < bites.size and bites[ride].has_settled(reach, year)
+  }
+
+  has_origin and every one in bed.mussels { ledger.belongs(one, reach, year, bites) }
+}
+
+pub type River {
+  seed: Int,
+  next_id: Size = mussel.founder_count,
+  pub readonly year: Year = 1,
+  pub readonly beds: Map<Reach, Bed>,
+  pub readonly passages: Passages = Passages(),
+  pub readonly book: Ledger = Ledger(),
+  pub readonly looks: List<Look> = [],
+}
+  // Every bed, and every mussel in it, traces to an actual ride or to the founders.
+  claim every reach, bed in @beds { is_traced(bed, reach, @year, @book.bites) }
+  // No ride is lost: wherever larvae have had time to grow, there's a bed.
+  claim every bite in @book.bites {
+    every reach: Reach { @beds.has(reach) or not bite.has_settled(reach, @year) }
+  }
+
+pub fn River.new(seed: Int) -> River {
+  var beds = Map<Reach, Bed>()
+  beds[:mouth] = Bed(mussel.founders(:mouth))
+  beds[:landing] = Bed(mussel.founders(:landing))
+  beds[:heron] = Bed(mussel.founders(:heron))
+  River { seed, beds }
+}
+
+pub fn River.is_over(self) -> Bool { @year > calendar.last_year }
+
+// An order for a reach with no bed, or for a passage that can't be paid for, changes nothing.
+pub fn River.obey(edit self, order: Order) {
+  match order {
+    :choose(reach, role, id) => if edit @beds.get(reach) is some(bed) { bed.choose(role, id) }
+    :schedule(reach, month) => if edit @beds.get(reach) is some(bed) { bed.schedule(month) }
+    :open(barrier) => @passages.let_through(barrier)
+    :shut(barrier) => @passages.shut(barrier)
+  }
+}
+
+pub fn River.run_year(edit self) {
+  // History is only added to, and each new bite is at a bed's chosen lure, with this year's
+  // passages.
+  claim (old @book.bites).is_prefix_of(@book.bites)
+  claim every at in (old @book.bites.size)..@book.bites.size {
+    season.is_at_bed(@book.bites[at], old @beds, old @year, old @passages.open)
+  }
+
+  if @is_over() { return }
+  var rng = random.stream(@seed, @year)
+  meetings = season.encounters(@beds, @year, @passages.open, edit rng)
+  @looks.append(season.play(edit @book, meetings))
+
+  bed_count = @beds.size
+  @year += 1
+  settle(edit @beds, @book.bites, @year, edit @next_id, edit rng)
+
+  // There's a grant for each year, and another for each new bed.
+  @passages.earn(1 + @beds.size - bed_count)
+}
+
+// Adds the young that have just finished growing to the reaches where they dropped off.
+fn settle(
+  edit beds: Map<Reach, Bed>,
+  bites: [Encounter],
+  year: Year,
+  edit next_id: Size,
+  edit rng: Rng,
+) {
+  proved require every reach, bed in beds { is_traced(bed, reach, year, bites) }
+  claim every reach, bed in beds { is_traced(bed, reach, year, bites) }
+  claim every reach, _ in old beds { beds.has(reach) }
+  claim every bite in bites {
+    if bite.year + ledger.years_to_grow == year and bite.drop() is some(drop) {
+      beds.has(drop.reach)
+    }
+  }
+
+  for ride, bite in bites {
+    if bite.year + ledger.years_to_grow != year { continue }
+    drop = bite.drop() else continue
+    young = grow(bite, ride, next_id, edit rng)
+    next_id += young.size
+    if edit beds.get(drop.reach) is some(bed) {
+      for one in young { bed.welcome(one) }
+    } else {
+      beds[drop.reach] = Bed(young)
+    }
+  }
+}
+
+fn grow(bite: Encounter, ride: Size, first_id: Size, edit rng: Rng) -> List<Mussel> {
+  claim result.size == young_a_ride
+  claim every one in result { one.ride == ride }
+
+  var young = List<Mussel>()
+  for number in 0..young_a_ride {
+    inherited = lure.breed(bite.mother.lure, bite.father.lure, edit rng)
+    young.push(Mussel { id: first_id + number, lure: inherited, ride })
+  }
+
+  young
+}

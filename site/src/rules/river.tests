@@ -1,0 +1,67 @@
+import ./fish { Fish }
+import ./travels
+
+fn after(years: Int, orders: [Order], seed: Int = 1) -> River {
+  var river = River(seed)
+  for order in orders { river.obey(order) }
+  for _ in 0..years { river.run_year() }
+  river
+}
+
+test "left alone, the mussels never move" {
+  river = after(30, [])
+  expect river.beds.keys() == [:mouth, :landing, :heron] and river.book.bites.is_empty()
+  expect river.is_over() and river.passages.grants() == 32
+}
+
+test "a bed appears two years after its ride, and earns a grant" (seed: Int) {
+  orders: List<Order> = [:schedule(:landing, :may)]
+  expect not after(1, orders, seed: seed).beds.has(:willow)
+
+  river = after(2, orders, seed: seed)
+  bed = river.beds.get(:willow) else panic("no bed")
+  expect bed.first_ride == 0 and bed.month is none
+  expect bed.mussels.map(one => one.ride) == [0, 0, 0, 1, 1, 1, 2, 2, 2]
+  expect river.passages.grants() == 2 + 2 + 1
+}
+
+test "a mother gives three broods a year, though more fish would bite" {
+  river = after(1, [:schedule(:mouth, :march)])
+  expect river.book.bites.size == 3
+}
+
+test "larvae on a carp come to nothing" {
+  // In May the bass have left Reed Mouth, and this lure tempts both carp.
+  river = after(3, [:choose(:mouth, :mother, 2), :schedule(:mouth, :may)])
+  expect river.book.bites.count(bite => bite.year == 1 and bite.fish.kind == :carp) == 2
+  on_bass = river.book.bites.count(bite => bite.year < 3 and bite.fish.kind == :bass)
+  expect river.next_id == mussel.founder_count + on_bass * young_a_ride
+}
+
+test "no year is played after the last" {
+  orders: List<Order> = [:schedule(:landing, :may)]
+  expect after(33, orders).book.bites == after(30, orders).book.bites
+}
+
+test "whatever the keeper does, the beds and the looks stay sound" (
+  seed: Int,
+  years: List<List<Order>>,
+) {
+  var river = River(seed)
+  for orders in years {
+    for order in orders { river.obey(order) }
+    (year, beds) = (copy river.year, copy river.beds)
+    river.run_year()
+
+    for look in river.looks.filter(look => look.encounter.year == year) {
+      month = beds.get(look.encounter.reach())?.month else panic("a resting bed was visited")
+      expect month.days().has(look.encounter.day)
+      expect look.ride.map(ride => river.book.bites[ride])
+        == if look.verdict == :bites { some(look.encounter) } else { none }
+    }
+  }
+
+  ids = river.beds.values().flat_map(bed => bed.mussels.map(one => one.id))
+  expect Set.of(ids).size == ids.size
+  expect river.beds.all((_, it) => it.mussels.size <= bed.capacity and it.mother != it.father)
+}

@@ -1,0 +1,78 @@
+// One year's luring: which fish come by each bed, and what they make of its lure.
+import random { Rng }
+import ./bed { Bed }
+import ./calendar { LureDay, Month, Year }
+import ./fish { Fish }
+import ./ledger { Encounter, Ledger }
+import ./travels
+import ./valley { Barrier, Reach }
+import ./wariness { Verdict }
+
+// Each bite takes a brood, and a mother draws in her lure when she has none left.
+pub const broods_a_year = 3
+
+// `ride` is the position in the ledger of the bite, if the fish bit.
+pub data Look { encounter: Encounter, verdict: Verdict, ride: Size? }
+
+pub fn days_at(reach: Reach, fish: Fish, month: Month, open: [Barrier]) -> List<LureDay> {
+  claim every day in result { travels.place(fish, day, open) == reach }
+
+  month.days().filter(day => travels.place(fish, day, open) == reach)
+}
+
+// Whether an encounter is with the lure of the bed that the fish is passing, as things stand.
+pub spec fn is_at_bed(
+  encounter: Encounter,
+  beds: Map<Reach, Bed>,
+  year: Year,
+  open: [Barrier],
+) -> Bool {
+  bed = beds.get(encounter.reach()) else return false
+  encounter.mother == bed.mother
+    and encounter.father == bed.father
+    and encounter.year == year
+    and encounter.open == open
+}
+
+// Every fish that is at a bed during its month comes to look once. Only the day is left to chance.
+pub fn encounters(
+  beds: Map<Reach, Bed>,
+  year: Year,
+  open: List<Barrier>,
+  edit rng: Rng,
+) -> List<Encounter> {
+  claim every encounter in result { is_at_bed(encounter, beds, year, open) }
+
+  var found = List<Encounter>()
+  for reach, bed in beds {
+    month = bed.month else continue
+    for fish in Fish.all {
+      days = days_at(reach, fish, month, open)
+      if days.is_empty() { continue }
+      day = days[rng.below(days.size)]
+      found.push(Encounter { year, day, fish, open, mother: bed.mother, father: bed.father })
+    }
+  }
+
+  found.sort_by(encounter => encounter.day)
+  found
+}
+
+// Offers each lure in turn, for as long as its mother has a brood to give.
+pub fn play(edit book: Ledger, meetings: [Encounter]) -> List<Look> {
+  proved require every encounter in meetings { ledger.has_true_parents(encounter, book.bites) }
+  claim (old book.bites).is_prefix_of(book.bites)
+  claim every at in (old book.bites.size)..book.bites.size { meetings.has(book.bites[at]) }
+
+  var looks = List<Look>()
+  for encounter in meetings {
+    spent =
+      looks.count(look => look.verdict == :bites and look.encounter.mother == encounter.mother)
+    if spent >= broods_a_year { continue }
+    position = book.bites.size
+    verdict = book.offer(encounter)
+    looks.push(Look { encounter, verdict, ride: if verdict == :bites { position } else { none } })
+  }
+
+  looks
+}
