@@ -1,4 +1,5 @@
 // The whole game's state, and how a year changes it.
+import json { Json }
 import random { Rng }
 import ./bed { Bed, Role }
 import ./calendar { Month, Year }
@@ -18,6 +19,8 @@ pub type Order =
   | schedule(reach: Reach, month: Month?)
   | open(barrier: Barrier)
   | shut(barrier: Barrier)
+
+pub Order is Json
 
 // Every mussel in a bed belongs there, and a bed that no ride started is one of the first three.
 spec fn is_traced(bed: Bed, reach: Reach, year: Int, bites: [Encounter]) -> Bool {
@@ -54,6 +57,8 @@ pub fn River.new(seed: Int) -> River {
 }
 
 pub fn River.is_over(self) -> Bool { @year > calendar.last_year }
+
+pub fn River.is_won(self) -> Bool { valley.headwaters.all(reach => @beds.has(reach)) }
 
 // An order for a reach with no bed, or for a passage that can't be paid for, changes nothing.
 pub fn River.obey(edit self, order: Order) {

@@ -1,0 +1,51 @@
+// A saved game is just its seed and the keeper's orders. The river is rebuilt by playing them
+// again, so no save, however it was edited, can hold a bed that no fish brought.
+import json { Json }
+import ./calendar
+import ./river { Order, River }
+
+// `past` has the orders of each year that has been run, and `pending` those for the next.
+pub data Diary { seed: Int, past: List<List<Order>> = [], pending: List<Order> = [] }
+pub Diary is Json
+
+pub fn Diary.add(edit self, order: Order) { @pending.push(order) }
+
+pub fn Diary.close_year(edit self) {
+  if @past.size < calendar.last_year { @past.push(replace(edit @pending, [])) }
+}
+
+// Goes back to just before the last year was run, with its orders still in place.
+pub fn Diary.reopen_year(edit self) { @pending = @past.pop() else return }
+
+pub fn replay(seed: Int, past: [List<Order>]) -> River {
+  var river = River(seed)
+  for orders in past {
+    river = obeying(river, orders)
+    river.run_year()
+  }
+
+  river
+}
+
+pub fn obeying(take river: River, orders: [Order]) -> River {
+  for order in orders { river.obey(order) }
+  river
+}
+
+test "a year that's reopened and run again turns out the same" {
+  var diary = Diary { seed: 9 }
+  diary.add(:schedule(:landing, :may))
+  diary.close_year()
+  before = replay(diary.seed, diary.past)
+  diary.add(:schedule(:heron, :may))
+  diary.reopen_year()
+  expect diary == Diary { seed: 9, pending: [:schedule(:landing, :may)] }
+  diary.close_year()
+  expect replay(diary.seed, diary.past) == before
+}
+
+test "there's nothing to reopen in the first year" {
+  var diary = Diary { seed: 9, pending: [:open(:weir)] }
+  diary.reopen_year()
+  expect diary.pending == [:open(:weir)]
+}

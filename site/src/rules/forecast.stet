@@ -1,0 +1,52 @@
+// What the keeper can expect from a lure in a given month. It's worked out from what the fish
+// remember now, so a fish that bites at another bed first may turn out warier.
+import ./calendar { Month }
+import ./fish { Fish, Kind }
+import ./ledger
+import ./lure { Lure }
+import ./river { River }
+import ./season
+import ./travels
+import ./valley { Reach }
+
+// How one kind of fish meets a lure. `drops` has each reach where a visitor could leave larvae,
+// from the lowest up, and is empty for a kind that isn't a host.
+pub data Outlook {
+  key kind: Kind,
+  visitors: Size,
+  takers: Size,
+  is_tempted: Bool,
+  drops: List<Reach>,
+}
+
+pub fn outlook(river: River, reach: Reach, lure: Lure, kind: Kind, month: Month) -> Outlook {
+  open = river.passages.open
+  visitors = kind.fish().filter(fish => not season.days_at(reach, fish, month, open).is_empty())
+  takers =
+    visitors.filter(fish => ledger.verdict(river.book.bites, fish, lure, river.year) == :bites)
+
+  // If any will bite, it's only their journeys that matter.
+  carriers = if takers.is_empty() { visitors } else { takers }
+  drops = carriers.flat_map(fish => drops_from(river, reach, fish, month))
+  Outlook {
+    kind,
+    visitors: visitors.size,
+    takers: takers.size,
+    is_tempted: kind.appeal(lure) > 0,
+    drops: travels.route(kind).filter(stop => drops.has(stop)),
+  }
+}
+
+fn drops_from(river: River, reach: Reach, fish: Fish, month: Month) -> List<Reach> {
+  ride_days = fish.kind.ride_days else return []
+  open = river.passages.open
+  season.days_at(reach, fish, month, open).map(day => travels.place(fish, day + ride_days, open))
+}
+
+// The kinds that will bite at a bed as it's planned now. There are none if it's resting.
+pub fn takers(river: River, reach: Reach) -> List<Outlook> {
+  bed = river.beds.get(reach) else return []
+  month = bed.month else return []
+  outlooks = Kind.all.map(kind => outlook(river, reach, bed.mother.lure, kind, month))
+  outlooks.filter(it => it.takers > 0)
+}

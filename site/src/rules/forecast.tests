@@ -1,0 +1,43 @@
+type FounderId = Int where 0 <= it < 12
+
+const minnow = Lure { shape: 50, twitch: 52, markings: :striped }
+
+test "the bass pass Old Landing in spring, on their way up" {
+  river = River(1)
+
+  // Basil and Birdie, the last two, arrive on days 119 and 123, and Bruno has left by day 118.
+  expect outlook(river, :landing, minnow, :bass, :april)
+    == Outlook { kind: :bass, visitors: 5, takers: 5, is_tempted: true, drops: [:willow] }
+  expect outlook(river, :landing, minnow, :bass, :may).visitors == 5
+  expect outlook(river, :landing, minnow, :bass, :july).visitors == 0
+  expect outlook(river, :landing, minnow, :walleye, :march).takers == 0
+}
+
+test "opening the weir lets the bass carry larvae further" {
+  var river = River(1)
+  river.run_year()
+  expect outlook(river, :heron, minnow, :bass, :may).drops == [:willow]
+  river.obey(:open(:weir))
+  expect outlook(river, :heron, minnow, :bass, :may).drops == [:mill]
+}
+
+test "a lone bed's bites are all ones that were forecast" (
+  seed: Int,
+  month: Month,
+  mother: FounderId,
+) {
+  reach = Reach.all[mother / 4]
+  var river = River(seed)
+  river.obey(:choose(reach, :mother, mother))
+  river.obey(:schedule(reach, month))
+  for year in 1..=4 {
+    expected = takers(river, reach)
+    river.run_year()
+    bites = river.book.bites.filter(bite => bite.year == year)
+    expect bites.size == min(expected.sum(it => it.takers), season.broods_a_year)
+    for bite in bites {
+      foreseen = expected.first_where(it => it.kind == bite.fish.kind) else panic("not forecast")
+      if bite.drop() is some(drop) { expect foreseen.drops.has(drop.reach) }
+    }
+  }
+}
