@@ -1,0 +1,76 @@
+// A plain-minded keeper who plays by the forecast. It shows that the game can be won, and gives
+// the page tests a whole game to look at.
+import ./calendar { Month }
+import ./diary { Diary }
+import ./fish { Kind }
+import ./forecast
+import ./mussel { Mussel }
+import ./river { Order, River }
+import ./travels
+import ./valley { Barrier, Reach }
+
+data Plan { reach: Reach, mother: Mussel, father: Mussel, month: Month, worth: F64 }
+
+pub fn play(seed: Int, years: Int) -> Diary {
+  var book = Diary { seed }, state = River(seed)
+  while state.year <= years and not state.is_won() {
+    book.pending = orders_for(state)
+    state = diary.obeying(state, book.pending)
+    state.run_year()
+    book.close_year()
+  }
+
+  book
+}
+
+fn orders_for(state: River) -> List<Order> {
+  unbuilt = Barrier.all.filter(barrier => not state.passages.built.has(barrier))
+  var orders = unbuilt.map(barrier => Order.open(barrier))
+  orders += state.beds.keys().map(reach => Order.schedule(reach, none))
+
+  ready = diary.obeying(state, orders)
+  var busy = List<Reach>()
+  for ferry in [Kind.trout, :darter, :walleye] {
+    if ready.beds.has(travels.route(ferry).last() else continue) { continue }
+    free = ready.beds.keys().filter(reach => not busy.has(reach))
+    plan = free.flat_map(reach => plans(ready, reach, ferry)).max_by(it => it.worth) else continue
+    busy.push(plan.reach)
+    orders.push(:choose(plan.reach, :mother, plan.mother.id))
+    orders.push(:choose(plan.reach, :father, plan.father.id))
+    orders.push(:schedule(plan.reach, plan.month))
+  }
+
+  orders
+}
+
+// A plan is worth more as its young are nearer to the ferry's taste, and further up its route.
+fn plans(state: River, reach: Reach, ferry: Kind) -> List<Plan> {
+  bed = state.beds.get(reach) else return []
+  ranked = bed.mussels.sorted_by(one => one.lure.gap(ferry.favorite()))
+  var found = List<Plan>()
+  for rank, mother in ranked[..min(ranked.size, 4)] {
+    father = ranked[if rank == 0 { 1 } else { 0 }]
+    miss = (distance(mother, ferry) + distance(father, ferry)) / 2.0
+    for host in fish.admirers(mother.lure).filter(kind => kind.is_host()) {
+      for month in Month.all {
+        outlook = forecast.outlook(state, reach, mother.lure, host, month)
+        if outlook.takers == 0 { continue }
+        stop = travels.route(ferry).find(outlook.drops.last() else continue) else -1
+        worth = F64(stop) * 4.0 + F64(min(outlook.takers, 3)) - max(miss, 12.0)
+        found.push(Plan { reach, mother, father, month, worth })
+      }
+    }
+  }
+
+  found
+}
+
+fn distance(one: Mussel, ferry: Kind) -> F64 { F64(one.lure.gap(ferry.favorite())).sqrt() }
+
+test "following the forecast wins the game, though not quickly" {
+  set_time_limit(120s)
+  seed = each(1, 2, 3)
+  book = play(seed, calendar.last_year)
+  expect diary.replay(seed, book.past).is_won()
+  expect 8 <= book.past.size <= 20
+}
