@@ -1,6 +1,3 @@
-import ./fish { Fish }
-import ./travels
-
 fn after(years: Int, orders: [Order], seed: Int = 1) -> River {
   var river = River(seed)
   for order in orders { river.obey(order) }

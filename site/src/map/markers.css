@@ -1,0 +1,24 @@
+.sign { cursor: pointer; outline: none; }
+.halo { fill: transparent; stroke: transparent; stroke-width: 3; transition: fill 0.15s; }
+.sign:hover .halo { fill: #ffffff70; }
+.sign[aria-pressed="true"] .halo { fill: #ffffff80; stroke: var(--deep); }
+.sign:focus-visible .halo { stroke: var(--deep); stroke-dasharray: 5 4; }
+
+.tether { stroke: #5b5238; stroke-width: 1.5; stroke-dasharray: 2 4; stroke-linecap: round; }
+.vacant { fill: #fffaf0b0; stroke: #6f6a50; stroke-width: 1.5; stroke-dasharray: 3 3; }
+.disc { fill: #fffaf0; stroke: #4b3d2c; stroke-width: 2; }
+.star { fill: #fffaf0; stroke: #8a6410; stroke-width: 1.5; stroke-linejoin: round; }
+.has-bed .star { fill: var(--gold); }
+
+.medallion { animation: surface 0.7s cubic-bezier(0.3, 1.8, 0.5, 1); }
+@keyframes surface { from { scale: 0; } }
+
+text { paint-order: stroke; stroke: #f6f3dcd0; stroke-width: 4; stroke-linejoin: round; }
+.name { font: italic 16px var(--font-heading); text-anchor: middle; fill: #4a4a34; }
+.has-bed .name, .goal .name { font-weight: 700; fill: var(--deep); }
+.month { font-size: 14px; font-weight: 700; fill: #a03e1c; translate: 5px 0; }
+.month.resting { font-style: italic; font-weight: 500; fill: #66705f; }
+
+.dam { stroke: #4c4a48; stroke-width: 10; }
+.stripes { stroke: #e2583e; stroke-width: 5; stroke-dasharray: 6 5; }
+.chevrons { fill: none; stroke: #17603a; stroke-width: 2.5; stroke-linecap: round; }

@@ -1,0 +1,86 @@
+// The signs that stand by each reach and barrier.
+import ../art/creatures { Shell }
+import ../rules/bed { Bed }
+import ../rules/valley { Barrier, Reach }
+import ./course
+
+pub view ReachSign(reach: Reach, bed: Bed?, is_selected: Bool, on.select) {
+  (sign, pool) = (course.sign(reach), course.pool(reach))
+  is_goal = valley.headwaters.has(reach)
+  state = if bed is some(it) { it.mussels.size.with_noun("mussel", "mussels") } else { "no bed" }
+
+  <g
+    class="sign"
+    class.has-bed={bed is not none}
+    class.goal={is_goal}
+    data-reach={reach.name}
+    role="button"
+    tabindex="0"
+    aria-label="{reach.title}, {state}"
+    aria-pressed={is_selected}
+    on.click={on.select()}
+    on.keydown.enter={on.select()}
+    on.keydown.space.prevent={on.select()}
+  >
+    <path class="tether" d="M{sign.text()}L{sign.toward(pool, 0.62).text()}"/>
+    <g transform="translate({sign.text()})">
+      <circle class="halo" r="29"/>
+      if bed is some(it) {
+        <Medallion bed={it}/>
+      } else {
+        <circle class="vacant" r={if is_goal { 17 } else { 7 }}/>
+      }
+      if is_goal { <Star is_earned={bed is not none}/> }
+      <text class="name" y={if bed is none and not is_goal { 25 } else { 40 }}>
+        {reach.title}
+      </text>
+    </g>
+  </g>
+}
+
+view Medallion(bed: Bed) {
+  <g class="medallion">
+    <circle class="disc" r="22"/>
+    <g transform="rotate(-18) scale(0.3)"><Shell/></g>
+    <text class="month" class.resting={bed.month is none} x="27" y="5">
+      {bed.month?.title().first_bytes(3) else "zz"}
+    </text>
+  </g>
+}
+
+view Star(is_earned: Bool) {
+  <path
+    class="star"
+    transform={if is_earned { "translate(-18 -17)" } else { "scale(1)" }}
+    d="M0-11L3.2-3.9 10.5-3.4 5 1.7 6.5 9 0 5.2-6.5 9-5 1.7-10.5-3.4-3.2-3.9Z"
+  />
+}
+
+pub view BarrierSign(barrier: Barrier, is_open: Bool, is_selected: Bool, on.select) {
+  spot = course.along(barrier.above, 0.5)
+  reach = course.breadth(barrier.above) / 2.0 + 10.0
+  gap = if is_open { reach - 9.0 } else { 0.0 }
+
+  <g
+    class="sign barrier"
+    class.open={is_open}
+    role="button"
+    tabindex="0"
+    aria-label="{barrier.title}, {if is_open { "open" } else { "shut" }}"
+    aria-pressed={is_selected}
+    transform="translate({spot.text()})"
+    on.click={on.select()}
+    on.keydown.enter={on.select()}
+    on.keydown.space.prevent={on.select()}
+  >
+    <circle class="halo" r="27"/>
+    <g transform="rotate({course.heading(barrier.above, 0.5).to_fixed(0)})">
+      <path class="dam" d="M0 {-reach}V{-gap}M0 {gap}V{reach}"/>
+      if is_open {
+        <path class="chevrons" d="M-7-4l4 4-4 4M1-4l4 4-4 4"/>
+      } else {
+        <path class="stripes" d="M0 {-reach}V{reach}"/>
+      }
+    </g>
+  </g>
+}

@@ -1,0 +1,37 @@
+import extra/zoomable { Zoomable }
+import ../game
+import ../rules/valley { Barrier, Reach }
+import ./course
+import ./markers { BarrierSign, ReachSign }
+import ./scenery { Scenery }
+import ./shoal { Shoal }
+
+pub view RiverMap() {
+  <Zoomable label="Map of the river" most={4.0}>
+    <svg
+      class="map"
+      viewBox="0 0 {course.width} {course.height}"
+      role="group"
+      aria-label="The valley"
+    >
+      <Scenery/>
+      <Shoal time={0.0} open={game.river.passages.open}/>
+      for barrier in Barrier.all {
+        <BarrierSign
+          barrier={barrier}
+          is_open={game.river.passages.open.has(barrier)}
+          is_selected={false}
+          on.select={}
+        />
+      }
+      for reach in Reach.all {
+        <ReachSign
+          reach={reach}
+          bed={game.river.beds.get(reach)}
+          is_selected={game.reach == reach}
+          on.select={game.visit(reach)}
+        />
+      }
+    </svg>
+  </Zoomable>
+}
