@@ -9,11 +9,17 @@
   --paper: #f3edde;
   --sheet: #fffcf4;
   --rule: #e0d7c0;
+  --mother: #b0432a;
+  --father: #25628f;
   --gold: #f4c14b;
 }
 
 body { background: var(--paper); }
-h1, h2, h3 { font-family: var(--font-heading); }
+h1, h2, h3 { margin: 0; font-family: var(--font-heading); }
+p { margin: 0; }
+
+.sheet { border: 1px solid var(--rule); border-radius: 0.75rem; background: var(--sheet); }
+.hint { font-size: 0.8rem; color: var(--muted-foreground); }
 
 .kind-bass { --kind: #4a9447; }
 .kind-darter { --kind: #7560d4; }

@@ -1,5 +1,6 @@
 import ./game
 import ./map/river_map { RiverMap }
+import ./panels/reach_panel { ReachPanel }
 
 view Page() {
   <div class="app light">
@@ -9,6 +10,7 @@ view Page() {
     </header>
     <main>
       <section class="valley"><RiverMap/></section>
+      <aside class="sheet"><ReachPanel reach={game.reach}/></aside>
     </main>
   </div>
 }

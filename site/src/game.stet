@@ -2,6 +2,7 @@
 import ./rules/diary { Diary }
 
 import storage
+import ./rules/river { Order }
 import ./rules/valley { Reach }
 
 var first_seed = Random.below(1_000_000)
@@ -20,5 +21,7 @@ pub var reach = Reach.landing
 fn fresh_diary(seed: Int) -> Diary { Diary { seed, pending: [:schedule(:landing, :may)] } }
 
 pub fn visit(chosen: Reach) { @reach = chosen }
+
+pub fn give(order: Order) { @saved.change(it => it.add(order)) }
 
 pub fn run_year() { @saved.change(it => it.close_year()) }

@@ -1,0 +1,28 @@
+.pairing { display: grid; grid-template-columns: 2fr 3fr; gap: 0.6rem; }
+.portrait { display: block; width: 100%; border-radius: 0.6rem; }
+.parents p { display: grid; margin-top: 0.45rem; line-height: 1.25; }
+.parents span { font-size: 0.8rem; color: var(--muted-foreground); }
+.parents .mother b { color: var(--mother); }
+.parents .father b { color: var(--father); }
+
+.mussels { display: grid; grid-template-columns: repeat(auto-fill, minmax(6.4rem, 1fr)); gap: 0.4rem; margin: 0; padding: 0; list-style: none; }
+.mussels li { display: grid; overflow: hidden; margin: 0; border: 1px solid var(--rule); border-radius: 0.5rem; background: white; }
+.mussels .mother { border-color: var(--mother); }
+.mussels .father { border-color: var(--father); }
+.mussels .pointed { box-shadow: 0 0 0 2px var(--gold); }
+
+.tank { position: relative; padding: 0.7rem 0.8rem 0; background: #dcefee; }
+.name { position: absolute; inset: 0.1rem auto auto 0.35rem; font-size: 0.75rem; }
+.traits { position: absolute; inset: 0.2rem 0.3rem auto auto; font-size: 0.65rem; color: #4c6664; }
+
+.admirers { display: flex; flex-wrap: wrap; justify-content: center; gap: 0 0.35rem; padding: 0.1rem; font-size: 0.72rem; color: var(--muted-foreground); }
+.admirers span { font-weight: 700; color: color-mix(in oklab, var(--kind), black 25%); }
+.admirers .dead-end { font-weight: 400; font-style: italic; }
+
+.roles { display: grid; grid-template-columns: 1fr 1fr; align-self: end; border-top: 1px solid var(--rule); }
+.roles button { justify-content: center; min-height: 1.55rem; padding: 0; border-radius: 0; font-size: 0.75rem; text-align: center; text-transform: capitalize; outline-offset: -2px; }
+.roles button:hover { background: var(--paper); }
+.roles .as-mother[aria-pressed="true"] { background: var(--mother); color: white; }
+.roles .as-father[aria-pressed="true"] { background: var(--father); color: white; }
+
+@media (pointer: coarse) { .roles button { min-height: 2.4rem; } }

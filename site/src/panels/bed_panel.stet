@@ -1,0 +1,81 @@
+// Where the keeper chooses a bed's parents.
+import ../art/lure_art { LureIcon }
+import ../art/riverbed { Riverbed }
+import ../game
+import ../rules/bed { Bed, Role }
+import ../rules/fish
+import ../rules/lure { Lure }
+import ../rules/mussel { Mussel }
+import ../rules/valley { Reach }
+import ./taste_chart { TasteChart }
+
+pub view BedPanel(reach: Reach, bed: Bed) {
+  var pointed: Int? = none
+
+  <div class="pairing">
+    <div class="parents">
+      <svg class="portrait" viewBox="-75 -42 150 132" aria-hidden="true">
+        <Riverbed lure={bed.mother.lure} is_waving={bed.month is not none}/>
+      </svg>
+      <p class="mother">
+        <b>"Mother: {bed.mother.name()}"</b> <span>{bed.mother.lure.description()}</span>
+      </p>
+      <p class="father">
+        <b>"Father: {bed.father.name()}"</b> <span>{bed.father.lure.description()}</span>
+      </p>
+    </div>
+    <TasteChart bed={bed} pointed={edit @pointed}/>
+  </div>
+  <p class="hint">
+    "Fish see only the mother’s lure. The young land in the dashed box, between both parents."
+  </p>
+  <ul class="mussels" aria-label="Mussels">
+    for one in bed.mussels {
+      <li
+        class="{bed.role_of(one)?.name else "other"}"
+        class.pointed={@pointed == one.id}
+        on.pointerenter={@pointed = one.id}
+      >
+        <MusselCard
+          one={one}
+          role={bed.role_of(one)}
+          on.choose={game.give(:choose(reach, value, one.id))}
+        />
+      </li>
+    }
+  </ul>
+}
+
+view MusselCard(one: Mussel, role: Role?, on.choose: Role) {
+  <div class="tank">
+    <LureIcon lure={one.lure}/>
+    <b class="name">{one.name()}</b>
+    <span class="traits" title="Shape and twitch, out of 100">
+      "{one.lure.shape}·{one.lure.twitch}"
+    </span>
+  </div>
+  <Admirers lure={one.lure}/>
+  <div class="roles">
+    for choice in Role.all {
+      <button
+        class="plain as-{choice.name}"
+        aria-label="{one.name()} as {choice.name}"
+        aria-pressed={role == choice}
+        on.click={on.choose(choice)}
+      >
+        {choice.name}
+      </button>
+    }
+  </div>
+}
+
+view Admirers(lure: Lure) {
+  kinds = fish.admirers(lure)
+
+  <p class="admirers">
+    for kind in kinds {
+      <span class="kind-{kind.name}" class.dead-end={not kind.is_host()}>{kind.name}</span>
+    }
+    if kinds.is_empty() { "tempts no fish" }
+  </p>
+}

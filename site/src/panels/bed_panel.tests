@@ -1,0 +1,36 @@
+import test_tabs { css }
+import ../helpers { open_game }
+import ../rules/diary { Diary }
+
+with test_tabs
+
+test "each mussel is listed with the fish that its lure tempts" {
+  tab = open_game(Diary { seed: 1 })
+  tab.click("Reed Mouth, 4 mussels")
+  expect tab.texts(css(".mussels .name")) == ["Pearl", "Clay", "Jasper", "Sedge"]
+  expect tab.texts(css(".traits")) == ["60·42", "66·36", "55·33", "63·52"]
+  expect tab.texts(css(".admirers")) == ["bass", "bass", "bass carp", "bass"]
+}
+
+test "the chart follows the chosen parents, which outlast a reload" {
+  tab = open_game(Diary { seed: 1 })
+  tab.click("Reed Mouth, 4 mussels")
+  tab.click("Jasper as mother")
+  tab.click("Sedge as father")
+  tab.reload()
+  tab.click("Reed Mouth, 4 mussels")
+  expect tab.texts(css(".parents b")) == ["Mother: Jasper", "Father: Sedge"]
+  expect tab.texts(css(".parents span")) == ["spotted lazy minnow", "striped steady sculpin"]
+
+  // Jasper is at 55 and 33, and Sedge at 63 and 52, so their average is 59 and 42.
+  expect tab.attribute(css(".dot.mother"), "transform") == "translate(55 67)"
+  expect ["x", "y", "width", "height"].map(name => tab.attribute(css(".young"), name) else "")
+    == ["47", "46", "24", "24"]
+}
+
+test "making the father the mother swaps the two" {
+  tab = open_game(Diary { seed: 1 })
+  tab.click("Reed Mouth, 4 mussels")
+  tab.click("Clay as mother")
+  expect tab.texts(css(".parents b")) == ["Mother: Clay", "Father: Pearl"]
+}
