@@ -1,6 +1,7 @@
 import ./game
 import ./map/river_map { RiverMap }
 import ./panels/reach_panel { ReachPanel }
+import ./panels/timetable { Timetable }
 
 view Page() {
   <div class="app light">
@@ -9,7 +10,10 @@ view Page() {
       <button class="primary" on.click={game.run_year()}>"Run year {game.river.year}"</button>
     </header>
     <main>
-      <section class="valley"><RiverMap/></section>
+      <div class="valley">
+        <RiverMap/>
+        <Timetable reach={game.reach}/>
+      </div>
       <aside class="sheet"><ReachPanel reach={game.reach}/></aside>
     </main>
   </div>

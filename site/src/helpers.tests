@@ -11,3 +11,10 @@ pub fn open_game(diary: Diary) -> BrowserTab {
 }
 
 pub fn beds_on_map(tab: BrowserTab) -> List<Text> { tab.texts(css(".has-bed .name")) }
+
+// Each arrow on the map, as "kind from to".
+pub fn trails(tab: BrowserTab, group: Str) -> List<Text> {
+  List.filled_by(tab.count(css("{group} .trail")), at => {
+    tab.attribute(css("{group} .trail:nth-child({at + 1})"), "data-trail") else ""
+  })
+}

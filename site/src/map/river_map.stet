@@ -3,6 +3,7 @@ import ../game
 import ../rules/valley { Barrier, Reach }
 import ./course
 import ./markers { BarrierSign, ReachSign }
+import ./trails { PlannedRides }
 import ./scenery { Scenery }
 import ./shoal { Shoal }
 
@@ -15,6 +16,7 @@ pub view RiverMap() {
       aria-label="The valley"
     >
       <Scenery/>
+      <PlannedRides river={game.river}/>
       <Shoal time={0.0} open={game.river.passages.open}/>
       for barrier in Barrier.all {
         <BarrierSign

@@ -19,11 +19,13 @@ pub data Outlook {
   drops: List<Reach>,
 }
 
-pub fn outlook(river: River, reach: Reach, lure: Lure, kind: Kind, month: Month) -> Outlook {
+// With no lure, it just says who passes and where they go.
+pub fn outlook(river: River, reach: Reach, lure: Lure?, kind: Kind, month: Month) -> Outlook {
   open = river.passages.open
   visitors = kind.fish().filter(fish => not season.days_at(reach, fish, month, open).is_empty())
-  takers =
-    visitors.filter(fish => ledger.verdict(river.book.bites, fish, lure, river.year) == :bites)
+  takers = visitors.filter(
+    fish => lure is some(it) and ledger.verdict(river.book.bites, fish, it, river.year) == :bites
+  )
 
   // If any will bite, it's only their journeys that matter.
   carriers = if takers.is_empty() { visitors } else { takers }
@@ -32,7 +34,7 @@ pub fn outlook(river: River, reach: Reach, lure: Lure, kind: Kind, month: Month)
     kind,
     visitors: visitors.size,
     takers: takers.size,
-    is_tempted: kind.appeal(lure) > 0,
+    is_tempted: lure is some(it) and kind.appeal(it) > 0,
     drops: travels.route(kind).filter(stop => drops.has(stop)),
   }
 }

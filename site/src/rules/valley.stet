@@ -1,20 +1,20 @@
 // The valley is a tree of reaches that drains to Reed Mouth. Four barriers stand across it.
 
 // `below` is the next reach downstream.
-pub table Reach | title: Str     | below: Reach? {
-  mouth         | "Reed Mouth"   | none
-  landing       | "Old Landing"  | :mouth
-  heron         | "Heron Bend"   | :landing
-  alder         | "Alder Brook"  | :heron
-  cress         | "Cress Riffle" | :alder
-  fern          | "Fern Spring"  | :cress
-  willow        | "Willow Pool"  | :heron
-  mill          | "Mill Pond"    | :willow
-  forks         | "The Forks"    | :mill
-  glide         | "Long Glide"   | :forks
-  tarn          | "Otter Tarn"   | :glide
-  gorge         | "Slate Gorge"  | :forks
-  source        | "Snow Well"    | :gorge
+pub table Reach | title: Str     | short_title: Str | below: Reach? {
+  mouth         | "Reed Mouth"   | "Mouth"          | none
+  landing       | "Old Landing"  | "Landing"        | :mouth
+  heron         | "Heron Bend"   | "Heron"          | :landing
+  alder         | "Alder Brook"  | "Alder"          | :heron
+  cress         | "Cress Riffle" | "Cress"          | :alder
+  fern          | "Fern Spring"  | "Fern"           | :cress
+  willow        | "Willow Pool"  | "Willow"         | :heron
+  mill          | "Mill Pond"    | "Mill"           | :willow
+  forks         | "The Forks"    | "Forks"          | :mill
+  glide         | "Long Glide"   | "Glide"          | :forks
+  tarn          | "Otter Tarn"   | "Tarn"           | :glide
+  gorge         | "Slate Gorge"  | "Gorge"          | :forks
+  source        | "Snow Well"    | "Well"           | :gorge
 }
 
 // The keeper's goal is a bed in each of these.

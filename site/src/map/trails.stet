@@ -1,0 +1,46 @@
+// Arrows that show rides on the map.
+import ../art/point { Point }
+import ../rules/fish { Kind }
+import ../rules/forecast
+import ../rules/river { River }
+import ../rules/valley { Reach }
+import ./course
+
+// Where this year's plans could take larvae.
+pub view PlannedRides(river: River) {
+  <g class="planned" aria-hidden="true">
+    for reach in river.beds.keys() {
+      for outlook in forecast.takers(river, reach) {
+        for drop in outlook.drops { <Trail kind={outlook.kind} from={reach} to={drop}/> }
+      }
+    }
+  </g>
+}
+
+pub view Trail(kind: Kind, from: Reach, to: Reach) {
+  (start, end) = (course.pool(from), course.pool(to))
+  (pull, push) = handles(start, end, 26.0 + 9.0 * F64(Int(kind)))
+  angle = (end.y - push.y).atan2(end.x - push.x) * 180.0 / 3.14159265
+  curve = "M{start.text()}C{pull.text()} {push.text()} {end.text()}"
+
+  <g class="trail kind-{kind.name}" data-trail="{kind.name} {from.name} {to.name}">
+    <path class="casing" d={curve}/>
+    <path class="line" d={curve}/>
+    <path
+      class="head"
+      d="M3 0L-11-7-8 0-11 7Z"
+      transform="translate({end.text()}) rotate({angle.to_fixed(0)})"
+    />
+  </g>
+}
+
+// The curve bows to one side by `bow`, which differs by kind so that two kinds' arrows don't hide
+// each other. A ride that ends where it began is a loop.
+fn handles(start: Point, end: Point, bow: F64) -> (Point, Point) {
+  if start == end {
+    return (start.plus(Point(-bow * 1.6, -bow * 2.0)), end.plus(Point(bow * 1.6, -bow * 2.0)))
+  }
+
+  aside = Point(end.y - start.y, start.x - end.x).times(bow / start.distance(end))
+  (start.toward(end, 0.3).plus(aside), start.toward(end, 0.7).plus(aside))
+}

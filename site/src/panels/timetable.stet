@@ -1,0 +1,118 @@
+// The ferry timetable: which fish pass a reach in each month, and where they'd take its larvae.
+import fields
+import extra/data_table
+import ../art/creatures { FishIcon }
+import ../game
+import ../rules/calendar { Month }
+import ../rules/fish { Kind }
+import ../rules/forecast { Outlook }
+import ../rules/valley { Reach }
+
+data Line { kind: Kind }
+Line is fields.Fields
+
+pub view Timetable(reach: Reach) {
+  live bed = game.river.beds.get(reach)
+  live columns = [data_table.column("kind", "Fish", sortable: false)]
+    + Month.all.map(month => data_table.column(month.name, month.title(), has_data: false))
+  live lines = Kind.all.map(kind => Line { kind })
+  live table = data_table.table(@lines, line => line.kind.name, @columns)
+
+  fn schedule(month: Month?) { game.give(:schedule(reach, month)) }
+
+  <section class="timetable sheet">
+    <header>
+      <h2>"Ferries from {reach.title}"</h2>
+      <p class="hint">
+        if @bed is some(bed) {
+          "Pick the month for {bed.mother.name()}’s lure. Color shows how many will bite, and where the larvae drop off."
+        } else {
+          "These fish pass by, but there’s no bed here to lure them."
+        }
+      </p>
+    </header>
+    <data_table.Table table={@table} label="Ferry timetable" cards={false} class="pin-first">
+      view header(_, column) {
+        <th scope="col">
+          match (@bed, Month.from_name(column.field)) {
+            (some(bed), month) => <button
+              class="plain choice"
+              aria-pressed={bed.month == month}
+              on.click={schedule(month)}
+            >
+              {month?.title() else "Rest this year"}
+            </button>
+            (none, _) => "{column.label}"
+          }
+        </th>
+      }
+      view cell(line, field) {
+        if Month.from_name(field) is some(month) {
+          <div
+            class="slot"
+            class.chosen={@bed?.month == month}
+            data-slot="{line.kind.name} {month.name}"
+            on.click={if @bed is not none { schedule(month) }}
+          >
+            <Sailing
+              from={reach}
+              outlook={forecast.outlook(game.river, reach, @bed?.mother.lure, line.kind, month)}
+            />
+          </div>
+        } else {
+          <KindLabel kind={line.kind}/>
+        }
+      }
+    </data_table.Table>
+  </section>
+}
+
+view KindLabel(kind: Kind) {
+  <div class="kind">
+    <FishIcon kind={kind}/>
+    <b>{kind.title}</b>
+    <small>
+      if kind.ride_days is some(days) { "{days} days" } else { "no host" }
+    </small>
+  </div>
+}
+
+view Sailing(from: Reach, outlook: Outlook) {
+  if outlook.visitors == 0 { return }
+  if outlook.takers > 0 {
+    <span class="sailing taken kind-{outlook.kind.name}" class.wasted={not outlook.kind.is_host()}>
+      <b>"{outlook.takers}"</b>
+      if outlook.kind.is_host() { "{journey(from, outlook.drops)}" } else { "bite, no ride" }
+    </span>
+  } else if outlook.is_tempted {
+    <span class="sailing wary kind-{outlook.kind.name}">"too wary"</span>
+  } else {
+    <span class="sailing">
+      if outlook.kind.is_host() { "{journey(from, outlook.drops)}" } else { "nearby" }
+    </span>
+  }
+}
+
+// Such as "↑ Willow", or "↑ here–Mill" if it depends on the fish and the day.
+fn journey(from: Reach, drops: [Reach]) -> Text {
+  (some(lowest), some(highest)) = (drops.first(), drops.last()) else return ""
+  if lowest == from and highest == from { return "stays here" }
+
+  arrow = if lowest.height() >= from.height() {
+    "↑"
+  } else if highest.height() <= from.height() {
+    "↓"
+  } else {
+    "↕"
+  }
+
+  if lowest == highest {
+    "{arrow} {lowest.short_title}"
+  } else {
+    "{arrow} {stop_name(lowest, from)}–{stop_name(highest, from)}"
+  }
+}
+
+fn stop_name(stop: Reach, from: Reach) -> Text {
+  if stop == from { "here" } else { stop.short_title }
+}

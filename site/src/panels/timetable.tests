@@ -1,0 +1,45 @@
+import test_tabs { BrowserTab, css }
+import ../helpers { open_game, trails }
+import ../rules/diary { Diary }
+
+expect journey(:heron, [:heron]) == "stays here"
+expect journey(:heron, [:heron, :willow, :mill]) == "↑ here–Mill"
+expect journey(:heron, [:mouth, :landing]) == "↓ Mouth–Landing"
+expect journey(:heron, [:landing, :willow]) == "↕ Landing–Willow"
+
+fn line(tab: BrowserTab, kind: Str) -> List<Text> { tab.texts(css("[data-slot^='{kind} ']")) }
+
+test "the timetable says who will bite in each month, and where they go" with test_tabs {
+  tab = open_game(Diary { seed: 1 })
+  expect line(tab, "bass") == ["", "5 ↑ Willow", "5 ↑ Willow", "", "", "", ""]
+  expect line(tab, "walleye") == ["↑ Willow", "", "", "", "", "↓ Mouth", ""]
+  expect line(tab, "carp") == ["", "", "nearby", "nearby", "", "", ""]
+  expect line(tab, "trout") == ["", "", "", "", "", "", ""]
+}
+
+test "it warns of fish that would waste a brood" with test_tabs {
+  tab = open_game(Diary { seed: 1, pending: [:choose(:mouth, :mother, 2)] })
+  tab.click("Reed Mouth, 4 mussels")
+  expect line(tab, "carp")
+    == ["2 bite, no ride", "2 bite, no ride", "2 bite, no ride", "", "", "", ""]
+}
+
+test "picking a month draws the ride on the map, and resting takes it off" with test_tabs {
+  tab = open_game(Diary { seed: 1 })
+  expect trails(tab, ".planned").is_empty()
+  tab.click("April")
+  expect trails(tab, ".planned") == ["bass landing willow"]
+  expect tab.texts(css("[data-reach=landing] .month")) == ["Apr"]
+  tab.click(css("[data-slot='bass july']"))
+  expect tab.attribute("July", "aria-pressed") == "true" and trails(tab, ".planned").is_empty()
+  tab.click("Rest this year")
+  expect tab.texts(css("[data-reach=landing] .month")) == ["zz"]
+}
+
+test "a reach with no bed shows its ferries, but has no month to pick" with test_tabs {
+  tab = open_game(Diary { seed: 1 })
+  expect tab.count(css(".choice")) == 8
+  tab.click("Willow Pool, no bed")
+  expect tab.count(css(".choice")) == 0
+  expect line(tab, "trout")[0] == "stays here"
+}
