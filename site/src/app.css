@@ -1,5 +1,3 @@
-.top { display: flex; align-items: center; justify-content: space-between; gap: 1rem; padding: 0.5rem 1rem; background: var(--deep); color: white; }
-h1 { font-size: 1.4rem; }
 main { display: grid; grid-template-columns: minmax(0, 1fr) 30rem; gap: 0.75rem; padding: 0.75rem; }
 .app { min-height: 100dvh; background: var(--paper); }
 aside { display: grid; align-content: start; gap: 0.5rem; padding: 0.75rem; }

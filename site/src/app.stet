@@ -2,13 +2,11 @@ import ./game
 import ./map/river_map { RiverMap }
 import ./panels/reach_panel { ReachPanel }
 import ./panels/timetable { Timetable }
+import ./panels/top_bar { TopBar }
 
 view Page() {
   <div class="app light">
-    <header class="top">
-      <h1>"Mussels Need a Ferry"</h1>
-      <button class="primary" on.click={game.run_year()}>"Run year {game.river.year}"</button>
-    </header>
+    <TopBar/>
     <main>
       <div class="valley">
         <RiverMap/>

@@ -22,3 +22,8 @@ text { paint-order: stroke; stroke: #f6f3dcd0; stroke-width: 4; stroke-linejoin:
 .dam { stroke: #4c4a48; stroke-width: 10; }
 .stripes { stroke: #e2583e; stroke-width: 5; stroke-dasharray: 6 5; }
 .chevrons { fill: none; stroke: #17603a; stroke-width: 2.5; stroke-linecap: round; }
+
+.cost circle { fill: #ece6d2; stroke: #6f6a50; stroke-width: 1.5; }
+.cost text { stroke: none; font-size: 14px; font-weight: 700; text-anchor: middle; fill: #4a4a34; }
+.affordable circle { fill: var(--gold); stroke: #8a6410; animation: beckon 1s ease-in-out infinite alternate; }
+@keyframes beckon { to { scale: 1.2; } }

@@ -1,6 +1,7 @@
 // The signs that stand by each reach and barrier.
 import ../art/creatures { Shell }
 import ../rules/bed { Bed }
+import ../rules/passages { Passages }
 import ../rules/valley { Barrier, Reach }
 import ./course
 
@@ -56,10 +57,11 @@ view Star(is_earned: Bool) {
   />
 }
 
-pub view BarrierSign(barrier: Barrier, is_open: Bool, is_selected: Bool, on.select) {
+pub view BarrierSign(barrier: Barrier, passages: Passages, on.select) {
+  is_open = passages.open.has(barrier)
   spot = course.along(barrier.above, 0.5)
-  reach = course.breadth(barrier.above) / 2.0 + 10.0
-  gap = if is_open { reach - 9.0 } else { 0.0 }
+  span = course.breadth(barrier.above) / 2.0 + 10.0
+  gap = if is_open { span - 9.0 } else { 0.0 }
 
   <g
     class="sign barrier"
@@ -67,7 +69,6 @@ pub view BarrierSign(barrier: Barrier, is_open: Bool, is_selected: Bool, on.sele
     role="button"
     tabindex="0"
     aria-label="{barrier.title}, {if is_open { "open" } else { "shut" }}"
-    aria-pressed={is_selected}
     transform="translate({spot.text()})"
     on.click={on.select()}
     on.keydown.enter={on.select()}
@@ -75,12 +76,22 @@ pub view BarrierSign(barrier: Barrier, is_open: Bool, is_selected: Bool, on.sele
   >
     <circle class="halo" r="27"/>
     <g transform="rotate({course.heading(barrier.above, 0.5).to_fixed(0)})">
-      <path class="dam" d="M0 {-reach}V{-gap}M0 {gap}V{reach}"/>
+      <path class="dam" d="M0 {-span}V{-gap}M0 {gap}V{span}"/>
       if is_open {
         <path class="chevrons" d="M-7-4l4 4-4 4M1-4l4 4-4 4"/>
       } else {
-        <path class="stripes" d="M0 {-reach}V{reach}"/>
+        <path class="stripes" d="M0 {-span}V{span}"/>
       }
     </g>
+    if not passages.built.has(barrier) {
+      <g
+        class="cost"
+        class.affordable={passages.can_open(barrier)}
+        transform="translate(-6 {span + 12.0})"
+      >
+        <circle r="11"/>
+        <text y="5">"{barrier.cost}"</text>
+      </g>
+    }
   </g>
 }

@@ -1,5 +1,6 @@
 import extra/zoomable { Zoomable }
 import ../game
+import ../panels/passage_dialog { PassageDialog }
 import ../rules/valley { Barrier, Reach }
 import ./course
 import ./markers { BarrierSign, ReachSign }
@@ -8,6 +9,8 @@ import ./scenery { Scenery }
 import ./shoal { Shoal }
 
 pub view RiverMap() {
+  var inspected: Barrier? = none
+
   <Zoomable label="Map of the river" most={4.0}>
     <svg
       class="map"
@@ -21,9 +24,8 @@ pub view RiverMap() {
       for barrier in Barrier.all {
         <BarrierSign
           barrier={barrier}
-          is_open={game.river.passages.open.has(barrier)}
-          is_selected={false}
-          on.select={}
+          passages={game.river.passages}
+          on.select={@inspected = barrier}
         />
       }
       for reach in Reach.all {
@@ -36,4 +38,7 @@ pub view RiverMap() {
       }
     </svg>
   </Zoomable>
+  if @inspected is some(barrier) {
+    <PassageDialog barrier={barrier} on.close={@inspected = none}/>
+  }
 }

@@ -1,0 +1,54 @@
+// Where the keeper builds, opens or shuts the passage at a barrier.
+import widgets/dialog
+import ../art/creatures { FishIcon }
+import ../game
+import ../rules/fish { Kind }
+import ../rules/river { Order }
+import ../rules/travels
+import ../rules/valley { Barrier }
+
+pub view PassageDialog(barrier: Barrier, on.close) {
+  live passages = game.river.passages
+  cost = barrier.cost.with_noun("grant", "grants")
+
+  fn decide(order: Order) {
+    game.give(order)
+    on.close()
+  }
+
+  <dialog.Dialog aria-label={barrier.title} on.close={on.close()}>
+    <h2>{barrier.title}</h2>
+    <p>
+      if @passages.open.has(barrier) {
+        "The {barrier.passage} is open, so these fish swim on into {barrier.above.title}."
+      } else {
+        "These fish would swim on into {barrier.above.title}, but have to wait below."
+      }
+    </p>
+    <ul class="waiting">
+      for kind in Kind.all.filter(kind => travels.barriers_met(kind).has(barrier)) {
+        <li><FishIcon kind={kind}/>{kind.title}</li>
+      }
+    </ul>
+    if not @passages.built.has(barrier) {
+      <p class="price">
+        "A {barrier.passage} costs {cost}, and you have {@passages.grants()}. "
+        "You get one each year, and another for each new bed."
+      </p>
+    }
+    <footer>
+      <button on.click={on.close()}>"Leave it"</button>
+      if @passages.open.has(barrier) {
+        <button class="primary" on.click={decide(:shut(barrier))}>"Shut the passage"</button>
+      } else {
+        <button
+          class="primary"
+          disabled={not @passages.can_open(barrier)}
+          on.click={decide(:open(barrier))}
+        >
+          if @passages.built.has(barrier) { "Open the passage" } else { "Build it for {cost}" }
+        </button>
+      }
+    </footer>
+  </dialog.Dialog>
+}

@@ -1,0 +1,34 @@
+import test_tabs { css }
+import ../helpers { open_game }
+import ../rules/diary { Diary }
+
+with test_tabs
+
+test "a passage can't be built without the grants" {
+  tab = open_game(Diary { seed: 1 })
+  tab.click("Mill Weir, shut")
+  expect tab.texts(css(".waiting li")) == ["Bass", "Walleye", "Trout", "Carp"]
+  expect tab.has_text(css(".price"), "costs 3 grants, and you have 2.")
+  expect tab.is_disabled("Build it for 3 grants")
+  tab.press("escape")
+  expect tab.count(css("dialog")) == 0 and tab.texts(css(".grants")) == ["2 grants"]
+}
+
+test "a passage is paid for once, and changes where the ferries go" {
+  tab = open_game(Diary { seed: 1, past: [[], []] })
+  tab.click("Heron Bend, 4 mussels")
+  may = css("[data-slot='bass may']")
+  expect tab.texts(may) == ["6 ↑ Willow"] and tab.texts(css(".grants")) == ["4 grants"]
+
+  tab.click("Mill Weir, shut")
+  tab.click("Build it for 3 grants")
+  expect tab.texts(may) == ["6 ↑ Mill"] and tab.texts(css(".grants")) == ["1 grant"]
+
+  tab.click("Mill Weir, open")
+  tab.click("Shut the passage")
+  expect tab.texts(may) == ["6 ↑ Willow"]
+
+  tab.click("Mill Weir, shut")
+  tab.click("Open the passage")
+  expect tab.texts(may) == ["6 ↑ Mill"] and tab.texts(css(".grants")) == ["1 grant"]
+}

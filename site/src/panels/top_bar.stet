@@ -1,0 +1,31 @@
+import icons { Icon }
+import ../game
+import ../rules/calendar
+import ../rules/valley
+
+pub view TopBar() {
+  <header class="top">
+    <h1>"Mussels Need a Ferry"</h1>
+    <ul class="goals" aria-label="Headwaters to settle">
+      for goal in valley.headwaters {
+        is_settled = game.river.beds.has(goal)
+        <li class.settled={is_settled}>
+          <button
+            class="plain"
+            aria-label="Goal: {goal.title}{if is_settled { ", settled" } else { "" }}"
+            on.click={game.visit(goal)}
+          >
+            <Icon name={icons.star}/>{goal.title}
+          </button>
+        </li>
+      }
+    </ul>
+    <p class="year">"Year {game.river.year} of {calendar.last_year}"</p>
+    <p class="grants">
+      <Icon name={icons.coins}/>{game.river.passages.grants().with_noun("grant", "grants")}
+    </p>
+    <button class="run" on.click={game.run_year()}>
+      <Icon name={icons.play}/>"Run year {game.river.year}"
+    </button>
+  </header>
+}
