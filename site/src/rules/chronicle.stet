@@ -1,0 +1,59 @@
+// What happened in a year, in order and in words.
+import ./calendar { Day }
+import ./ledger { Drop, Encounter }
+import ./river { River }
+import ./valley { Reach }
+
+pub type Outcome = boarded | wasted | refused | dropped(Drop)
+
+pub data Event { day: Day, encounter: Encounter, outcome: Outcome }
+
+// A fish that the lure didn't tempt at all isn't worth a line.
+pub fn events(river: River, year: Int) -> List<Event> {
+  var found = List<Event>()
+  for look in river.looks {
+    encounter = look.encounter
+    if encounter.year != year { continue }
+    match (look.verdict, encounter.drop()) {
+      (:not_tempted, _) => continue
+      (:too_wary, _) => found.push(Event { day: encounter.day, encounter, outcome: :refused })
+      (:bites, none) => found.push(Event { day: encounter.day, encounter, outcome: :wasted })
+      (:bites, some(drop)) => {
+        found.push(Event { day: encounter.day, encounter, outcome: :boarded })
+        found.push(Event { day: drop.day, encounter, outcome: :dropped(drop) })
+      }
+    }
+  }
+
+  found.sorted_by(event => event.day)
+}
+
+pub fn Event.sentence(self) -> Text {
+  fish = @encounter.fish.full_title()
+  lure = "{@encounter.mother.name()}’s lure at {@encounter.reach().title}"
+  match @outcome {
+    :boarded => "{fish} bites {lure}, and takes on passengers."
+    :wasted => "{fish} bites {lure}, but is no host. The brood dies."
+    :refused => "{fish} has been fooled before, and turns away from {lure}."
+    :dropped(drop) =>
+      "{@encounter.mother.name()}’s larvae drop off {@encounter.fish.title} at {drop.reach.title}."
+  }
+}
+
+// The rides whose larvae are in this reach's gravel, and aren't grown yet.
+pub fn growing(river: River, reach: Reach) -> List<Encounter> {
+  river.book.bites.filter(
+    bite => bite.drop()?.reach == reach and not bite.has_settled(reach, river.year)
+  )
+}
+
+// The beds that appeared at the start of this year.
+pub fn new_beds(river: River) -> List<Reach> {
+  river.beds.keys().filter(reach => founding_year(river, reach) == river.year)
+}
+
+// It's none for a reach that has no bed, or has always had one.
+pub fn founding_year(river: River, reach: Reach) -> Int? {
+  ride = try river.beds.get(reach)?.first_ride
+  river.book.bites[ride].year + ledger.years_to_grow
+}

@@ -1,0 +1,21 @@
+import ./diary
+
+test "a year's events are in order, and every passenger gets off after its stated days" (
+  seed: Int,
+) {
+  told = events(diary.replay(seed, [[:schedule(:landing, :may)]]), 1)
+  expect told.map(event => event.day) == told.map(event => event.day).sorted()
+  expect told.size == 6
+  for event in told.filter(event => event.outcome == :boarded) {
+    arrival = Drop { day: event.day + 30, reach: :willow }
+    expect told.has(Event { ..event, day: arrival.day, outcome: :dropped(arrival) })
+  }
+}
+
+test "larvae are growing for one winter, and then are a new bed for one year" {
+  orders: List<List<river.Order>> = [[:schedule(:landing, :may)], [:schedule(:landing, none)], []]
+  years = [1, 2, 3].map(count => diary.replay(1, orders[..count]))
+  expect years.map(it => growing(it, :willow).size) == [3, 0, 0]
+  expect years.map(it => new_beds(it).size) == [0, 1, 0]
+  expect founding_year(years[2], :willow) == 3 and founding_year(years[2], :landing) is none
+}
