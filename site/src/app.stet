@@ -1,8 +1,11 @@
 import ./game
 import ./map/river_map { RiverMap }
+import ./panels/lure_cam { LureCam }
 import ./panels/reach_panel { ReachPanel }
 import ./panels/timetable { Timetable }
 import ./panels/top_bar { TopBar }
+import ./panels/year_board { YearBoard }
+import ./playback
 
 view Page() {
   <div class="app light">
@@ -10,9 +13,11 @@ view Page() {
     <main>
       <div class="valley">
         <RiverMap/>
-        <Timetable reach={game.reach}/>
+        if playback.is_playing { <YearBoard/> } else { <Timetable reach={game.reach}/> }
       </div>
-      <aside class="sheet"><ReachPanel reach={game.reach}/></aside>
+      <aside class="sheet">
+        if playback.is_playing { <LureCam/> } else { <ReachPanel reach={game.reach}/> }
+      </aside>
     </main>
   </div>
 }

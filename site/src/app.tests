@@ -1,13 +1,13 @@
 import test_tabs { css, open_tab }
-import ./helpers { beds_on_map }
+import ./helpers { beds_on_map, skip_year }
 
 with test_tabs
 
 test "two years after the first ride, a bed appears on the map, and it's there after a reload" {
   tab = open_tab("/")
-  tab.click("Run year 1")
+  skip_year(tab, 1)
   expect beds_on_map(tab) == ["Reed Mouth", "Old Landing", "Heron Bend"]
-  tab.click("Run year 2")
+  skip_year(tab, 2)
   tab.reload()
   expect beds_on_map(tab) == ["Reed Mouth", "Old Landing", "Heron Bend", "Willow Pool"]
   expect tab.is_visible("Willow Pool, 9 mussels")

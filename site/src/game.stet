@@ -24,4 +24,4 @@ pub fn visit(chosen: Reach) { @reach = chosen }
 
 pub fn give(order: Order) { @saved.change(it => it.add(order)) }
 
-pub fn run_year() { @saved.change(it => it.close_year()) }
+pub fn close_year() { @saved.change(it => it.close_year()) }

@@ -18,3 +18,8 @@ pub fn trails(tab: BrowserTab, group: Str) -> List<Text> {
     tab.attribute(css("{group} .trail:nth-child({at + 1})"), "data-trail") else ""
   })
 }
+
+pub fn skip_year(tab: BrowserTab, year: Int) {
+  tab.click("Run year {year}")
+  tab.click("Skip")
+}

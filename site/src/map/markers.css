@@ -27,3 +27,6 @@ text { paint-order: stroke; stroke: #f6f3dcd0; stroke-width: 4; stroke-linejoin:
 .cost text { stroke: none; font-size: 14px; font-weight: 700; text-anchor: middle; fill: #4a4a34; }
 .affordable circle { fill: var(--gold); stroke: #8a6410; animation: beckon 1s ease-in-out infinite alternate; }
 @keyframes beckon { to { scale: 1.2; } }
+
+.young rect { fill: #fff0b8; stroke: #8a6410; stroke-width: 1.2; animation: surface 0.5s cubic-bezier(0.3, 1.8, 0.5, 1); }
+.young text { stroke: none; font-size: 13px; font-weight: 700; text-anchor: middle; fill: #5d430a; }

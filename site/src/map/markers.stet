@@ -5,7 +5,7 @@ import ../rules/passages { Passages }
 import ../rules/valley { Barrier, Reach }
 import ./course
 
-pub view ReachSign(reach: Reach, bed: Bed?, is_selected: Bool, on.select) {
+pub view ReachSign(reach: Reach, bed: Bed?, young: Int, is_selected: Bool, on.select) {
   (sign, pool) = (course.sign(reach), course.pool(reach))
   is_goal = valley.headwaters.has(reach)
   state = if bed is some(it) { it.mussels.size.with_noun("mussel", "mussels") } else { "no bed" }
@@ -30,6 +30,16 @@ pub view ReachSign(reach: Reach, bed: Bed?, is_selected: Bool, on.select) {
         <Medallion bed={it}/>
       } else {
         <circle class="vacant" r={if is_goal { 17 } else { 7 }}/>
+      }
+      if young > 0 {
+        <g
+          class="young"
+          key={young}
+          transform="translate({if bed is none and not is_goal { "-26 0" } else { "-38 8" }})"
+        >
+          <rect x="-17" y="-10" width="34" height="20" rx="10"/>
+          <text y="5">"+{young}"</text>
+        </g>
       }
       if is_goal { <Star is_earned={bed is not none}/> }
       <text class="name" y={if bed is none and not is_goal { 25 } else { 40 }}>

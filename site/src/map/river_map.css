@@ -1,1 +1,7 @@
-.map { display: block; width: 100%; user-select: none; --land: #d3e2a8; --leaves: #86b562; --water: #8fcbd6; }
+.frame { overflow: hidden; border-radius: 0.75rem; }
+.map { display: block; width: 100%; user-select: none; }
+
+.spring { --land: #d3e2a8; --leaves: #86b562; --water: #8fcbd6; }
+.summer { --land: #bfd98e; --leaves: #5c9c4e; --water: #7cc4d4; }
+.autumn { --land: #e2d59a; --leaves: #dc8f3c; --water: #8abfca; }
+.winter { --land: #eef2ef; --leaves: #cfd8d4; --water: #abcdd9; }

@@ -1,37 +1,78 @@
 import extra/zoomable { Zoomable }
 import ../game
 import ../panels/passage_dialog { PassageDialog }
+import ../playback
+import ../rules/calendar { Day }
+import ../rules/chronicle
+import ../rules/river
 import ../rules/valley { Barrier, Reach }
 import ./course
 import ./markers { BarrierSign, ReachSign }
-import ./trails { PlannedRides }
 import ./scenery { Scenery }
 import ./shoal { Shoal }
+import ./trails { PlannedRides, Trail }
+
+type Season = spring | summer | autumn | winter
+
+table season_of(day: Day) -> Season {
+  0..=149   => :spring
+  150..=239 => :summer
+  240..=299 => :autumn
+  else      => :winter
+}
 
 pub view RiverMap() {
   var inspected: Barrier? = none
+  live season = if playback.is_playing { season_of(playback.reel.today()) } else { :spring }
+  live told = if playback.is_playing { playback.reel.told } else { [] }
 
-  <Zoomable label="Map of the river" most={4.0}>
+  // The young that are in a reach's gravel, counting those that have dropped off so far this year.
+  fn young_at(reach: Reach) -> Int {
+    arrived = @told.count(event => event.outcome is :dropped(drop) and drop.reach == reach)
+    (chronicle.growing(playback.shown, reach).size + arrived) * river.young_a_ride
+  }
+
+  <Zoomable label="Map of the river" most={4.0} class="frame">
     <svg
-      class="map"
+      class="map {@season.name}"
       viewBox="0 0 {course.width} {course.height}"
       role="group"
       aria-label="The valley"
     >
       <Scenery/>
-      <PlannedRides river={game.river}/>
-      <Shoal time={0.0} open={game.river.passages.open}/>
+      if playback.is_playing {
+        <g class="ridden">
+          for i, event in @told key i {
+            if event.outcome is :dropped(drop) {
+              <Trail
+                kind={event.encounter.fish.kind}
+                from={event.encounter.reach()}
+                to={drop.reach}
+              />
+            }
+          }
+        </g>
+        <Shoal
+          time={playback.reel.time}
+          open={playback.shown.passages.open}
+          carriers={playback.reel.carriers()}
+        />
+      } else {
+        <Shoal time={0.0} open={game.river.passages.open} carriers={[]}/>
+        <PlannedRides river={game.river}/>
+      }
       for barrier in Barrier.all {
         <BarrierSign
           barrier={barrier}
-          passages={game.river.passages}
-          on.select={@inspected = barrier}
+          passages={playback.shown.passages}
+          on.select={if not playback.is_playing { @inspected = barrier }}
         />
       }
       for reach in Reach.all {
         <ReachSign
           reach={reach}
-          bed={game.river.beds.get(reach)}
+          bed={playback.shown.beds.get(reach)}
+          young={young_at(reach)}
           is_selected={game.reach == reach}
           on.select={game.visit(reach)}
         />

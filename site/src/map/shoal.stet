@@ -37,16 +37,19 @@ fn berth(fish: Fish) -> Point {
   Point(spot.x * 0.95, spot.y * 0.7)
 }
 
-pub view Shoal(time: F64, open: List<Barrier>) {
+pub view Shoal(time: F64, open: List<Barrier>, carriers: List<Fish>) {
   <g aria-hidden="true">
-    for fish in Fish.all { <Swimmer fish={fish} pose={pose(fish, time, open)}/> }
+    for fish in Fish.all {
+      <Swimmer fish={fish} pose={pose(fish, time, open)} has_passengers={carriers.has(fish)}/>
+    }
   </g>
 }
 
-view Swimmer(fish: Fish, pose: Pose) {
+view Swimmer(fish: Fish, pose: Pose, has_passengers: Bool) {
   size = if fish.kind is :darter | :sunfish { 0.19 } else { 0.25 }
 
   <g class="swimmer" data-fish={fish.name} transform="translate({pose.spot.text()})">
+    if has_passengers { <circle class="passengers" r="17"/> }
     <g transform="rotate({pose.heading.to_fixed(0)}) scale({if pose.is_descending { -size } else { size }} {size})">
       <FishShape kind={fish.kind}/>
     </g>

@@ -1,5 +1,6 @@
 import icons { Icon }
 import ../game
+import ../playback
 import ../rules/calendar
 import ../rules/valley
 
@@ -8,7 +9,7 @@ pub view TopBar() {
     <h1>"Mussels Need a Ferry"</h1>
     <ul class="goals" aria-label="Headwaters to settle">
       for goal in valley.headwaters {
-        is_settled = game.river.beds.has(goal)
+        is_settled = playback.shown.beds.has(goal)
         <li class.settled={is_settled}>
           <button
             class="plain"
@@ -20,12 +21,12 @@ pub view TopBar() {
         </li>
       }
     </ul>
-    <p class="year">"Year {game.river.year} of {calendar.last_year}"</p>
+    <p class="year">"Year {playback.shown.year} of {calendar.last_year}"</p>
     <p class="grants">
-      <Icon name={icons.coins}/>{game.river.passages.grants().with_noun("grant", "grants")}
+      <Icon name={icons.coins}/>{playback.shown.passages.grants().with_noun("grant", "grants")}
     </p>
-    <button class="run" on.click={game.run_year()}>
-      <Icon name={icons.play}/>"Run year {game.river.year}"
+    <button class="run" id="run" disabled={playback.is_playing} on.click={playback.run_year()}>
+      <Icon name={icons.play}/>"Run year {playback.shown.year}"
     </button>
   </header>
 }

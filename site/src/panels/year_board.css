@@ -1,0 +1,18 @@
+.board { padding: 0.5rem 0.75rem 0.75rem; }
+header { display: flex; align-items: center; gap: 0.4rem; margin-bottom: 0.4rem; }
+.date { margin-right: auto; font-size: 1.25rem; white-space: nowrap; }
+
+.chart { position: relative; min-height: 12rem; }
+.months { display: grid; grid-auto-columns: 1fr; grid-auto-flow: column; position: absolute; inset: 0; font-size: 0.75rem; text-align: center; color: var(--muted-foreground); }
+.months span:nth-child(odd) { background: #f7f2e3; }
+.now { position: absolute; inset-block: 0; border-left: 2px solid var(--gold); }
+.hint { position: relative; padding-top: 3rem; text-align: center; }
+
+ul { margin: 0; padding: 1.4rem 0 0; list-style: none; }
+.ride { position: relative; height: 1.4rem; margin: 0; font-size: 0.78rem; }
+.bar { position: absolute; top: 0.5rem; height: 0.4rem; border-radius: 1rem; background: color-mix(in oklab, var(--kind), white 35%); }
+.bar :global(svg) { position: absolute; top: -0.5rem; right: -1.3rem; max-width: none; }
+.caption { position: absolute; padding-inline: 1.7rem 0.5rem; white-space: nowrap; }
+
+/* A ride late in the year has its caption before it, where there's room. */
+.late .caption { translate: -100% 0; }

@@ -1,0 +1,52 @@
+// Running a year. The year is decided and saved at once, and then shown, so skipping it or
+// reloading the page can't change how it turns out.
+import ./game
+import ./rules/chronicle
+import ./rules/reel { Reel }
+import ./rules/river { River }
+
+const fast_speed = 3.0
+
+// The river as it stood when the year that's being shown began.
+var before: River? = none
+
+pub var reel = Reel([])
+pub var is_paused = false
+pub var is_fast = false
+
+pub live is_playing = @before is not none
+pub live shown = @before else game.river
+
+pub fn run_year() {
+  if @is_playing or game.river.is_over() { return }
+  year = copy game.river.year
+  @before = game.river
+  game.close_year()
+  @reel = Reel(chronicle.events(game.river, year))
+  @is_paused = false
+}
+
+pub fn finish() {
+  @before = none
+  Window.focus("run")
+}
+
+pub fn toggle_pause() { @is_paused = not @is_paused }
+
+pub fn toggle_speed() { @is_fast = not @is_fast }
+
+task play {
+  run while @is_playing and not @is_paused
+
+  var last_frame = await Window.next_frame()
+  while not @reel.is_finished() {
+    now = await Window.next_frame()
+
+    // A hidden tab gets no frames, so a long gap counts as a short one.
+    seconds = min(now - last_frame, 100.0) / 1000.0
+    @reel.advance(if @is_fast { seconds * fast_speed } else { seconds })
+    last_frame = now
+  }
+
+  finish()
+}
