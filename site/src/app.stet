@@ -1,7 +1,7 @@
 import ./game
 import ./map/river_map { RiverMap }
 import ./panels/lure_cam { LureCam }
-import ./panels/reach_panel { ReachPanel }
+import ./panels/side_panel { SidePanel }
 import ./panels/timetable { Timetable }
 import ./panels/top_bar { TopBar }
 import ./panels/year_board { YearBoard }
@@ -16,7 +16,7 @@ view Page() {
         if playback.is_playing { <YearBoard/> } else { <Timetable reach={game.reach}/> }
       </div>
       <aside class="sheet">
-        if playback.is_playing { <LureCam/> } else { <ReachPanel reach={game.reach}/> }
+        if playback.is_playing { <LureCam/> } else { <SidePanel/> }
       </aside>
     </main>
   </div>

@@ -1,9 +1,15 @@
 // The saved game, and the part of the river that the keeper is looking at.
+import ./rules/chronicle
 import ./rules/diary { Diary }
 
 import storage
 import ./rules/river { Order }
 import ./rules/valley { Reach }
+
+pub table Tab | title: Str {
+  bed         | "Bed"
+  story       | "Story"
+}
 
 var first_seed = Random.below(1_000_000)
 
@@ -16,11 +22,23 @@ live thawed = diary.replay(@seed, @past)
 
 pub live river = diary.obeying(@thawed, @saved.value.pending)
 pub var reach = Reach.landing
+pub var tab = Tab.bed
+
+// The id of the mussel whose story is told. With none, it's the story of the bed itself.
+pub var traced: Size? = none
+pub live story = chronicle.story(@river, @reach, @traced)
 
 // One bed starts with a good plan, so that the first year shows a ride.
 fn fresh_diary(seed: Int) -> Diary { Diary { seed, pending: [:schedule(:landing, :may)] } }
 
-pub fn visit(chosen: Reach) { @reach = chosen }
+pub fn visit(chosen: Reach) {
+  @reach = chosen
+  @traced = none
+}
+
+pub fn turn_to(chosen: Tab) { @tab = chosen }
+
+pub fn trace(id: Size?) { @traced = id }
 
 pub fn give(order: Order) { @saved.change(it => it.add(order)) }
 

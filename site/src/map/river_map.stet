@@ -10,7 +10,7 @@ import ./course
 import ./markers { BarrierSign, ReachSign }
 import ./scenery { Scenery }
 import ./shoal { Shoal }
-import ./trails { PlannedRides, Trail }
+import ./trails { PlannedRides, Rides }
 
 type Season = spring | summer | autumn | winter
 
@@ -24,11 +24,11 @@ table season_of(day: Day) -> Season {
 pub view RiverMap() {
   var inspected: Barrier? = none
   live season = if playback.is_playing { season_of(playback.reel.today()) } else { :spring }
-  live told = if playback.is_playing { playback.reel.told } else { [] }
+  live arrivals = if playback.is_playing { playback.reel.arrivals() } else { [] }
 
   // The young that are in a reach's gravel, counting those that have dropped off so far this year.
   fn young_at(reach: Reach) -> Int {
-    arrived = @told.count(event => event.outcome is :dropped(drop) and drop.reach == reach)
+    arrived = @arrivals.count(ride => ride.drop()?.reach == reach)
     (chronicle.growing(playback.shown, reach).size + arrived) * river.young_a_ride
   }
 
@@ -41,17 +41,7 @@ pub view RiverMap() {
     >
       <Scenery/>
       if playback.is_playing {
-        <g class="ridden">
-          for i, event in @told key i {
-            if event.outcome is :dropped(drop) {
-              <Trail
-                kind={event.encounter.fish.kind}
-                from={event.encounter.reach()}
-                to={drop.reach}
-              />
-            }
-          }
-        </g>
+        <Rides class="ridden" rides={@arrivals}/>
         <Shoal
           time={playback.reel.time}
           open={playback.shown.passages.open}
@@ -59,7 +49,11 @@ pub view RiverMap() {
         />
       } else {
         <Shoal time={0.0} open={game.river.passages.open} carriers={[]}/>
-        <PlannedRides river={game.river}/>
+        if game.tab == :story {
+          <Rides class="traced" rides={game.story}/>
+        } else {
+          <PlannedRides river={game.river}/>
+        }
       }
       for barrier in Barrier.all {
         <BarrierSign

@@ -2,6 +2,7 @@
 import ../art/point { Point }
 import ../rules/fish { Kind }
 import ../rules/forecast
+import ../rules/ledger { Encounter }
 import ../rules/river { River }
 import ../rules/valley { Reach }
 import ./course
@@ -17,7 +18,18 @@ pub view PlannedRides(river: River) {
   </g>
 }
 
-pub view Trail(kind: Kind, from: Reach, to: Reach) {
+// Rides that really happened.
+pub view Rides(rides: List<Encounter>, ...g) {
+  <g aria-hidden="true" ...>
+    for i, ride in rides key i {
+      if ride.drop() is some(drop) {
+        <Trail kind={ride.fish.kind} from={ride.reach()} to={drop.reach}/>
+      }
+    }
+  </g>
+}
+
+view Trail(kind: Kind, from: Reach, to: Reach) {
   (start, end) = (course.pool(from), course.pool(to))
   (pull, push) = handles(start, end, 26.0 + 9.0 * F64(Int(kind)))
   angle = (end.y - push.y).atan2(end.x - push.x) * 180.0 / 3.14159265

@@ -1,13 +1,58 @@
 // What the keeper sees on visiting a reach, whether or not it has a bed.
+import ../art/creatures { FishIcon }
+import ../art/lure_art { LureIcon }
 import ../game
+import ../rules/chronicle
+import ../rules/fish { Kind }
+import ../rules/river
+import ../rules/travels
 import ../rules/valley { Reach }
 import ./bed_panel { BedPanel }
 
 pub view ReachPanel(reach: Reach) {
-  <h2>{reach.title}</h2>
+  live young = chronicle.growing(game.river, reach).size * river.young_a_ride
+
   if game.river.beds.get(reach) is some(bed) {
     <BedPanel key={reach} reach={reach} bed={bed}/>
   } else {
-    <p>"No mussels live here yet."</p>
+    <Vacancy reach={reach}/>
   }
+  if @young > 0 {
+    <p class="growing">"{@young} young are in the gravel here, and will be grown next year."</p>
+  }
+}
+
+view Vacancy(reach: Reach) {
+  <p>
+    if valley.headwaters.has(reach) {
+      "This is one of the three headwaters that you’re trying to settle. "
+    }
+    "No grown mussels live here, and only these fish can bring them."
+  </p>
+  <ul class="hosts">
+    for kind in Kind.all.filter(kind => kind.is_host() and travels.route(kind).has(reach)) {
+      <Host kind={kind} reach={reach}/>
+    }
+  </ul>
+}
+
+view Host(kind: Kind, reach: Reach) {
+  in_the_way = travels.barriers_met(kind).filter(barrier => {
+    barrier.above.height() <= reach.height() and not game.river.passages.open.has(barrier)
+  })
+
+  <li>
+    <div class="tank"><LureIcon lure={kind.favorite()}/></div>
+    <div>
+      <h3><FishIcon kind={kind}/>{kind.title}</h3>
+      <p>
+        "Likes a {kind.favorite().likeness()}. "
+        if in_the_way.is_empty() {
+          "The way is open."
+        } else {
+          "Needs a passage at {in_the_way.map(barrier => barrier.title).join(" and at ")}."
+        }
+      </p>
+    </div>
+  </li>
 }

@@ -50,6 +50,7 @@ pub view Timetable(reach: Reach) {
         if Month.from_name(field) is some(month) {
           <div
             class="slot"
+            role="presentation"
             class.chosen={@bed?.month == month}
             data-slot="{line.kind.name} {month.name}"
             on.click={if @bed is not none { schedule(month) }}

@@ -57,3 +57,15 @@ pub fn founding_year(river: River, reach: Reach) -> Int? {
   ride = try river.beds.get(reach)?.first_ride
   river.book.bites[ride].year + ledger.years_to_grow
 }
+
+// The rides that led to one of a bed's mussels, or to the bed itself if it has none with this id.
+pub fn story(river: River, reach: Reach, id: Size?) -> List<Encounter> {
+  // The last ride ends here, and a story is only empty in one of the first three beds.
+  claim if result.last() is some(ride) { ride.has_settled(reach, river.year) }
+  claim if result.is_empty() and river.beds.has(reach) { reach is :mouth | :landing | :heron }
+
+  bed = river.beds.get(reach) else return []
+  subject = bed.mussels.first_where(one => one.id == id)
+  ride = if subject is some(one) { one.ride } else { bed.first_ride }
+  river.book.lineage(ride else return [])
+}

@@ -86,3 +86,22 @@ pub fn Ledger.offer(edit self, encounter: Encounter) -> Verdict {
   if answer == :bites { @bites.push(encounter) }
   answer
 }
+
+// The rides that brought a mussel's line from a founder, from mother to daughter, ending with
+// `ride`.
+pub fn Ledger.lineage(self, ride: Size) -> List<Encounter> {
+  require ride < @bites.size
+  decreases ride
+  claim result.size > 0 and result[result.size - 1] == @bites[ride]
+  claim every leg in result { @bites.has(leg) }
+  claim mussel.founders(result[0].reach()).has(result[0].mother)
+
+  // Each leg starts where the one before dropped its larvae, once they had grown.
+  claim every at in 1..result.size {
+    result[at - 1].has_settled(result[at].reach(), result[at].year)
+  }
+
+  bite = @bites[ride]
+  earlier = bite.mother.ride else return [bite]
+  @lineage(earlier) + [bite]
+}

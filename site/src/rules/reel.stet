@@ -2,6 +2,7 @@
 import ./calendar
 import ./chronicle { Event }
 import ./fish { Fish }
+import ./ledger { Encounter }
 
 const first_day = 45.0
 const last_day = 345.0
@@ -30,6 +31,10 @@ pub fn Reel.carriers(self) -> List<Fish> {
     .filter(event => event.outcome is :dropped(_))
     .filter(event => @told.any(earlier => earlier.encounter == event.encounter))
     .map(event => event.encounter.fish)
+}
+
+pub fn Reel.arrivals(self) -> List<Encounter> {
+  @told.filter(event => event.outcome is :dropped(_)).map(event => event.encounter)
 }
 
 table dwell(outcome: chronicle.Outcome) -> F64 {

@@ -1,0 +1,29 @@
+import test_tabs { css }
+import ../helpers { open_game }
+import ../rules/diary { Diary }
+
+with test_tabs
+
+test "an empty reach says which fish can settle it, and what stops them" {
+  tab = open_game(Diary { seed: 1, past: [[]], pending: [:open(:weir)] })
+  tab.click("Goal: Otter Tarn")
+  expect tab.texts(css(".hosts h3")) == ["Walleye"]
+  expect tab.texts(css(".hosts p")) == ["Likes a lazy crayfish. Needs a passage at Iron Sluice."]
+  tab.click("The Forks, no bed")
+  expect tab.texts(css(".hosts h3")) == ["Bass", "Walleye", "Trout"]
+  expect tab.texts(css(".hosts p")).all(line => line.ends_with("The way is open."))
+}
+
+test "the young that are promised for next year are the ones that come" {
+  tab = open_game(Diary {
+    seed: 1,
+    past: [[:schedule(:landing, :may)]],
+    pending: [:schedule(:landing, none)],
+  })
+
+  tab.click("Willow Pool, no bed")
+  expect tab.texts(css(".growing"))
+    == ["9 young are in the gravel here, and will be grown next year."]
+  helpers.skip_year(tab, 2)
+  expect tab.count(css(".mussels li")) == 9 and tab.count(css(".growing")) == 0
+}
