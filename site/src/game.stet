@@ -8,6 +8,7 @@ import ./rules/valley { Reach }
 
 pub table Tab | title: Str {
   bed         | "Bed"
+  fish        | "Fish"
   story       | "Story"
 }
 

@@ -1,6 +1,7 @@
 // The keeper's notebook, beside the map.
 import widgets/tabs
 import ../game { Tab }
+import ./fish_panel { FishPanel }
 import ./reach_panel { ReachPanel }
 import ./story_panel { StoryPanel }
 
@@ -20,6 +21,7 @@ pub view SidePanel() {
   <tabs.Panel id="notebook" class="page">
     match game.tab {
       :bed => <ReachPanel reach={game.reach}/>
+      :fish => <FishPanel reach={game.reach}/>
       :story => <StoryPanel reach={game.reach}/>
     }
   </tabs.Panel>

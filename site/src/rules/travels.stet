@@ -8,7 +8,7 @@ import ./valley { Barrier, Reach }
 pub const whole_reach = 100
 
 // `pace` is the days that a fish takes over each reach.
-data Timetable { sets_out: Int, pace: Int, home_by: Int }
+data Timetable { sets_out: Day, pace: Int, home_by: Day }
 
 table timetable(kind: Kind) -> Timetable {
   :bass    => Timetable { sets_out: 105, pace: 15, home_by: 320 }
@@ -18,6 +18,9 @@ table timetable(kind: Kind) -> Timetable {
   :carp    => Timetable { sets_out: 120, pace: 24, home_by: 335 }
   :sunfish => Timetable { sets_out: 140, pace: 30, home_by: 290 }
 }
+
+// The days on which a kind leaves home and is back again.
+pub fn away(kind: Kind) -> (Day, Day) { (timetable(kind).sets_out, timetable(kind).home_by) }
 
 // The reaches that a kind swims through, from its winter home upward.
 pub table route(kind: Kind) -> List<Reach> {

@@ -19,6 +19,8 @@ table freshness(years_ago: Int) -> Int {
   else => 0
 }
 
+pub fn Memory.is_fresh(self, year: Year) -> Bool { freshness(year - @year) > 0 }
+
 // How much one memory puts a fish off a lure. Different markings are a good disguise.
 pub fn Memory.sting(self, lure: Lure, year: Year) -> Int {
   claim 0 <= result <= 100
