@@ -1,6 +1,8 @@
+import widgets/tooltips
 import ./game
 import ./map/river_map { RiverMap }
 import ./panels/lure_cam { LureCam }
+import ./panels/notice { Notice }
 import ./panels/side_panel { SidePanel }
 import ./panels/timetable { Timetable }
 import ./panels/top_bar { TopBar }
@@ -10,6 +12,7 @@ import ./playback
 view Page() {
   <div class="app light">
     <TopBar/>
+    <Notice/>
     <main>
       <div class="valley">
         <RiverMap/>
@@ -19,5 +22,6 @@ view Page() {
         if playback.is_playing { <LureCam/> } else { <SidePanel/> }
       </aside>
     </main>
+    <tooltips.Tooltips/>
   </div>
 }

@@ -13,3 +13,7 @@ h1 { font-size: 1.4rem; color: inherit; white-space: nowrap; }
 
 .run { min-width: 8.6rem; border: 0; background: var(--gold); color: #33260a; font-weight: 700; }
 .run:hover { background: #ffd66e; }
+
+.tools { display: flex; }
+.tools button { color: inherit; }
+.tools button:hover { background: #ffffff2c; }

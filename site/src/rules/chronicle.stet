@@ -40,6 +40,16 @@ pub fn Event.sentence(self) -> Text {
   }
 }
 
+// Such as "3 rides, 1 brood lost".
+pub fn tally(river: River, year: Int) -> Text {
+  outcomes = events(river, year).map(event => event.outcome)
+  (wasted, refused) = (outcomes.count(it => it == :wasted), outcomes.count(it => it == :refused))
+  var text = outcomes.count(it => it == :boarded).with_noun("ride", "rides")
+  if wasted > 0 { text.add(", {wasted.with_noun("brood", "broods")} lost") }
+  if refused > 0 { text.add(", {refused} fish too wary") }
+  text
+}
+
 // The rides whose larvae are in this reach's gravel, and aren't grown yet.
 pub fn growing(river: River, reach: Reach) -> List<Encounter> {
   river.book.bites.filter(

@@ -1,0 +1,64 @@
+// Every bite and refusal so far, to sort and search.
+import fields
+import extra/data_table { DataTable }
+import widgets/dialog
+import ../rules/calendar
+import ../rules/chronicle { Event }
+import ../rules/river { River }
+
+// `when` counts days from the keeper's first, so that the dates sort in order.
+data Entry { when: Int, date: Text, fish: Text, mother: Text, from: Text, outcome: Text, to: Text }
+Entry is fields.Fields
+
+fn entries(river: River) -> List<Entry> {
+  var found = List<Entry>()
+  for year in 1..river.year { found += chronicle.events(river, year).filter_map(entry) }
+  found
+}
+
+// A ride has one entry, for the day that it began.
+fn entry(event: Event) -> Entry? {
+  (outcome, to) = match event.outcome {
+    :boarded => ("Ride", event.encounter.drop()?.reach.title else "")
+    :wasted => ("Brood lost", "")
+    :refused => ("Too wary", "")
+    :dropped(_) => return none
+  }
+
+  encounter = event.encounter
+  Entry {
+    when: encounter.year * calendar.days_in_year + event.day,
+    date: "Year {encounter.year}, {calendar.date_text(event.day)}",
+    fish: encounter.fish.full_title(),
+    mother: encounter.mother.name(),
+    from: encounter.reach().title,
+    outcome,
+    to,
+  }
+}
+
+pub view Logbook(river: River, on.close) {
+  live columns = [
+    data_table.column("when", "Date", searchable: false, also_shows: ["date"]),
+    data_table.column("fish", "Fish"),
+    data_table.column("mother", "Mother"),
+    data_table.column("from", "At", filter: true),
+    data_table.column("outcome", "Outcome", filter: true),
+    data_table.column("to", "Dropped at", filter: true),
+  ]
+  live rows = entries(river)
+  live table =
+    data_table.table(@rows, row => "{row.when} {row.fish}", @columns, default_sort: "-when")
+
+  <dialog.Dialog class="logbook" aria-label="Logbook" on.close={on.close()}>
+    <header>
+      <h2>"Logbook"</h2>
+      <button on.click={on.close()}>"Close"</button>
+    </header>
+    <DataTable table={@table} label="Encounters" empty="No fish has come up to a lure yet.">
+      view cell(row, field) {
+        if field == "when" { "{row.date}" } else { "{@table.cell_text(row, field)}" }
+      }
+    </DataTable>
+  </dialog.Dialog>
+}

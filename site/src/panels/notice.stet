@@ -1,0 +1,24 @@
+// The line under the top bar: what to do next, and how last year went.
+import icons { Icon }
+import ../game
+import ../playback
+import ../rules/advice
+import ../rules/chronicle
+
+pub view Notice() {
+  live tip = advice.advise(playback.shown)
+
+  <div class="notice">
+    <p class="advice" role="status">
+      if playback.is_playing { "Year {playback.shown.year} is under way." } else { "{@tip.text}" }
+    </p>
+    if not playback.is_playing and @tip.reach is some(reach) and reach != game.reach {
+      <button class="link" on.click={game.visit(reach)}>
+        "Go to {reach.title}"<Icon name={icons.arrow_right}/>
+      </button>
+    }
+    if playback.shown.year > 1 and not playback.is_playing {
+      <p class="tally">"Last year: {chronicle.tally(game.river, game.river.year - 1)}"</p>
+    }
+  </div>
+}

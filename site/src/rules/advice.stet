@@ -1,0 +1,97 @@
+// The most useful thing to tell the keeper now.
+import ./calendar
+import ./chronicle
+import ./fish { Kind }
+import ./forecast
+import ./river { River }
+import ./travels
+import ./valley { Barrier, Reach }
+
+// `reach` is the place to go and look at, if there is one.
+pub data Advice { text: Text, reach: Reach? = none }
+
+pub fn advise(river: River) -> Advice {
+  farewell(river)
+    else new_bed(river)
+    else idle_lure(river)
+    else first_year(river)
+    else passage_to_build(river)
+    else next_headwater(river)
+}
+
+fn farewell(river: River) -> Advice? {
+  if not river.is_over() { return none }
+  Advice { text: "Your {calendar.last_year} years as keeper are over." }
+}
+
+fn new_bed(river: River) -> Advice? {
+  resting = chronicle.new_beds(river).filter(reach => river.beds.get(reach)?.month is none)
+  reach = try resting.max_by(it => it.height())
+  if valley.headwaters.has(reach) {
+    return Advice { text: "Mussels have reached {reach.title}!", reach }
+  }
+
+  Advice {
+    text: "There’s a new bed at {reach.title}! Choose its parents, and a month for the lure.",
+    reach,
+  }
+}
+
+fn idle_lure(river: River) -> Advice? {
+  for reach, bed in river.beds {
+    month = bed.month else continue
+    if forecast.takers(river, reach).any(outlook => outlook.kind.is_host()) { continue }
+    return Advice {
+      text: "No host will bite at {reach.title} in {month.title()}. Try another mother or month, or rest the bed.",
+      reach,
+    }
+  }
+
+  if river.is_won() or river.beds.any((_, bed) => bed.month is not none) { return none }
+  Advice { text: "Every bed is resting. Visit one, and pick a month in its timetable." }
+}
+
+fn first_year(river: River) -> Advice? {
+  if river.year > 1 { return none }
+  Advice {
+    text: "Mussels can’t swim, so their young hitch rides on fish. Get them to the three stars. A lure is ready: run the year, and see who bites.",
+  }
+}
+
+// This is only said of the first passage. After that, the map's gold coins say it.
+fn passage_to_build(river: River) -> Advice? {
+  if not river.passages.built.is_empty() { return none }
+  barrier = try Barrier.all.first_where(it => river.passages.can_open(it))
+  Advice {
+    text: "You have the grants for a fish passage. Pick a striped barrier on the map, such as {barrier.title}.",
+  }
+}
+
+// The headwaters that are still to be settled take turns, a year each.
+fn next_headwater(river: River) -> Advice {
+  unsettled = valley.headwaters.filter(reach => not river.beds.has(reach))
+  if unsettled.is_empty() {
+    return Advice { text: "All three headwaters have mussels. The river is yours to tend." }
+  }
+
+  goal = unsettled[river.year % unsettled.size]
+  if not chronicle.growing(river, goal).is_empty() {
+    return Advice {
+      text: "Young mussels are growing at {goal.title}. Give them one more year.",
+      reach: goal,
+    }
+  }
+
+  ferry = Kind.all.first_where(kind => travels.route(kind).has(goal)) else panic("no ferry")
+  opening = "Only the {ferry.name} goes to {goal.title}"
+  for reach in travels.route(ferry).reversed() {
+    mussels = river.beds.get(reach)?.mussels else continue
+    best = mussels.filter(one => ferry.appeal(one.lure) > 0).max_by(one => ferry.appeal(one.lure))
+      else continue
+    return Advice { text: "{opening}, and it likes {best.name()}’s lure at {reach.title}.", reach }
+  }
+
+  Advice {
+    text: "{opening}, and no lure on its route tempts it yet. Pair the mussels nearest its circle on the chart.",
+  }
+}
