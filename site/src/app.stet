@@ -1,6 +1,8 @@
+import widgets/dialog
 import widgets/tooltips
 import ./game
 import ./map/river_map { RiverMap }
+import ./panels/ending { Ending }
 import ./panels/lure_cam { LureCam }
 import ./panels/notice { Notice }
 import ./panels/side_panel { SidePanel }
@@ -22,6 +24,10 @@ view Page() {
         if playback.is_playing { <LureCam/> } else { <SidePanel/> }
       </aside>
     </main>
+    if playback.is_ending_shown {
+      <Ending river={game.river} on.close={playback.show_ending(false)}/>
+    }
+    <dialog.ConfirmDialog/>
     <tooltips.Tooltips/>
   </div>
 }

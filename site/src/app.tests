@@ -19,3 +19,37 @@ test "the advice leads to a new bed" {
   tab.click("Go to Willow Pool")
   expect tab.texts(css("aside h2")) == ["Willow Pool"] and not tab.is_visible("Go to Willow Pool")
 }
+
+test "taking back a year brings back its plans, and takes away its beds" {
+  tab = helpers.open_game(Diary {
+    seed: 1,
+    past: [[:schedule(:landing, :may)], [:schedule(:heron, :may)]],
+  })
+
+  tab.click("Go to Willow Pool")
+  tab.click("June")
+  tab.click("Take back last year")
+  expect tab.texts(css(".year")) == ["Year 2 of 30"] and tab.is_visible("Willow Pool, no bed")
+  expect tab.texts(css(".month")) == ["zz", "May", "May"]
+  tab.click("Take back last year")
+  expect tab.texts(css(".month")) == ["zz", "May", "zz"] and tab.is_disabled("Take back last year")
+}
+
+test "a new river has to be confirmed" {
+  tab = helpers.open_game(Diary { seed: 1, past: [[], []] })
+  tab.click("New river")
+  tab.press("escape")
+  expect tab.texts(css(".year")) == ["Year 3 of 30"]
+  tab.click("New river")
+  tab.click("Start again")
+  tab.reload()
+  expect tab.texts(css(".year")) == ["Year 1 of 30"]
+}
+
+test "the help states the game's numbers" {
+  tab = open_tab("/")
+  tab.click("How to play")
+  expect tab.has_text(css("dialog"), "Each ride leaves 3 young, which are grown 2 years later.")
+  tab.click("Close")
+  expect tab.count(css("dialog")) == 0
+}

@@ -1,8 +1,7 @@
 // The saved game, and the part of the river that the keeper is looking at.
+import storage
 import ./rules/chronicle
 import ./rules/diary { Diary }
-
-import storage
 import ./rules/river { Order }
 import ./rules/valley { Reach }
 
@@ -12,7 +11,9 @@ pub table Tab | title: Str {
   story       | "Story"
 }
 
-var first_seed = Random.below(1_000_000)
+const seed_count = 1_000_000
+
+var first_seed = Random.below(seed_count)
 
 live saved = storage.slot("river-diary", fresh_diary(@first_seed))
 
@@ -44,3 +45,11 @@ pub fn trace(id: Size?) { @traced = id }
 pub fn give(order: Order) { @saved.change(it => it.add(order)) }
 
 pub fn close_year() { @saved.change(it => it.close_year()) }
+
+pub fn reopen_year() { @saved.change(it => it.reopen_year()) }
+
+pub fn start_again() {
+  @saved.set(fresh_diary(Random.below(seed_count)))
+  visit(:landing)
+  @tab = :bed
+}

@@ -13,6 +13,7 @@ var before: River? = none
 pub var reel = Reel([])
 pub var is_paused = false
 pub var is_fast = false
+pub var is_ending_shown = false
 
 pub live is_playing = @before is not none
 pub live shown = @before else game.river
@@ -29,7 +30,10 @@ pub fn run_year() {
 pub fn finish() {
   @before = none
   Window.focus("run")
+  show_ending(game.river.is_over() or chronicle.winning_year(game.river) == game.river.year)
 }
+
+pub fn show_ending(is_shown: Bool) { @is_ending_shown = is_shown }
 
 pub fn toggle_pause() { @is_paused = not @is_paused }
 

@@ -68,6 +68,12 @@ pub fn founding_year(river: River, reach: Reach) -> Int? {
   river.book.bites[ride].year + ledger.years_to_grow
 }
 
+// The year in which the last of the headwaters got its bed.
+pub fn winning_year(river: River) -> Int? {
+  if not river.is_won() { return none }
+  valley.headwaters.filter_map(reach => founding_year(river, reach)).max()
+}
+
 // The rides that led to one of a bed's mussels, or to the bed itself if it has none with this id.
 pub fn story(river: River, reach: Reach, id: Size?) -> List<Encounter> {
   // The last ride ends here, and a story is only empty in one of the first three beds.

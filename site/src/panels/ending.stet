@@ -1,0 +1,76 @@
+// The end of a game: all three headwaters settled, or the keeper's years run out.
+import icons { Icon }
+import widgets/dialog
+import ../art/creatures { FishIcon }
+import ../art/riverbed { Riverbed }
+import ../game
+import ../rules/calendar
+import ../rules/chronicle
+import ../rules/river { River }
+import ../rules/valley { Reach }
+
+table rank(year: Int) -> Str {
+  0..=11  => "Pearl of the Valley"
+  12..=15 => "Master of Ferries"
+  16..=21 => "Seasoned Keeper"
+  else    => "Patient Keeper"
+}
+
+pub view Ending(river: River, on.close) {
+  rides = river.book.bites.count(bite => bite.fish.kind.is_host())
+
+  <dialog.Dialog class="ending" aria-label="The river’s story" on.close={on.close()}>
+    if chronicle.winning_year(river) is some(year) {
+      <h2>"Every headwater has mussels"</h2>
+      <p class="result">"You did it by year {year}, which makes you a " <b>{rank(year)}</b> "."</p>
+    } else {
+      settled = valley.headwaters.count(reach => river.beds.has(reach))
+      <h2>"The keeper retires"</h2>
+      <p class="result">
+        "In {calendar.last_year} years, mussels reached {settled} of the 3 headwaters."
+      </p>
+    }
+    <ul>
+      for reach in valley.headwaters { <Headwater river={river} reach={reach}/> }
+    </ul>
+    <p class="totals">
+      "The fish gave {rides.with_noun("ride", "rides")}, and the river has {river.beds.size} beds."
+    </p>
+    <footer>
+      <button on.click={on.close()}>
+        if river.is_over() { "Look around" } else { "Keep tending" }
+      </button>
+      <button
+        class="primary"
+        on.click={
+          game.start_again()
+          on.close()
+        }
+      >
+        "Start a new river"
+      </button>
+    </footer>
+  </dialog.Dialog>
+}
+
+view Headwater(river: River, reach: Reach) {
+  <li>
+    if river.beds.get(reach) is some(bed) {
+      legs = chronicle.story(river, reach, none)
+      <svg class="portrait" viewBox="-85 -42 170 132" aria-hidden="true">
+        <Riverbed lure={bed.mother.lure}/>
+      </svg>
+      <h3>{reach.title}</h3>
+      <p class="when">
+        "Year {chronicle.founding_year(river, reach) else 1}, after {legs.size.with_noun("ride", "rides")}"
+      </p>
+      <div class="legs">
+        for i, leg in legs key i { <FishIcon kind={leg.fish.kind}/> }
+      </div>
+    } else {
+      <div class="portrait unsettled"><Icon name={icons.star}/></div>
+      <h3>{reach.title}</h3>
+      <p class="when">"Still waiting"</p>
+    }
+  </li>
+}

@@ -1,0 +1,39 @@
+import test_tabs { css }
+import ../helpers { open_game, skip_year }
+import ../rules/diary { Diary }
+import ../rules/keeper
+
+with test_tabs
+
+test "the year that settles the last headwater ends the game, once" {
+  set_time_limit(120s)
+  var played = keeper.play(1, calendar.last_year)
+  years = copy played.past.size
+  played.reopen_year()
+  tab = open_game(played)
+  expect tab.count(css(".goals .settled")) < 3
+
+  skip_year(tab, years)
+  expect tab.count(css(".goals .settled")) == 3
+  expect tab.texts(css(".result"))[0].starts_with("You did it by year {years + 1}, ")
+  expect tab.texts(css(".when")).any(line => line.starts_with("Year {years + 1}, "))
+  expect tab.texts(css(".totals"))[0].ends_with("has {helpers.beds_on_map(tab).size} beds.")
+
+  tab.click("Keep tending")
+  skip_year(tab, years + 1)
+  expect tab.count(css("dialog")) == 0
+}
+
+test "after thirty years the keeper retires, and can start again" {
+  past = List.filled(29, List<river.Order>())
+  tab = open_game(Diary { seed: 1, past, pending: [:schedule(:landing, :may)] })
+  skip_year(tab, 30)
+  expect tab.texts(css(".result")) == ["In 30 years, mussels reached 0 of the 3 headwaters."]
+  expect tab.texts(css(".totals")) == ["The fish gave 3 rides, and the river has 3 beds."]
+
+  tab.click("Look around")
+  expect tab.texts(css(".year")) == ["Retired"]
+  tab.click("How it ended")
+  tab.click("Start a new river")
+  expect tab.texts(css(".year")) == ["Year 1 of 30"] and tab.count(css("dialog")) == 0
+}

@@ -1,0 +1,54 @@
+import widgets/dialog
+import ../art/lure_art { LureIcon }
+import ../rules/bed
+import ../rules/calendar
+import ../rules/ledger
+import ../rules/lure { Lure, Markings }
+import ../rules/river
+import ../rules/season
+
+pub view Help(on.close) {
+  <dialog.Dialog class="help" aria-label="How to play" on.close={on.close()}>
+    <header>
+      <h2>"How to play"</h2>
+      <button on.click={on.close()}>"Close"</button>
+    </header>
+    <div class="lures">
+      for step in 0..5 {
+        <LureIcon
+          lure={Lure {
+            shape: step * 25,
+            twitch: 90 - step * 18,
+            markings: Markings.all[(step + 3) % 4],
+          }}
+        />
+      }
+    </div>
+    <p>
+      "Some river mussels wave a flap that looks like food. When a fish bites, it gets a mouthful of larvae, which ride on its gills. "
+      "You have {calendar.last_year} years to get mussels to the three starred headwaters."
+    </p>
+    <ol>
+      <li>
+        <b>"Choose parents. "</b>
+        "A fish is tempted if the mother’s lure is inside its circle on the chart. The young fall between both parents, so you can breed toward a new kind of fish."
+      </li>
+      <li>
+        <b>"Pick a month. "</b>
+        "The timetable shows who passes a bed, and where they’ll be when the ride ends. Each mother has {season.broods_a_year} broods a year, and a carp or a sunfish wastes one."
+      </li>
+      <li>
+        <b>"Open passages. "</b>
+        "Fish wait below a barrier until you spend grants on it."
+      </li>
+      <li>
+        <b>"Run the year. "</b>
+        "Each ride leaves {river.young_a_ride} young, which are grown {ledger.years_to_grow} years later. A bed holds {bed.capacity}, and then the oldest that aren’t parents make way."
+      </li>
+    </ol>
+    <p>
+      <b>"Fish remember. "</b>
+      "One that has been fooled avoids lures like that one for a while. Change the markings, and rest the beds that you don’t need."
+    </p>
+  </dialog.Dialog>
+}
