@@ -5,3 +5,4 @@
 
 .planned .line { stroke-dasharray: 5 7; animation: travel 0.9s linear infinite; }
 @keyframes travel { to { stroke-dashoffset: -12; } }
+.unusual { opacity: 0.45; }

@@ -12,7 +12,14 @@ pub view PlannedRides(river: River) {
   <g class="planned" aria-hidden="true">
     for reach in river.beds.keys() {
       for outlook in forecast.takers(river, reach) {
-        for drop in outlook.drops { <Trail kind={outlook.kind} from={reach} to={drop}/> }
+        for drop in outlook.drops {
+          <Trail
+            kind={outlook.kind}
+            from={reach}
+            to={drop}
+            is_unusual={drop != outlook.usual_drop}
+          />
+        }
       }
     }
   </g>
@@ -29,13 +36,17 @@ pub view Rides(rides: List<Encounter>, ...g) {
   </g>
 }
 
-view Trail(kind: Kind, from: Reach, to: Reach) {
+view Trail(kind: Kind, from: Reach, to: Reach, is_unusual: Bool = false) {
   (start, end) = (course.pool(from), course.pool(to))
   (pull, push) = handles(start, end, 26.0 + 9.0 * F64(Int(kind)))
   angle = (end.y - push.y).atan2(end.x - push.x) * 180.0 / 3.14159265
   curve = "M{start.text()}C{pull.text()} {push.text()} {end.text()}"
 
-  <g class="trail kind-{kind.name}" data-trail="{kind.name} {from.name} {to.name}">
+  <g
+    class="trail kind-{kind.name}"
+    class.unusual={is_unusual}
+    data-trail="{kind.name} {from.name} {to.name}"
+  >
     <path class="casing" d={curve}/>
     <path class="line" d={curve}/>
     <path
@@ -50,7 +61,7 @@ view Trail(kind: Kind, from: Reach, to: Reach) {
 // each other. A ride that ends where it began is a loop.
 fn handles(start: Point, end: Point, bow: F64) -> (Point, Point) {
   if start == end {
-    return (start.plus(Point(-bow * 1.6, -bow * 2.0)), end.plus(Point(bow * 1.6, -bow * 2.0)))
+    return (start.plus(Point(-bow, -62.0)), end.plus(Point(bow, -62.0)))
   }
 
   aside = Point(end.y - start.y, start.x - end.x).times(bow / start.distance(end))

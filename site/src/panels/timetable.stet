@@ -24,8 +24,8 @@ pub view Timetable(reach: Reach) {
     <header>
       <h2>"Ferries from {reach.title}"</h2>
       <p class="hint">
-        if @bed is some(bed) {
-          "Pick the month for {bed.mother.name()}’s lure. Color shows how many will bite, and where the larvae drop off."
+        if @bed is not none {
+          "Pick a month for the lure. Color: how many bite, and where the larvae land. “?”: it depends on the day."
         } else {
           "These fish pass by, but there’s no bed here to lure them."
         }
@@ -83,37 +83,21 @@ view Sailing(from: Reach, outlook: Outlook) {
   if outlook.takers > 0 {
     <span class="sailing taken kind-{outlook.kind.name}" class.wasted={not outlook.kind.is_host()}>
       <b>"{outlook.takers}"</b>
-      if outlook.kind.is_host() { "{journey(from, outlook.drops)}" } else { "bite, no ride" }
+      if outlook.kind.is_host() { "{journey(from, outlook)}" } else { "bite, no ride" }
     </span>
   } else if outlook.is_tempted {
     <span class="sailing wary kind-{outlook.kind.name}">"too wary"</span>
   } else {
     <span class="sailing">
-      if outlook.kind.is_host() { "{journey(from, outlook.drops)}" } else { "nearby" }
+      if outlook.kind.is_host() { "{journey(from, outlook)}" } else { "nearby" }
     </span>
   }
 }
 
-// Such as "↑ Willow", or "↑ here–Mill" if it depends on the fish and the day.
-fn journey(from: Reach, drops: [Reach]) -> Text {
-  (some(lowest), some(highest)) = (drops.first(), drops.last()) else return ""
-  if lowest == from and highest == from { return "stays here" }
-
-  arrow = if lowest.height() >= from.height() {
-    "↑"
-  } else if highest.height() <= from.height() {
-    "↓"
-  } else {
-    "↕"
-  }
-
-  if lowest == highest {
-    "{arrow} {lowest.short_title}"
-  } else {
-    "{arrow} {stop_name(lowest, from)}–{stop_name(highest, from)}"
-  }
-}
-
-fn stop_name(stop: Reach, from: Reach) -> Text {
-  if stop == from { "here" } else { stop.short_title }
+// Such as "↑ Willow", with a question mark if that depends on the fish and the day.
+fn journey(from: Reach, outlook: Outlook) -> Text {
+  stop = outlook.usual_drop else return ""
+  doubt = if outlook.drops.size > 1 { "?" } else { "" }
+  if stop == from { return "stays here{doubt}" }
+  "{if stop.height() > from.height() { "↑" } else { "↓" }} {stop.short_title}{doubt}"
 }

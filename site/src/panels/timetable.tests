@@ -2,11 +2,6 @@ import test_tabs { BrowserTab, css }
 import ../helpers { open_game, trails }
 import ../rules/diary { Diary }
 
-expect journey(:heron, [:heron]) == "stays here"
-expect journey(:heron, [:heron, :willow, :mill]) == "↑ here–Mill"
-expect journey(:heron, [:mouth, :landing]) == "↓ Mouth–Landing"
-expect journey(:heron, [:landing, :willow]) == "↕ Landing–Willow"
-
 fn line(tab: BrowserTab, kind: Str) -> List<Text> { tab.texts(css("[data-slot^='{kind} ']")) }
 
 test "the timetable says who will bite in each month, and where they go" with test_tabs {
@@ -15,6 +10,16 @@ test "the timetable says who will bite in each month, and where they go" with te
   expect line(tab, "walleye") == ["↑ Willow", "", "", "", "", "↓ Mouth", ""]
   expect line(tab, "carp") == ["", "", "nearby", "nearby", "", "", ""]
   expect line(tab, "trout") == ["", "", "", "", "", "", ""]
+}
+
+test "a stop that depends on the day is marked, and the map shows every one" with test_tabs {
+  tab = open_game(Diary { seed: 1, pending: [:schedule(:mouth, :march)] })
+  tab.click("Reed Mouth, 4 mussels")
+
+  // The bass leave in late April, so only the last larvae of March get away from the mouth.
+  expect line(tab, "bass")[..3] == ["6 stays here?", "6 ↑ Heron?", "1 ↑ Heron"]
+  expect trails(tab, ".planned") == ["bass mouth mouth", "bass mouth landing", "bass mouth heron"]
+  expect tab.count(css(".planned .unusual")) == 2
 }
 
 test "it warns of fish that would waste a brood" with test_tabs {

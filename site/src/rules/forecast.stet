@@ -10,13 +10,15 @@ import ./travels
 import ./valley { Reach }
 
 // How one kind of fish meets a lure. `drops` has each reach where a visitor could leave larvae,
-// from the lowest up, and is empty for a kind that isn't a host.
+// from the lowest up, and is empty for a kind that isn't a host. `usual_drop` is the one that the
+// most days of the month lead to.
 pub data Outlook {
   key kind: Kind,
   visitors: Size,
   takers: Size,
   is_tempted: Bool,
   drops: List<Reach>,
+  usual_drop: Reach?,
 }
 
 // With no lure, it just says who passes and where they go.
@@ -30,12 +32,14 @@ pub fn outlook(river: River, reach: Reach, lure: Lure?, kind: Kind, month: Month
   // If any will bite, it's only their journeys that matter.
   carriers = if takers.is_empty() { visitors } else { takers }
   drops = carriers.flat_map(fish => drops_from(river, reach, fish, month))
+  stops = travels.route(kind).filter(stop => drops.has(stop))
   Outlook {
     kind,
     visitors: visitors.size,
     takers: takers.size,
     is_tempted: lure is some(it) and kind.appeal(it) > 0,
-    drops: travels.route(kind).filter(stop => drops.has(stop)),
+    drops: stops,
+    usual_drop: stops.max_by(stop => drops.count(other => other == stop)),
   }
 }
 

@@ -6,8 +6,15 @@ test "the bass pass Old Landing in spring, on their way up" {
   river = River(1)
 
   // Basil and Birdie, the last two, arrive on days 119 and 123, and Bruno has left by day 118.
-  expect outlook(river, :landing, minnow, :bass, :april)
-    == Outlook { kind: :bass, visitors: 5, takers: 5, is_tempted: true, drops: [:willow] }
+  expect outlook(river, :landing, minnow, :bass, :april) == Outlook {
+    kind: :bass,
+    visitors: 5,
+    takers: 5,
+    is_tempted: true,
+    drops: [:willow],
+    usual_drop: :willow,
+  }
+
   expect outlook(river, :landing, minnow, :bass, :may).visitors == 5
   expect outlook(river, :landing, minnow, :bass, :july).visitors == 0
   expect outlook(river, :landing, minnow, :walleye, :march).takers == 0
