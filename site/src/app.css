@@ -1,4 +1,24 @@
-main { display: grid; grid-template-columns: minmax(0, 1fr) 30rem; gap: 0.75rem; padding: 0.75rem; }
 .app { min-height: 100dvh; background: var(--paper); }
-aside { display: grid; align-content: start; gap: 0.5rem; padding: 0.75rem; }
+main { display: grid; grid-template-columns: minmax(0, 1fr); gap: 0.6rem; padding: 0.6rem; }
 .valley { display: grid; grid-template-columns: minmax(0, 1fr); align-content: start; gap: 0.6rem; }
+aside { display: grid; grid-template-columns: minmax(0, 1fr); align-content: start; gap: 0.5rem; padding: 0.75rem; }
+
+@media (width < 72rem) {
+  main { max-width: 56rem; margin-inline: auto; }
+}
+
+/* The map is as large as it can be with the timetable still in the window. */
+@media (width >= 72rem) {
+  main {
+    grid-template-columns: minmax(0, max(52rem, (100dvh - 22.2rem) * 1000 / 520)) clamp(27rem, 35vw, 38rem);
+    justify-content: center;
+  }
+
+  /* The notebook is as tall as the other column, and scrolls if it has more. */
+  aside { contain: size; overflow-y: auto; }
+}
+
+/* On a phone, the Run button floats over the foot of the page. */
+@media (width < 48rem) {
+  main { padding-bottom: 4.5rem; }
+}

@@ -24,7 +24,8 @@ view Page() {
         if playback.is_playing { <LureCam/> } else { <SidePanel/> }
       </aside>
     </main>
-    if playback.is_ending_shown {
+    // Another tab may have taken the ending back.
+    if playback.is_ending_shown and (game.river.is_won() or game.river.is_over()) {
       <Ending river={game.river} on.close={playback.show_ending(false)}/>
     }
     <dialog.ConfirmDialog/>

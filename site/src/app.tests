@@ -1,4 +1,4 @@
-import test_tabs { css, open_tab }
+import test_tabs { css, open_tab, role }
 import ./rules/diary { Diary }
 import ./helpers { beds_on_map, skip_year }
 
@@ -52,4 +52,16 @@ test "the help states the game's numbers" {
   expect tab.has_text(css("dialog"), "Each ride leaves 3 young, which are grown 2 years later.")
   tab.click("Close")
   expect tab.count(css("dialog")) == 0
+}
+
+test "the page fits a phone and a small laptop" {
+  tab = helpers.open_game(Diary { seed: 1, past: [[:schedule(:landing, :may)], []] })
+  tab.click("Go to Willow Pool")
+  for width in [360, 800, 1180] {
+    tab.resize(width, 740)
+    for page in ["Fish", "Story", "Bed"] {
+      tab.click(role(:tab, page))
+      expect not tab.overflows_horizontally(css("html"))
+    }
+  }
 }

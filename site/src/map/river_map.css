@@ -1,4 +1,8 @@
 .frame { overflow: hidden; border-radius: 0.75rem; }
+
+/* The zoom buttons go over the sea and the woods, where they hide no bed. */
+.frame :global(div:has(> button[aria-label="Zoom in"])) { inset: 0.4rem auto auto 0.4rem; }
+
 .map { display: block; width: 100%; user-select: none; }
 
 .spring { --land: #d3e2a8; --leaves: #86b562; --water: #8fcbd6; }

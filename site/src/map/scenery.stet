@@ -22,7 +22,7 @@ fn plant() -> List<Tree> {
   water = Reach.all.flat_map(course.stretch)
   signs = Reach.all.map(reach => course.sign(reach).plus(Point(0.0, 18.0)))
   var rng = random.new(11), planted = List<Tree>()
-  for _ in 0..46 {
+  for _ in 0..75 {
     clump = Point(90.0 + rng.float() * 910.0, 20.0 + rng.float() * 510.0)
     for _ in 0..9 {
       foot = clump.plus(point.polar(rng.float() * 42.0, rng.float() * 360.0))

@@ -5,7 +5,7 @@
 .parents .mother b { color: var(--mother); }
 .parents .father b { color: var(--father); }
 
-.mussels { display: grid; grid-template-columns: repeat(auto-fill, minmax(6.4rem, 1fr)); gap: 0.4rem; margin: 0; padding: 0; list-style: none; }
+.mussels { display: grid; grid-template-columns: repeat(auto-fill, minmax(6rem, 1fr)); gap: 0.4rem; margin: 0; padding: 0; list-style: none; }
 .mussels li { display: grid; overflow: hidden; margin: 0; border: 1px solid var(--rule); border-radius: 0.5rem; background: white; }
 .mussels .mother { border-color: var(--mother); }
 .mussels .father { border-color: var(--father); }

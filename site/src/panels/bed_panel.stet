@@ -9,7 +9,8 @@ import ../rules/mussel { Mussel }
 import ../rules/valley { Reach }
 import ./taste_chart { TasteChart }
 
-pub view BedPanel(reach: Reach, bed: Bed) {
+// `children` go under the parents' names.
+pub view BedPanel(reach: Reach, bed: Bed, children: view()) {
   var pointed: Int? = none
 
   <div class="pairing">
@@ -23,12 +24,11 @@ pub view BedPanel(reach: Reach, bed: Bed) {
       <p class="father">
         <b>"Father: {bed.father.name()}"</b> <span>{bed.father.lure.description()}</span>
       </p>
+      children()
     </div>
     <TasteChart bed={bed} pointed={edit @pointed}/>
   </div>
-  <p class="hint">
-    "Fish see only the mother’s lure. The young land in the dashed box, between both parents."
-  </p>
+  <p class="hint">"Fish see only the mother’s lure. The young will fall in the dashed box."</p>
   <ul class="mussels" aria-label="Mussels">
     for one in bed.mussels {
       <li

@@ -10,10 +10,9 @@ import ../rules/travels
 import ../rules/valley { Reach }
 import ../rules/wariness { Verdict }
 
-var kind = Kind.bass
-
 pub view FishPanel(reach: Reach) {
   live mother = game.river.beds.get(reach)?.mother
+  var kind = keenest(game.river.beds.get(reach)?.mother.lure)
 
   <div class="kinds" role="group" aria-label="Kind of fish">
     for choice in Kind.all {
@@ -35,6 +34,12 @@ pub view FishPanel(reach: Reach) {
   <ul class="individuals">
     for one in @kind.fish() { <Individual fish={one} lure={@mother?.lure}/> }
   </ul>
+}
+
+// The guide opens at the kind that likes this lure best.
+fn keenest(lure: Lure?) -> Kind {
+  shown = lure else return :bass
+  fish.admirers(shown).max_by(kind => kind.appeal(shown)) else :bass
 }
 
 fn habits(kind: Kind) -> Text {

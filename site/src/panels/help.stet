@@ -31,7 +31,7 @@ pub view Help(on.close) {
     <ol>
       <li>
         <b>"Choose parents. "</b>
-        "A fish is tempted if the mother’s lure is inside its circle on the chart. The young fall between both parents, so you can breed toward a new kind of fish."
+        "A fish is tempted if the mother’s lure is inside its circle on the chart. The young fall near the midpoint of both parents, so you can breed toward a new kind of fish."
       </li>
       <li>
         <b>"Pick a month. "</b>

@@ -10,16 +10,18 @@ import ../rules/valley { Reach }
 import ./bed_panel { BedPanel }
 
 pub view ReachPanel(reach: Reach) {
-  live young = chronicle.growing(game.river, reach).size * river.young_a_ride
-
   if game.river.beds.get(reach) is some(bed) {
-    <BedPanel key={reach} reach={reach} bed={bed}/>
+    <BedPanel key={reach} reach={reach} bed={bed}><Growing reach={reach}/></BedPanel>
   } else {
+    <Growing reach={reach}/>
     <Vacancy reach={reach}/>
   }
-  if @young > 0 {
-    <p class="growing">"{@young} young are in the gravel here, and will be grown next year."</p>
-  }
+}
+
+view Growing(reach: Reach) {
+  young = chronicle.growing(game.river, reach).size * river.young_a_ride
+
+  if young > 0 { <div class="growing">"{young} young next year"</div> }
 }
 
 view Vacancy(reach: Reach) {

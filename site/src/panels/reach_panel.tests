@@ -22,8 +22,7 @@ test "the young that are promised for next year are the ones that come" {
   })
 
   tab.click("Willow Pool, no bed")
-  expect tab.texts(css(".growing"))
-    == ["9 young are in the gravel here, and will be grown next year."]
+  expect tab.texts(css(".growing")) == ["9 young next year"]
   helpers.skip_year(tab, 2)
   expect tab.count(css(".mussels li")) == 9 and tab.count(css(".growing")) == 0
 }

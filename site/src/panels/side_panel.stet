@@ -21,7 +21,7 @@ pub view SidePanel() {
   <tabs.Panel id="notebook" class="page">
     match game.tab {
       :bed => <ReachPanel reach={game.reach}/>
-      :fish => <FishPanel reach={game.reach}/>
+      :fish => <FishPanel key={game.reach} reach={game.reach}/>
       :story => <StoryPanel reach={game.reach}/>
     }
   </tabs.Panel>

@@ -22,9 +22,12 @@ pub view StoryPanel(reach: Reach) {
 }
 
 view Subject(bed: Bed) {
+  // The mussel that was being traced may since have left the bed.
+  traced = bed.mussels.first_where(one => one.id == game.traced)
+
   <label class="subject">
     "Trace"
-    <select value={game.traced else -1} on.change={game.trace(Size.of(value))}>
+    <select value={traced?.id else -1} on.change={game.trace(Size.of(value))}>
       <option value="-1">"the bed’s first settlers"</option>
       for one in bed.mussels { <option value="{one.id}">{one.name()}</option> }
     </select>

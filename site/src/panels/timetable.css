@@ -1,7 +1,7 @@
 .timetable { padding: 0.5rem 0.6rem; }
 header { display: flex; flex-wrap: wrap; align-items: baseline; gap: 0 0.75rem; margin-bottom: 0.3rem; }
 
-.timetable :global(table) { width: 100%; min-width: 49rem; table-layout: fixed; font-size: 0.76rem; }
+.timetable :global(table) { width: 100%; min-width: 43rem; table-layout: fixed; font-size: 0.76rem; }
 .timetable :global(:is(th, td)) { height: auto; padding: 0; background: var(--sheet); text-align: center; }
 .timetable :global(th:first-child) { width: 9.2rem; }
 
@@ -24,3 +24,11 @@ header { display: flex; flex-wrap: wrap; align-items: baseline; gap: 0 0.75rem; 
 .wary { border: 1px dashed var(--kind); color: color-mix(in oklab, var(--kind), black 30%); }
 
 @media (pointer: coarse) { .choice { min-height: 2.6rem; } }
+
+@media (width < 48rem) {
+  .timetable :global(table) { min-width: 41rem; }
+  .slot { height: 2.1rem; }
+  .timetable :global(th:first-child) { width: 6.4rem; }
+  .kind { flex-wrap: wrap; gap: 0 0.3rem; }
+  .kind small { margin: -0.4rem 0 0 2.4rem; }
+}

@@ -25,7 +25,7 @@ pub view Timetable(reach: Reach) {
       <h2>"Ferries from {reach.title}"</h2>
       <p class="hint">
         if @bed is not none {
-          "Pick a month for the lure. Color: how many bite, and where the larvae land. “?”: it depends on the day."
+          "Pick a month. Each ticket says how many will bite and where they go, with a ? if that varies."
         } else {
           "These fish pass by, but there’s no bed here to lure them."
         }

@@ -17,3 +17,18 @@ h1 { font-size: 1.4rem; color: inherit; white-space: nowrap; }
 .tools { display: flex; }
 .tools button { color: inherit; }
 .tools button:hover { background: #ffffff2c; }
+
+@media (width < 72rem) {
+  .goals span { display: none; }
+  .goals button { padding: 0.4rem; }
+}
+
+@media (width < 48rem) {
+  .top { gap: 0.2rem 0.6rem; padding-inline: 0.6rem; }
+  h1 { flex: 1 0 60%; font-size: 1.2rem; }
+  .goals { margin: 0; }
+  .year, .grants { font-size: 0.8rem; }
+  .tools { margin-right: auto; }
+  .run { position: fixed; inset: auto 0.8rem 0.8rem auto; min-height: 3rem; border-radius: 2rem; box-shadow: 0 2px 10px #0005; }
+  .run:disabled { display: none; }
+}

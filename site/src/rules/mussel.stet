@@ -28,12 +28,20 @@ const names = """
   .list()
   .map(word => Text(word))
 
-// The names are dealt out of order, and come round again with a number, as in "Pearl 2".
+// The names are dealt out of order, and come round again with a number, as in "Pearl II".
 pub fn Mussel.name(self) -> Text {
   name = names[(@id * 23 + 34) % names.size]
   round = @id / names.size + 1
-  if round == 1 { name } else { "{name} {round}" }
+  if round == 1 { name } else { "{name} {roman(round)}" }
 }
+
+fn roman(number: Int) -> Text {
+  tens = ["", "X", "XX", "XXX", "XL", "L", "LX", "LXX", "LXXX", "XC"]
+  ones = ["", "I", "II", "III", "IV", "V", "VI", "VII", "VIII", "IX"]
+  "{"C".repeat(number / 100)}{tens[number / 10 % 10]}{ones[number % 10]}"
+}
+
+expect [2, 9, 14, 48].map(roman) == ["II", "IX", "XIV", "XLVIII"]
 
 test "no two mussels share a name" {
   var seen = Set<Text>()
