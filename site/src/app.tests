@@ -1,6 +1,7 @@
 import test_tabs { css, open_tab, role }
 import ./rules/diary { Diary }
 import ./helpers { beds_on_map, skip_year }
+import ./rules/river
 
 with test_tabs
 
@@ -64,4 +65,43 @@ test "the page fits a phone and a small laptop" {
       expect not tab.overflows_horizontally(css("html"))
     }
   }
+}
+
+test "two tabs share one river, even while one is showing a year" {
+  first = helpers.open_game(Diary { seed: 1, pending: [:schedule(:landing, :may)] })
+  second = open_tab("/")
+  first.click("Run year 1")
+  first.click("Pause")
+  expect second.texts(css(".year")) == ["Year 2 of 30"]
+  skip_year(second, 2)
+  first.click("Skip")
+  expect first.texts(css(".year")) == ["Year 3 of 30"] and beds_on_map(first).size == 4
+}
+
+test "a save that can't be read starts a new river" {
+  tab = open_tab("/")
+  tab.store(:local, "river-diary", `{"seed": 1, "past": [[{"open": "nowhere"}]]}`)
+  tab.reload()
+  expect tab.texts(css(".year")) == ["Year 1 of 30"] and beds_on_map(tab).size == 3
+}
+
+test "a save that was edited can't make a bed or a passage from nothing" {
+  forged: List<river.Order> = [:open(:falls), :schedule(:source, :may), :choose(:tarn, :mother, 4)]
+  tab = helpers.open_game(Diary { seed: 1, past: [forged, []] })
+  expect beds_on_map(tab).size == 3 and tab.is_visible("Quarry Falls, shut")
+}
+
+test "the map works from the keyboard" {
+  tab = open_tab("/")
+  tab.press_in("Heron Bend, 4 mussels", "enter")
+  expect tab.texts(css("aside h2")) == ["Heron Bend"]
+  tab.press_in("Road Culvert, shut", "space")
+  expect tab.texts(css(".waiting li")) == ["Darter", "Sunfish"]
+}
+
+test "no run of clicks breaks the page" {
+  set_time_limit(120s)
+  tab = helpers.open_game(Diary { seed: 1, past: [[:schedule(:landing, :may)], [], []] })
+  tab.set_frame_rate(4)
+  tab.run_random_steps(120)
 }

@@ -36,6 +36,8 @@ pub fn date_text(day: Day) -> Text { "{day % days_in_month + 1} {month_name(day)
 pub fn Month.title(self) -> Text { month_name(@first_day) }
 
 pub fn Month.days(self) -> List<LureDay> {
+  claim every day in result { @first_day <= day < @first_day + days_in_month }
+
   var days = List<LureDay>()
   for day in @first_day..@first_day + days_in_month { days.push(day) }
   days

@@ -43,6 +43,17 @@ pub fn Encounter.has_settled(self, reach: Reach, year: Int) -> Bool {
 
 // A fish remembers the lures that it bit, and knows nothing of any other fish's.
 pub fn memories(bites: [Encounter], fish: Fish) -> List<Memory> {
+  claim result.size == bites.count(bite => bite.fish == fish)
+  claim every bite in bites {
+    bite.fish != fish or result.has(Memory { year: bite.year, lure: bite.mother.lure })
+  }
+
+  claim every memory in result {
+    any bite in bites {
+      bite.fish == fish and bite.year == memory.year and bite.mother.lure == memory.lure
+    }
+  }
+
   bites
     .filter(bite => bite.fish == fish)
     .map(bite => Memory { year: bite.year, lure: bite.mother.lure })

@@ -62,3 +62,16 @@ test "whatever the keeper does, the beds and the looks stay sound" (
   expect Set.of(ids).size == ids.size
   expect river.beds.all((_, it) => it.mussels.size <= bed.capacity and it.mother != it.father)
 }
+
+test "each youngster takes after the parents of its own ride" (seed: Int) {
+  orders: List<Order> = [
+    :schedule(:mouth, :april), :schedule(:heron, :may), :choose(:heron, :mother, 10),
+  ]
+  river = after(6, orders, seed: seed)
+  for one in river.beds.values().flat_map(bed => bed.mussels) {
+    bite = river.book.bites[one.ride else continue]
+    (mother, father) = (bite.mother.lure, bite.father.lure)
+    expect (2 * one.lure.shape - mother.shape - father.shape).abs() <= 25
+    expect (2 * one.lure.twitch - mother.twitch - father.twitch).abs() <= 25
+  }
+}

@@ -16,11 +16,14 @@ pub data Look { encounter: Encounter, verdict: Verdict, ride: Size? }
 
 pub fn days_at(reach: Reach, fish: Fish, month: Month, open: [Barrier]) -> List<LureDay> {
   claim every day in result { travels.place(fish, day, open) == reach }
+  claim every day in result {
+    month.first_day <= day < month.first_day + calendar.days_in_month
+  }
 
   month.days().filter(day => travels.place(fish, day, open) == reach)
 }
 
-// Whether an encounter is with the lure of the bed that the fish is passing, as things stand.
+// Whether an encounter is with the lure of the bed that the fish is passing, in its month.
 pub spec fn is_at_bed(
   encounter: Encounter,
   beds: Map<Reach, Bed>,
@@ -28,7 +31,9 @@ pub spec fn is_at_bed(
   open: [Barrier],
 ) -> Bool {
   bed = beds.get(encounter.reach()) else return false
-  encounter.mother == bed.mother
+  month = bed.month else return false
+  month.first_day <= encounter.day < month.first_day + calendar.days_in_month
+    and encounter.mother == bed.mother
     and encounter.father == bed.father
     and encounter.year == year
     and encounter.open == open
