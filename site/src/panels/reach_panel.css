@@ -3,3 +3,5 @@
 .hosts li { display: grid; grid-template-columns: 8rem 1fr; align-items: center; gap: 0.8rem; margin: 0; }
 .tank { padding: 0.7rem 0.4rem; border-radius: 0.5rem; background: #dcefee; }
 h3 { display: flex; align-items: center; gap: 0.4rem; font-size: 1.05rem; }
+
+.primer { display: grid; gap: 0.35rem; margin-top: 0.3rem; padding: 0.7rem 0.8rem; border-radius: 0.6rem; background: #e7f2ee; font-size: 0.85rem; }

@@ -4,6 +4,7 @@ import ../art/lure_art { LureIcon }
 import ../game
 import ../rules/chronicle
 import ../rules/fish { Kind }
+import ../rules/ledger
 import ../rules/river
 import ../rules/travels
 import ../rules/valley { Reach }
@@ -12,10 +13,24 @@ import ./bed_panel { BedPanel }
 pub view ReachPanel(reach: Reach) {
   if game.river.beds.get(reach) is some(bed) {
     <BedPanel key={reach} reach={reach} bed={bed}><Growing reach={reach}/></BedPanel>
+    if game.river.year <= ledger.years_to_grow { <Primer/> }
   } else {
     <Growing reach={reach}/>
     <Vacancy reach={reach}/>
   }
+}
+
+// This is shown until the first young come and need the room.
+view Primer() {
+  <section class="primer">
+    <h3>"A keeper’s first lesson"</h3>
+    <p>
+      "Each circle on the chart is one kind of fish’s taste, and each dot is a mussel’s lure. So far, the bass is the only host that any of yours can fool."
+    </p>
+    <p>
+      "But the stars are where only darters, walleye and trout go. Pair the mussels nearest one of those circles, let the bass carry their larvae, and pair the best of the young."
+    </p>
+  </section>
 }
 
 view Growing(reach: Reach) {

@@ -6,6 +6,8 @@ import ../game
 import ../rules/calendar { Month }
 import ../rules/fish { Kind }
 import ../rules/forecast { Outlook }
+import ../rules/season
+import ../rules/travels
 import ../rules/valley { Reach }
 
 data Line { kind: Kind }
@@ -25,7 +27,9 @@ pub view Timetable(reach: Reach) {
       <h2>"Ferries from {reach.title}"</h2>
       <p class="hint">
         if @bed is not none {
-          "Pick a month. Each ticket says how many will bite and where they go, with a ? if that varies."
+          "Pick a month for her {season.broods_a_year} broods. A ticket says how many would bite and where they go (? if it varies)."
+        } else if not travels.is_reachable(reach, game.river.passages.open) {
+          "No fish can get here until you open the way."
         } else {
           "These fish pass by, but there’s no bed here to lure them."
         }

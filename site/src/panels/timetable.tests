@@ -47,4 +47,7 @@ test "a reach with no bed shows its ferries, but has no month to pick" with test
   tab.click("Willow Pool, no bed")
   expect tab.count(css(".choice")) == 0
   expect line(tab, "trout")[0] == "stays here"
+  expect not tab.is_visible("No fish can get here until you open the way.")
+  tab.click("Mill Pond, no bed")
+  expect tab.is_visible("No fish can get here until you open the way.")
 }

@@ -66,3 +66,7 @@ spec fn lies_beyond(reach: Reach, barrier: Barrier) -> Bool {
 pub fn barriers_met(kind: Kind) -> List<Barrier> {
   route(kind).filter_map(reach => Barrier.all.first_where(barrier => barrier.above == reach))
 }
+
+pub fn is_reachable(reach: Reach, open: [Barrier]) -> Bool {
+  Kind.all.any(kind => route(kind)[..climbable(kind, open) + 1].has(reach))
+}
