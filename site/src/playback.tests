@@ -53,3 +53,37 @@ test "pressing Run twice runs one year, and a reload lands at its end" {
   tab.reload()
   expect tab.texts(css(".year")) == ["Year 2 of 30"]
 }
+
+test "the close-up and the log follow the latest fish, and a ride's bar stops at its drop" {
+  // In May, Birdie and both carp are the only fish at Reed Mouth. They come in that order.
+  tab = open_game(Diary {
+    seed: 1,
+    pending: [:choose(:mouth, :mother, 2), :schedule(:mouth, :may)],
+  })
+
+  tab.set_frame_rate(10)
+  tab.click("Run year 1")
+  expect becomes_true(20s, () => tab.texts(css(".date"))[0].ends_with("September"))
+
+  lines = tab.texts(css(".events span"))
+  expect lines[0] == "Jasper’s larvae drop off Birdie at Heron Bend."
+  expect lines[1].ends_with(
+    "the carp bites Jasper’s lure at Reed Mouth, but is no host. The brood dies."
+  )
+  expect lines[3] == "Birdie the bass bites Jasper’s lure at Reed Mouth, and takes on passengers."
+  expect tab.texts(css(".cry")) == ["Wrong fish!"] and tab.count(css(".diner .kind-carp")) == 1
+
+  // Thirty days are a ninth of the board.
+  expect (tab.attribute(css(".ride .bar"), "style") else "").contains("width: 11.1")
+}
+
+test "the fish on the map swim through an open passage" {
+  tab = open_game(Diary { seed: 1, past: [[]], pending: [:open(:weir)] })
+  tab.set_frame_rate(10)
+  tab.click("Run year 2")
+  expect becomes_true(20s, () => tab.texts(css(".date"))[0].ends_with("July"))
+
+  // The Forks is at 652 across, and the weir at about 480.
+  spot = tab.attribute(css(".swimmer[data-fish=bonnie]"), "transform") else ""
+  expect 620 < (spot[10..13].to_int() else 0) < 690
+}

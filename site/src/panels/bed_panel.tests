@@ -34,3 +34,10 @@ test "making the father the mother swaps the two" {
   tab.click("Clay as mother")
   expect tab.texts(css(".parents b")) == ["Mother: Clay", "Father: Pearl"]
 }
+
+test "the trout's circle is high on the right, where frantic sculpins are" {
+  tab = open_game(Diary { seed: 1 })
+  circle = css(".taste.kind-trout circle")
+  expect ["cx", "cy", "r"].map(name => tab.attribute(circle, name) else "") == ["72", "14", "20"]
+  expect tab.texts(css(".taste.dead-end text")) == ["Carp", "Sunfish"]
+}

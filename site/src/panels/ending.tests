@@ -15,7 +15,8 @@ test "the year that settles the last headwater ends the game, once" {
 
   skip_year(tab, years)
   expect tab.count(css(".goals .settled")) == 3
-  expect tab.texts(css(".result"))[0].starts_with("You did it by year {years + 1}, ")
+  expect tab.texts(css(".result"))
+    == ["You did it by year {years + 1}, which makes you a {rank(years + 1)}."]
   expect tab.texts(css(".when")).any(line => line.starts_with("Year {years + 1}, "))
   expect tab.texts(css(".totals"))[0].ends_with("has {helpers.beds_on_map(tab).size} beds.")
 
@@ -26,10 +27,17 @@ test "the year that settles the last headwater ends the game, once" {
 
 test "after thirty years the keeper retires, and can start again" {
   past = List.filled(29, List<river.Order>())
-  tab = open_game(Diary { seed: 1, past, pending: [:schedule(:landing, :may)] })
+  tab = open_game(Diary {
+    seed: 1,
+    past,
+    pending: [:choose(:mouth, :mother, 2), :schedule(:mouth, :may)],
+  })
+
   skip_year(tab, 30)
   expect tab.texts(css(".result")) == ["In 30 years, mussels reached 0 of the 3 headwaters."]
-  expect tab.texts(css(".totals")) == ["The fish gave 3 rides, and the river has 3 beds."]
+
+  // One bass and two carp bit, and only the bass gave a ride.
+  expect tab.texts(css(".totals")) == ["The fish gave 1 ride, and the river has 3 beds."]
 
   tab.click("Look around")
   expect tab.texts(css(".year")) == ["Retired"]
