@@ -8,11 +8,28 @@ pub data Mussel { key id: Size, lure: Lure, ride: Size? = none }
 pub const founder_count = 12
 
 // None of the founders' lures tempts any host but the bass.
-pub table founders(reach: Reach) -> List<Mussel> {
-  :mouth   => [founder(0, 60, 42, :plain), founder(1, 66, 36, :barred), founder(2, 55, 33, :spotted), founder(3, 63, 52, :striped)]
-  :landing => [founder(4, 50, 52, :striped), founder(5, 58, 60, :spotted), founder(6, 43, 44, :plain), founder(7, 55, 65, :barred)]
-  :heron   => [founder(8, 38, 52, :spotted), founder(9, 33, 58, :plain), founder(10, 45, 66, :striped), founder(11, 35, 42, :barred)]
-  else     => []
+pub fn founders(reach: Reach) -> List<Mussel> {
+  match reach {
+    :mouth => [
+      founder(0, 60, 42, :plain),
+      founder(1, 66, 36, :barred),
+      founder(2, 55, 33, :spotted),
+      founder(3, 63, 52, :striped),
+    ]
+    :landing => [
+      founder(4, 50, 52, :striped),
+      founder(5, 58, 60, :spotted),
+      founder(6, 43, 44, :plain),
+      founder(7, 55, 65, :barred),
+    ]
+    :heron => [
+      founder(8, 38, 52, :spotted),
+      founder(9, 33, 58, :plain),
+      founder(10, 45, 66, :striped),
+      founder(11, 35, 42, :barred),
+    ]
+    else => []
+  }
 }
 
 fn founder(id: Size, shape: lure.Trait, twitch: lure.Trait, markings: lure.Markings) -> Mussel {

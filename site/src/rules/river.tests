@@ -53,10 +53,11 @@ test "whatever the keeper does, the beds and the looks stay sound" (
     for look in river.looks.filter(look => look.encounter.year == year) {
       month = beds.get(look.encounter.reach())?.month else panic("a resting bed was visited")
       expect month.days().has(look.encounter.day)
-      expect look.ride.map(ride => river.book.bites[ride])
-        == if look.verdict == :bites { some(look.encounter) } else { none }
     }
   }
+
+  taken = river.looks.filter(look => look.verdict == :bites)
+  expect taken.map(look => look.encounter) == river.book.bites
 
   ids = river.beds.values().flat_map(bed => bed.mussels.map(one => one.id))
   expect Set.of(ids).size == ids.size

@@ -11,8 +11,7 @@ import ./wariness { Verdict }
 // Each bite takes a brood, and a mother draws in her lure when she has none left.
 pub const broods_a_year = 3
 
-// `ride` is the position in the ledger of the bite, if the fish bit.
-pub data Look { encounter: Encounter, verdict: Verdict, ride: Size? }
+pub data Look { encounter: Encounter, verdict: Verdict }
 
 pub fn days_at(reach: Reach, fish: Fish, month: Month, open: [Barrier]) -> List<LureDay> {
   claim every day in result { travels.place(fish, day, open) == reach }
@@ -74,9 +73,7 @@ pub fn play(edit book: Ledger, meetings: [Encounter]) -> List<Look> {
     spent =
       looks.count(look => look.verdict == :bites and look.encounter.mother == encounter.mother)
     if spent >= broods_a_year { continue }
-    position = book.bites.size
-    verdict = book.offer(encounter)
-    looks.push(Look { encounter, verdict, ride: if verdict == :bites { position } else { none } })
+    looks.push(Look { encounter, verdict: book.offer(encounter) })
   }
 
   looks
