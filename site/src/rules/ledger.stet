@@ -76,11 +76,45 @@ pub spec fn has_true_parents(encounter: Encounter, bites: [Encounter]) -> Bool {
     and belongs(encounter.father, encounter.reach(), encounter.year, bites)
 }
 
+pub spec fn is_earlier(first: Encounter, second: Encounter) -> Bool {
+  first.year < second.year or (first.year == second.year and first.day < second.day)
+}
+
+// Time only runs forward. Two fish may come on the same day, but one fish can't come twice.
+pub spec fn can_follow(first: Encounter, second: Encounter) -> Bool {
+  is_earlier(first, second)
+    or (first.year == second.year and first.day == second.day and first.fish != second.fish)
+}
+
+pub spec fn is_in_date_order(encounters: [Encounter]) -> Bool {
+  every later in 0..encounters.size {
+    every earlier in 0..later { can_follow(encounters[earlier], encounters[later]) }
+  }
+}
+
+// How much a bite puts a fish off a lure. It has to be that fish's own, and on an earlier date.
+spec fn deterrence(bite: Encounter, encounter: Encounter) -> Int {
+  if bite.fish != encounter.fish or not is_earlier(bite, encounter) { return 0 }
+  Memory { year: bite.year, lure: bite.mother.lure }.sting(encounter.mother.lure, encounter.year)
+}
+
+// The rule for biting, by the calendar. It gives the same answer however `bites` is ordered, and
+// whatever is bitten later.
+pub spec fn is_willing(encounter: Encounter, bites: [Encounter]) -> Bool {
+  encounter.fish.kind.appeal(encounter.mother.lure) > bites.sum(bite => deterrence(bite, encounter))
+}
+
 pub type Ledger { pub readonly bites: List<Encounter> }
+  // What comes before a bite in the list came before it in time.
+  claim is_in_date_order(@bites)
   // Each fish chose to bite, given just what it had bitten before.
   claim every at, bite in @bites {
     verdict(@bites[..at], bite.fish, bite.mother.lure, bite.year) == :bites
   }
+  // The same goes by the calendar: just its bites of earlier dates had a say.
+  claim every bite in @bites { is_willing(bite, @bites) }
+  // No fish ever fell for the same lure twice in a year.
+  claim @bites.all_distinct(bite => (bite.fish, bite.year, bite.mother.lure))
   // The parents of each brood were where the fish was, and got there by an earlier ride or were
   // founders. So every ride leads back to the founders.
   claim every at, bite in @bites { has_true_parents(bite, @bites[..at]) }
@@ -90,7 +124,9 @@ pub fn Ledger.new() -> Ledger { Ledger { bites: [] } }
 // Shows a lure to a fish, and records the bite if there is one.
 pub fn Ledger.offer(edit self, encounter: Encounter) -> Verdict {
   proved require has_true_parents(encounter, @bites)
+  proved require every bite in @bites { can_follow(bite, encounter) }
   claim result == verdict(old @bites, encounter.fish, encounter.mother.lure, encounter.year)
+  claim (result == :bites) == is_willing(encounter, old @bites)
   claim @bites == if result == :bites { old @bites + [encounter] } else { old @bites }
 
   answer = verdict(@bites, encounter.fish, encounter.mother.lure, encounter.year)

@@ -43,6 +43,8 @@ pub type River {
 }
   // Every bed, and every mussel in it, traces to an actual ride or to the founders.
   claim every reach, bed in @beds { is_traced(bed, reach, @year, @book.bites) }
+  // Every bite on record is from a year that's over.
+  claim every bite in @book.bites { bite.year < @year }
   // No ride is lost: wherever larvae have had time to grow, there's a bed.
   claim every bite in @book.bites {
     every reach: Reach { @beds.has(reach) or not bite.has_settled(reach, @year) }

@@ -46,11 +46,26 @@ pub fn encounters(
   edit rng: Rng,
 ) -> List<Encounter> {
   claim every encounter in result { is_at_bed(encounter, beds, year, open) }
+  claim ledger.is_in_date_order(result)
+  claim result.all_distinct(encounter => (encounter.fish, encounter.reach()))
 
   var found = List<Encounter>()
   for reach, bed in beds {
+    invariant every encounter in found { is_at_bed(encounter, beds, year, open) }
+    invariant every encounter in found { not _rest.has(encounter.reach()) }
+    invariant found.all_distinct(encounter => (encounter.fish, encounter.reach()))
+
     month = bed.month else continue
-    for fish in Fish.all {
+    spec to_visit = _rest
+    for at, fish in Fish.all {
+      invariant every encounter in found { is_at_bed(encounter, beds, year, open) }
+      invariant every encounter in found {
+        encounter.reach() == reach or not to_visit.has(encounter.reach())
+      }
+
+      invariant every encounter in found { encounter.reach() != reach or Int(encounter.fish) < at }
+      invariant found.all_distinct(encounter => (encounter.fish, encounter.reach()))
+
       days = days_at(reach, fish, month, open)
       if days.is_empty() { continue }
       day = days[rng.below(days.size)]
@@ -65,6 +80,11 @@ pub fn encounters(
 // Offers each lure in turn, for as long as its mother has a brood to give.
 pub fn play(edit book: Ledger, meetings: [Encounter]) -> List<Look> {
   proved require every encounter in meetings { ledger.has_true_parents(encounter, book.bites) }
+  proved require ledger.is_in_date_order(meetings)
+  proved require every bite in book.bites {
+    every encounter in meetings { bite.year < encounter.year }
+  }
+
   claim (old book.bites).is_prefix_of(book.bites)
   claim every at in (old book.bites.size)..book.bites.size { meetings.has(book.bites[at]) }
 
