@@ -32,3 +32,18 @@ test "a passage is paid for once, and changes where the ferries go" {
   tab.click("Open the passage")
   expect tab.texts(may) == ["6 ↑ Mill"] and tab.texts(css(".grants")) == ["1 grant"]
 }
+
+test "the grants that it promises arrive: one for the year, and one for each new bed" {
+  tab = open_game(Diary {
+    seed: 1,
+    past: [[], [:open(:weir), :schedule(:landing, :april), :schedule(:heron, :may)]],
+  })
+
+  expect tab.texts(css(".grants")) == ["1 grant"]
+  helpers.skip_year(tab, 3)
+  expect helpers.beds_on_map(tab).size == 5 and tab.texts(css(".grants")) == ["4 grants"]
+  tab.click("Iron Sluice, shut")
+  expect tab.texts(css(".price")) == [
+    "A bypass channel costs 5 grants, and you have 4. You get one each year, and another for each new bed.",
+  ]
+}

@@ -6,8 +6,9 @@ const first_grants = 2
 pub type Passages {
   pub readonly built: List<Barrier> = [],
   pub readonly open: List<Barrier> = [],
-  earned: Int = first_grants,
+  pub readonly earned: Int = first_grants,
 }
+  claim @built.all_distinct(barrier => barrier)
   claim every barrier in @open { @built.has(barrier) }
   claim @built.sum(barrier => barrier.cost) <= @earned
 
@@ -15,6 +16,7 @@ pub fn Passages.new() -> Passages { Passages {} }
 
 pub fn Passages.grants(self) -> Int {
   claim result >= 0
+  claim result + @built.sum(barrier => barrier.cost) == @earned
 
   @earned - @built.sum(barrier => barrier.cost)
 }
@@ -29,6 +31,14 @@ pub fn Passages.can_open(self, barrier: Barrier) -> Bool {
 pub fn Passages.let_through(edit self, barrier: Barrier) {
   claim @open.has(barrier) == old @can_open(barrier)
   claim if (old @built).has(barrier) { @grants() == old @grants() }
+  claim if not (old @built).has(barrier) {
+    @open.has(barrier) == (old @grants() >= barrier.cost)
+      and @grants() == old @grants() - if @open.has(barrier) { barrier.cost } else { 0 }
+  }
+
+  claim every other: Barrier {
+    other == barrier or @open.has(other) == (old @open).has(other)
+  }
 
   if not @can_open(barrier) { return }
   if not @built.has(barrier) { @built.push(barrier) }
@@ -37,6 +47,11 @@ pub fn Passages.let_through(edit self, barrier: Barrier) {
 
 pub fn Passages.shut(edit self, barrier: Barrier) {
   claim not @open.has(barrier)
+  claim every other: Barrier {
+    other == barrier or @open.has(other) == (old @open).has(other)
+  }
+
+  claim @built == old @built and @grants() == old @grants()
 
   @open.retain(other => other != barrier)
 }

@@ -45,6 +45,9 @@ pub type River {
   claim every reach, bed in @beds { is_traced(bed, reach, @year, @book.bites) }
   // Every bite on record is from a year that's over.
   claim every bite in @book.bites { bite.year < @year }
+  // The keeper began with two grants, and has had one for each year and each bed but the first
+  // three.
+  claim @passages.earned == 2 + (@year - 1) + (@beds.size - 3)
   // No ride is lost: wherever larvae have had time to grow, there's a bed.
   claim every bite in @book.bites {
     every reach: Reach { @beds.has(reach) or not bite.has_settled(reach, @year) }
@@ -79,6 +82,12 @@ pub fn River.run_year(edit self) {
   claim every at in (old @book.bites.size)..@book.bites.size {
     season.is_at_bed(@book.bites[at], old @beds, old @year, old @passages.open)
   }
+
+  // One year passes, until the last. No bed is lost, and each new one brings a grant.
+  claim @year == min(old @year + 1, calendar.last_year + 1)
+  claim every reach, _ in old @beds { @beds.has(reach) }
+  claim @passages.grants()
+    == old @passages.grants() + (@year - old @year) + (@beds.size - old @beds.size)
 
   if @is_over() { return }
   var rng = random.stream(@seed, @year)

@@ -22,6 +22,21 @@ test "a bed appears two years after its ride, and earns a grant" (seed: Int) {
   expect river.passages.grants() == 2 + 2 + 1
 }
 
+test "two beds that appear in one year earn a grant each" (seed: Int) {
+  var river = after(1, [], seed: seed)
+  river.obey(:open(:weir))
+  river.obey(:schedule(:landing, :april))
+  river.obey(:schedule(:heron, :may))
+  river.run_year()
+  expect river.beds.size == 3 and river.passages.grants() == 1
+  river.run_year()
+  expect river.beds.keys()[3..] == [:willow, :mill] and river.passages.grants() == 1 + 1 + 2
+
+  // More young join those beds, and earn nothing more.
+  river.run_year()
+  expect river.beds.size == 5 and river.passages.grants() == 4 + 1
+}
+
 test "a mother gives three broods a year, though more fish would bite" {
   river = after(1, [:schedule(:mouth, :march)])
   expect river.book.bites.size == 3
