@@ -37,6 +37,7 @@ pub fn Month.title(self) -> Text { month_name(@first_day) }
 
 pub fn Month.days(self) -> List<LureDay> {
   claim every day in result { @first_day <= day < @first_day + days_in_month }
+  claim every day in @first_day..@first_day + days_in_month { result.has(day) }
 
   var days = List<LureDay>()
   for day in @first_day..@first_day + days_in_month { days.push(day) }

@@ -127,6 +127,7 @@ pub fn Ledger.offer(edit self, encounter: Encounter) -> Verdict {
   proved require every bite in @bites { can_follow(bite, encounter) }
   claim result == verdict(old @bites, encounter.fish, encounter.mother.lure, encounter.year)
   claim (result == :bites) == is_willing(encounter, old @bites)
+  claim (result == :not_tempted) == (encounter.fish.kind.appeal(encounter.mother.lure) == 0)
   claim @bites == if result == :bites { old @bites + [encounter] } else { old @bites }
 
   answer = verdict(@bites, encounter.fish, encounter.mother.lure, encounter.year)

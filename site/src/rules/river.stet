@@ -3,6 +3,7 @@ import json { Json }
 import random { Rng }
 import ./bed { Bed, Role }
 import ./calendar { Month, Year }
+import ./fish { Fish }
 import ./ledger { Encounter, Ledger }
 import ./lure
 import ./mussel { Mussel }
@@ -45,6 +46,16 @@ pub type River {
   claim every reach, bed in @beds { is_traced(bed, reach, @year, @book.bites) }
   // Every bite on record is from a year that's over.
   claim every bite in @book.bites { bite.year < @year }
+  // The looks are what the page tells of a year. They have just the ledger's bites, and each was
+  // fair.
+  claim @book.bites == season.bites_among(@looks)
+  claim every look in @looks {
+    look.encounter.year < @year and season.is_fair(look, @book.bites)
+  }
+  // No mother ever gave more than three broods in a year.
+  claim every bite in @book.bites {
+    season.broods_given(bite, calendar.days_in_year, @book.bites) <= 3
+  }
   // The keeper began with two grants, and has had one for each year and each bed but the first
   // three.
   claim @passages.earned == 2 + (@year - 1) + (@beds.size - 3)
@@ -75,6 +86,22 @@ pub fn River.obey(edit self, order: Order) {
   }
 }
 
+// The fish that will come to each lure this year, on the days that the seed picks. The page never
+// asks for this. It's what `run_year` is held to.
+pub fn River.meetings(self) -> List<Encounter> {
+  claim every encounter in result { season.is_at_bed(encounter, @beds, @year, @passages.open) }
+  claim every reach: Reach {
+    every fish: Fish {
+      if season.passes_lure(fish, reach, @beds, @passages.open) {
+        season.has_visit(result, fish, reach)
+      }
+    }
+  }
+
+  var rng = random.stream(@seed, @year)
+  season.encounters(@beds, @year, @passages.open, edit rng)
+}
+
 pub fn River.run_year(edit self) {
   // History is only added to, and each new bite is at a bed's chosen lure, with this year's
   // passages.
@@ -82,6 +109,23 @@ pub fn River.run_year(edit self) {
   claim every at in (old @book.bites.size)..@book.bites.size {
     season.is_at_bed(@book.bites[at], old @beds, old @year, old @passages.open)
   }
+
+  // No fish is passed over: each that comes to a lure bites, unless it's unwilling or the broods
+  // are gone.
+  claim if not old @is_over() {
+    every encounter in old @meetings() { season.had_its_turn(encounter, @looks, @book.bites) }
+  }
+
+  claim if not old @is_over() {
+    every encounter in old @meetings() {
+      @book.bites.has(encounter)
+        or not ledger.is_willing(encounter, @book.bites)
+        or season.broods_given(encounter, encounter.day, @book.bites) == 3
+    }
+  }
+
+  claim (old @looks).is_prefix_of(@looks)
+  claim every look in @looks[(old @looks.size)..] { (old @meetings()).has(look.encounter) }
 
   // One year passes, until the last. No bed is lost, and each new one brings a grant.
   claim @year == min(old @year + 1, calendar.last_year + 1)
@@ -93,6 +137,10 @@ pub fn River.run_year(edit self) {
   var rng = random.stream(@seed, @year)
   meetings = season.encounters(@beds, @year, @passages.open, edit rng)
   @looks.append(season.play(edit @book, meetings))
+  spec new_bites = @book.bites[(old @book.bites.size)..]
+  prove every look in old @looks { season.is_fair(look, @book.bites) } by {
+    season.stays_fair(look, old @book.bites, new_bites)
+  }
 
   bed_count = @beds.size
   @year += 1

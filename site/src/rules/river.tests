@@ -42,6 +42,18 @@ test "a mother gives three broods a year, though more fish would bite" {
   expect river.book.bites.size == 3
 }
 
+test "a fish that turns away leaves the brood for the next" (seed: Int) {
+  // Jasper tempts six bass and two carp in March, and none of them two years running.
+  river = after(2, [:choose(:mouth, :mother, 2), :schedule(:mouth, :march)], seed: seed)
+  expect river.book.bites.map(bite => bite.year) == [1, 1, 1, 2, 2, 2]
+  expect Set.of(river.book.bites.map(bite => bite.fish)).size == 6
+}
+
+test "each mother has her own three broods" (seed: Int) {
+  river = after(1, [:schedule(:mouth, :march), :schedule(:landing, :may)], seed: seed)
+  expect river.book.bites.map(bite => bite.mother.id) == [0, 0, 0, 4, 4, 4]
+}
+
 test "larvae on a carp come to nothing" {
   // In May the bass have left Reed Mouth, and this lure tempts both carp.
   river = after(3, [:choose(:mouth, :mother, 2), :schedule(:mouth, :may)])
