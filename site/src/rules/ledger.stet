@@ -1,7 +1,7 @@
 // The ledger records every bite there has ever been. The fishes' memories are read from it, and
 // so is the history of every mussel that wasn't a founder.
 import ./calendar { Day, LureDay, Year }
-import ./fish { Fish }
+import ./fish { Fish, Kind }
 import ./lure { Lure }
 import ./mussel { Mussel }
 import ./travels
@@ -25,6 +25,17 @@ pub data Drop { day: Day, reach: Reach }
 
 pub fn Encounter.reach(self) -> Reach { travels.place(@fish, @day, @open) }
 
+// This is read off README.md, so that it doesn't share a mistake with the table of kinds.
+spec fn stated_days(kind: Kind) -> Int? {
+  match kind {
+    :bass => 30
+    :darter => 25
+    :walleye => 27
+    :trout => 45
+    :carp | :sunfish => none
+  }
+}
+
 // Where and when the larvae leave a fish that bit. It's none if they die on it.
 pub fn Encounter.drop(self) -> Drop? {
   claim (result is none) == (@fish.kind is :carp | :sunfish)
@@ -32,12 +43,16 @@ pub fn Encounter.drop(self) -> Drop? {
     @fish.kind.ride_days == drop.day - @day and drop.reach == travels.place(@fish, drop.day, @open)
   }
 
+  claim if result is some(drop) { drop.day - @day == stated_days(@fish.kind) }
+
   day = @day + try @fish.kind.ride_days
   Drop { day, reach: travels.place(@fish, day, @open) }
 }
 
 // Whether this bite's larvae are grown mussels, living in `reach`, by `year`.
 pub fn Encounter.has_settled(self, reach: Reach, year: Int) -> Bool {
+  claim result == (@drop()?.reach == reach and year - @year >= 2)
+
   @drop()?.reach == reach and @year + years_to_grow <= year
 }
 
@@ -63,11 +78,14 @@ pub fn verdict(bites: [Encounter], fish: Fish, lure: Lure, year: Year) -> Verdic
   wariness.decide(fish.kind, memories(bites, fish), lure, year)
 }
 
-// A mussel is either a founder in its own reach, or it grew up where one of these bites left it.
+// A mussel is either a founder in its own reach, or it grew up where one of these bites left it,
+// and takes after that bite's parents.
 pub spec fn belongs(one: Mussel, reach: Reach, year: Int, bites: [Encounter]) -> Bool {
   match one.ride {
     none => mussel.founders(reach).has(one)
-    some(ride) => ride < bites.size and bites[ride].has_settled(reach, year)
+    some(ride) => ride < bites.size
+      and bites[ride].has_settled(reach, year)
+      and lure.takes_after(one.lure, bites[ride].mother.lure, bites[ride].father.lure)
   }
 }
 

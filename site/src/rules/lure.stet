@@ -25,9 +25,14 @@ pub fn inherited_range(mother: Trait, father: Trait) -> (Trait, Trait) {
   (max(average - spread, 0), min(average + spread, 100))
 }
 
+// The 12 is written out, so that a slip in `spread` can't change the rule along with the code.
+pub spec fn takes_after(young: Lure, mother: Lure, father: Lure) -> Bool {
+  (young.shape - (mother.shape + father.shape) / 2).abs() <= 12
+    and (young.twitch - (mother.twitch + father.twitch) / 2).abs() <= 12
+}
+
 pub fn breed(mother: Lure, father: Lure, edit rng: Rng) -> Lure {
-  claim (result.shape - (mother.shape + father.shape) / 2).abs() <= spread
-  claim (result.twitch - (mother.twitch + father.twitch) / 2).abs() <= spread
+  claim takes_after(result, mother, father)
 
   Lure {
     shape: inherit(mother.shape, father.shape, edit rng),

@@ -183,6 +183,9 @@ fn settle(
 fn grow(bite: Encounter, ride: Size, first_id: Size, edit rng: Rng) -> List<Mussel> {
   claim result.size == young_a_ride
   claim every one in result { one.ride == ride }
+  claim every one in result {
+    lure.takes_after(one.lure, bite.mother.lure, bite.father.lure)
+  }
 
   var young = List<Mussel>()
   for number in 0..young_a_ride {
