@@ -24,6 +24,11 @@ pub fn Bed.new(take mussels: List<Mussel>) -> Bed {
   Bed { first_ride: mussels[0].ride, mother: mussels[0], father: mussels[1], mussels }
 }
 
+// The keeper's choices are the same in both.
+pub spec fn Bed.has_plan_of(self, other: Bed) -> Bool {
+  @mother == other.mother and @father == other.father and @month == other.month
+}
+
 pub fn Bed.role_of(self, one: Mussel) -> Role? {
   if one == @mother { :mother } else if one == @father { :father } else { none }
 }
@@ -49,7 +54,7 @@ pub fn Bed.schedule(edit self, month: Month?) { @month = month }
 pub fn Bed.welcome(edit self, newcomer: Mussel) {
   claim @mussels.has(newcomer)
   claim every one in @mussels { one == newcomer or (old @mussels).has(one) }
-  claim @mother == old @mother and @father == old @father and @first_ride == old @first_ride
+  claim @has_plan_of(old self) and @first_ride == old @first_ride
 
   if @mussels.size >= capacity {
     if @mussels.find_where(one => one != @mother and one != @father) is some(oldest) {

@@ -23,6 +23,13 @@ pub type Order =
 
 pub Order is Json
 
+spec fn Order.reach(self) -> Reach? {
+  match self {
+    :choose(reach, _, _) | :schedule(reach, _) => reach
+    :open(_) | :shut(_) => none
+  }
+}
+
 // Every mussel in a bed belongs there, and a bed that no ride started is one of the first three.
 spec fn is_traced(bed: Bed, reach: Reach, year: Int, bites: [Encounter]) -> Bool {
   has_origin = match bed.first_ride {
@@ -31,6 +38,15 @@ spec fn is_traced(bed: Bed, reach: Reach, year: Int, bites: [Encounter]) -> Bool
   }
 
   has_origin and every one in bed.mussels { ledger.belongs(one, reach, year, bites) }
+}
+
+spec fn keeps_plans(beds: Map<Reach, Bed>, before: Map<Reach, Bed>) -> Bool {
+  every reach, bed in beds {
+    match before.get(reach) {
+      some(earlier) => bed.has_plan_of(earlier) and bed.first_ride == earlier.first_ride
+      none => bed.month is none
+    }
+  }
 }
 
 pub type River {
@@ -78,6 +94,26 @@ pub fn River.is_won(self) -> Bool { valley.headwaters.all(reach => @beds.has(rea
 
 // An order for a reach with no bed, or for a passage that can't be paid for, changes nothing.
 pub fn River.obey(edit self, order: Order) {
+  // No order changes the past, or which mussels live where.
+  claim @year == old @year and @book == old @book and @looks == old @looks
+  claim every reach: Reach { @beds.get(reach)?.mussels == (old @beds).get(reach)?.mussels }
+
+  // An order is carried out at the bed or the barrier that it names.
+  claim match order {
+    :choose(reach, role, id) => if @beds.get(reach) is some(bed)
+        and bed.mussels.any(one => one.id == id) {
+      (if role == :mother { bed.mother } else { bed.father }).id == id
+    }
+    :schedule(reach, month) => if @beds.get(reach) is some(bed) { bed.month == month }
+    :open(barrier) => @passages.open.has(barrier) == (old @passages).can_open(barrier)
+    :shut(barrier) => not @passages.open.has(barrier)
+  }
+
+  // Every other bed is left as it was.
+  claim every reach: Reach {
+    order.reach() == reach or @beds.get(reach) == (old @beds).get(reach)
+  }
+
   match order {
     :choose(reach, role, id) => if edit @beds.get(reach) is some(bed) { bed.choose(role, id) }
     :schedule(reach, month) => if edit @beds.get(reach) is some(bed) { bed.schedule(month) }
@@ -133,6 +169,10 @@ pub fn River.run_year(edit self) {
   claim @passages.grants()
     == old @passages.grants() + (@year - old @year) + (@beds.size - old @beds.size)
 
+  // The keeper's plans carry over, a bed keeps the ride that started it, and a new bed rests.
+  claim @passages.open == old @passages.open
+  claim keeps_plans(@beds, old @beds)
+
   if @is_over() { return }
   var rng = random.stream(@seed, @year)
   meetings = season.encounters(@beds, @year, @passages.open, edit rng)
@@ -161,6 +201,7 @@ fn settle(
   proved require every reach, bed in beds { is_traced(bed, reach, year, bites) }
   claim every reach, bed in beds { is_traced(bed, reach, year, bites) }
   claim every reach, _ in old beds { beds.has(reach) }
+  claim keeps_plans(beds, old beds)
   claim every bite in bites {
     if bite.year + ledger.years_to_grow == year and bite.drop() is some(drop) {
       beds.has(drop.reach)
