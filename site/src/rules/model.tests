@@ -1,0 +1,155 @@
+// A slow, plain year to compare with the real one. It has its own arithmetic and numbers, since
+// the claims share those with the code. It takes from the code only the tables of tastes and
+// travels, and what's left to chance: the day of each look, and the young's lures.
+import random { Rng }
+import ./bed { Role }
+import ./calendar { Month }
+import ./fish { Fish }
+import ./keeper
+import ./ledger { Encounter }
+import ./lure { Lure }
+import ./river { River }
+import ./season { Look }
+import ./travels
+import ./valley { Barrier, Reach }
+import ./wariness { Verdict }
+
+// From 100 at the center of a circle on the chart, down to 0 at its edge.
+fn nearness(lure: Lure, shape: Int, twitch: Int, radius: Int) -> Int {
+  distance_squared = (lure.shape - shape).pow(2) + (lure.twitch - twitch).pow(2)
+  max(100 - 100 * distance_squared / radius.pow(2), 0)
+}
+
+fn plain_verdict(meeting: Encounter, bites: [Encounter]) -> Verdict {
+  (kind, lure) = (meeting.fish.kind, meeting.mother.lure)
+  appeal = nearness(lure, kind.shape, kind.twitch, kind.leeway)
+  var wariness = 0
+  for bite in bites.filter(bite => bite.fish == meeting.fish) {
+    bitten = bite.mother.lure
+    freshness = [100, 60, 30].get(meeting.year - bite.year) else continue
+    sting = nearness(lure, bitten.shape, bitten.twitch, 30) * freshness / 100
+    wariness += if bitten.markings == lure.markings { sting } else { sting / 4 }
+  }
+
+  if appeal == 0 { :not_tempted } else if appeal > wariness { :bites } else { :too_wary }
+}
+
+// It walks the calendar, and so needs no sort. On one day, the older bed goes first, and at one
+// bed, the fish that's first in the field guide.
+fn plain_looks(river: River) -> List<Look> {
+  meetings = river.meetings()
+  var bites = copy river.book.bites, looks = List<Look>(), given = Map<Reach, Int>()
+  for day in 0..360 {
+    today = meetings.filter(meeting => meeting.day == day)
+    if today.is_empty() { continue }
+    for reach in river.beds.keys() {
+      for fish in Fish.all {
+        meeting = today.first_where(it => it.fish == fish and it.reach() == reach) else continue
+        if given.get(reach) == 3 { continue }
+        verdict = plain_verdict(meeting, bites)
+        looks.push(Look { encounter: meeting, verdict })
+        if verdict != :bites { continue }
+        bites.push(meeting)
+        given.get_or_insert(reach, 0) += 1
+      }
+    }
+  }
+
+  looks
+}
+
+// A mussel without its lure.
+data Resident { id: Int, ride: Size? }
+
+fn residents(river: River) -> Map<Reach, List<Resident>> {
+  Map.of(river.beds.keys(), reach => {
+    mussels = river.beds.get(reach)?.mussels else []
+    (reach, mussels.map(one => Resident { id: one.id, ride: one.ride }))
+  })
+}
+
+// Who lives where once this year is over, and last year's passengers are grown.
+fn plain_residents(river: River) -> Map<Reach, List<Resident>> {
+  var beds = residents(river), next_id = 12
+  var parents = river.beds.values().flat_map(bed => [bed.mother.id, bed.father.id])
+  for ride, bite in river.book.bites {
+    days = bite.fish.kind.ride_days else continue
+    ids = [next_id, next_id + 1, next_id + 2]
+    next_id += 3
+    if bite.year != river.year - 1 { continue }
+
+    reach = travels.place(bite.fish, bite.day + days, bite.open)
+    if not beds.has(reach) { parents += [ids[0], ids[1]] }
+    edit bed = beds.get_or_insert(reach, [])
+    for id in ids {
+      bed.push(Resident { id, ride })
+      if bed.size <= 12 { continue }
+      _ = bed.remove(bed.find_where(one => not parents.has(one.id)) else panic("all are parents"))
+    }
+  }
+
+  beds
+}
+
+// Generated orders seldom name a bed that's there, or a mussel that's in it. So this keeper gives
+// every bed new parents and a month each year, and opens or shuts each passage.
+fn meddle(edit river: River, edit rng: Rng) {
+  for barrier in Barrier.all {
+    river.obey(if rng.below(4) == 0 { :shut(barrier) } else { :open(barrier) })
+  }
+
+  for reach, bed in copy river.beds {
+    river.obey(:schedule(reach, Month.all[rng.below(Month.all.size)]))
+    for role in Role.all {
+      river.obey(:choose(reach, role, bed.mussels[rng.below(bed.mussels.size)].id))
+    }
+  }
+}
+
+fn run_and_compare(edit river: River) {
+  before = copy river
+  river.run_year()
+  expect river.looks == before.looks + plain_looks(before)
+  expect residents(river) == plain_residents(before)
+
+  new_beds = Reach.all.count(reach => river.beds.has(reach) and not before.beds.has(reach))
+  expect river.passages.grants() == before.passages.grants() + 1 + new_beds
+}
+
+test "a meddling keeper's years go as the plain year says" (seed: Int) {
+  set_time_limit(120s)
+  var river = River(seed), rng = random.new(seed)
+  for _ in 0..10 {
+    meddle(edit river, edit rng)
+    run_and_compare(edit river)
+  }
+}
+
+test "so does a winning game, which takes every kind of host, and then the rest of its 30 years" {
+  set_time_limit(120s)
+  var river = River(1), rng = random.new(1)
+  for orders in keeper.play(1, 30).past {
+    for order in orders { river.obey(order) }
+    run_and_compare(edit river)
+  }
+
+  while not river.is_over() {
+    meddle(edit river, edit rng)
+    run_and_compare(edit river)
+  }
+
+  expect river.is_won() and river.year == 31
+  expect Set.of(river.book.bites.map(bite => bite.fish.kind)) == Set.of(fish.Kind.all)
+}
+
+test "a fish may come on any day that it's at the bed" {
+  // Bonnie reaches Old Landing on day 115, and leaves on day 130.
+  var days = Set<Int>()
+  for seed in 0..200 {
+    var river = River(seed)
+    river.obey(:schedule(:landing, :may))
+    for meeting in river.meetings().filter(it => it.fish == :bonnie) { days.add(meeting.day) }
+  }
+
+  expect days == Set.of(List.filled_by(10, at => 120 + at))
+}
