@@ -1,5 +1,9 @@
 // Bonnie sets out on day 107 and takes 15 days a reach, so she's nearer the second from day 115.
 expect place(:bonnie, 114, []) == :mouth and place(:bonnie, 115, []) == :landing
+
+// Birdie runs ten days late both ways. She's home on day 330, and nearer to it from day 323.
+expect place(:birdie, 322, []) == :landing and place(:birdie, 323, []) == :mouth
+
 expect place(:bonnie, 200, []) == :willow and place(:bonnie, 200, [:weir]) == :forks
 expect place(:wanda, 140, [:sluice]) == :willow
 expect place(:wanda, 140, [:weir, :sluice]) == :tarn

@@ -45,6 +45,7 @@ pub fn Reach.height(self) -> Int {
 }
 
 expect Reach.mouth.height() == 0 and Reach.fern.height() == 5 and Reach.source.height() == 7
+expect Barrier.all.map(barrier => barrier.cost) == [3, 3, 5, 5]
 expect not Reach.mill.can_be_entered([:culvert]) and Reach.mill.can_be_entered([:weir])
 
 test "the headwaters are the reaches with nothing above them" {
