@@ -22,18 +22,24 @@ The Fish tab shows what each fish remembers, the Story tab traces a bed or a mus
 
 These are proved, for every game:
 
-- **A fish decides from the lure and its own past.** It bites exactly when the lure's appeal to its kind is more than its wariness, and every bite on record was decided that way. Its wariness comes from its own bites, and from no other fish's. It never bites outside its kind's taste, or the same lure twice in a year, and three quiet years end its wariness.
+- **A fish decides from the lure and its own past.** Shown a lure, it bites exactly when the lure's appeal to its kind is more than its wariness, and every bite and refusal on record was decided that way. Its wariness comes from its own bites on earlier dates, and never from a later one or another fish's. It never bites outside its kind's taste, or the same lure twice in a year, and three quiet years end its wariness.
+- **No fish is passed over.** In each year that's run, every fish that's at a bed on any day of its month comes to the lure on one of those days. If it's willing, it bites, unless the mother has given all three of her broods by the end of that day. No mother gives more than three in a year.
 - **Larvae survive only on a host, and drop off where that fish is after the stated days.** They die on carp and sunfish, and on nothing else.
-- **Every new bed traces to actual rides.** Each bed but the first three, and each mussel but the founders, comes from a recorded bite whose larvae dropped off in that reach at least two years before. That bite's parents got to their own reach in the same way, so the chain always ends at a founder. The other way round, wherever larvae have had two years, there's a bed.
-- **Each bite is at a lure that you put out:** that bed's chosen parents, in its chosen month, with that year's passages.
-- **No fish is ever beyond a shut barrier,** a passage is only open if it was built, and grants are never overspent.
-- **Breeding gives a shape and a twitch within 12 of the parents' average.**
+- **Every new bed traces to actual rides.** Each bed but the first three, and each mussel but the founders, comes from a recorded bite whose larvae dropped off in that reach at least two years before. That bite's parents got to their own reach in the same way, so the chain always ends at a founder. The other way round, wherever larvae have had two years, there's a bed, and no bed is ever lost.
+- **Each bite is at a lure that you put out:** that bed's chosen parents, in its chosen month, with that year's passages. An order changes no bed but the one that it names, and running a year changes none of your plans.
+- **You start with two grants, and get one for each year and one for each new bed,** however many appear at once. A passage costs its price once, and grants are never overspent.
+- **No fish is ever beyond a shut barrier,** and a passage is only open if it was built.
+- **Each mussel born in the river has a shape and a twitch within 12 of the average of its own parents',** rounded down.
+
+The proofs stop at the river. They take the amounts of appeal and wariness, each fish's travels and the passages' prices from the code. They don't cover how a click becomes an order, how a save is replayed or what the page draws. Nor do they show that nothing panics: indexes and sums that the compiler can't prove safe are checked at run time.
 
 These are only tested:
 
 - The amounts of appeal and wariness, and how markings and years lessen a memory.
-- That fish swim one reach at a time and winter at home, that each one at a bed comes to look, and that a mother has three broods a year.
-- That a ride leaves three young, bred from its own parents, and that a bed keeps at most twelve.
+- That fish swim one reach at a time and winter at home, and that chance can pick any day of a fish's stay.
+- Which fish gets a mother's last brood when several come on one day, and that a refusal is recorded just once.
+- That a ride leaves three young, that their markings are mostly a parent's, and that a bed keeps at most twelve.
+- That whole games go as a slow, plain version of the year says (rules/model.tests), and that one saved game still turns out as it did.
 - That the timetable agrees with what then happens. It goes by what the fish remember as the year begins, so a fish that bites at another bed first may turn out warier than it said.
 - That the game can be won. A simple automatic keeper wins it from three different seeds.
 - All that the page shows, including where the fish are drawn, and saving, two tabs at once, and narrow screens.
@@ -43,12 +49,13 @@ These are only tested:
 - The stated days are the host's: bass 30, darter 25, walleye 27 and trout 45. Every month has 30 days.
 - Any mussel can be either parent, and none dies of age. In a full bed, the oldest that isn't a parent makes way.
 - A fish remembers only the lures that it bit. Chance decides just the day on which it looks, and the young's lures.
+- If several fish come to a lure on one day, they take turns in the field guide's order.
 - A new bed rests until you give it a month. Other plans carry over from year to year.
-- A save holds the seed and your orders, and the river is rebuilt from them. So a change to the rules' numbers changes games that are already saved.
+- A save holds the seed and your orders, and the river is rebuilt from them. So a change to the rules' numbers changes games that are already saved. A test in rules/diary.tests replays an old save, to give warning of that.
 
 ## The code
 
-It's all in site/src. rules/ has the rules and their claims, with no vars or views: start at wariness.stet, ledger.stet and river.stet. game.stet and playback.stet have the state, and map/, panels/ and art/ draw it.
+It's all in site/src. rules/ has the rules and their claims, with no vars or views: start at wariness.stet, ledger.stet, season.stet and river.stet. game.stet and playback.stet have the state, and map/, panels/ and art/ draw it.
 
 The page uses Stet's look, icons, dialogs, tabs and tooltips, extra/data_table for the timetable and the logbook, and extra/zoomable for the map. It leaves out these parts:
 
