@@ -21,3 +21,29 @@ test "a tab that slept through three years doesn't run a year that it never show
   expect saved_diary(tab).past.size == 3
   expect tab.texts(css(".year")) == ["Year 4 of 30"] and tab.is_enabled("Run year 4")
 }
+
+// The clicks that make each kind of change to the save.
+const changes: List<List<Text>> = [
+  ["June"],
+  ["Iris as mother"],
+  ["Mill Weir, shut", "Build it for 3 grants"],
+  ["Run year 2"],
+  ["Take back last year"],
+  ["New river", "Start again"],
+]
+
+test "a click changes the save just if that's the river that was on show" {
+  clicks = changes[each(0..changes.size)]
+  shown = Diary { seed: 1, past: [[]] }
+  newest = each(
+    shown,
+    Diary { ..shown, seed: 2 },
+    Diary { ..shown, past: [[], []] },
+    Diary { ..shown, pending: [:schedule(:heron, :may)] },
+  )
+
+  tab = open_game(shown)
+  save_unheard(tab, newest)
+  for target in clicks { tab.click(target) }
+  expect (saved_diary(tab) != newest) == (newest == shown)
+}
