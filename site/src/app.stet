@@ -11,6 +11,8 @@ import ./panels/top_bar { TopBar }
 import ./panels/year_board { YearBoard }
 import ./playback
 
+claim never uses Storage.set except [game.save]
+
 view Page() {
   <div class="app light">
     <TopBar/>

@@ -42,14 +42,37 @@ pub fn turn_to(chosen: Tab) { @tab = chosen }
 
 pub fn trace(id: Size?) { @traced = id }
 
-pub fn give(order: Order) { @saved.change(it => it.add(order)) }
+// Every change to the game is saved here. A tab that the browser froze may have missed another
+// tab's saves, so that `seen` is out of date. Then it just catches up, and this returns false.
+fn save(seen: Diary, next: Diary) -> Bool {
+  @saved.change(it => {
+    if it != seen { return false }
+    it = next
+    true
+  })
+}
 
-pub fn close_year() { @saved.change(it => it.close_year()) }
+pub fn give(order: Order) {
+  var next = copy @saved.value
+  next.add(order)
+  _ = save(@saved.value, next)
+}
 
-pub fn reopen_year() { @saved.change(it => it.reopen_year()) }
+// Returns false if the year wasn't run.
+pub fn close_year() -> Bool {
+  var next = copy @saved.value
+  next.close_year()
+  save(@saved.value, next)
+}
+
+pub fn reopen_year() {
+  var next = copy @saved.value
+  next.reopen_year()
+  _ = save(@saved.value, next)
+}
 
 pub fn start_again() {
-  @saved.set(fresh_diary(Random.below(seed_count)))
+  if not save(@saved.value, fresh_diary(Random.below(seed_count))) { return }
   visit(:landing)
   @tab = :bed
 }

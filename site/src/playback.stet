@@ -20,10 +20,10 @@ pub live shown = @before else game.river
 
 pub fn run_year() {
   if @is_playing or game.river.is_over() { return }
-  year = copy game.river.year
-  @before = game.river
-  game.close_year()
-  @reel = Reel(chronicle.events(game.river, year))
+  start = copy game.river
+  if not game.close_year() { return }
+  @reel = Reel(chronicle.events(game.river, start.year))
+  @before = start
   @is_paused = false
 }
 

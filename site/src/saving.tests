@@ -1,5 +1,5 @@
 import json
-import test_tabs { BrowserTab, css }
+import test_tabs { BrowserTab, css, role }
 import ./helpers { open_game }
 import ./rules/diary { Diary }
 
@@ -46,4 +46,16 @@ test "a click changes the save just if that's the river that was on show" {
   save_unheard(tab, newest)
   for target in clicks { tab.click(target) }
   expect (saved_diary(tab) != newest) == (newest == shown)
+}
+
+test "play goes on while the browser has no room, and is all saved once it has" {
+  tab = open_game(Diary { seed: 1 })
+  tab.set_storage_full(true)
+  tab.click("May")
+  helpers.skip_year(tab, 1)
+  expect tab.has_text(role(:alert), "couldn't be saved")
+  tab.set_storage_full(false)
+  tab.click("June")
+  expect saved_diary(tab)
+    == Diary { seed: 1, past: [[:schedule(:landing, :may)]], pending: [:schedule(:landing, :june)] }
 }
