@@ -2,6 +2,7 @@ import json
 import test_tabs { BrowserTab, css, role }
 import ./helpers { open_game }
 import ./rules/diary { Diary }
+import ./rules/river { Order }
 
 with test_tabs
 
@@ -58,4 +59,21 @@ test "play goes on while the browser has no room, and is all saved once it has" 
   tab.click("June")
   expect saved_diary(tab)
     == Diary { seed: 1, past: [[:schedule(:landing, :may)]], pending: [:schedule(:landing, :june)] }
+}
+
+test "the ending asks before it throws the river away" {
+  retired = Diary { seed: 1, past: List.filled(30, List<Order>()) }
+  tab = open_game(retired)
+  tab.click("How it ended")
+  tab.click("Start a new river")
+  expect saved_diary(tab) == retired and tab.is_visible("Start a new river?")
+  tab.press("escape")
+  expect saved_diary(tab) == retired and tab.is_visible("The keeper retires")
+}
+
+test "a double click on taking back a year doesn't throw that year's plans away" {
+  tab = open_game(Diary { seed: 1, past: [[], [:open(:weir), :schedule(:heron, :may)]] })
+  tab.double_click("Take back last year")
+  expect saved_diary(tab)
+    == Diary { seed: 1, past: [[]], pending: [:open(:weir), :schedule(:heron, :may)] }
 }
