@@ -11,6 +11,9 @@ import ./panels/top_bar { TopBar }
 import ./panels/year_board { YearBoard }
 import ./playback
 
+// No river and no order is thrown away unless the keeper has said yes.
+claim before game.save(seen, next) { next.keeps_work_of(seen) or dialog.confirm returned true }
+
 claim never uses Storage.set except [game.save]
 
 view Page() {

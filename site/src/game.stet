@@ -53,22 +53,25 @@ fn save(seen: Diary, next: Diary) -> Bool {
 }
 
 pub fn give(order: Order) {
-  var next = copy @saved.value
+  seen = copy @saved.value
+  var next = copy seen
   next.add(order)
-  _ = save(@saved.value, next)
+  _ = save(seen, next)
 }
 
 // Returns false if the year wasn't run.
 pub fn close_year() -> Bool {
-  var next = copy @saved.value
+  seen = copy @saved.value
+  var next = copy seen
   next.close_year()
-  save(@saved.value, next)
+  save(seen, next)
 }
 
 pub fn reopen_year() {
-  var next = copy @saved.value
+  seen = copy @saved.value
+  var next = copy seen
   next.reopen_year()
-  _ = save(@saved.value, next)
+  _ = save(seen, next)
 }
 
 pub fn start_again() {

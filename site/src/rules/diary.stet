@@ -8,6 +8,13 @@ import ./river { Order, River }
 pub data Diary { seed: Int, past: List<List<Order>> = [], pending: List<Order> = [] }
 pub Diary is Json
 
+spec fn Diary.orders(self) -> [Order] { @past.flat_map(orders => orders) + @pending }
+
+// It's the same river, and has every order that the earlier diary had.
+pub spec fn Diary.keeps_work_of(self, earlier: Diary) -> Bool {
+  @seed == earlier.seed and earlier.orders().is_prefix_of(@orders())
+}
+
 pub fn Diary.add(edit self, order: Order) { @pending.push(order) }
 
 pub fn Diary.close_year(edit self) {
