@@ -29,7 +29,7 @@ view Page() {
         if playback.is_playing { <LureCam/> } else { <SidePanel/> }
       </aside>
     </main>
-    // Another tab may have taken the ending back.
+    // The ending goes by itself with a new river, or if another tab takes it back.
     if playback.is_ending_shown and (game.river.is_won() or game.river.is_over()) {
       <Ending river={game.river} on.close={playback.show_ending(false)}/>
     }

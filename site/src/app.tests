@@ -30,9 +30,11 @@ test "taking back a year brings back its plans, and takes away its beds" {
   tab.click("Go to Willow Pool")
   tab.click("June")
   tab.click("Take back last year")
+  tab.click("Take it back")
   expect tab.texts(css(".year")) == ["Year 2 of 30"] and tab.is_visible("Willow Pool, no bed")
   expect tab.texts(css(".month")) == ["zz", "May", "May"]
   tab.click("Take back last year")
+  tab.click("Take it back")
   expect tab.texts(css(".month")) == ["zz", "May", "zz"] and tab.is_disabled("Take back last year")
 }
 

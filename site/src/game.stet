@@ -1,5 +1,6 @@
 // The saved game, and the part of the river that the keeper is looking at.
 import storage
+import widgets/dialog
 import ./rules/chronicle
 import ./rules/diary { Diary }
 import ./rules/river { Order }
@@ -67,15 +68,39 @@ pub fn close_year() -> Bool {
   save(seen, next)
 }
 
-pub fn reopen_year() {
+pub action reopen_year() {
+  skip if running
+
   seen = copy @saved.value
+  if not seen.pending.is_empty() {
+    is_agreed = await dialog.confirm(
+      "Take back year {seen.past.size}?",
+      detail: "The plans that you’ve made since will be lost.",
+      accept: "Take it back",
+      is_destructive: true,
+    )
+
+    if not is_agreed { return }
+  }
+
   var next = copy seen
   next.reopen_year()
   _ = save(seen, next)
 }
 
-pub fn start_again() {
-  if not save(@saved.value, fresh_diary(Random.below(seed_count))) { return }
-  visit(:landing)
-  @tab = :bed
+pub action start_again() {
+  skip if running
+
+  seen = copy @saved.value
+  is_agreed = await dialog.confirm(
+    "Start a new river?",
+    detail: "This river and its beds will be lost.",
+    accept: "Start again",
+    is_destructive: true,
+  )
+
+  if is_agreed and save(seen, fresh_diary(Random.below(seed_count))) {
+    visit(:landing)
+    @tab = :bed
+  }
 }

@@ -25,6 +25,7 @@ pub fn run_year() {
   @reel = Reel(chronicle.events(game.river, start.year))
   @before = start
   @is_paused = false
+  @is_ending_shown = false
 }
 
 pub fn finish() {

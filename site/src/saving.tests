@@ -1,5 +1,5 @@
 import json
-import test_tabs { BrowserTab, css, role }
+import test_tabs { BrowserTab, css, open_tab, role }
 import ./helpers { open_game }
 import ./rules/diary { Diary }
 import ./rules/river { Order }
@@ -76,4 +76,13 @@ test "a double click on taking back a year doesn't throw that year's plans away"
   tab.double_click("Take back last year")
   expect saved_diary(tab)
     == Diary { seed: 1, past: [[]], pending: [:open(:weir), :schedule(:heron, :may)] }
+}
+
+test "a yes is about the river that was asked about, and not one that another tab has saved since" {
+  (button, yes) = each(("New river", "Start again"), ("Take back last year", "Take it back"))
+  tab = open_game(Diary { seed: 1, past: [[]], pending: [:open(:weir)] })
+  tab.click(button)
+  helpers.skip_year(open_tab("/"), 2)
+  tab.click(yes)
+  expect saved_diary(tab) == Diary { seed: 1, past: [[], [:open(:weir)]] }
 }

@@ -40,15 +40,7 @@ pub view Ending(river: River, on.close) {
       <button on.click={on.close()}>
         if river.is_over() { "Look around" } else { "Keep tending" }
       </button>
-      <button
-        class="primary"
-        on.click={
-          game.start_again()
-          on.close()
-        }
-      >
-        "Start a new river"
-      </button>
+      <button class="primary" on.click={game.start_again()}>"Start a new river"</button>
     </footer>
   </dialog.Dialog>
 }

@@ -43,5 +43,16 @@ test "after thirty years the keeper retires, and can start again" {
   expect tab.texts(css(".year")) == ["Retired"]
   tab.click("How it ended")
   tab.click("Start a new river")
+  tab.click("Start again")
   expect tab.texts(css(".year")) == ["Year 1 of 30"] and tab.count(css("dialog")) == 0
+}
+
+test "an ending that another tab took back doesn't come up again before its year has been shown" {
+  first = open_game(Diary { seed: 1, past: List.filled(30, List<river.Order>()) })
+  first.click("How it ended")
+  test_tabs.open_tab("/").click("Take back last year")
+  first.click("Run year 30")
+  expect first.count(css("dialog")) == 0
+  first.click("Skip")
+  expect first.is_visible("The keeper retires")
 }

@@ -1,5 +1,4 @@
 import icons { Icon }
-import widgets/dialog
 import ../game
 import ../playback
 import ../rules/calendar
@@ -58,7 +57,7 @@ view Tools() {
     >
       <Icon name={icons.undo_2}/>
     </Tool>
-    <Tool label="New river" disabled={playback.is_playing} on.click={start_again()}>
+    <Tool label="New river" disabled={playback.is_playing} on.click={game.start_again()}>
       <Icon name={icons.refresh_cw}/>
     </Tool>
   </div>
@@ -70,17 +69,4 @@ view Tools() {
 
 view Tool(label: Str, children: view(), ...button) {
   <button class="ghost icon" aria-label={label} data-tip={label} ...>children()</button>
-}
-
-action start_again() {
-  skip if running
-
-  if await dialog.confirm(
-    "Start a new river?",
-    detail: "This river and its beds will be lost.",
-    accept: "Start again",
-    is_destructive: true,
-  ) {
-    game.start_again()
-  }
 }
