@@ -87,3 +87,11 @@ test "the fish on the map swim through an open passage" {
   spot = tab.attribute(css(".swimmer[data-fish=bonnie]"), "transform") else ""
   expect 620 < (spot[10..13].to_int() else 0) < 690
 }
+
+test "a long list of events doesn't cover the close-up" {
+  tab = open_game(Diary { seed: 1, pending: [:schedule(:landing, :may), :schedule(:heron, :may)] })
+  tab.set_frame_rate(4)
+  tab.click("Run year 1")
+  expect becomes_true(60s, () => tab.count(css(".events li")) == 12)
+  expect not tab.bounding_box(css(".scene")).overlaps(tab.bounding_box(css(".events")))
+}
