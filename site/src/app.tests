@@ -1,6 +1,7 @@
-import test_tabs { css, open_tab, role }
+import test_tabs { BrowserTab, becomes_true, css, open_tab, role }
 import ./rules/diary { Diary }
 import ./helpers { beds_on_map, skip_year }
+import ./rules/keeper
 import ./rules/river
 
 with test_tabs
@@ -67,6 +68,34 @@ test "the page fits a phone and a small laptop" {
       expect not tab.overflows_horizontally(css("html"))
     }
   }
+}
+
+fn expect_no_overlap(tab: BrowserTab) {
+  for width in [360, 800, 1180, 1900] {
+    tab.resize(width, 600)
+    for parent in ["main", ".valley", "aside", "aside .page"] {
+      if tab.count(css(parent)) == 0 { continue }
+      boxes = tab.bounding_boxes(css("{parent} > *"))
+      for at, box in boxes { expect boxes[..at].all(other => not other.overlaps(box)) }
+    }
+  }
+}
+
+test "no part of a crowded page covers another, between years or during one" {
+  set_time_limit(120s)
+  tab = helpers.open_game(keeper.busy_game(1, 20))
+  tab.click(css("[data-reach=willow]"))
+  for page in ["Fish", "Story", "Bed"] {
+    tab.click(role(:tab, page))
+    expect_no_overlap(tab)
+  }
+
+  tab.set_frame_rate(4)
+  tab.click("Run year 21")
+  tab.click("Faster")
+  expect becomes_true(60s, () => tab.count(css(".events li")) >= 12)
+  tab.click("Pause")
+  expect_no_overlap(tab)
 }
 
 test "two tabs share one river, even while one is showing a year" {

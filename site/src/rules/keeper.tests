@@ -1,5 +1,7 @@
 // A plain-minded keeper who plays by the forecast. It shows that the game can be won, and gives
 // the page tests a whole game to look at.
+import random { Rng }
+import ./bed { Role }
 import ./calendar { Month }
 import ./diary { Diary }
 import ./fish { Kind }
@@ -66,6 +68,47 @@ fn plans(state: River, reach: Reach, ferry: Kind) -> List<Plan> {
 }
 
 fn distance(one: Mussel, ferry: Kind) -> F64 { F64(one.lure.gap(ferry.favorite())).sqrt() }
+
+// Generated orders seldom name a bed that's there, or a mussel that's in it. So this other keeper
+// gives every bed new parents and a month each year, and opens or shuts each passage.
+pub fn meddling_orders(state: River, edit rng: Rng) -> List<Order> {
+  var orders = List<Order>()
+  for barrier in Barrier.all {
+    orders.push(if rng.below(4) == 0 { :shut(barrier) } else { :open(barrier) })
+  }
+
+  for reach, bed in state.beds {
+    orders.push(:schedule(reach, Month.all[rng.below(Month.all.size)]))
+    for role in Role.all {
+      orders.push(:choose(reach, role, bed.mussels[rng.below(bed.mussels.size)].id))
+    }
+  }
+
+  orders
+}
+
+// That keeper's game after so many years, with the next year planned. To keep the river busy, each
+// lure is moved to a month when a fish that likes it is passing.
+pub fn busy_game(seed: Int, years: Int) -> Diary {
+  var book = Diary { seed }, state = River(seed), rng = random.new(seed)
+  loop {
+    book.pending = meddling_orders(state, edit rng)
+    ready = diary.obeying(state, book.pending)
+    for reach, bed in ready.beds {
+      admirers = fish.admirers(bed.mother.lure).flat_map(kind => kind.fish())
+      months = Month.all.filter(month => {
+        admirers.any(one => travels.place(one, month.first_day, ready.passages.open) == reach)
+      })
+
+      if not months.is_empty() { book.add(:schedule(reach, months[rng.below(months.size)])) }
+    }
+
+    if book.past.size == years { return book }
+    state = diary.obeying(state, book.pending)
+    state.run_year()
+    book.close_year()
+  }
+}
 
 test "following the forecast wins the game, though not quickly" {
   set_time_limit(120s)

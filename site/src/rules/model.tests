@@ -1,9 +1,7 @@
 // A slow, plain year to compare with the real one. It has its own arithmetic and numbers, since
 // the claims share those with the code. It takes from the code only the tables of tastes and
 // travels, and what's left to chance: the day of each look, and the young's lures.
-import random { Rng }
-import ./bed { Role }
-import ./calendar { Month }
+import random
 import ./fish { Fish }
 import ./keeper
 import ./ledger { Encounter }
@@ -11,7 +9,7 @@ import ./lure { Lure }
 import ./river { River }
 import ./season { Look }
 import ./travels
-import ./valley { Barrier, Reach }
+import ./valley { Reach }
 import ./wariness { Verdict }
 
 // From 100 at the center of a circle on the chart, down to 0 at its edge.
@@ -91,21 +89,6 @@ fn plain_residents(river: River) -> Map<Reach, List<Resident>> {
   beds
 }
 
-// Generated orders seldom name a bed that's there, or a mussel that's in it. So this keeper gives
-// every bed new parents and a month each year, and opens or shuts each passage.
-fn meddle(edit river: River, edit rng: Rng) {
-  for barrier in Barrier.all {
-    river.obey(if rng.below(4) == 0 { :shut(barrier) } else { :open(barrier) })
-  }
-
-  for reach, bed in copy river.beds {
-    river.obey(:schedule(reach, Month.all[rng.below(Month.all.size)]))
-    for role in Role.all {
-      river.obey(:choose(reach, role, bed.mussels[rng.below(bed.mussels.size)].id))
-    }
-  }
-}
-
 fn run_and_compare(edit river: River) {
   before = copy river
   river.run_year()
@@ -120,7 +103,7 @@ test "a meddling keeper's years go as the plain year says" (seed: Int) {
   set_time_limit(120s)
   var river = River(seed), rng = random.new(seed)
   for _ in 0..10 {
-    meddle(edit river, edit rng)
+    for order in keeper.meddling_orders(river, edit rng) { river.obey(order) }
     run_and_compare(edit river)
   }
 }
@@ -134,7 +117,7 @@ test "so does a winning game, which takes every kind of host, and then the rest 
   }
 
   while not river.is_over() {
-    meddle(edit river, edit rng)
+    for order in keeper.meddling_orders(river, edit rng) { river.obey(order) }
     run_and_compare(edit river)
   }
 
