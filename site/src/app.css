@@ -15,7 +15,7 @@ aside { display: grid; grid-template-columns: minmax(0, 1fr); align-content: sta
   }
 
   /* The notebook is as tall as the other column, and scrolls if it has more. */
-  aside { contain: size; overflow-y: auto; }
+  aside { contain: size; grid-auto-rows: max-content; overflow-y: auto; }
 }
 
 /* On a phone, the Run button floats over the foot of the page. */
