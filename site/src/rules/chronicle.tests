@@ -19,3 +19,13 @@ test "larvae are growing for one winter, and then are a new bed for one year" {
   expect years.map(it => new_beds(it).size) == [0, 1, 0]
   expect founding_year(years[2], :willow) == 3 and founding_year(years[2], :landing) is none
 }
+
+test "a fish that turns away at two beds is one wary fish" {
+  orders: List<river.Order> = [
+    :choose(:mouth, :mother, 3), :schedule(:mouth, :april), :schedule(:landing, :may),
+  ]
+  state = diary.replay(1, [orders, []])
+  refusals = events(state, 2).filter(event => event.outcome == :refused)
+  expect refusals.size == 2 and refusals[0].encounter.fish == refusals[1].encounter.fish
+  expect tally(state, 2) == "6 rides, 1 fish too wary"
+}
