@@ -1,4 +1,6 @@
 import ./diary
+import ./fish { Fish }
+import ./keeper
 
 test "a year's events are in order, and every passenger gets off after its stated days" (
   seed: Int,
@@ -28,4 +30,18 @@ test "a fish that turns away at two beds is one wary fish" {
   refusals = events(state, 2).filter(event => event.outcome == :refused)
   expect refusals.size == 2 and refusals[0].encounter.fish == refusals[1].encounter.fish
   expect tally(state, 2) == "6 rides, 1 fish too wary"
+}
+
+test "each figure in a tally counts the things that it names" (seed: Int) {
+  set_time_limit(120s)
+  state = diary.replay(seed, keeper.busy_game(seed, 8).past)
+  for year in 1..state.year {
+    bites = state.book.bites.filter(bite => bite.year == year)
+    rides = bites.count(bite => bite.fish.kind.is_host())
+    refusals = state.looks.filter(look => look.encounter.year == year and look.verdict == :too_wary)
+    wary = Fish.all.count(one => refusals.any(look => look.encounter.fish == one))
+
+    figures = tally(state, year).words().list().filter_map(word => word.to_int())
+    expect figures == [rides] + [bites.size - rides, wary].filter(figure => figure > 0)
+  }
 }
