@@ -42,11 +42,14 @@ pub fn Event.sentence(self) -> Text {
 
 // Such as "3 rides, 1 brood lost".
 pub fn tally(river: River, year: Int) -> Text {
-  outcomes = events(river, year).map(event => event.outcome)
-  (wasted, refused) = (outcomes.count(it => it == :wasted), outcomes.count(it => it == :refused))
-  var text = outcomes.count(it => it == :boarded).with_noun("ride", "rides")
+  told = events(river, year)
+  wasted = told.count(it => it.outcome == :wasted)
+
+  // One fish may turn away at several beds.
+  wary = Set.of(told.filter(it => it.outcome == :refused).map(it => it.encounter.fish)).size
+  var text = told.count(it => it.outcome == :boarded).with_noun("ride", "rides")
   if wasted > 0 { text.add(", {wasted.with_noun("brood", "broods")} lost") }
-  if refused > 0 { text.add(", {refused} fish too wary") }
+  if wary > 0 { text.add(", {wary} fish too wary") }
   text
 }
 
