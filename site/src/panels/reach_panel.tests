@@ -26,3 +26,14 @@ test "the young that are promised for next year are the ones that come" {
   helpers.skip_year(tab, 2)
   expect tab.count(css(".mussels li")) == 9 and tab.count(css(".growing")) == 0
 }
+
+test "a bed isn't promised more young than it has room for" {
+  tab = open_game(Diary { seed: 1, past: [[:schedule(:landing, :may), :schedule(:heron, :may)]] })
+  tab.click("Willow Pool, no bed")
+  expect tab.texts(css(".growing")) == ["12 young next year, and no room for 6 more"]
+  helpers.skip_year(tab, 2)
+
+  // From now on, two of its twelve places are the parents'.
+  expect tab.count(css(".mussels li")) == 12
+  expect tab.texts(css(".growing")) == ["10 young next year, and no room for 8 more"]
+}
