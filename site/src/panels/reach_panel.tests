@@ -1,6 +1,7 @@
 import test_tabs { css }
 import ../helpers { open_game }
 import ../rules/diary { Diary }
+import ../rules/keeper
 
 with test_tabs
 
@@ -36,4 +37,18 @@ test "a bed isn't promised more young than it has room for" {
   // From now on, two of its twelve places are the parents'.
   expect tab.count(css(".mussels li")) == 12
   expect tab.texts(css(".growing")) == ["10 young next year, and no room for 8 more"]
+}
+
+test "in a busy game too, every reach gets just the young that it was promised" {
+  set_time_limit(120s)
+  played = keeper.busy_game(each(1..=4), each(1, 4, 9))
+  now = diary.obeying(diary.replay(played.seed, played.past), played.pending)
+  next = diary.replay(played.seed, played.past + [played.pending])
+  tab = open_game(played)
+  for reach in Reach.all {
+    tab.click(css("[data-reach={reach.name}]"))
+    promised = tab.texts(css(".growing")).first()?.cut(' ').0.to_int() else 0
+    residents = now.beds.get(reach)?.mussels else []
+    expect promised == (next.beds.get(reach)?.mussels else []).count(one => not residents.has(one))
+  }
 }
