@@ -2,6 +2,7 @@
 import ../art/creatures { FishIcon }
 import ../art/lure_art { LureIcon }
 import ../game
+import ../rules/bed { room_for_young }
 import ../rules/chronicle
 import ../rules/fish { Kind }
 import ../rules/ledger
@@ -35,8 +36,14 @@ view Primer() {
 
 view Growing(reach: Reach) {
   young = chronicle.growing(game.river, reach).size * river.young_a_ride
+  kept = min(young, room_for_young(game.river.beds.get(reach)))
 
-  if young > 0 { <div class="growing">"{young} young next year"</div> }
+  if young > 0 {
+    <div class="growing">
+      "{kept} young next year"
+      if young > kept { ", and no room for {young - kept} more" }
+    </div>
+  }
 }
 
 view Vacancy(reach: Reach) {
