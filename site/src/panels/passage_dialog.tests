@@ -47,3 +47,10 @@ test "the grants that it promises arrive: one for the year, and one for each new
     "A bypass channel costs 5 grants, and you have 4. You get one each year, and another for each new bed.",
   ]
 }
+
+test "a passage above a shut barrier isn't sold as letting fish through" {
+  tab = open_game(Diary { seed: 1, past: [[], [], []] })
+  tab.click("Iron Sluice, shut")
+  expect tab.texts(css("dialog p"))[0]
+    == "These fish can’t get this far until there’s an open passage at Mill Weir."
+}
