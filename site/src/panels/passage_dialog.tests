@@ -1,6 +1,7 @@
 import test_tabs { css }
 import ../helpers { open_game }
 import ../rules/diary { Diary }
+import ../rules/fish { Fish }
 
 with test_tabs
 
@@ -53,4 +54,22 @@ test "a passage above a shut barrier isn't sold as letting fish through" {
   tab.click("Iron Sluice, shut")
   expect tab.texts(css("dialog p"))[0]
     == "These fish can’t get this far until there’s an open passage at Mill Weir."
+}
+
+test "a barrier says that fish swim on just if they would, whichever passages are open" {
+  set_time_limit(120s)
+  days = List.filled_by(360, day => day)
+  choice = each(0..16)
+  open = Barrier.all.filter(barrier => (choice >> Int(barrier)) % 2 == 1)
+  past = List.filled(14, List<Order>())
+  tab = open_game(Diary { seed: 1, past, pending: open.map(barrier => Order.open(barrier)) })
+  for barrier in Barrier.all {
+    would_pass = Fish.all.any(one => {
+      days.any(day => travels.place(one, day, open + [barrier]) == barrier.above)
+    })
+
+    tab.click("{barrier.title}, {if open.has(barrier) { "open" } else { "shut" }}")
+    expect tab.has_text(css("dialog"), "swim on") == would_pass
+    tab.click("Leave it")
+  }
 }
