@@ -9,6 +9,10 @@ import ../rules/valley { Barrier }
 
 pub view PassageDialog(barrier: Barrier, on.close) {
   live passages = game.river.passages
+  live kinds = Kind.all.filter(kind => travels.barriers_met(kind).has(barrier))
+  live lower = @kinds
+    .flat_map(kind => travels.in_the_way(kind, barrier.above, @passages.open))
+    .first_where(other => other != barrier)
   cost = barrier.cost.with_noun("grant", "grants")
 
   fn decide(order: Order) {
@@ -19,14 +23,16 @@ pub view PassageDialog(barrier: Barrier, on.close) {
   <dialog.Dialog aria-label={barrier.title} on.close={on.close()}>
     <h2>{barrier.title}</h2>
     <p>
-      if @passages.open.has(barrier) {
+      if @lower is some(lower) {
+        "These fish can’t get this far until there’s an open passage at {lower.title}."
+      } else if @passages.open.has(barrier) {
         "The {barrier.passage} is open, so these fish swim on into {barrier.above.title}."
       } else {
         "These fish would swim on into {barrier.above.title}, but have to wait below."
       }
     </p>
     <ul class="waiting">
-      for kind in Kind.all.filter(kind => travels.barriers_met(kind).has(barrier)) {
+      for kind in @kinds {
         <li><FishIcon kind={kind}/>{kind.title}</li>
       }
     </ul>

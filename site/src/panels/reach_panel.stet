@@ -61,9 +61,7 @@ view Vacancy(reach: Reach) {
 }
 
 view Host(kind: Kind, reach: Reach) {
-  in_the_way = travels.barriers_met(kind).filter(barrier => {
-    barrier.above.height() <= reach.height() and not game.river.passages.open.has(barrier)
-  })
+  in_the_way = travels.in_the_way(kind, reach, game.river.passages.open)
 
   <li>
     <div class="tank"><LureIcon lure={kind.favorite()}/></div>

@@ -26,10 +26,10 @@ pub view Timetable(reach: Reach) {
     <header>
       <h2>"Ferries from {reach.title}"</h2>
       <p class="hint">
-        if @bed is not none {
-          "Pick a month for her {season.broods_a_year} broods. A ticket says how many would bite and where they go (? if it varies)."
-        } else if not travels.is_reachable(reach, game.river.passages.open) {
+        if not travels.is_reachable(reach, game.river.passages.open) {
           "No fish can get here until you open the way."
+        } else if @bed is not none {
+          "Pick a month for her {season.broods_a_year} broods. A ticket says how many would bite and where they go (? if it varies)."
         } else {
           "These fish pass by, but there’s no bed here to lure them."
         }

@@ -51,3 +51,16 @@ test "a reach with no bed shows its ferries, but has no month to pick" with test
   tab.click("Mill Pond, no bed")
   expect tab.is_visible("No fish can get here until you open the way.")
 }
+
+test "a bed that a shut passage has cut off is told so, and not to try another month"
+    with test_tabs {
+  tab = open_game(Diary {
+    seed: 1,
+    past: [[], [:open(:weir), :schedule(:heron, :may)], [:schedule(:heron, none)]],
+    pending: [:shut(:weir), :schedule(:mill, :june)],
+  })
+
+  tab.click("Go to Mill Pond")
+  expect tab.is_visible("No fish can get here until you open the way.")
+  expect tab.texts(css(".advice")) == ["No fish can get to Mill Pond until you open the way."]
+}

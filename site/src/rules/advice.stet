@@ -40,6 +40,10 @@ fn new_bed(river: River) -> Advice? {
 fn idle_lure(river: River) -> Advice? {
   for reach, bed in river.beds {
     month = bed.month else continue
+    if not travels.is_reachable(reach, river.passages.open) {
+      return Advice { text: "No fish can get to {reach.title} until you open the way.", reach }
+    }
+
     if forecast.takers(river, reach).any(outlook => outlook.kind.is_host()) { continue }
     return Advice {
       text: "No host will bite at {reach.title} in {month.title()}. Try another mother or month, or rest the bed.",

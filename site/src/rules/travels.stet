@@ -67,6 +67,11 @@ pub fn barriers_met(kind: Kind) -> List<Barrier> {
   route(kind).filter_map(reach => Barrier.all.first_where(barrier => barrier.above == reach))
 }
 
+// The shut barriers that keep a kind from a reach on its route, from the lowest up.
+pub fn in_the_way(kind: Kind, reach: Reach, open: [Barrier]) -> List<Barrier> {
+  barriers_met(kind).filter(it => it.above.height() <= reach.height() and not open.has(it))
+}
+
 pub fn is_reachable(reach: Reach, open: [Barrier]) -> Bool {
   Kind.all.any(kind => route(kind)[..climbable(kind, open) + 1].has(reach))
 }
