@@ -52,3 +52,9 @@ test "in a busy game too, every reach gets just the young that it was promised" 
     expect promised == (next.beds.get(reach)?.mussels else []).count(one => not residents.has(one))
   }
 }
+
+test "the trout isn't offered as a ferry to Willow Pool, which it only gets back to in December" {
+  tab = open_game(Diary { seed: 1 })
+  tab.click("Willow Pool, no bed")
+  expect tab.texts(css(".hosts h3")) == ["Bass", "Walleye"]
+}
