@@ -2,6 +2,8 @@ import test_tabs { css }
 import ../helpers { open_game }
 import ../rules/diary { Diary }
 import ../rules/keeper
+import ../rules/valley { Barrier }
+import ../rules/calendar
 
 with test_tabs
 
@@ -57,4 +59,24 @@ test "the trout isn't offered as a ferry to Willow Pool, which it only gets back
   tab = open_game(Diary { seed: 1 })
   tab.click("Willow Pool, no bed")
   expect tab.texts(css(".hosts h3")) == ["Bass", "Walleye"]
+}
+
+fn can_bring_larvae(kind: Kind, reach: Reach) -> Bool {
+  ride_days = kind.ride_days else return false
+  days = calendar.Month.all.flat_map(month => month.days())
+  kind.fish().any(one => {
+    days.any(day => {
+      travels.place(one, day, Barrier.all) != reach
+        and travels.place(one, day + ride_days, Barrier.all) == reach
+    })
+  })
+}
+
+test "every empty reach lists just the fish that can bring larvae there from elsewhere" {
+  tab = open_game(Diary { seed: 1 })
+  for reach in Reach.all.filter(reach => not river.River(1).beds.has(reach)) {
+    tab.click("{reach.title}, no bed")
+    ferries = Kind.all.filter(kind => can_bring_larvae(kind, reach))
+    expect tab.texts(css(".hosts h3")) == ferries.map(kind => Text(kind.title))
+  }
 }
