@@ -47,6 +47,9 @@ view Growing(reach: Reach) {
 }
 
 view Vacancy(reach: Reach) {
+  // A fish brings none to its winter home, since every ride is over before it gets back.
+  ferries = Kind.all.filter(kind => kind.is_host() and travels.route(kind)[1..].has(reach))
+
   <p>
     if valley.headwaters.has(reach) {
       "This is one of the three headwaters that you’re trying to settle. "
@@ -54,7 +57,7 @@ view Vacancy(reach: Reach) {
     "No grown mussels live here, and only these fish can bring them."
   </p>
   <ul class="hosts">
-    for kind in Kind.all.filter(kind => kind.is_host() and travels.route(kind).has(reach)) {
+    for kind in ferries {
       <Host kind={kind} reach={reach}/>
     }
   </ul>
