@@ -1,6 +1,7 @@
 import test_tabs { BrowserTab, css }
 import ../helpers { open_game, trails }
 import ../rules/diary { Diary }
+import ../rules/river
 
 fn line(tab: BrowserTab, kind: Str) -> List<Text> { tab.texts(css("[data-slot^='{kind} ']")) }
 
@@ -63,4 +64,23 @@ test "a bed that a shut passage has cut off is told so, and not to try another m
   tab.click("Go to Mill Pond")
   expect tab.is_visible("No fish can get here until you open the way.")
   expect tab.texts(css(".advice")) == ["No fish can get to Mill Pond until you open the way."]
+}
+
+test "a ticket's count is in doubt if its fish may be fooled at another bed first" with test_tabs {
+  alike: List<river.Order> = [
+    :choose(:mouth, :mother, 3), :schedule(:mouth, :march), :schedule(:landing, :april),
+    :choose(:heron, :mother, 10), :schedule(:heron, :may),
+  ]
+
+  // As year 2 begins, two bass would bite at Heron Bend. By the time that they get there, none
+  // does.
+  after = diary.replay(1, [alike, []])
+  expect not after.book.bites.any(bite => bite.year == 2 and bite.reach() == :heron)
+  tab = open_game(Diary { seed: 1, past: [alike] })
+  tab.click(css("[data-reach=heron]"))
+  expect tab.texts(css(".chosen .taken")) == ["2? ↑ Willow"]
+
+  // No other lure is out before Reed Mouth's.
+  tab.click(css("[data-reach=mouth]"))
+  expect tab.texts(css(".chosen .taken b")) == ["5"]
 }
