@@ -11,11 +11,13 @@ import ./valley { Reach }
 
 // How one kind of fish meets a lure. `drops` has each reach where a visitor could leave larvae,
 // from the lowest up, and is empty for a kind that isn't a host. `usual_drop` is the one that the
-// most days of the month lead to.
+// most days of the month lead to. `sure_takers` are the `takers` that will still be willing when
+// they come, whatever happens at the other beds.
 pub data Outlook {
   key kind: Kind,
   visitors: Size,
   takers: Size,
+  sure_takers: Size,
   is_tempted: Bool,
   drops: List<Reach>,
   usual_drop: Reach?,
@@ -37,6 +39,7 @@ pub fn outlook(river: River, reach: Reach, lure: Lure?, kind: Kind, month: Month
     kind,
     visitors: visitors.size,
     takers: takers.size,
+    sure_takers: takers.size,
     is_tempted: lure is some(it) and kind.appeal(it) > 0,
     drops: stops,
     usual_drop: stops.max_by(stop => drops.count(other => other == stop)),

@@ -1,3 +1,6 @@
+import ./diary
+import ./keeper
+
 type FounderId = Int where 0 <= it < 12
 
 const minnow = Lure { shape: 50, twitch: 52, markings: :striped }
@@ -10,6 +13,7 @@ test "the bass pass Old Landing in spring, on their way up" {
     kind: :bass,
     visitors: 5,
     takers: 5,
+    sure_takers: 5,
     is_tempted: true,
     drops: [:willow],
     usual_drop: :willow,
@@ -39,12 +43,37 @@ test "a lone bed's bites are all ones that were forecast" (
   river.obey(:schedule(reach, month))
   for year in 1..=4 {
     expected = takers(river, reach)
+    expect expected.all(it => it.sure_takers == it.takers)
     river.run_year()
     bites = river.book.bites.filter(bite => bite.year == year)
     expect bites.size == min(expected.sum(it => it.takers), season.broods_a_year)
     for bite in bites {
       foreseen = expected.first_where(it => it.kind == bite.fish.kind) else panic("not forecast")
       if bite.drop() is some(drop) { expect foreseen.drops.has(drop.reach) }
+    }
+  }
+}
+
+test "with every lure out, each bed gets the bites that were sure, and only ones that were forecast" (
+  seed: Int,
+) {
+  set_time_limit(120s)
+  var river = River(seed)
+  for orders in keeper.busy_game(seed, 8).past {
+    before = diary.obeying(river, orders)
+    river = before
+    river.run_year()
+    for reach in before.beds.keys() {
+      expected = takers(before, reach)
+      bites = river.book.bites[before.book.bites.size..].filter(bite => bite.reach() == reach)
+      for kind in Kind.all {
+        taken = bites.filter(bite => bite.fish.kind == kind)
+        foreseen = expected.filter(it => it.kind == kind)
+        expect taken.size <= foreseen.sum(it => it.takers)
+        expect taken.size >= foreseen.sum(it => it.sure_takers) or bites.size == 3
+        drops = foreseen.flat_map(it => it.drops)
+        expect taken.filter_map(bite => bite.drop()).all(drop => drops.has(drop.reach))
+      }
     }
   }
 }
