@@ -86,7 +86,7 @@ view Sailing(from: Reach, outlook: Outlook) {
   if outlook.visitors == 0 { return }
   if outlook.takers > 0 {
     <span class="sailing taken kind-{outlook.kind.name}" class.wasted={not outlook.kind.is_host()}>
-      <b>"{outlook.takers}"</b>
+      <b>"{outlook.takers}{if outlook.sure_takers < outlook.takers { "?" } else { "" }}"</b>
       if outlook.kind.is_host() { "{journey(from, outlook)}" } else { "bite, no ride" }
     </span>
   } else if outlook.is_tempted {

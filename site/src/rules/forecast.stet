@@ -1,5 +1,5 @@
-// What the keeper can expect from a lure in a given month. It's worked out from what the fish
-// remember now, so a fish that bites at another bed first may turn out warier.
+// What the keeper can expect from a lure in a given month, going by what the fish remember now and
+// by the other lures that they may bite first.
 import ./calendar { Month }
 import ./fish { Fish, Kind }
 import ./ledger
@@ -8,6 +8,7 @@ import ./river { River }
 import ./season
 import ./travels
 import ./valley { Reach }
+import ./wariness { Memory }
 
 // How one kind of fish meets a lure. `drops` has each reach where a visitor could leave larvae,
 // from the lowest up, and is empty for a kind that isn't a host. `usual_drop` is the one that the
@@ -39,11 +40,27 @@ pub fn outlook(river: River, reach: Reach, lure: Lure?, kind: Kind, month: Month
     kind,
     visitors: visitors.size,
     takers: takers.size,
-    sure_takers: takers.size,
+    sure_takers: takers.count(fish => lure is some(it) and is_sure(river, reach, it, fish, month)),
     is_tempted: lure is some(it) and kind.appeal(it) > 0,
     drops: stops,
     usual_drop: stops.max_by(stop => drops.count(other => other == stop)),
   }
+}
+
+// Whether a fish would bite even after biting every other lure that it could come to first.
+fn is_sure(river: River, reach: Reach, lure: Lure, fish: Fish, month: Month) -> Bool {
+  (year, open) = (river.year, river.passages.open)
+  last_day = season.days_at(reach, fish, month, open).last() else return false
+  memories = ledger.memories(river.book.bites, fish)
+  var to_come = List<Memory>()
+  for other, bed in river.beds {
+    rival = bed.mother.lure
+    if other == reach or wariness.decide(fish.kind, memories, rival, year) != :bites { continue }
+    first_day = season.days_at(other, fish, bed.month else continue, open).first() else continue
+    if first_day < last_day { to_come.push(Memory { year, lure: rival }) }
+  }
+
+  wariness.decide(fish.kind, memories + to_come, lure, year) == :bites
 }
 
 fn drops_from(river: River, reach: Reach, fish: Fish, month: Month) -> List<Reach> {
