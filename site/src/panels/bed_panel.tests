@@ -1,6 +1,7 @@
 import test_tabs { css }
 import ../helpers { open_game }
 import ../rules/diary { Diary }
+import ../rules/keeper
 
 with test_tabs
 
@@ -40,4 +41,12 @@ test "the trout's circle is high on the right, where frantic sculpins are" {
   circle = css(".taste.kind-trout circle")
   expect ["cx", "cy", "r"].map(name => tab.attribute(circle, name) else "") == ["72", "14", "20"]
   expect tab.texts(css(".taste.dead-end text")) == ["Carp", "Sunfish"]
+}
+
+test "a long name doesn't cover a mussel's shape and twitch" {
+  tab = open_game(keeper.busy_game(2, 29))
+  tab.resize(1180, 740)
+  tab.click(css("[data-reach=willow]"))
+  name = tab.bounding_box(css(".mussels .name", text: "Thimble XIII"))
+  expect tab.bounding_boxes(css(".traits")).all(traits => not traits.overlaps(name))
 }
