@@ -73,11 +73,13 @@ test "the page fits a phone and a small laptop" {
 fn expect_no_overlap(tab: BrowserTab) {
   for width in [360, 800, 1180, 1900] {
     tab.resize(width, 600)
-    for parent in ["main", ".valley", "aside", "aside .page"] {
-      if tab.count(css(parent)) == 0 { continue }
-      boxes = tab.bounding_boxes(css("{parent} > *"))
+    for parts in ["main > *", ".valley > *", "aside > *", ".page > *", "aside :is(b, .traits)"] {
+      if tab.count(css(parts)) == 0 { continue }
+      boxes = tab.bounding_boxes(css(parts))
       for at, box in boxes { expect boxes[..at].all(other => not other.overlaps(box)) }
     }
+
+    if tab.count(css(".sailing")) > 0 { expect not tab.overflows_horizontally(css(".sailing")) }
   }
 }
 
