@@ -6,14 +6,15 @@
 .parents .father b { color: var(--father); }
 
 .mussels { display: grid; grid-template-columns: repeat(auto-fill, minmax(6rem, 1fr)); gap: 0.4rem; margin: 0; padding: 0; list-style: none; }
-.mussels li { display: grid; overflow: hidden; margin: 0; border: 1px solid var(--rule); border-radius: 0.5rem; background: white; }
+.mussels li { display: grid; grid-template-rows: 1fr auto auto; overflow: hidden; margin: 0; border: 1px solid var(--rule); border-radius: 0.5rem; background: white; }
 .mussels .mother { border-color: var(--mother); }
 .mussels .father { border-color: var(--father); }
 .mussels .pointed { box-shadow: 0 0 0 2px var(--gold); }
 
-.tank { position: relative; padding: 0.7rem 0.8rem 0; background: #dcefee; }
-.name { position: absolute; inset: 0.1rem auto auto 0.35rem; font-size: 0.75rem; }
-.traits { position: absolute; inset: 0.2rem 0.3rem auto auto; font-size: 0.65rem; color: #4c6664; }
+.tank { display: grid; align-content: space-between; padding: 0.2rem 0.8rem 0; background: #dcefee; }
+.caption { display: flex; flex-wrap: wrap; align-items: baseline; gap: 0 0.2rem; margin: 0 -0.5rem -0.35rem; line-height: 1.15; }
+.name { font-size: 0.75rem; }
+.traits { margin-left: auto; font-size: 0.65rem; color: #4c6664; }
 
 .admirers { display: flex; flex-wrap: wrap; justify-content: center; gap: 0 0.35rem; padding: 0.1rem; font-size: 0.72rem; color: var(--muted-foreground); }
 .admirers span { font-weight: 700; color: color-mix(in oklab, var(--kind), black 25%); }

@@ -48,11 +48,13 @@ pub view BedPanel(reach: Reach, bed: Bed, children: view()) {
 
 view MusselCard(one: Mussel, role: Role?, on.choose: Role) {
   <div class="tank">
+    <p class="caption">
+      <b class="name">{one.name()}</b>
+      <span class="traits" title="Shape and twitch, out of 100">
+        "{one.lure.shape}·{one.lure.twitch}"
+      </span>
+    </p>
     <LureIcon lure={one.lure}/>
-    <b class="name">{one.name()}</b>
-    <span class="traits" title="Shape and twitch, out of 100">
-      "{one.lure.shape}·{one.lure.twitch}"
-    </span>
   </div>
   <Admirers lure={one.lure}/>
   <div class="roles">

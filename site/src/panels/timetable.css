@@ -16,7 +16,7 @@ header { display: flex; flex-wrap: wrap; align-items: baseline; gap: 0 0.75rem; 
 .timetable:has(.choice) .slot { cursor: pointer; }
 .chosen { background: #f9e7b0; }
 
-.sailing { display: flex; justify-content: center; gap: 0.25rem; padding: 0.05rem 0.1rem; border: 1px solid transparent; border-radius: 1rem; font-size: 0.72rem; white-space: nowrap; color: #7b7566; }
+.sailing { display: flex; align-items: center; justify-content: center; gap: 0.25rem; min-height: 1.3rem; padding: 0.05rem 0.1rem; border: 1px solid transparent; border-radius: 1rem; font-size: 0.72rem; line-height: 1; white-space: normal; color: #7b7566; }
 .taken { background: color-mix(in oklab, var(--kind), black 24%); color: white; }
 .taken b { color: #ffeaa6; }
 .wasted { border-color: #b3402a; background: #fdeae2; color: #9a2f1a; }
