@@ -50,3 +50,10 @@ test "a long name doesn't cover a mussel's shape and twitch" {
   name = tab.bounding_box(css(".mussels .name", text: "Thimble XIII"))
   expect tab.bounding_boxes(css(".traits")).all(traits => not traits.overlaps(name))
 }
+
+test "the keyboard can find a mussel's dot on the chart, and what its numbers mean" {
+  tab = open_game(Diary { seed: 1 })
+  tab.focus("Yarrow as father")
+  expect tab.count(css(".dot.pointed[transform='translate(43 56)']")) == 1
+  expect tab.has_text(css("aside"), "shape and twitch, out of 100")
+}

@@ -1,4 +1,4 @@
-import test_tabs { css }
+import test_tabs { css, role }
 import ../helpers { open_game }
 import ../rules/diary { Diary }
 
@@ -33,4 +33,12 @@ test "a mother with other markings fools her again" with test_tabs {
   tab.click("Fish")
   expect tab.texts(css("[data-fish=birdie] .verdict")) == ["would bite"]
   expect tab.texts(css("[data-slot='bass may']")) == ["1 ↑ Heron"]
+}
+
+test "the keyboard can find out when a fish was fooled, and by what" with test_tabs {
+  tab = open_game(twice_fooled)
+  tab.click("Fish")
+  tab.press_in("Sunfish", "tab")
+  test_tabs.wait(1s)
+  expect tab.texts(role(:tooltip)) == ["Fooled by a plain steady sculpin in year 1"]
 }
