@@ -132,6 +132,24 @@ test "the map works from the keyboard" {
   expect tab.texts(css(".waiting li")) == ["Darter", "Sunfish"]
 }
 
+test "whatever resting the pointer shows, the keyboard's focus shows too" {
+  tab = helpers.open_game(keeper.busy_game(1, 6))
+  tab.click(css("[data-reach=willow]"))
+  for page in ["Fish", "Story", "Bed"] {
+    tab.click(role(:tab, page))
+
+    // A browser shows a title only to the pointer, and a tip needs something that takes the focus.
+    expect tab.count(css("[title], svg title, [data-tip]:not(button, [tabindex='0'])")) == 0
+  }
+
+  for name in tab.texts(css(".mussels .name")) {
+    tab.focus("{name} as mother")
+    lit = tab.attribute(css(".dot.pointed"), "transform")
+    tab.hover("{name} as father")
+    expect tab.attribute(css(".dot.pointed"), "transform") == lit
+  }
+}
+
 test "no run of clicks breaks the page" {
   set_time_limit(120s)
   tab = helpers.open_game(Diary { seed: 1, past: [[:schedule(:landing, :may)], [], []] })
