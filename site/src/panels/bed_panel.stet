@@ -28,13 +28,17 @@ pub view BedPanel(reach: Reach, bed: Bed, children: view()) {
     </div>
     <TasteChart bed={bed} pointed={edit @pointed}/>
   </div>
-  <p class="hint">"Fish see only the mother’s lure. The young will fall in the dashed box."</p>
+  <p class="hint">
+    "Fish see only the mother’s lure. The young will fall in the dashed box. "
+    "A card’s numbers are its shape and twitch, out of 100."
+  </p>
   <ul class="mussels" aria-label="Mussels">
     for one in bed.mussels {
       <li
         class="{bed.role_of(one)?.name else "other"}"
         class.pointed={@pointed == one.id}
         on.pointerenter={@pointed = one.id}
+        on.focusin={@pointed = one.id}
       >
         <MusselCard
           one={one}
@@ -50,9 +54,7 @@ view MusselCard(one: Mussel, role: Role?, on.choose: Role) {
   <div class="tank">
     <p class="caption">
       <b class="name">{one.name()}</b>
-      <span class="traits" title="Shape and twitch, out of 100">
-        "{one.lure.shape}·{one.lure.twitch}"
-      </span>
+      <span class="traits">"{one.lure.shape}·{one.lure.twitch}"</span>
     </p>
     <LureIcon lure={one.lure}/>
   </div>

@@ -82,7 +82,8 @@ view Individual(fish: Fish, lure: Lure?) {
     </div>
     <div class="memories">
       for i, memory in recent key i {
-        <span class="memory" title="Fooled by a {memory.lure.description()} in year {memory.year}">
+        tip = "Fooled by a {memory.lure.description()} in year {memory.year}"
+        <span class="memory" role="img" tabindex="0" aria-label={tip} data-tip={tip}>
           <LureIcon lure={memory.lure}/>
         </span>
       }

@@ -8,8 +8,8 @@ import ../rules/mussel { Mussel }
 // Twitch runs up the chart, and SVG's y runs down.
 fn y_of(twitch: Int) -> Int { 100 - twitch }
 
-// `pointed` is the id of the mussel that was last under the pointer, here or in the list. It stays
-// lit, so that the keeper can find its card.
+// `pointed` is the id of the mussel that was last under the pointer, here or in the list, or whose
+// card last had the focus. It stays lit, so that the keeper can find its card.
 pub view TasteChart(bed: Bed, edit pointed: Int?) {
   (left, right) = lure.inherited_range(bed.mother.lure.shape, bed.father.lure.shape)
   (bottom, top) = lure.inherited_range(bed.mother.lure.twitch, bed.father.lure.twitch)
