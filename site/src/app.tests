@@ -111,11 +111,12 @@ test "two tabs share one river, even while one is showing a year" {
   expect first.texts(css(".year")) == ["Year 3 of 30"] and beds_on_map(first).size == 4
 }
 
-test "a save that can't be read starts a new river" {
+test "a save that can't be read starts a new river, and says so" {
   tab = open_tab("/")
   tab.store(:local, "river-diary", `{"seed": 1, "past": [[{"open": "nowhere"}]]}`)
   tab.reload()
   expect tab.texts(css(".year")) == ["Year 1 of 30"] and beds_on_map(tab).size == 3
+  expect tab.texts(role(:alert)) == ["Your saved river couldn’t be read, so this is a new one."]
 }
 
 test "a save that was edited can't make a bed or a passage from nothing" {
