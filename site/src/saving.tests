@@ -86,3 +86,16 @@ test "a yes is about the river that was asked about, and not one that another ta
   tab.click(yes)
   expect saved_diary(tab) == Diary { seed: 1, past: [[], [:open(:weir)]] }
 }
+
+test "wherever a save is cut short, the keeper is told, and its text is kept" {
+  whole = json.encode(Diary { seed: 1, past: [[:open(:weir)]], pending: [:schedule(:heron, none)] })
+  text = whole.first_bytes(whole.size * each(1..=8) / 8)
+  tab = open_tab("/")
+  tab.store(:local, "river-diary", text)
+  tab.reload()
+  expect tab.count(role(:alert)) == if text == whole { 0 } else { 1 }
+
+  tab.click("June")
+  expect tab.count(role(:alert)) == 0
+  expect text == whole or tab.stored(:local, "river-diary.unread") == text
+}
