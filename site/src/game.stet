@@ -17,6 +17,7 @@ const seed_count = 1_000_000
 var first_seed = Random.below(seed_count)
 
 live saved = storage.slot("river-diary", fresh_diary(@first_seed))
+pub live is_save_unreadable = @saved.is_unreadable
 
 // These are apart from `river`, so that giving an order doesn't replay every year.
 live seed = @saved.value.seed

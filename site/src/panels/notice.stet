@@ -9,6 +9,9 @@ pub view Notice() {
   live tip = advice.advise(playback.shown)
 
   <div class="notice">
+    if game.is_save_unreadable {
+      <p class="warning" role="alert">"Your saved river couldn’t be read, so this is a new one."</p>
+    }
     <p class="advice" role="status">
       if playback.is_playing { "Year {playback.shown.year} is under way." } else { "{@tip.text}" }
     </p>
