@@ -17,9 +17,10 @@ pub type Bed {
   pub readonly month: Month? = none,
 }
   claim @mussels.has(@mother) and @mussels.has(@father)
+  claim @mother != @father
 
 pub fn Bed.new(take mussels: List<Mussel>) -> Bed {
-  require mussels.size >= 2
+  require mussels.size >= 2 and mussels[0] != mussels[1]
 
   Bed { first_ride: mussels[0].ride, mother: mussels[0], father: mussels[1], mussels }
 }

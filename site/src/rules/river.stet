@@ -30,6 +30,21 @@ spec fn Order.reach(self) -> Reach? {
   }
 }
 
+// An order leaves the rest of its bed's plan alone, though a parent that's given the other role
+// swaps with its mate.
+spec fn changes_only_its_part(order: Order, before: Bed, after: Bed) -> Bool {
+  is_swap = after.mother == before.father and after.father == before.mother
+  match order {
+    :choose(_, role, id) => after.month == before.month
+      and if role == :mother {
+        after.father == before.father or (is_swap and after.mother.id == id)
+      } else {
+        after.mother == before.mother or (is_swap and after.father.id == id)
+      }
+    else => after.mother == before.mother and after.father == before.father
+  }
+}
+
 // Every mussel in a bed belongs there, and a bed that no ride started is one of the first three.
 spec fn is_traced(bed: Bed, reach: Reach, year: Int, bites: [Encounter]) -> Bool {
   has_origin = match bed.first_ride {
@@ -112,6 +127,18 @@ pub fn River.obey(edit self, order: Order) {
   // Every other bed is left as it was.
   claim every reach: Reach {
     order.reach() == reach or @beds.get(reach) == (old @beds).get(reach)
+  }
+
+  claim every reach, before in old @beds {
+    @beds.get(reach) is some(after) and changes_only_its_part(order, before, after)
+  }
+
+  // No passage is opened, shut or paid for unless the order names it.
+  claim every barrier: Barrier {
+    order == :open(barrier)
+      or (@passages.built.has(barrier) == (old @passages.built).has(barrier)
+        and (order == :shut(barrier)
+          or @passages.open.has(barrier) == (old @passages.open).has(barrier)))
   }
 
   match order {
