@@ -18,9 +18,10 @@ pub type Bed {
 }
   claim @mussels.has(@mother) and @mussels.has(@father)
   claim @mother != @father
+  claim @mussels.size <= 12 and @mussels.all_distinct(one => one.id)
 
 pub fn Bed.new(take mussels: List<Mussel>) -> Bed {
-  require mussels.size >= 2 and mussels[0] != mussels[1]
+  proved require 2 <= mussels.size <= capacity and mussels.all_distinct(one => one.id)
 
   Bed { first_ride: mussels[0].ride, mother: mussels[0], father: mussels[1], mussels }
 }
@@ -58,7 +59,9 @@ pub fn room_for_young(bed: Bed?) -> Size {
 
 // In a full bed, the oldest mussel that isn't a parent makes way.
 pub fn Bed.welcome(edit self, newcomer: Mussel) {
+  proved require @mussels.all(one => one.id != newcomer.id)
   claim @mussels.has(newcomer)
+  claim @mussels.size == min(old @mussels.size + 1, 12)
   claim every one in @mussels { one == newcomer or (old @mussels).has(one) }
   claim @has_plan_of(old self) and @first_ride == old @first_ride
 

@@ -167,6 +167,11 @@ pub fn Ledger.lineage(self, ride: Size) -> List<Encounter> {
     result[at - 1].has_settled(result[at].reach(), result[at].year)
   }
 
+  // Each leg's mother was a passenger on the one before.
+  claim every at in 1..result.size {
+    result[at].mother.ride is some(earlier) and @bites.get(earlier) == result[at - 1]
+  }
+
   bite = @bites[ride]
   earlier = bite.mother.ride else return [bite]
   @lineage(earlier) + [bite]

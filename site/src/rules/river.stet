@@ -64,6 +64,29 @@ spec fn keeps_plans(beds: Map<Reach, Bed>, before: Map<Reach, Bed>) -> Bool {
   }
 }
 
+spec fn has_ids_below(beds: Map<Reach, Bed>, next_id: Size) -> Bool {
+  every _, bed in beds {
+    every one in bed.mussels { one.id < next_id }
+  }
+}
+
+spec fn headcount(beds: Map<Reach, Bed>, reach: Reach) -> Int {
+  beds.get(reach)?.mussels.size else 0
+}
+
+// Each ride that ended in a reach two years ago adds three young to it, until it has twelve.
+spec fn gains_its_young(
+  beds: Map<Reach, Bed>,
+  before: Map<Reach, Bed>,
+  year: Int,
+  bites: [Encounter],
+) -> Bool {
+  every reach: Reach {
+    rides = bites.count(bite => bite.year + 2 == year and bite.drop()?.reach == reach)
+    headcount(beds, reach) == min(headcount(before, reach) + 3 * rides, 12)
+  }
+}
+
 pub type River {
   seed: Int,
   next_id: Size = mussel.founder_count,
@@ -75,6 +98,7 @@ pub type River {
 }
   // Every bed, and every mussel in it, traces to an actual ride or to the founders.
   claim every reach, bed in @beds { is_traced(bed, reach, @year, @book.bites) }
+  claim has_ids_below(@beds, @next_id)
   // Every bite on record is from a year that's over.
   claim every bite in @book.bites { bite.year < @year }
   // The looks are what the page tells of a year. They have just the ledger's bites, and each was
@@ -196,6 +220,8 @@ pub fn River.run_year(edit self) {
   claim @passages.grants()
     == old @passages.grants() + (@year - old @year) + (@beds.size - old @beds.size)
 
+  claim if not old @is_over() { gains_its_young(@beds, old @beds, @year, @book.bites) }
+
   // The keeper's plans carry over, a bed keeps the ride that started it, and a new bed rests.
   claim @passages.open == old @passages.open
   claim keeps_plans(@beds, old @beds)
@@ -226,7 +252,10 @@ fn settle(
   edit rng: Rng,
 ) {
   proved require every reach, bed in beds { is_traced(bed, reach, year, bites) }
+  proved require has_ids_below(beds, next_id)
   claim every reach, bed in beds { is_traced(bed, reach, year, bites) }
+  claim has_ids_below(beds, next_id)
+  claim gains_its_young(beds, old beds, year, bites)
   claim every reach, _ in old beds { beds.has(reach) }
   claim keeps_plans(beds, old beds)
   claim every bite in bites {
@@ -236,6 +265,9 @@ fn settle(
   }
 
   for ride, bite in bites {
+    invariant has_ids_below(beds, next_id)
+    invariant gains_its_young(beds, old beds, year, bites[..ride])
+
     if bite.year + ledger.years_to_grow != year { continue }
     drop = bite.drop() else continue
     young = grow(bite, ride, next_id, edit rng)
@@ -250,7 +282,7 @@ fn settle(
 
 fn grow(bite: Encounter, ride: Size, first_id: Size, edit rng: Rng) -> List<Mussel> {
   claim result.size == young_a_ride
-  claim every one in result { one.ride == ride }
+  claim every number, one in result { one.ride == ride and one.id == first_id + number }
   claim every one in result {
     lure.takes_after(one.lure, bite.mother.lure, bite.father.lure)
   }
