@@ -73,3 +73,9 @@ test "a barrier says that fish swim on just if they would, whichever passages ar
     tab.click("Leave it")
   }
 }
+
+test "Enter on a barrier opens its dialog, and leaves it open" {
+  tab = open_game(Diary { seed: 1 })
+  tab.press_in("Mill Weir, shut", "enter")
+  expect tab.texts(css("dialog h2")) == ["Mill Weir"]
+}
