@@ -3,6 +3,7 @@ import ./rules/diary { Diary }
 import ./helpers { beds_on_map, skip_year }
 import ./rules/keeper
 import ./rules/river
+import ./rules/valley { Barrier, Reach }
 
 with test_tabs
 
@@ -131,6 +132,19 @@ test "the map works from the keyboard" {
   expect tab.texts(css("aside h2")) == ["Heron Bend"]
   tab.press_in("Road Culvert, shut", "space")
   expect tab.texts(css(".waiting li")) == ["Darter", "Sunfish"]
+}
+
+test "Enter and Space do just what a click does, on every sign of the map" {
+  set_time_limit(120s)
+  key = each("enter", "space")
+  (mouse, keyboard) = (open_tab("/"), open_tab("/"))
+  barriers = Barrier.all.map(barrier => "{barrier.title}, shut")
+  for sign in barriers + Reach.all.map(reach => css("[data-reach={reach.name}]")) {
+    mouse.fire_event(sign, "click")
+    keyboard.press_in(sign, key)
+    expect keyboard.texts(css("h2")) == mouse.texts(css("h2"))
+    for tab in [mouse, keyboard] { tab.press("escape") }
+  }
 }
 
 test "whatever resting the pointer shows, the keyboard's focus shows too" {
