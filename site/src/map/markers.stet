@@ -20,7 +20,7 @@ pub view ReachSign(reach: Reach, bed: Bed?, young: Int, is_selected: Bool, on.se
     aria-label="{reach.title}, {state}"
     aria-pressed={is_selected}
     on.click={on.select()}
-    on.keydown.enter={on.select()}
+    on.keydown.enter.prevent={on.select()}
     on.keydown.space.prevent={on.select()}
   >
     <path class="tether" d="M{sign.text()}L{sign.toward(pool, 0.62).text()}"/>
@@ -81,7 +81,7 @@ pub view BarrierSign(barrier: Barrier, passages: Passages, on.select) {
     aria-label="{barrier.title}, {if is_open { "open" } else { "shut" }}"
     transform="translate({spot.text()})"
     on.click={on.select()}
-    on.keydown.enter={on.select()}
+    on.keydown.enter.prevent={on.select()}
     on.keydown.space.prevent={on.select()}
   >
     <circle class="halo" r="27"/>
