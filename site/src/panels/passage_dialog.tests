@@ -68,7 +68,7 @@ test "a barrier says that fish swim on just if they would, whichever passages ar
       days.any(day => travels.place(one, day, open + [barrier]) == barrier.above)
     })
 
-    tab.click("{barrier.title}, {if open.has(barrier) { "open" } else { "shut" }}")
+    tab.press_in("{barrier.title}, {if open.has(barrier) { "open" } else { "shut" }}", "enter")
     expect tab.has_text(css("dialog"), "swim on") == would_pass
     tab.click("Leave it")
   }

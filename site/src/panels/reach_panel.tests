@@ -48,7 +48,7 @@ test "in a busy game too, every reach gets just the young that it was promised" 
   next = diary.replay(played.seed, played.past + [played.pending])
   tab = open_game(played)
   for reach in Reach.all {
-    tab.click(css("[data-reach={reach.name}]"))
+    tab.press_in(css("[data-reach={reach.name}]"), "enter")
     promised = tab.texts(css(".growing")).first()?.cut(' ').0.to_int() else 0
     residents = now.beds.get(reach)?.mussels else []
     expect promised == (next.beds.get(reach)?.mussels else []).count(one => not residents.has(one))
