@@ -9,14 +9,25 @@ It's written in Stet, and drawn in HTML and SVG. Stet's pages are experimental, 
     stet prove          # proves its claims
     stet release        # writes the site to site/dist
 
+## Questions for the owner
+
+The brief settles none of these. The second, third and fourth would change games that are already saved, if they were answered the other way.
+
+1. **Should a saved game survive a change to the rules?** A save holds the seed and your orders, and the river is rebuilt from them. So new numbers would rewrite its past, and could take away its beds. A test in rules/diary.tests replays an old save, to give warning of that. The alternative is to put a version in the save, and keep the old rules for it.
+2. **Should every ride leave at least one mussel?** A bed has room for ten of a year's young, or twelve if it's new, and later rides push out earlier ones. So a rare trout's young can be lost to the bass's before you see them. The alternative is to share the room among the rides, or to let you choose.
+3. **Who gets a mother's last brood when several fish come on one day?** They take turns in the field guide's order, which favors the bass. The alternative is chance.
+4. **When do the thirty years end?** A ride in year 29 still wins, and the ending then says "by year 31". A ride in year 30 counts for nothing, and the page doesn't warn of that. After retiring you can still give orders and spend grants, to no effect. The alternative is to let the last larvae grow before the ending, and then lock the river.
+5. **Should a win be on show for good?** Its ending comes up once. If you close it, or reload during that year, you see your rank again only when you retire. The alternative is a button for it.
+6. **Must a save outlast a crash?** A browser that's killed can lose its last minute of play. The alternative is Stet's `:unsent` storage, to which the existing saves would have to be moved.
+
 ## How to play
 
 1. **Pick a bed on the map, and choose its parents.** The chart shows each kind of fish's taste as a circle, and where the young will fall. Breed toward the fish that you need.
-2. **Pick a month in the ferry timetable,** which shows who passes, who would bite, and where they'll be when the ride ends.
+2. **Pick a month in the ferry timetable,** which shows who passes, who would bite, and where they'll be when the ride ends. A ? after a count means that another of your lures may put some of those fish off first.
 3. **Pick a barrier** to spend grants on a fish passage. Once it's built, opening and shutting it is free.
 4. **Run the year,** and watch. Two years after a ride, there's a bed where the larvae dropped off.
 
-The Fish tab shows what each fish remembers, the Story tab traces a bed or a mussel back to the founders, and the logbook has every bite. The game is saved in the browser, and you can take back a year.
+The Fish tab shows what each fish remembers, the Story tab traces a bed or a mussel back to the founders, and the logbook has every bite. The game is saved in the browser, and you can take back a year. That asks first if you've made plans since, as they go with it.
 
 ## The rules that it keeps
 
@@ -24,34 +35,35 @@ These are proved, for every game:
 
 - **A fish decides from the lure and its own past.** Shown a lure, it bites exactly when the lure's appeal to its kind is more than its wariness, and every bite and refusal on record was decided that way. Its wariness comes from its own bites on earlier dates, and never from a later one or another fish's. It never bites outside its kind's taste, or the same lure twice in a year, and three quiet years end its wariness.
 - **No fish is passed over.** In each year that's run, every fish that's at a bed on any day of its month comes to the lure on one of those days. If it's willing, it bites, unless the mother has given all three of her broods by the end of that day. No mother gives more than three in a year.
-- **Larvae survive only on a host, and drop off where that fish is after the stated days.** They die on carp and sunfish, and on nothing else.
+- **Larvae survive only on a host, and drop off where that fish is after the stated days.** They die on carp and sunfish, and on nothing else. Two years on, each ride raises the number of mussels in that reach by three, up to twelve.
 - **Every new bed traces to actual rides.** Each bed but the first three, and each mussel but the founders, comes from a recorded bite whose larvae dropped off in that reach at least two years before. That bite's parents got to their own reach in the same way, so the chain always ends at a founder. The other way round, wherever larvae have had two years, there's a bed, and no bed is ever lost.
-- **Each bite is at a lure that you put out:** that bed's chosen parents, in its chosen month, with that year's passages. An order changes no bed but the one that it names, and running a year changes none of your plans.
+- **Each bite is at a lure that you put out:** that bed's chosen parents, in its chosen month, with that year's passages. An order changes only the month, the parent or the passage that it names, though giving one parent the other's role swaps the two. No mussel is its own mate, and running a year changes none of your plans.
 - **You start with two grants, and get one for each year and one for each new bed,** however many appear at once. A passage costs its price once, and grants are never overspent.
 - **No fish is ever beyond a shut barrier,** and a passage is only open if it was built.
 - **Each mussel born in the river has a shape and a twitch within 12 of the average of its own parents',** rounded down.
+- **The page drops none of your orders, and swaps no river for another, unless you've said yes to a question.** That's proved of what it asks to have saved. The saving itself is only tested.
 
-The proofs stop at the river. They take the amounts of appeal and wariness, each fish's travels and the passages' prices from the code. They don't cover how a click becomes an order, how a save is replayed or what the page draws. Nor do they show that nothing panics: indexes and sums that the compiler can't prove safe are checked at run time.
+Otherwise the proofs stop at the river. They take the amounts of appeal and wariness, each fish's travels and the passages' prices from the code. They don't cover how a click becomes an order, how a save is replayed or what the page draws. Nor do they show that nothing panics: indexes and sums that the compiler can't prove safe are checked at run time.
 
 These are only tested:
 
 - The amounts of appeal and wariness, and how markings and years lessen a memory.
 - That fish swim one reach at a time and winter at home, and that chance can pick any day of a fish's stay.
 - Which fish gets a mother's last brood when several come on one day, and that a refusal is recorded just once.
-- That a ride leaves three young, that their markings are mostly a parent's, and that a bed keeps at most twelve.
+- Which mussels make way in a full bed, and that the young's markings are mostly a parent's.
 - That whole games go as a slow, plain version of the year says (rules/model.tests), and that one saved game still turns out as it did.
-- That the timetable agrees with what then happens. It goes by what the fish remember as the year begins, so a fish that bites at another bed first may turn out warier than it said.
+- That the timetable agrees with what then happens: no more fish bite than it says, and those of a count with no ? all do, for as long as the broods last.
 - That the game can be won. A simple automatic keeper wins it from three different seeds.
-- All that the page shows, including where the fish are drawn, and saving, two tabs at once, and narrow screens.
+- All that the page shows, including where the fish are drawn, and saving, two tabs at once, the keyboard and narrow screens.
 
 ## Where the brief was silent
 
 - The stated days are the host's: bass 30, darter 25, walleye 27 and trout 45. Every month has 30 days.
 - Any mussel can be either parent, and none dies of age. In a full bed, the oldest that isn't a parent makes way.
 - A fish remembers only the lures that it bit. Chance decides just the day on which it looks, and the young's lures.
-- If several fish come to a lure on one day, they take turns in the field guide's order.
 - A new bed rests until you give it a month. Other plans carry over from year to year.
-- A save holds the seed and your orders, and the river is rebuilt from them. So a change to the rules' numbers changes games that are already saved. A test in rules/diary.tests replays an old save, to give warning of that.
+- Tabs share one river. If a tab has missed another's saves, a click in it only brings it up to date.
+- If a save can't be read, the page says so and starts a new river. The browser keeps the old text, under "river-diary.unread".
 
 ## The code
 
