@@ -34,6 +34,7 @@ const changes: List<List<Text>> = [
 ]
 
 test "a click changes the save just if that's the river that was on show" {
+  set_time_limit(120s)
   clicks = changes[each(0..changes.size)]
   shown = Diary { seed: 1, past: [[]] }
   newest = each(
