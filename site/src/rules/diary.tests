@@ -1,13 +1,12 @@
 import ./chronicle
 import ./lure { Lure }
+import ./saves
 import ./valley
 
-const won_game: [u8] = embed "won_game.json"
-
 // The answers are recorded from the game as it first landed. If this fails, players' saved games
-// will turn out differently too, so only record new ones if that's meant.
+// will turn out differently too, so mend the code.
 test "a game that was saved before still turns out the same" {
-  diary = json.decode<Diary>(won_game)
+  diary = saves.won_game()
   river = replay(diary.seed, diary.past)
   settled = river.beds.keys()[3..]
     .map(reach => "{reach.name} {chronicle.founding_year(river, reach) else 0}")
@@ -21,6 +20,16 @@ test "a game that was saved before still turns out the same" {
     Lure { shape: 78, twitch: 27, markings: :barred },
     Lure { shape: 61, twitch: 85, markings: :spotted },
   ]
+}
+
+test "a late trout in a saved game still leaves her larvae at The Forks" {
+  diary = saves.late_trout()
+  river = replay(diary.seed, diary.past)
+  rides = river.book.bites.filter(bite => bite.year == 6 and bite.fish == :tilda)
+  expect river.year == 7 and rides.size == 1
+  expect rides[0].reach() == :forks and calendar.date_text(rides[0].day) == "26 September"
+  drop = rides[0].drop() else panic("no drop")
+  expect drop.reach == :forks and calendar.date_text(drop.day) == "11 November"
 }
 
 test "after the last year, no more are added, so taking one back reopens year 30" {
