@@ -25,6 +25,32 @@ test "the year that settles the last headwater ends the game, once" {
   expect tab.count(css("dialog")) == 0
 }
 
+test "each year has its rank: up to 11, 12 to 15, 16 to 21, and later" {
+  ranks = List.filled(11, "Pearl of the Valley")
+    + List.filled(4, "Master of Ferries")
+    + List.filled(6, "Seasoned Keeper")
+    + List.filled(10, "Patient Keeper")
+  for year in 1..=31 { expect rank(year) == ranks[year - 1] }
+}
+
+test "the ending gives the rank of the winning year, and keeps it until retirement" {
+  set_time_limit(120s)
+  (year, title) = each(
+    (12, "Master of Ferries"),
+    (15, "Master of Ferries"),
+    (16, "Seasoned Keeper"),
+    (21, "Seasoned Keeper"),
+    (22, "Patient Keeper"),
+    (30, "Patient Keeper"),
+  )
+
+  var played = keeper.winning_in(year)
+  while played.past.size < 30 { played.close_year() }
+  tab = open_game(played)
+  tab.click("How it ended")
+  expect tab.texts(css(".result")) == ["You did it by year {year}, which makes you a {title}."]
+}
+
 test "after thirty years the keeper retires, and can start again" {
   past = List.filled(29, List<river.Order>())
   tab = open_game(Diary {

@@ -25,6 +25,19 @@ pub fn play(seed: Int, years: Int) -> Diary {
   book
 }
 
+// A game that has just been won, in a year from 12 on. It's a quick win, with every bed rested for
+// a while before the last rides.
+pub fn winning_in(year: Int) -> Diary {
+  quick = play(2, calendar.last_year)
+  last_rides = quick.past.size - 2
+  rest = Reach.all.map(reach => Order.schedule(reach, none))
+  pause = List.filled(year - 1 - quick.past.size, quick.past[last_rides] + rest)
+  book = Diary { ..quick, past: quick.past[..last_rides] + pause + quick.past[last_rides..] }
+  expect diary.replay(book.seed, book.past).is_won()
+  expect not diary.replay(book.seed, book.past[..year - 2]).is_won()
+  book
+}
+
 fn orders_for(state: River) -> List<Order> {
   unbuilt = Barrier.all.filter(barrier => not state.passages.built.has(barrier))
   var orders = unbuilt.map(barrier => Order.open(barrier))
