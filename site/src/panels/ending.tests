@@ -51,6 +51,28 @@ test "the ending gives the rank of the winning year, and keeps it until retireme
   expect tab.texts(css(".result")) == ["You did it by year {year}, which makes you a {title}."]
 }
 
+test "the ending counts and shows just the settled headwaters, whichever they are" {
+  set_time_limit(120s)
+  choice = each(0..8)
+  headwaters = [Reach.fern, :tarn, :source]
+  goals = [0, 1, 2].filter(at => (choice >> at) % 2 == 1).map(at => headwaters[at])
+  var played = keeper.play(2, 30, goals: goals)
+  while played.past.size < 30 { played.close_year() }
+  tab = open_game(played)
+  expect tab.texts(css(".goals .settled")) == goals.map(goal => Text(goal.title))
+
+  tab.click("How it ended")
+  expect tab.texts(css(".ending h3")) == ["Fern Spring", "Otter Tarn", "Snow Well"]
+  expect tab.texts(css(".when")).map(line => line != "Still waiting")
+    == headwaters.map(reach => goals.has(reach))
+  if goals.size == 3 {
+    expect tab.texts(css(".ending h2")) == ["Every headwater has mussels"]
+  } else {
+    expect tab.texts(css(".result"))
+      == ["In 30 years, mussels reached {goals.size} of the 3 headwaters."]
+  }
+}
+
 test "after thirty years the keeper retires, and can start again" {
   past = List.filled(29, List<river.Order>())
   tab = open_game(Diary {

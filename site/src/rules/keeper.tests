@@ -13,10 +13,11 @@ import ./valley { Barrier, Reach }
 
 data Plan { reach: Reach, mother: Mussel, father: Mussel, month: Month, worth: F64 }
 
-pub fn play(seed: Int, years: Int) -> Diary {
+// It stops early once each of its goals has a bed.
+pub fn play(seed: Int, years: Int, goals: [Reach] = valley.headwaters) -> Diary {
   var book = Diary { seed }, state = River(seed)
-  while state.year <= years and not state.is_won() {
-    book.pending = orders_for(state)
+  while state.year <= years and not goals.all(goal => state.beds.has(goal)) {
+    book.pending = orders_for(state, goals)
     state = diary.obeying(state, book.pending)
     state.run_year()
     book.close_year()
@@ -38,7 +39,7 @@ pub fn winning_in(year: Int) -> Diary {
   book
 }
 
-fn orders_for(state: River) -> List<Order> {
+fn orders_for(state: River, goals: [Reach]) -> List<Order> {
   unbuilt = Barrier.all.filter(barrier => not state.passages.built.has(barrier))
   var orders = unbuilt.map(barrier => Order.open(barrier))
   orders += state.beds.keys().map(reach => Order.schedule(reach, none))
@@ -46,7 +47,8 @@ fn orders_for(state: River) -> List<Order> {
   ready = diary.obeying(state, orders)
   var busy = List<Reach>()
   for ferry in [Kind.trout, :darter, :walleye] {
-    if ready.beds.has(travels.route(ferry).last() else continue) { continue }
+    goal = travels.route(ferry).last() else continue
+    if ready.beds.has(goal) or not goals.has(goal) { continue }
     free = ready.beds.keys().filter(reach => not busy.has(reach))
     plan = free.flat_map(reach => plans(ready, reach, ferry)).max_by(it => it.worth) else continue
     busy.push(plan.reach)
