@@ -2,6 +2,7 @@ import test_tabs { css }
 import ../helpers { open_game }
 import ../rules/diary { Diary }
 import ../rules/keeper
+import ../rules/river
 
 with test_tabs
 
@@ -34,6 +35,15 @@ test "making the father the mother swaps the two" {
   tab.click("Reed Mouth, 4 mussels")
   tab.click("Clay as mother")
   expect tab.texts(css(".parents b")) == ["Mother: Clay", "Father: Pearl"]
+}
+
+test "the chart says where the young will fall only while a ride can still grow" {
+  years = each(28, 29, 30)
+  tab = open_game(Diary { seed: 1, past: List.filled(years, List<river.Order>()) })
+  can_grow = years == 28
+  expect tab.has_text(css("aside"), "The young will") == can_grow
+  expect tab.name_of(css(".chart")).contains("The young will") == can_grow
+  expect (tab.count(css(".chart .young")) == 1) == can_grow
 }
 
 test "the trout's circle is high on the right, where frantic sculpins are" {

@@ -43,7 +43,7 @@ test "a bed isn't promised more young than it has room for" {
 
 test "in a busy game too, every reach gets just the young that it was promised" {
   set_time_limit(120s)
-  played = keeper.busy_game(each(1..=4), each(1, 4, 9))
+  played = keeper.busy_game(each(1..=4), each(1, 4, 9, 29, 30))
   now = diary.obeying(diary.replay(played.seed, played.past), played.pending)
   next = diary.replay(played.seed, played.past + [played.pending])
   tab = open_game(played)

@@ -1,6 +1,7 @@
-import ./diary
+import ./diary { Diary }
 import ./keeper
 import ./river { Order }
+import ./saves
 
 const in_may: List<Order> = [:schedule(:landing, :may)]
 
@@ -32,4 +33,35 @@ test "a mussel that's named as a ferry's favorite does live there and tempt it" 
   named = bed.mussels.first_where(one => tip.text.contains("likes {one.name()}’s"))
     else panic("{tip.text}")
   expect fish.admirers(named.lure).any(kind => tip.text.starts_with("Only the {kind.name} "))
+}
+
+fn urges_an_order(tip: Advice) -> Bool {
+  words = ["lure", "month", "passage", "open the way", "parents", "mother", "Pair", "resting"]
+  words.any(word => tip.text.contains(word))
+}
+
+test "in year 30, whatever state the river is in, the advice urges no order" (seed: Int) {
+  set_time_limit(120s)
+  idle = Diary { seed, past: List.filled(29, List<Order>()) }
+  new_bed = Diary { seed, past: idle.past[2..] + [in_may, []] }
+  for game in [idle, new_bed, keeper.busy_game(seed, 29), saves.too_late(), saves.just_in_time()] {
+    state = diary.replay(game.seed, game.past)
+    rest = Reach.all.map(reach => Order.schedule(reach, none))
+    shut = Barrier.all.map(barrier => Order.shut(barrier))
+    for orders in [[], game.pending, rest, shut, rest + in_may] {
+      expect not urges_an_order(advise(diary.obeying(state, orders)))
+    }
+  }
+
+  expect urges_an_order(advise(diary.replay(seed, idle.past[1..])))
+}
+
+test "in year 30, the advice still tells of a new bed, and of the young that will make one" {
+  idle = List.filled(27, List<Order>())
+  expect advice_after(idle + [in_may, []])
+    == Advice { text: "There’s a new bed at Willow Pool!", reach: :willow }
+
+  game = saves.just_in_time()
+  expect advice_after(game.past, pending: game.pending).text
+    == "Young mussels are growing at Fern Spring. Give them one more year."
 }

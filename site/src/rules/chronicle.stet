@@ -55,6 +55,11 @@ pub fn tally(river: River, year: Int) -> Text {
 
 // The rides whose larvae are in this reach's gravel, and aren't grown yet.
 pub fn growing(river: River, reach: Reach) -> List<Encounter> {
+  // They're just the rides that running the year will turn into young here.
+  claim result.size == river.book.bites.count(bite => {
+    not river.is_over() and bite.year + 2 == river.year + 1 and bite.drop()?.reach == reach
+  })
+
   river.book.bites.filter(
     bite => bite.drop()?.reach == reach and not bite.has_settled(reach, river.year)
   )
