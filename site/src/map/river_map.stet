@@ -4,7 +4,6 @@ import ../panels/passage_dialog { PassageDialog }
 import ../playback
 import ../rules/calendar { Day }
 import ../rules/chronicle
-import ../rules/river
 import ../rules/valley { Barrier, Reach }
 import ./course
 import ./markers { BarrierSign, ReachSign }
@@ -25,12 +24,6 @@ pub view RiverMap() {
   var inspected: Barrier? = none
   live season = if playback.is_playing { season_of(playback.reel.today()) } else { :spring }
   live arrivals = if playback.is_playing { playback.reel.arrivals() } else { [] }
-
-  // The young that are in a reach's gravel, counting those that have dropped off so far this year.
-  fn young_at(reach: Reach) -> Int {
-    arrived = @arrivals.count(ride => ride.drop()?.reach == reach)
-    (chronicle.growing(playback.shown, reach).size + arrived) * river.young_a_ride
-  }
 
   <Zoomable label="Map of the river" most={4.0} class="frame">
     <svg
@@ -66,7 +59,7 @@ pub view RiverMap() {
         <ReachSign
           reach={reach}
           bed={playback.shown.beds.get(reach)}
-          young={young_at(reach)}
+          young={chronicle.young_to_come(playback.shown, reach, @arrivals)}
           is_selected={game.reach == reach}
           on.select={game.visit(reach)}
         />

@@ -3,6 +3,7 @@ import ../art/lure_art { LureIcon }
 import ../art/riverbed { Riverbed }
 import ../game
 import ../rules/bed { Bed, Role }
+import ../rules/chronicle
 import ../rules/fish
 import ../rules/lure { Lure }
 import ../rules/mussel { Mussel }
@@ -12,6 +13,7 @@ import ./taste_chart { TasteChart }
 // `children` go under the parents' names.
 pub view BedPanel(reach: Reach, bed: Bed, children: view()) {
   var pointed: Int? = none
+  live can_breed = not chronicle.is_too_late(game.river.year)
 
   <div class="pairing">
     <div class="parents">
@@ -26,10 +28,11 @@ pub view BedPanel(reach: Reach, bed: Bed, children: view()) {
       </p>
       children()
     </div>
-    <TasteChart bed={bed} pointed={edit @pointed}/>
+    <TasteChart bed={bed} shows_young={@can_breed} pointed={edit @pointed}/>
   </div>
   <p class="hint">
-    "Fish see only the mother’s lure. The young will fall in the dashed box. "
+    "Fish see only the mother’s lure. "
+    if @can_breed { "The young will fall in the dashed box. " }
     "A card’s numbers are its shape and twitch, out of 100."
   </p>
   <ul class="mussels" aria-label="Mussels">

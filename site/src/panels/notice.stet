@@ -20,6 +20,9 @@ pub view Notice() {
         "Go to {reach.title}"<Icon name={icons.arrow_right}/>
       </button>
     }
+    if advice.deadline(playback.shown) is some(warning) {
+      <p class="deadline" role="status">{warning}</p>
+    }
     if playback.shown.year > 1 and not playback.is_playing {
       <p class="tally">"Last year: {chronicle.tally(game.river, game.river.year - 1)}"</p>
     }

@@ -2,7 +2,6 @@
 import ../art/creatures { FishIcon }
 import ../art/lure_art { LureIcon }
 import ../game
-import ../rules/bed { room_for_young }
 import ../rules/chronicle
 import ../rules/fish { Kind }
 import ../rules/ledger
@@ -36,13 +35,17 @@ view Primer() {
 
 view Growing(reach: Reach) {
   young = chronicle.growing(game.river, reach).size * river.young_a_ride
-  kept = min(young, room_for_young(game.river.beds.get(reach)))
+  kept = chronicle.young_next_year(game.river, reach)
+  late = chronicle.late_rides(game.river, reach)
 
   if young > 0 {
     <div class="growing">
       "{kept} young next year"
       if young > kept { ", and no room for {young - kept} more" }
     </div>
+  }
+  if late > 0 {
+    <div class="too-late">"{late.with_noun("ride", "rides")} came too late to grow"</div>
   }
 }
 

@@ -10,16 +10,16 @@ fn y_of(twitch: Int) -> Int { 100 - twitch }
 
 // `pointed` is the id of the mussel that was last under the pointer, here or in the list, or whose
 // card last had the focus. It stays lit, so that the keeper can find its card.
-pub view TasteChart(bed: Bed, edit pointed: Int?) {
+pub view TasteChart(bed: Bed, shows_young: Bool, edit pointed: Int?) {
   (left, right) = lure.inherited_range(bed.mother.lure.shape, bed.father.lure.shape)
   (bottom, top) = lure.inherited_range(bed.mother.lure.twitch, bed.father.lure.twitch)
+  label = if shows_young {
+    "The young will have a shape from {left} to {right}, and a twitch from {bottom} to {top}"
+  } else {
+    "Each kind of fish’s taste, and this bed’s lures"
+  }
 
-  <svg
-    class="chart"
-    viewBox="-7 -1 108 108"
-    role="img"
-    aria-label="The young will have a shape from {left} to {right}, and a twitch from {bottom} to {top}"
-  >
+  <svg class="chart" viewBox="-7 -1 108 108" role="img" aria-label={label}>
     <Axes/>
     <svg width="100" height="100" viewBox="0 0 100 100">
       for kind in Kind.all {
@@ -29,7 +29,16 @@ pub view TasteChart(bed: Bed, edit pointed: Int?) {
         </g>
       }
     </svg>
-    <rect class="young" x={left} y={y_of(top)} width={right - left} height={top - bottom} rx="1.5"/>
+    if shows_young {
+      <rect
+        class="young"
+        x={left}
+        y={y_of(top)}
+        width={right - left}
+        height={top - bottom}
+        rx="1.5"
+      />
+    }
     for one in bed.mussels.sorted_by(one => bed.role_of(one) is not none) {
       <Dot one={one} role={bed.role_of(one)} pointed={edit @pointed}/>
     }

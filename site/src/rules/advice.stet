@@ -3,6 +3,7 @@ import ./calendar
 import ./chronicle
 import ./fish { Kind }
 import ./forecast
+import ./ledger
 import ./river { River }
 import ./travels
 import ./valley { Barrier, Reach }
@@ -13,10 +14,18 @@ pub data Advice { text: Text, reach: Reach? = none }
 pub fn advise(river: River) -> Advice {
   farewell(river)
     else new_bed(river)
+    else last_year(river)
     else idle_lure(river)
     else first_year(river)
     else passage_to_build(river)
     else next_headwater(river)
+}
+
+// The warning that goes beside the advice, as time runs out.
+pub fn deadline(river: River) -> Text? {
+  if river.year == ledger.last_year_to_ride { return "This is the last year whose rides can grow." }
+  if river.is_over() or not chronicle.is_too_late(river.year) { return none }
+  "Rides this year come too late to grow."
 }
 
 fn farewell(river: River) -> Advice? {
@@ -31,9 +40,25 @@ fn new_bed(river: River) -> Advice? {
     return Advice { text: "Mussels have reached {reach.title}!", reach }
   }
 
+  news = "There’s a new bed at {reach.title}!"
+  if chronicle.is_too_late(river.year) { return Advice { text: news, reach } }
+  Advice { text: "{news} Choose its parents, and a month for the lure.", reach }
+}
+
+// No order can bring young now, so none is urged.
+fn last_year(river: River) -> Advice? {
+  if not chronicle.is_too_late(river.year) { return none }
+  if river.is_won() { return next_headwater(river) }
+  unsettled = valley.headwaters.filter(reach => not river.beds.has(reach))
+  unsettled.filter_map(goal => young_at(river, goal)).first()
+    else Advice { text: "This is your last year as keeper." }
+}
+
+fn young_at(river: River, goal: Reach) -> Advice? {
+  if chronicle.growing(river, goal).is_empty() { return none }
   Advice {
-    text: "There’s a new bed at {reach.title}! Choose its parents, and a month for the lure.",
-    reach,
+    text: "Young mussels are growing at {goal.title}. Give them one more year.",
+    reach: goal,
   }
 }
 
@@ -79,12 +104,7 @@ fn next_headwater(river: River) -> Advice {
   }
 
   goal = unsettled[river.year % unsettled.size]
-  if not chronicle.growing(river, goal).is_empty() {
-    return Advice {
-      text: "Young mussels are growing at {goal.title}. Give them one more year.",
-      reach: goal,
-    }
-  }
+  if young_at(river, goal) is some(news) { return news }
 
   ferry = Kind.all.first_where(kind => travels.route(kind).has(goal)) else panic("no ferry")
   opening = "Only the {ferry.name} goes to {goal.title}"

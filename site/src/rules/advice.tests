@@ -56,7 +56,7 @@ test "in year 30, whatever state the river is in, the advice urges no order" (se
   expect urges_an_order(advise(diary.replay(seed, idle.past[1..])))
 }
 
-test "in year 30, the advice still tells of a new bed, and of the young that will make one" {
+test "in year 30, the advice still tells of a new bed, of young that will make one, and of a win" {
   idle = List.filled(27, List<Order>())
   expect advice_after(idle + [in_may, []])
     == Advice { text: "There’s a new bed at Willow Pool!", reach: :willow }
@@ -64,4 +64,7 @@ test "in year 30, the advice still tells of a new bed, and of the young that wil
   game = saves.just_in_time()
   expect advice_after(game.past, pending: game.pending).text
     == "Young mussels are growing at Fern Spring. Give them one more year."
+
+  won = keeper.winning_in(29)
+  expect advise(diary.replay(won.seed, won.past + [[]])).text.starts_with("All three headwaters")
 }

@@ -53,8 +53,8 @@ pub fn Bed.choose(edit self, role: Role, id: Size) {
 pub fn Bed.schedule(edit self, month: Month?) { @month = month }
 
 // How many of one year's young a reach can keep. All but the parents make way for them.
-pub fn room_for_young(bed: Bed?) -> Size {
-  if bed is none { capacity } else { capacity - 2 }
+pub fn room_for_young(has_bed: Bool) -> Size {
+  if has_bed { capacity - 2 } else { capacity }
 }
 
 // In a full bed, the oldest mussel that isn't a parent makes way.

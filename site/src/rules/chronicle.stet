@@ -1,7 +1,8 @@
 // What happened in a year, in order and in words.
+import ./bed { room_for_young }
 import ./calendar { Day }
 import ./ledger { Drop, Encounter }
-import ./river { River }
+import ./river { River, young_a_ride }
 import ./valley { Reach }
 
 pub type Outcome = boarded | wasted | refused | dropped(Drop)
@@ -53,7 +54,14 @@ pub fn tally(river: River, year: Int) -> Text {
   text
 }
 
-// The rides whose larvae are in this reach's gravel, and aren't grown yet.
+// Whether the keeper will have retired before the rides of this year are grown.
+pub fn is_too_late(year: Int) -> Bool { year > ledger.last_year_to_ride }
+
+fn leaves_young(ride: Encounter, reach: Reach) -> Bool {
+  ride.drop()?.reach == reach and not is_too_late(ride.year)
+}
+
+// The rides whose larvae are in this reach's gravel, and will be grown next year.
 pub fn growing(river: River, reach: Reach) -> List<Encounter> {
   // They're just the rides that running the year will turn into young here.
   claim result.size == river.book.bites.count(bite => {
@@ -61,8 +69,27 @@ pub fn growing(river: River, reach: Reach) -> List<Encounter> {
   })
 
   river.book.bites.filter(
-    bite => bite.drop()?.reach == reach and not bite.has_settled(reach, river.year)
+    bite => leaves_young(bite, reach) and not bite.has_settled(reach, river.year)
   )
+}
+
+// How many rides ended in this reach too late to grow.
+pub fn late_rides(river: River, reach: Reach) -> Int {
+  claim result == river.book.bites.count(bite => bite.year == 30 and bite.drop()?.reach == reach)
+
+  river.book.bites.count(bite => bite.drop()?.reach == reach and is_too_late(bite.year))
+}
+
+// How many of the young that are growing in a reach will find room there.
+pub fn young_next_year(river: River, reach: Reach) -> Int {
+  min(growing(river, reach).size * young_a_ride, room_for_young(river.beds.has(reach)))
+}
+
+// Those, and the young that follow a year later from the rides that have ended so far this year.
+pub fn young_to_come(river: River, reach: Reach, arrivals: [Encounter]) -> Int {
+  first = young_next_year(river, reach)
+  later = arrivals.count(ride => leaves_young(ride, reach)) * young_a_ride
+  first + min(later, room_for_young(river.beds.has(reach) or first > 0))
 }
 
 // The beds that appeared at the start of this year.

@@ -45,3 +45,9 @@ test "each figure in a tally counts the things that it names" (seed: Int) {
     expect figures == [rides] + [bites.size - rides, wary].filter(figure => figure > 0)
   }
 }
+
+test "a bed that's still to appear has room for twelve of its first young, and ten of the next" {
+  orders: List<river.Order> = [:schedule(:landing, :may), :schedule(:heron, :may)]
+  arrivals = growing(diary.replay(1, [orders, []]), :willow)
+  expect arrivals.size == 6 and young_to_come(diary.replay(1, [orders]), :willow, arrivals) == 22
+}

@@ -11,6 +11,9 @@ import ./wariness { Memory, Verdict }
 // Larvae that drop off in one year are grown this many years later.
 pub const years_to_grow = 2
 
+// The last year whose rides are grown by the time that the keeper retires.
+pub const last_year_to_ride = calendar.last_year + 1 - years_to_grow
+
 // A fish coming up to a mother's lure. `open` has the passages that were open that year.
 pub data Encounter {
   year: Year,
