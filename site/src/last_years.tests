@@ -73,3 +73,14 @@ test "a bed is told of the one ride that came to it too late" {
   tab.click("Reed Mouth, 4 mussels")
   expect tab.count(css(".too-late")) == 0
 }
+
+test "year 29's rides win the game as the keeper retires" {
+  tab = open_game(saves.just_in_time())
+  expect tab.texts(css("[data-reach=fern] .young")) == ["+9"]
+  skip_year(tab, 30)
+  expect tab.texts(css(".result"))
+    == ["You did it as you retired, which makes you a Patient Keeper."]
+  expect tab.texts(css(".when"))
+    == ["At retirement, after 5 rides", "Year 29, after 3 rides", "Year 27, after 3 rides"]
+  expect tab.count(css(".map .young")) == 0
+}
