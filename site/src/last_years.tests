@@ -1,9 +1,11 @@
 // The end of the keeper's thirty years.
-import test_tabs { BrowserTab, becomes_true, css }
+import test_tabs { BrowserTab, becomes_true, css, role }
 import ./helpers { open_game, skip_year, trails }
 import ./rules/diary { Diary }
 import ./rules/saves
 import ./rules/river
+import ./rules/keeper
+import ./rules/valley
 
 with test_tabs
 
@@ -83,4 +85,33 @@ test "year 29's rides win the game as the keeper retires" {
   expect tab.texts(css(".when"))
     == ["At retirement, after 5 rides", "Year 29, after 3 rides", "Year 27, after 3 rides"]
   expect tab.count(css(".map .young")) == 0
+}
+
+// Each number that follows the word "year" on the screen.
+fn years_named(tab: BrowserTab) -> List<Int> {
+  words = tab.screen().lower_ascii().replace("\n", " ").split_text("year ").list()
+  words[1..].filter_map(rest => rest.first_bytes(2).trim().to_int())
+}
+
+test "whatever a retired keeper looks at, it names no year after the thirtieth" {
+  set_time_limit(120s)
+  var played = each(keeper.winning_in(31), saves.just_in_time(), keeper.busy_game(1, 29))
+  played.close_year()
+  tab = open_game(played)
+  var years = List<Int>()
+  for page in ["Fish", "Story", "Bed"] {
+    tab.press_in(role(:tab, page), "enter")
+    for goal in valley.headwaters {
+      tab.press_in(css("[data-reach={goal.name}]"), "enter")
+      years += years_named(tab)
+    }
+  }
+
+  for button in ["How it ended", "Logbook"] {
+    tab.click(button)
+    years += years_named(tab)
+    tab.press("escape")
+  }
+
+  expect years.max() == 30
 }
