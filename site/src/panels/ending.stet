@@ -21,8 +21,9 @@ pub view Ending(river: River, on.close) {
 
   <dialog.Dialog class="ending" aria-label="The river’s story" on.close={on.close()}>
     if chronicle.winning_year(river) is some(year) {
+      when = if year > calendar.last_year { "as you retired" } else { "by year {year}" }
       <h2>"Every headwater has mussels"</h2>
-      <p class="result">"You did it by year {year}, which makes you a " <b>{rank(year)}</b> "."</p>
+      <p class="result">"You did it {when}, which makes you a " <b>{rank(year)}</b> "."</p>
     } else {
       settled = valley.headwaters.count(reach => river.beds.has(reach))
       <h2>"The keeper retires"</h2>
@@ -49,13 +50,13 @@ view Headwater(river: River, reach: Reach) {
   <li>
     if river.beds.get(reach) is some(bed) {
       legs = chronicle.story(river, reach, none)
+      year = chronicle.founding_year(river, reach) else 1
+      when = if year > calendar.last_year { "At retirement" } else { "Year {year}" }
       <svg class="portrait" viewBox="-85 -42 170 132" aria-hidden="true">
         <Riverbed lure={bed.mother.lure}/>
       </svg>
       <h3>{reach.title}</h3>
-      <p class="when">
-        "Year {chronicle.founding_year(river, reach) else 1}, after {legs.size.with_noun("ride", "rides")}"
-      </p>
+      <p class="when">"{when}, after {legs.size.with_noun("ride", "rides")}"</p>
       <div class="legs">
         for i, leg in legs key i { <FishIcon kind={leg.fish.kind}/> }
       </div>
