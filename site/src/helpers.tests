@@ -10,6 +10,17 @@ pub fn open_game(diary: Diary) -> BrowserTab {
   tab
 }
 
+pub fn saved_diary(tab: BrowserTab) -> Diary {
+  json.decode<Diary>(tab.stored(:local, "river-diary") else panic("nothing is saved"))
+}
+
+// The first plan of a new river, kept for so many years.
+pub fn first_plan_after(years: Int) -> Diary {
+  var diary = Diary { seed: 1, pending: [:schedule(:landing, :may)] }
+  for _ in 0..years { diary.close_year() }
+  diary
+}
+
 pub fn beds_on_map(tab: BrowserTab) -> List<Text> { tab.texts(css(".has-bed .name")) }
 
 // Each arrow on the map, as "kind from to".

@@ -1,6 +1,6 @@
 // The end of the keeper's thirty years.
 import test_tabs { BrowserTab, becomes_true, css, role }
-import ./helpers { open_game, skip_year, trails }
+import ./helpers { first_plan_after, open_game, skip_year, trails }
 import ./rules/diary { Diary }
 import ./rules/saves
 import ./rules/river
@@ -11,13 +11,6 @@ with test_tabs
 
 const last_chance = "This is the last year whose rides can grow."
 const too_late = "Rides this year come too late to grow."
-
-// The first plan of a new river, kept for so many years.
-fn first_plan_after(years: Int) -> Diary {
-  var diary = Diary { seed: 1, pending: [:schedule(:landing, :may)] }
-  for _ in 0..years { diary.close_year() }
-  diary
-}
 
 test "years 29 and 30 each have their warning, until their showing is over" {
   tab = open_game(first_plan_after(27))

@@ -1,14 +1,10 @@
 import json
 import test_tabs { BrowserTab, css, open_tab, role }
-import ./helpers { open_game }
+import ./helpers { open_game, saved_diary }
 import ./rules/diary { Diary }
 import ./rules/river { Order }
 
 with test_tabs
-
-fn saved_diary(tab: BrowserTab) -> Diary {
-  json.decode<Diary>(tab.stored(:local, "river-diary") else panic("nothing is saved"))
-}
 
 // A tab that the browser has frozen doesn't hear what another tab saves.
 fn save_unheard(tab: BrowserTab, diary: Diary) {
