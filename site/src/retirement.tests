@@ -3,6 +3,7 @@ import test_tabs { BrowserTab, css, role }
 import ./helpers { first_plan_after, open_game, saved_diary, skip_year, trails }
 import ./rules/diary { Diary }
 import ./rules/river
+import ./rules/valley
 
 with test_tabs
 
@@ -46,4 +47,49 @@ test "orders that were saved after retirement are still carried out" {
   tab = open_game(Diary { ..first_plan_after(30), pending: late })
   expect tab.texts(css("[data-reach=landing] .month")) == ["Jun"] and tab.is_visible("Mother: Iris")
   expect tab.texts(css(".grants")) == ["30 grants"] and tab.is_visible("Mill Weir, open")
+}
+
+// What the page offers or urges, on a tour of every reach and barrier.
+fn invitations(tab: BrowserTab) -> Set<Text> {
+  marks = [
+    ".timetable button", ".page button", "dialog .primary", ".price", ".cost", ".planned .trail",
+    ".taken",
+  ]
+  phrases = ["Pick a", "would bite", "until you open"]
+  signs = valley.Reach.all.map(reach => css("[data-reach={reach.name}]"))
+    + valley.Barrier.all.map(barrier => css(".barrier[aria-label^='{barrier.title}']"))
+
+  var found = Set<Text>()
+  for sign in signs {
+    tab.press_in(sign, "enter")
+    screen = tab.screen()
+    for mark in marks.filter(it => tab.count(css(it)) > 0) { found.add(mark) }
+    for phrase in phrases.filter(it => screen.contains(it)) { found.add(phrase) }
+    expect tab.texts(css("aside h2, dialog h2")).any(title => tab.name_of(sign).starts_with(title))
+    tab.press("escape")
+  }
+
+  found
+}
+
+test "every reach and barrier can still be looked at, and none invites an order" {
+  set_time_limit(120s)
+  passages: List<river.Order> = each([], [:open(:weir), :open(:culvert), :shut(:culvert)])
+  var played = Diary { ..first_plan_after(29), pending: passages }
+  expect invitations(open_game(played)).size == 10
+  played.close_year()
+  expect invitations(open_game(played)).is_empty()
+}
+
+test "the fish and the stories can still be looked at, and the keyboard finds a mussel's dot" {
+  tab = open_game(first_plan_after(30))
+  tab.focus(css(".mussels li[tabindex='0']", showing: "Yarrow"))
+  expect tab.count(css(".dot.pointed[transform='translate(43 56)']")) == 1
+
+  tab.press_in(css("[data-reach=willow]"), "enter")
+  tab.click(role(:tab, "Story"))
+  expect trails(tab, ".traced") == ["bass landing willow"]
+  tab.click(role(:tab, "Fish"))
+  tab.click("Trout")
+  expect tab.texts(css(".who b")) == ["Tilda", "Tom", "Tess", "Tobias"]
 }

@@ -15,6 +15,13 @@ pub spec fn Diary.keeps_work_of(self, earlier: Diary) -> Bool {
   @seed == earlier.seed and earlier.orders().is_prefix_of(@orders())
 }
 
+// If the earlier diary's keeper had retired, this is that diary, or it with its last year taken
+// back, or a new river.
+pub spec fn Diary.keeps_retirement_of(self, earlier: Diary) -> Bool {
+  is_taken_back = @seed == earlier.seed and @past + [@pending] == earlier.past
+  earlier.past.size < 30 or self == earlier or is_taken_back or @past.is_empty()
+}
+
 pub fn Diary.add(edit self, order: Order) { @pending.push(order) }
 
 pub fn Diary.close_year(edit self) {
