@@ -67,7 +67,7 @@ view Star(is_earned: Bool) {
   />
 }
 
-pub view BarrierSign(barrier: Barrier, passages: Passages, on.select) {
+pub view BarrierSign(barrier: Barrier, passages: Passages, shows_cost: Bool, on.select) {
   is_open = passages.open.has(barrier)
   spot = course.along(barrier.above, 0.5)
   span = course.breadth(barrier.above) / 2.0 + 10.0
@@ -93,7 +93,7 @@ pub view BarrierSign(barrier: Barrier, passages: Passages, on.select) {
         <path class="stripes" d="M0 {-span}V{span}"/>
       }
     </g>
-    if not passages.built.has(barrier) {
+    if shows_cost and not passages.built.has(barrier) {
       <g
         class="cost"
         class.affordable={passages.can_open(barrier)}

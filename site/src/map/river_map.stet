@@ -44,7 +44,7 @@ pub view RiverMap() {
         <Shoal time={0.0} open={game.river.passages.open} carriers={[]}/>
         if game.tab == :story {
           <Rides class="traced" rides={game.story}/>
-        } else {
+        } else if not game.river.is_over() {
           <PlannedRides river={game.river}/>
         }
       }
@@ -52,6 +52,7 @@ pub view RiverMap() {
         <BarrierSign
           barrier={barrier}
           passages={playback.shown.passages}
+          shows_cost={not playback.shown.is_over()}
           on.select={if not playback.is_playing { @inspected = barrier }}
         />
       }

@@ -14,6 +14,7 @@ import ./taste_chart { TasteChart }
 pub view BedPanel(reach: Reach, bed: Bed, children: view()) {
   var pointed: Int? = none
   live can_breed = not chronicle.is_too_late(game.river.year)
+  live is_retired = game.river.is_over()
 
   <div class="pairing">
     <div class="parents">
@@ -37,7 +38,9 @@ pub view BedPanel(reach: Reach, bed: Bed, children: view()) {
   </p>
   <ul class="mussels" aria-label="Mussels">
     for one in bed.mussels {
+      // A card that has no buttons takes the focus itself, to light its dot.
       <li
+        tabindex={if @is_retired { some(0) } else { none }}
         class="{bed.role_of(one)?.name else "other"}"
         class.pointed={@pointed == one.id}
         on.pointerenter={@pointed = one.id}
@@ -46,6 +49,7 @@ pub view BedPanel(reach: Reach, bed: Bed, children: view()) {
         <MusselCard
           one={one}
           role={bed.role_of(one)}
+          can_choose={not @is_retired}
           on.choose={game.give(:choose(reach, value, one.id))}
         />
       </li>
@@ -53,7 +57,7 @@ pub view BedPanel(reach: Reach, bed: Bed, children: view()) {
   </ul>
 }
 
-view MusselCard(one: Mussel, role: Role?, on.choose: Role) {
+view MusselCard(one: Mussel, role: Role?, can_choose: Bool, on.choose: Role) {
   <div class="tank">
     <p class="caption">
       <b class="name">{one.name()}</b>
@@ -62,6 +66,7 @@ view MusselCard(one: Mussel, role: Role?, on.choose: Role) {
     <LureIcon lure={one.lure}/>
   </div>
   <Admirers lure={one.lure}/>
+  if not can_choose { return }
   <div class="roles">
     for choice in Role.all {
       <button

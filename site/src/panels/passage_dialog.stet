@@ -9,6 +9,7 @@ import ../rules/valley { Barrier }
 
 pub view PassageDialog(barrier: Barrier, on.close) {
   live passages = game.river.passages
+  live is_retired = game.river.is_over()
   live kinds = Kind.all.filter(kind => travels.barriers_met(kind).has(barrier))
   live lower = @kinds
     .flat_map(kind => travels.in_the_way(kind, barrier.above, @passages.open))
@@ -36,7 +37,7 @@ pub view PassageDialog(barrier: Barrier, on.close) {
         <li><FishIcon kind={kind}/>{kind.title}</li>
       }
     </ul>
-    if not @passages.built.has(barrier) {
+    if not @is_retired and not @passages.built.has(barrier) {
       <p class="price">
         "A {barrier.passage} costs {cost}, and you have {@passages.grants()}. "
         "You get one each year, and another for each new bed."
@@ -44,16 +45,18 @@ pub view PassageDialog(barrier: Barrier, on.close) {
     }
     <footer>
       <button on.click={on.close()}>"Leave it"</button>
-      if @passages.open.has(barrier) {
-        <button class="primary" on.click={decide(:shut(barrier))}>"Shut the passage"</button>
-      } else {
-        <button
-          class="primary"
-          disabled={not @passages.can_open(barrier)}
-          on.click={decide(:open(barrier))}
-        >
-          if @passages.built.has(barrier) { "Open the passage" } else { "Build it for {cost}" }
-        </button>
+      if not @is_retired {
+        if @passages.open.has(barrier) {
+          <button class="primary" on.click={decide(:shut(barrier))}>"Shut the passage"</button>
+        } else {
+          <button
+            class="primary"
+            disabled={not @passages.can_open(barrier)}
+            on.click={decide(:open(barrier))}
+          >
+            if @passages.built.has(barrier) { "Open the passage" } else { "Build it for {cost}" }
+          </button>
+        }
       }
     </footer>
   </dialog.Dialog>

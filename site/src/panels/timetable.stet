@@ -15,6 +15,9 @@ Line is fields.Fields
 
 pub view Timetable(reach: Reach) {
   live bed = game.river.beds.get(reach)
+
+  // The bed that the keeper can plan for, of which there are none after retirement.
+  live tended = if game.river.is_over() { none } else { @bed }
   live columns = [data_table.column("kind", "Fish", sortable: false)]
     + Month.all.map(month => data_table.column(month.name, month.title(), has_data: false))
   live lines = Kind.all.map(kind => Line { kind })
@@ -26,7 +29,9 @@ pub view Timetable(reach: Reach) {
     <header>
       <h2>"Ferries from {reach.title}"</h2>
       <p class="hint">
-        if not travels.is_reachable(reach, game.river.passages.open) {
+        if game.river.is_over() {
+          "The fish keep to this timetable, though you’ve put out your last lure."
+        } else if not travels.is_reachable(reach, game.river.passages.open) {
           "No fish can get here until you open the way."
         } else if @bed is not none {
           "Pick a month for her {season.broods_a_year} broods. A ticket says how many would bite and where they go (? if it varies)."
@@ -38,7 +43,7 @@ pub view Timetable(reach: Reach) {
     <data_table.Table table={@table} label="Ferry timetable" cards={false} class="pin-first">
       view header(_, column) {
         <th scope="col">
-          match (@bed, Month.from_name(column.field)) {
+          match (@tended, Month.from_name(column.field)) {
             (some(bed), month) => <button
               class="plain choice"
               aria-pressed={bed.month == month}
@@ -57,11 +62,11 @@ pub view Timetable(reach: Reach) {
             role="presentation"
             class.chosen={@bed?.month == month}
             data-slot="{line.kind.name} {month.name}"
-            on.click={if @bed is not none { schedule(month) }}
+            on.click={if @tended is not none { schedule(month) }}
           >
             <Sailing
               from={reach}
-              outlook={forecast.outlook(game.river, reach, @bed?.mother.lure, line.kind, month)}
+              outlook={forecast.outlook(game.river, reach, @tended?.mother.lure, line.kind, month)}
             />
           </div>
         } else {

@@ -22,10 +22,15 @@ pub spec fn Diary.keeps_retirement_of(self, earlier: Diary) -> Bool {
   earlier.past.size < 30 or self == earlier or is_taken_back or @past.is_empty()
 }
 
-pub fn Diary.add(edit self, order: Order) { @pending.push(order) }
+fn Diary.is_retired(self) -> Bool { @past.size >= calendar.last_year }
+
+// A retired keeper gives no orders, though any that are already saved are still carried out.
+pub fn Diary.add(edit self, order: Order) {
+  if not @is_retired() { @pending.push(order) }
+}
 
 pub fn Diary.close_year(edit self) {
-  if @past.size < calendar.last_year { @past.push(replace(edit @pending, [])) }
+  if not @is_retired() { @past.push(replace(edit @pending, [])) }
 }
 
 // Goes back to just before the last year was run, with its orders still in place.
