@@ -1,4 +1,4 @@
-.top { position: sticky; top: 0; z-index: 5; display: flex; flex-wrap: wrap; align-items: center; gap: 0.3rem 1rem; padding: 0.45rem 0.9rem; background: var(--deep); color: #f6f1e1; }
+.top { position: sticky; top: 0; z-index: 5; display: flex; flex-wrap: wrap; justify-content: flex-end; align-items: center; gap: 0.3rem 1rem; padding: 0.45rem 0.9rem; background: var(--deep); color: #f6f1e1; }
 h1 { font-size: 1.4rem; color: inherit; white-space: nowrap; }
 
 .goals { display: flex; gap: 0.3rem; margin: 0 auto 0 0; padding: 0; list-style: none; }
@@ -13,6 +13,9 @@ h1 { font-size: 1.4rem; color: inherit; white-space: nowrap; }
 
 .run { min-width: 8.6rem; border: 0; background: var(--gold); color: #33260a; font-weight: 700; }
 .run:hover { background: #ffd66e; }
+
+.win { border: 1px solid var(--gold); background: none; color: var(--gold); white-space: nowrap; }
+.win:hover { background: #ffffff2c; }
 
 .tools { display: flex; }
 .tools button { color: inherit; }

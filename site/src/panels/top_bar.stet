@@ -21,6 +21,11 @@ pub view TopBar() {
     <p class="grants">
       <Icon name={icons.coins}/>{@river.passages.grants().with_noun("grant", "grants")}
     </p>
+    if @river.is_won() and not @river.is_over() {
+      <button class="win" disabled={playback.is_playing} on.click={playback.show_ending(true)}>
+        "See your win"
+      </button>
+    }
     if @river.is_over() {
       <button class="run" id="run" on.click={playback.show_ending(true)}>"How it ended"</button>
     } else {
