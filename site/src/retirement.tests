@@ -1,9 +1,10 @@
 // A retired keeper can look at everything, and change nothing.
+import json
 import test_tabs { BrowserTab, css, role }
 import ./helpers { first_plan_after, open_game, saved_diary, skip_year, trails }
 import ./rules/diary { Diary }
 import ./rules/river
-import ./rules/valley
+import ./rules/valley { Barrier, Reach }
 
 with test_tabs
 
@@ -40,6 +41,15 @@ test "taking back year 30 asks nothing, and lets the keeper give orders again" {
     == [:schedule(:landing, :june), :choose(:landing, :mother, 7), :open(:weir)]
 }
 
+test "a tab that's still in year 30 gives no order once another has retired" {
+  is_heard = each(true, false)
+  tab = open_game(first_plan_after(29))
+  tab.press_in("Mill Weir, shut", "enter")
+  tab.store(:local, "river-diary", json.encode(first_plan_after(30)), is_heard: is_heard)
+  click_if_offered(tab, role(:button, "Build it for 3 grants"))
+  expect saved_diary(tab) == first_plan_after(30) and tab.texts(css(".year")) == ["Retired"]
+}
+
 test "orders that were saved after retirement are still carried out" {
   late: List<river.Order> = [
     :schedule(:landing, :june), :choose(:landing, :mother, 7), :open(:weir),
@@ -56,8 +66,8 @@ fn invitations(tab: BrowserTab) -> Set<Text> {
     ".taken",
   ]
   phrases = ["Pick a", "would bite", "until you open"]
-  signs = valley.Reach.all.map(reach => css("[data-reach={reach.name}]"))
-    + valley.Barrier.all.map(barrier => css(".barrier[aria-label^='{barrier.title}']"))
+  signs = Reach.all.map(reach => css("[data-reach={reach.name}]"))
+    + Barrier.all.map(barrier => css(".barrier[aria-label^='{barrier.title}']"))
 
   var found = Set<Text>()
   for sign in signs {
