@@ -9,17 +9,6 @@ It's written in Stet, and drawn in HTML and SVG. Stet's pages are experimental, 
     stet prove          # proves its claims
     stet release        # writes the site to site/dist
 
-## Questions for the owner
-
-The brief settles none of these. The second, third and fourth would change games that are already saved, if they were answered the other way.
-
-1. **Should a saved game survive a change to the rules?** A save holds the seed and your orders, and the river is rebuilt from them. So new numbers would rewrite its past, and could take away its beds. A test in rules/diary.tests replays an old save, to give warning of that. The alternative is to put a version in the save, and keep the old rules for it.
-2. **Should every ride leave at least one mussel?** A bed has room for ten of a year's young, or twelve if it's new, and later rides push out earlier ones. So a rare trout's young can be lost to the bass's before you see them. The alternative is to share the room among the rides, or to let you choose.
-3. **Who gets a mother's last brood when several fish come on one day?** They take turns in the field guide's order, which favors the bass. The alternative is chance.
-4. **When do the thirty years end?** A ride in year 29 still wins, and the ending then says "by year 31". A ride in year 30 counts for nothing, and the page doesn't warn of that. After retiring you can still give orders and spend grants, to no effect. The alternative is to let the last larvae grow before the ending, and then lock the river.
-5. **Should a win be on show for good?** Its ending comes up once. If you close it, or reload during that year, you see your rank again only when you retire. The alternative is a button for it.
-6. **Must a save outlast a crash?** A browser that's killed can lose its last minute of play. The alternative is Stet's `:unsent` storage, to which the existing saves would have to be moved.
-
 ## How to play
 
 1. **Pick a bed on the map, and choose its parents.** The chart shows each kind of fish's taste as a circle, and where the young will fall. Breed toward the fish that you need.
@@ -28,6 +17,21 @@ The brief settles none of these. The second, third and fourth would change games
 4. **Run the year,** and watch. Two years after a ride, there's a bed where the larvae dropped off.
 
 The Fish tab shows what each fish remembers, the Story tab traces a bed or a mussel back to the founders, and the logbook has every bite. The game is saved in the browser, and you can take back a year. That asks first if you've made plans since, as they go with it.
+
+## How a game ends
+
+- **A ride in year 29 is the last that grows.** Years 29 and 30 each have a warning beside the advice, and in year 30 the advice urges no lure, month or passage. That year's rides still happen, and are in the logbook and the totals. They're never shown as young to come, and the panel of the reach where they ended says that they came too late.
+- **The rank follows the winning year:** Pearl of the Valley up to 11, Master of Ferries from 12 to 15, Seasoned Keeper from 16 to 21, and Patient Keeper after that. A win by year 29's rides comes "as you retired", and its last headwater is dated "At retirement".
+- **A win stays on show.** The ending comes up by itself after the year that wins, and at retirement. In between, "See your win" in the top bar opens it, except while a year is being shown. The button goes if the win is taken back.
+- **A retired keeper only looks.** No parent, month or passage can be changed, nothing invites it, and the map draws no planned rides. Taking back year 30 lets you give orders again. A save that already has orders from after retirement opens with them carried out.
+
+## What the owner has settled
+
+- **A saved game must turn out the same in every later version,** with the same bites, beds, mussels and grants. A save holds just the seed and your orders, so a change to any rule or number would rewrite its past. No rule has changed yet, so a save has no version. Before one does, saves need a version, and the old ones need their old rules. So if a test in rules/fingerprints.tests fails, don't record a new answer.
+- **The page never promises young that won't come.** The + on the map and a reach's panel count only the young that will be grown by retirement, and that the bed has room for.
+- **A ride may leave no mussel.** A bed has room for ten of a year's young, or twelve if it's new, and later rides push out earlier ones.
+- **Fish that come on one day take turns in the field guide's order,** which settles who gets a mother's last brood.
+- **A browser that's killed can lose its last minute of play.**
 
 ## The rules that it keeps
 
@@ -42,6 +46,8 @@ These are proved, for every game:
 - **No fish is ever beyond a shut barrier,** and a passage is only open if it was built.
 - **Each mussel born in the river has a shape and a twitch within 12 of the average of its own parents',** rounded down.
 - **The page drops none of your orders, and swaps no river for another, unless you've said yes to a question.** That's proved of what it asks to have saved. The saving itself is only tested.
+- **Once you've retired, only taking back a year or starting a new river changes the save.** That too is proved of what the page asks to have saved.
+- **The rides that are counted as growing in a reach are just those that bring young there next year,** so there are none after retirement. Those counted as too late are just year 30's. Turning them into the figures on the page is only tested.
 
 Otherwise the proofs stop at the river. They take the amounts of appeal and wariness, each fish's travels and the passages' prices from the code. They don't cover how a click becomes an order, how a save is replayed or what the page draws. Nor do they show that nothing panics: indexes and sums that the compiler can't prove safe are checked at run time.
 
@@ -51,7 +57,10 @@ These are only tested:
 - That fish swim one reach at a time and winter at home, and that chance can pick any day of a fish's stay.
 - Which fish gets a mother's last brood when several come on one day, and that a refusal is recorded just once.
 - Which mussels make way in a full bed, and that the young's markings are mostly a parent's.
-- That whole games go as a slow, plain version of the year says (rules/model.tests), and that one saved game still turns out as it did.
+- That whole games go as a slow, plain version of the year says (rules/model.tests).
+- That saved games turn out as they did. rules/fingerprints.tests has recorded answers for every fish's place on every day, every taste and memory, and each year of four saved games and sixty drawn ones.
+- That the young promised by the map and the panels are those that then come, and that year 30's advice urges no order.
+- The rank of each winning year, and the ending for each set of settled headwaters.
 - That the timetable agrees with what then happens: no more fish bite than it says, and those of a count with no ? all do, for as long as the broods last.
 - That the game can be won. A simple automatic keeper wins it from three different seeds.
 - All that the page shows, including where the fish are drawn, and saving, two tabs at once, the keyboard and narrow screens.
