@@ -47,7 +47,7 @@ These are proved, for every game:
 - **Each mussel born in the river has a shape and a twitch within 12 of the average of its own parents',** rounded down.
 - **The page drops none of your orders, and swaps no river for another, unless you've said yes to a question.** That's proved of what it asks to have saved. The saving itself is only tested.
 - **Once you've retired, only taking back a year or starting a new river changes the save.** That too is proved of what the page asks to have saved.
-- **The rides that are counted as growing in a reach are just those that bring young there next year,** so there are none after retirement. Those counted as too late are just year 30's. Turning them into the figures on the page is only tested.
+- **A reach is counted as having as many growing rides as will bring young there next year,** which is none after retirement, and as many late rides as ended there in year 30. Turning those counts into the figures on the page is only tested.
 
 Otherwise the proofs stop at the river. They take the amounts of appeal and wariness, each fish's travels and the passages' prices from the code. They don't cover how a click becomes an order, how a save is replayed or what the page draws. Nor do they show that nothing panics: indexes and sums that the compiler can't prove safe are checked at run time.
 
