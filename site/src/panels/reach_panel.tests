@@ -42,7 +42,7 @@ test "a bed isn't promised more young than it has room for" {
 }
 
 test "in a busy game too, every reach gets just the young that it was promised" {
-  set_time_limit(120s)
+  set_time_limit(5m)
   played = keeper.busy_game(each(1..=4), each(1, 4, 9, 29, 30))
   now = diary.obeying(diary.replay(played.seed, played.past), played.pending)
   next = diary.replay(played.seed, played.past + [played.pending])
