@@ -18,17 +18,28 @@ It's written in Stet, and drawn in HTML and SVG. Stet's pages are experimental, 
 
 The Fish tab shows what each fish remembers, the Story tab traces a bed or a mussel back to the founders, and the logbook has every bite. The game is saved in the browser, and you can take back a year. That asks first if you've made plans since, as they go with it.
 
+## Wild rivers
+
+A new river is gentle or wild. A gentle one has no weather, and so is a first visit, and every save from before there was a choice.
+
+- **The forecast has this year and the next two,** up to year 30. Years 1 and 2 are fair. Years 3–9, 10–16, 17–23 and 24–30 each have two fair years, one warm, one cold, one drought, and two floods on different stretches. They're drawn from the river's seed, so nothing that you order or take back changes them.
+- **Fish set out 15 days early in a warm year, and 15 late in a cold one.** Their pace and their day of return don't change.
+- **In a drought, every passage counts as shut.** For 1 grant you can pump an open one, which then works as usual until the year ends, even if you shut it and open it again.
+- **A flood hits one stretch:** the Lowlands (Reed Mouth, Old Landing, Heron Bend), the Brook (Alder Brook, Cress Riffle, Fern Spring), the Millstream (Willow Pool, Mill Pond, The Forks) or the Hills (the other four). It comes at the year's end, after the last larvae drop off and before any young are grown. From each reach it takes the young of this year's and last year's rides, and every grown mussel but the two parents. Those rides start no bed, but they stay in the logbook and the totals, and their fish remember them.
+- **Boulders shelter a reach from every flood from that year on.** They cost 1 grant, and need no bed. Boulders and pumps need the grant in hand, are never paid for twice over, and aren't offered after retirement.
+- **Young that a flood would take are "at risk",** at three a ride, and are left out of the + and "young next year". The advice warns of them before anything else, even in year 30.
+
 ## How a game ends
 
 - **A ride in year 29 is the last that grows.** Years 29 and 30 each have a warning beside the advice, and in year 30 the advice urges no lure, month or passage. That year's rides still happen, and are in the logbook and the totals. They're never shown as young to come, and the panel of the reach where they ended says that they came too late.
-- **The rank follows the winning year:** Pearl of the Valley up to 11, Master of Ferries from 12 to 15, Seasoned Keeper from 16 to 21, and Patient Keeper after that. A win by year 29's rides comes "as you retired", and its last headwater is dated "At retirement".
+- **The rank follows the winning year:** Pearl of the Valley up to 11, Master of Ferries from 12 to 15, Seasoned Keeper from 16 to 21, and Patient Keeper after that. A wild river's ending says that it was wild, and allows two more years: up to 13, 14 to 17, 18 to 23, and later. A win by year 29's rides comes "as you retired", and its last headwater is dated "At retirement".
 - **A win stays on show.** The ending comes up by itself after the year that wins, and at retirement. In between, "See your win" in the top bar opens it, except while a year is being shown. The button goes if the win is taken back.
-- **A retired keeper only looks.** No parent, month or passage can be changed, nothing invites it, and the map draws no planned rides. Taking back year 30 lets you give orders again. A save that already has orders from after retirement opens with them carried out.
+- **A retired keeper only looks.** No parent, month or passage can be changed, no boulders or pump can be bought, nothing invites it, and the map draws no planned rides. Taking back year 30 lets you give orders again. A save that already has orders from after retirement opens with them carried out.
 
 ## What the owner has settled
 
 - **A saved game must turn out the same in every later version,** with the same bites, beds, mussels and grants. A save holds just the seed and your orders, so a change to any rule or number would rewrite its past. No rule has changed yet, so a save has no version. Before one does, saves need a version, and the old ones need their old rules. So if a test in rules/fingerprints.tests fails, don't record a new answer.
-- **The page never promises young that won't come.** The + on the map and a reach's panel count only the young that will be grown by retirement, and that the bed has room for.
+- **The page never promises young that won't come.** The + on the map and a reach's panel count only the young that will be grown by retirement, that no flood would take, and that the bed has room for.
 - **A ride may leave no mussel.** A bed has room for ten of a year's young, or twelve if it's new, and later rides push out earlier ones.
 - **Fish that come on one day take turns in the field guide's order,** which settles who gets a mother's last brood.
 - **A browser that's killed can lose its last minute of play.**
