@@ -2,6 +2,7 @@ import test_tabs { css }
 import ../helpers { open_game, skip_year }
 import ../rules/diary { Diary }
 import ../rules/keeper
+import ../rules/saves
 
 with test_tabs
 
@@ -31,6 +32,17 @@ test "each year has its rank: up to 11, 12 to 15, 16 to 21, and later" {
     + List.filled(6, "Seasoned Keeper")
     + List.filled(10, "Patient Keeper")
   for year in 1..=31 { expect rank(year) == ranks[year - 1] }
+}
+
+test "a saved game that was won by year 11 makes a Pearl of the Valley" {
+  tab = open_game(saves.won_in_year_11())
+  expect tab.texts(css(".year")) == ["Year 11 of 30"]
+  tab.click("See your win")
+  expect tab.texts(css(".result"))
+    == ["You did it by year 11, which makes you a Pearl of the Valley."]
+  expect tab.texts(css(".ending h3")) == ["Fern Spring", "Otter Tarn", "Snow Well"]
+  expect tab.texts(css(".when"))
+    == ["Year 11, after 5 rides", "Year 11, after 3 rides", "Year 9, after 3 rides"]
 }
 
 test "the ending gives the rank of the winning year, and keeps it until retirement" {

@@ -136,6 +136,7 @@ test "the games that were saved turn out as they did" {
   expect history(saves.late_trout(), 0) == "caf31ca18693"
   expect history(saves.just_in_time(), 0) == "53061f3246f5"
   expect history(saves.too_late(), 0) == "5f0905f8aadd"
+  expect history(saves.won_in_year_11(), 0) == "f1c6a4aba888"
 }
 
 // Half start from a saved game, since a drawn keeper seldom breeds for the rarer hosts.
