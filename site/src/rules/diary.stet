@@ -1,24 +1,36 @@
-// A saved game is just its seed and the keeper's orders. The river is rebuilt by playing them
-// again, so no save, however it was edited, can hold a bed that no fish brought.
+// A saved game is just its seed, its climate and the keeper's orders. The river is rebuilt by
+// playing them again, so no save, however it was edited, can hold a bed that no fish brought.
 import json { Json }
 import ./calendar
 import ./river { Order, River }
+import ./weather { Climate }
 
-// `past` has the orders of each year that has been run, and `pending` those for the next.
-pub data Diary { seed: Int, past: List<List<Order>> = [], pending: List<Order> = [] }
+// `past` has the orders of each year that has been run, and `pending` those for the next. A save
+// from before there were wild rivers has no `climate`.
+pub data Diary {
+  seed: Int,
+  climate: Climate = :gentle,
+  past: List<List<Order>> = [],
+  pending: List<Order> = [],
+}
+
 pub Diary is Json
 
 spec fn Diary.orders(self) -> [Order] { @past.flat_map(orders => orders) + @pending }
 
+spec fn Diary.is_same_river(self, other: Diary) -> Bool {
+  @seed == other.seed and @climate == other.climate
+}
+
 // It's the same river, and has every order that the earlier diary had.
 pub spec fn Diary.keeps_work_of(self, earlier: Diary) -> Bool {
-  @seed == earlier.seed and earlier.orders().is_prefix_of(@orders())
+  @is_same_river(earlier) and earlier.orders().is_prefix_of(@orders())
 }
 
 // If the earlier diary's keeper had retired, this is that diary, or it with its last year taken
 // back, or a new river.
 pub spec fn Diary.keeps_retirement_of(self, earlier: Diary) -> Bool {
-  is_taken_back = @seed == earlier.seed and @past + [@pending] == earlier.past
+  is_taken_back = @is_same_river(earlier) and @past + [@pending] == earlier.past
   earlier.past.size < 30 or self == earlier or is_taken_back or @past.is_empty()
 }
 
@@ -34,10 +46,17 @@ pub fn Diary.close_year(edit self) {
 }
 
 // Goes back to just before the last year was run, with its orders still in place.
-pub fn Diary.reopen_year(edit self) { @pending = @past.pop() else return }
+pub fn Diary.reopen_year(edit self) {
+  claim @is_same_river(old self)
 
-pub fn replay(seed: Int, past: [List<Order>]) -> River {
-  var river = River(seed)
+  @pending = @past.pop() else return
+}
+
+pub fn replay(seed: Int, past: [List<Order>], climate: Climate = :gentle) -> River {
+  // The weather doesn't depend on the orders, or on how many years they cover.
+  claim result.almanac == weather.almanac(seed, climate)
+
+  var river = River(seed, climate: climate)
   for orders in past {
     river = obeying(river, orders)
     river.run_year()

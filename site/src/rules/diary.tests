@@ -39,3 +39,10 @@ test "after the last year, no more are added, so taking one back reopens year 30
   diary.reopen_year()
   expect replay(diary.seed, diary.past).year == 30
 }
+
+test "a save from before there were wild rivers is gentle, and a wild one stays wild" {
+  expect saves.won_in_year_11().climate == :gentle
+  wild = Diary { seed: 1, climate: :wild }
+  expect json.encode(wild) == `{"seed":1,"climate":"wild","past":[],"pending":[]}`
+  expect json.decode<Diary>(json.encode(wild)) == wild
+}

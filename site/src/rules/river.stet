@@ -10,9 +10,12 @@ import ./mussel { Mussel }
 import ./passages { Passages }
 import ./season { Look }
 import ./valley { Barrier, Reach }
+import ./weather { Climate, Weather }
 
 // How many of a brood live to be grown.
 pub const young_a_ride = 3
+
+const forecast_years = 3
 
 // Something that the keeper decides before a year begins.
 pub type Order =
@@ -90,12 +93,16 @@ spec fn gains_its_young(
 pub type River {
   seed: Int,
   next_id: Size = mussel.founder_count,
+  pub readonly climate: Climate,
+  pub readonly almanac: List<Weather>,
   pub readonly year: Year = 1,
   pub readonly beds: Map<Reach, Bed>,
   pub readonly passages: Passages = Passages(),
   pub readonly book: Ledger = Ledger(),
   pub readonly looks: List<Look> = [],
 }
+  // The weather is the seed's, whatever has been ordered or run.
+  claim @almanac == weather.almanac(@seed, @climate)
   // Every bed, and every mussel in it, traces to an actual ride or to the founders.
   claim every reach, bed in @beds { is_traced(bed, reach, @year, @book.bites) }
   claim has_ids_below(@beds, @next_id)
@@ -119,21 +126,36 @@ pub type River {
     every reach: Reach { @beds.has(reach) or not bite.has_settled(reach, @year) }
   }
 
-pub fn River.new(seed: Int) -> River {
+pub fn River.new(seed: Int, climate: Climate = :gentle) -> River {
   var beds = Map<Reach, Bed>()
   beds[:mouth] = Bed(mussel.founders(:mouth))
   beds[:landing] = Bed(mussel.founders(:landing))
   beds[:heron] = Bed(mussel.founders(:heron))
-  River { seed, beds }
+  River { seed, climate, almanac: weather.almanac(seed, climate), beds }
 }
 
 pub fn River.is_over(self) -> Bool { @year > calendar.last_year }
 
 pub fn River.is_won(self) -> Bool { valley.headwaters.all(reach => @beds.has(reach)) }
 
+// The almanac ends with the last year, and a retired keeper sees a fair river.
+pub fn River.weather_in(self, year: Int) -> Weather { @almanac.get(year - 1) else :fair }
+
+pub fn River.weather(self) -> Weather { @weather_in(@year) }
+
+// The weather of this year and those that follow, as far as the keeper is told.
+pub fn River.forecast(self) -> List<Weather> {
+  claim result.size == if @climate == :wild { min(31 - @year, 3) } else { 0 }
+  claim every ahead, told in result { told == @weather_in(@year + ahead) }
+
+  if @climate == :gentle { return [] }
+  @almanac[@year - 1..min(@year - 1 + forecast_years, calendar.last_year)]
+}
+
 // An order for a reach with no bed, or for a passage that can't be paid for, changes nothing.
 pub fn River.obey(edit self, order: Order) {
-  // No order changes the past, or which mussels live where.
+  // No order changes the weather, the past, or which mussels live where.
+  claim @almanac == old @almanac and @climate == old @climate
   claim @year == old @year and @book == old @book and @looks == old @looks
   claim every reach: Reach { @beds.get(reach)?.mussels == (old @beds).get(reach)?.mussels }
 
@@ -213,6 +235,8 @@ pub fn River.run_year(edit self) {
 
   claim (old @looks).is_prefix_of(@looks)
   claim every look in @looks[(old @looks.size)..] { (old @meetings()).has(look.encounter) }
+
+  claim @almanac == old @almanac and @climate == old @climate
 
   // One year passes, until the last. No bed is lost, and each new one brings a grant.
   claim @year == min(old @year + 1, calendar.last_year + 1)

@@ -20,6 +20,21 @@ pub table Reach | title: Str     | short_title: Str | below: Reach? {
 // The keeper's goal is a bed in each of these.
 pub const headwaters: List<Reach> = [:fern, :tarn, :source]
 
+// A flood hits all the reaches of one stretch.
+pub table Stretch | title: Str {
+  lowlands        | "Lowlands"
+  brook           | "Brook"
+  millstream      | "Millstream"
+  hills           | "Hills"
+}
+
+pub table stretch_of(reach: Reach) -> Stretch {
+  :mouth or :landing or :heron         => :lowlands
+  :alder or :cress or :fern            => :brook
+  :willow or :mill or :forks           => :millstream
+  :glide or :tarn or :gorge or :source => :hills
+}
+
 // A barrier stands at the foot of the reach `above` it. `cost` is in grants.
 pub table Barrier | title: Str     | passage: Str     | above: Reach | cost: Int {
   weir            | "Mill Weir"    | "fish ladder"    | :mill        | 3
