@@ -8,6 +8,7 @@ import ./panels/notice { Notice }
 import ./panels/side_panel { SidePanel }
 import ./panels/timetable { Timetable }
 import ./panels/top_bar { TopBar }
+import ./panels/weather_strip { WeatherStrip }
 import ./panels/year_board { YearBoard }
 import ./playback
 
@@ -20,11 +21,12 @@ claim before game.save(seen, next) { next.keeps_retirement_of(seen) }
 claim never uses Storage.set except [game.save]
 
 view Page() {
-  <div class="app light">
+  <div class="app light" class.wild={game.river.climate == :wild}>
     <TopBar/>
     <Notice/>
     <main>
       <div class="valley">
+        <WeatherStrip river={playback.shown}/>
         <RiverMap/>
         if playback.is_playing { <YearBoard/> } else { <Timetable reach={game.reach}/> }
       </div>

@@ -43,9 +43,11 @@ test "taking back a year brings back its plans, and takes away its beds" {
 test "a new river has to be confirmed" {
   tab = helpers.open_game(Diary { seed: 1, past: [[], []] })
   tab.click("New river")
+  tab.click("Gentle river")
   tab.press("escape")
   expect tab.texts(css(".year")) == ["Year 3 of 30"]
   tab.click("New river")
+  tab.click("Gentle river")
   tab.click("Start again")
   tab.reload()
   expect tab.texts(css(".year")) == ["Year 1 of 30"]

@@ -5,6 +5,7 @@ import ./rules/chronicle
 import ./rules/diary { Diary }
 import ./rules/river { Order }
 import ./rules/valley { Reach }
+import ./rules/weather { Climate }
 
 pub table Tab | title: Str {
   bed         | "Bed"
@@ -16,13 +17,14 @@ const seed_count = 1_000_000
 
 var first_seed = Random.below(seed_count)
 
-live saved = storage.slot("river-diary", fresh_diary(@first_seed))
+live saved = storage.slot("river-diary", fresh_diary(@first_seed, :gentle))
 pub live is_save_unreadable = @saved.is_unreadable
 
 // These are apart from `river`, so that giving an order doesn't replay every year.
 live seed = @saved.value.seed
+live climate = @saved.value.climate
 live past = @saved.value.past
-live thawed = diary.replay(@seed, @past)
+live thawed = diary.replay(@seed, @past, climate: @climate)
 
 pub live river = diary.obeying(@thawed, @saved.value.pending)
 pub var reach = Reach.landing
@@ -33,7 +35,9 @@ pub var traced: Size? = none
 pub live story = chronicle.story(@river, @reach, @traced)
 
 // One bed starts with a good plan, so that the first year shows a ride.
-fn fresh_diary(seed: Int) -> Diary { Diary { seed, pending: [:schedule(:landing, :may)] } }
+fn fresh_diary(seed: Int, climate: Climate) -> Diary {
+  Diary { seed, climate, pending: [:schedule(:landing, :may)] }
+}
 
 pub fn visit(chosen: Reach) {
   @reach = chosen
@@ -89,7 +93,7 @@ pub action reopen_year() {
   _ = save(seen, next)
 }
 
-pub action start_again() {
+pub action start_again(chosen: Climate) {
   skip if running
 
   seen = copy @saved.value
@@ -100,7 +104,7 @@ pub action start_again() {
     is_destructive: true,
   )
 
-  if is_agreed and save(seen, fresh_diary(Random.below(seed_count))) {
+  if is_agreed and save(seen, fresh_diary(Random.below(seed_count), chosen)) {
     visit(:landing)
     @tab = :bed
   }

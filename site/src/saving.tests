@@ -26,7 +26,7 @@ const changes: List<List<Text>> = [
   ["Mill Weir, shut", "Build it for 3 grants"],
   ["Run year 2"],
   ["Take back last year"],
-  ["New river", "Start again"],
+  ["New river", "Wild river", "Start again"],
 ]
 
 test "a click changes the save just if that's the river that was on show" {
@@ -36,6 +36,7 @@ test "a click changes the save just if that's the river that was on show" {
   newest = each(
     shown,
     Diary { ..shown, seed: 2 },
+    Diary { ..shown, climate: :wild },
     Diary { ..shown, past: [[], []] },
     Diary { ..shown, pending: [:schedule(:heron, :may)] },
   )
@@ -63,6 +64,7 @@ test "the ending asks before it throws the river away" {
   tab = open_game(retired)
   tab.click("How it ended")
   tab.click("Start a new river")
+  tab.click("Wild river")
   expect saved_diary(tab) == retired and tab.is_visible("Start a new river?")
   tab.press("escape")
   expect saved_diary(tab) == retired and tab.is_visible("The keeper retires")
@@ -79,6 +81,7 @@ test "a yes is about the river that was asked about, and not one that another ta
   (button, yes) = each(("New river", "Start again"), ("Take back last year", "Take it back"))
   tab = open_game(Diary { seed: 1, past: [[]], pending: [:open(:weir)] })
   tab.click(button)
+  if button == "New river" { tab.click("Gentle river") }
   helpers.skip_year(open_tab("/"), 2)
   tab.click(yes)
   expect saved_diary(tab) == Diary { seed: 1, past: [[], [:open(:weir)]] }

@@ -3,11 +3,11 @@ import icons { Icon }
 import widgets/dialog
 import ../art/creatures { FishIcon }
 import ../art/riverbed { Riverbed }
-import ../game
 import ../rules/calendar
 import ../rules/chronicle
 import ../rules/river { River }
 import ../rules/valley { Reach }
+import ./new_river { NewRiver }
 
 table rank(year: Int) -> Str {
   0..=11  => "Pearl of the Valley"
@@ -17,6 +17,7 @@ table rank(year: Int) -> Str {
 }
 
 pub view Ending(river: River, on.close) {
+  var shows_new_river = false
   rides = river.book.bites.count(bite => bite.fish.kind.is_host())
 
   <dialog.Dialog class="ending" aria-label="The river’s story" on.close={on.close()}>
@@ -41,9 +42,10 @@ pub view Ending(river: River, on.close) {
       <button on.click={on.close()}>
         if river.is_over() { "Look around" } else { "Keep tending" }
       </button>
-      <button class="primary" on.click={game.start_again()}>"Start a new river"</button>
+      <button class="primary" on.click={@shows_new_river = true}>"Start a new river"</button>
     </footer>
   </dialog.Dialog>
+  if @shows_new_river { <NewRiver on.close={@shows_new_river = false}/> }
 }
 
 view Headwater(river: River, reach: Reach) {

@@ -103,6 +103,7 @@ test "after thirty years the keeper retires, and can start again" {
   expect tab.texts(css(".year")) == ["Retired"]
   tab.click("How it ended")
   tab.click("Start a new river")
+  tab.click("Gentle river")
   tab.click("Start again")
   expect tab.texts(css(".year")) == ["Year 1 of 30"] and tab.count(css("dialog")) == 0
 }

@@ -5,6 +5,7 @@ import ../rules/calendar
 import ../rules/valley { Reach }
 import ./help { Help }
 import ./logbook { Logbook }
+import ./new_river { NewRiver }
 
 pub view TopBar() {
   live river = playback.shown
@@ -51,6 +52,7 @@ view Goal(reach: Reach, is_settled: Bool) {
 view Tools() {
   var shows_help = false
   var shows_logbook = false
+  var shows_new_river = false
 
   <div class="tools">
     <Tool label="How to play" on.click={@shows_help = true}><Icon name={icons.circle_help}/></Tool>
@@ -62,7 +64,7 @@ view Tools() {
     >
       <Icon name={icons.undo_2}/>
     </Tool>
-    <Tool label="New river" disabled={playback.is_playing} on.click={game.start_again()}>
+    <Tool label="New river" disabled={playback.is_playing} on.click={@shows_new_river = true}>
       <Icon name={icons.refresh_cw}/>
     </Tool>
   </div>
@@ -70,6 +72,7 @@ view Tools() {
   if @shows_logbook {
     <Logbook river={playback.shown} on.close={@shows_logbook = false}/>
   }
+  if @shows_new_river { <NewRiver on.close={@shows_new_river = false}/> }
 }
 
 view Tool(label: Str, children: view(), ...button) {

@@ -11,6 +11,16 @@ pub table Climate | title: Str {
 
 pub type Weather = fair | warm | cold | drought | flood(Stretch)
 
+pub fn Weather.title(self) -> Text {
+  match self {
+    :fair => "Fair"
+    :warm => "Warm"
+    :cold => "Cold"
+    :drought => "Drought"
+    :flood(stretch) => "Flood in the {stretch.title}"
+  }
+}
+
 // Seven years have two fair, one warm, one cold, one drought, and floods on two stretches.
 spec fn is_wild_run(years: [Weather]) -> Bool {
   years.size == 7

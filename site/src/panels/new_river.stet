@@ -1,0 +1,33 @@
+// Where the keeper picks which kind of river to start.
+import icons { Icon }
+import widgets/dialog
+import ../game
+import ../rules/weather { Climate }
+
+table promise(climate: Climate) -> Str {
+  :gentle => "Every year is fair, and nothing sets you back."
+  :wild   => "Droughts, floods, and warm and cold years, with a forecast to plan around."
+}
+
+pub view NewRiver(on.close) {
+  fn pick(climate: Climate) {
+    on.close()
+    game.start_again(climate)
+  }
+
+  <dialog.Dialog aria-label="Which kind of river?" on.close={on.close()}>
+    <h2>"Which kind of river?"</h2>
+    <ul>
+      for climate in Climate.all {
+        <li>
+          <button aria-describedby="about-{climate.name}" on.click={pick(climate)}>
+            <Icon name={if climate == :wild { icons.cloud_rain } else { icons.sun }}/>
+            {climate.title}
+          </button>
+          <p id="about-{climate.name}">{promise(climate)}</p>
+        </li>
+      }
+    </ul>
+    <footer><button on.click={on.close()}>"Cancel"</button></footer>
+  </dialog.Dialog>
+}
