@@ -1,6 +1,9 @@
 import json
 import test_tabs { BrowserTab, css, open_blank_tab }
 import ./rules/diary { Diary }
+import ./rules/keeper
+import ./rules/river { Order }
+import ./rules/weather { Weather }
 
 // Opens the page on a saved game.
 pub fn open_game(diary: Diary) -> BrowserTab {
@@ -34,3 +37,18 @@ pub fn skip_year(tab: BrowserTab, year: Int) {
   tab.click("Run year {year}")
   tab.click("Skip")
 }
+
+// A wild river whose year 3 has this weather, as that year begins. It starts with the first plan,
+// as a new river does, and each test runs on three such rivers.
+pub fn third_year(
+  weather: Weather,
+  first: List<Order>,
+  second: List<Order>,
+  pending: List<Order> = [],
+) -> Diary {
+  plan: List<Order> = [:schedule(:landing, :may)]
+  seed = keeper.seeds_with(weather)[each(0..3)]
+  Diary { seed, climate: :wild, past: [plan + first, second], pending }
+}
+
+pub const rest_landing: List<Order> = [:schedule(:landing, none)]

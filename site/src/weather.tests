@@ -1,8 +1,9 @@
 // A wild river's forecast, and the years that change how the fish travel.
-import test_tabs { BrowserTab, css, open_tab }
-import ./helpers { open_game, saved_diary, skip_year }
+import test_tabs { BrowserTab, becomes_true, css, open_tab }
+import ./helpers { open_game, rest_landing, saved_diary, skip_year, third_year, trails }
 import ./rules/diary { Diary }
 import ./rules/saves
+import ./rules/weather { Weather }
 
 with test_tabs
 
@@ -74,4 +75,53 @@ test "the forecast doesn't move on until the year has been shown" {
   expect forecast_years(tab) == ["Year 1", "Year 2", "Year 3"]
   tab.click("Skip")
   expect forecast_years(tab) == ["Year 2", "Year 3", "Year 4"]
+}
+
+test "the bass pass Old Landing earlier in a warm year, and later in a cold one" {
+  (third, tickets) = each(
+    (Weather.fair, ["", "5 ↑ Willow", "5 ↑ Willow", ""]),
+    (Weather.flood(:lowlands), ["", "5 ↑ Willow", "5 ↑ Willow", ""]),
+    (Weather.warm, ["1 ↑ Willow", "6 ↑ Willow", "1 ↑ Willow", ""]),
+    (Weather.cold, ["", "1 ↑ Willow", "6 ↑ Willow", "1 ↑ Willow"]),
+  )
+
+  tab = open_game(third_year(third, rest_landing, []))
+  bass = tab.texts(css("[data-slot^='bass ']"))
+  expect bass.join("|") == "{tickets.join("|")}|||"
+  expect tab.texts(css("[data-slot='walleye august']")) == ["↓ Mouth"]
+}
+
+test "a June lure at Old Landing has a ride planned, advised and given just in a cold year" {
+  third = each(Weather.fair, Weather.cold)
+  is_cold = third == :cold
+  tab = open_game(third_year(third, rest_landing, [], pending: [:schedule(:landing, :june)]))
+  expect (trails(tab, ".planned") == ["bass landing willow"]) == is_cold
+  expect tab.has_text(css(".advice"), "No host will bite") != is_cold
+  skip_year(tab, 3)
+  expect tab.texts(css(".tally")) == ["Last year: {if is_cold { "1 ride" } else { "0 rides" }}"]
+}
+
+test "the Fish tab says when a kind leaves this year" {
+  (third, month, note) = each(
+    (Weather.fair, "April", ""),
+    (Weather.warm, "April", "This year is warm, so it sets out 15 days early."),
+    (Weather.cold, "May", "This year is cold, so it sets out 15 days late."),
+  )
+
+  tab = open_game(third_year(third, rest_landing, []))
+  tab.click("Fish")
+  expect tab.has_text(css(".habits"), "in {month} for The Forks, and is home in November.")
+  expect tab.texts(css(".weather-note")).join("") == note
+}
+
+test "the fish on the map set out with the weather" {
+  // As May begins, Bonnie is at Reed Mouth, Old Landing or Heron Bend, which are this far across.
+  (third, pool) = each((Weather.cold, 92), (Weather.fair, 208), (Weather.warm, 330))
+  tab = open_game(third_year(third, rest_landing, []))
+  tab.set_frame_rate(20)
+  tab.click("Run year 3")
+  expect becomes_true(20s, () => tab.texts(css(".date"))[0].ends_with("May"))
+  spot = tab.attribute(css(".swimmer[data-fish=bonnie]"), "transform") else ""
+  across = spot[10..].cut('.').0.to_int() else panic("no place")
+  expect (across - pool).abs() < 45
 }

@@ -37,11 +37,11 @@ pub view RiverMap() {
         <Rides class="ridden" rides={@arrivals}/>
         <Shoal
           time={playback.reel.time}
-          open={playback.shown.passages.open}
+          waters={playback.shown.waters()}
           carriers={playback.reel.carriers()}
         />
       } else {
-        <Shoal time={0.0} open={game.river.passages.open} carriers={[]}/>
+        <Shoal time={0.0} waters={game.river.waters()} carriers={[]}/>
         if game.tab == :story {
           <Rides class="traced" rides={game.story}/>
         } else if not game.river.is_over() {

@@ -3,16 +3,16 @@ import ../art/creatures { FishShape }
 import ../art/point { Point }
 import ../rules/calendar { Day }
 import ../rules/fish { Fish }
-import ../rules/travels
+import ../rules/travels { Waters }
 import ../rules/valley { Barrier }
 import ./course
 
 pub data Pose { spot: Point, heading: F64, is_descending: Bool }
 
 // `time` is in days, and may be between two of them.
-pub fn pose(fish: Fish, time: F64, open: [Barrier]) -> Pose {
+pub fn pose(fish: Fish, time: F64, waters: Waters) -> Pose {
   today: Day = time.to_int_clamped(0, calendar.days_in_year - 2)
-  (now, next) = (travels.progress(fish, today, open), travels.progress(fish, today + 1, open))
+  (now, next) = (travels.progress(fish, today, waters), travels.progress(fish, today + 1, waters))
   progress = (F64(now) + F64(next - now) * (time - F64(today))) / F64(travels.whole_reach)
 
   route = travels.route(fish.kind)
@@ -37,10 +37,10 @@ fn berth(fish: Fish) -> Point {
   Point(spot.x * 0.95, spot.y * 0.7)
 }
 
-pub view Shoal(time: F64, open: List<Barrier>, carriers: List<Fish>) {
+pub view Shoal(time: F64, waters: Waters, carriers: List<Fish>) {
   <g aria-hidden="true">
     for fish in Fish.all {
-      <Swimmer fish={fish} pose={pose(fish, time, open)} has_passengers={carriers.has(fish)}/>
+      <Swimmer fish={fish} pose={pose(fish, time, waters)} has_passengers={carriers.has(fish)}/>
     }
   </g>
 }
@@ -57,15 +57,16 @@ view Swimmer(fish: Fish, pose: Pose, has_passengers: Bool) {
 }
 
 test "a fish is drawn nearer to the pool that it's in than to any other on its route" {
-  for open in [List<Barrier>(), Barrier.all.map(barrier => barrier)] {
+  delay: travels.Delay = each(-15, 0, 15)
+  for waters in [Waters { delay }, Waters { open: Barrier.all, delay }] {
     for fish in Fish.all {
       for day in 0..359 {
-        progress = travels.progress(fish, day, open) % 100
+        progress = travels.progress(fish, day, waters) % 100
         if 40 < progress < 60 { continue }
-        spot = pose(fish, F64(day), open).spot
+        spot = pose(fish, F64(day), waters).spot
         nearest = travels.route(fish.kind)
           .min_by(reach => course.pool(reach).distance(spot).to_int_clamped(0, 2000))
-        expect nearest == travels.place(fish, day, open)
+        expect nearest == travels.place(fish, day, waters)
       }
     }
   }

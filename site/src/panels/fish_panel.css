@@ -4,6 +4,7 @@
 .kinds [aria-pressed="true"] { background: #dcefee; font-weight: 700; }
 
 .habits { display: grid; grid-template-columns: 7.5rem 1fr; align-items: center; gap: 0.8rem; font-size: 0.88rem; }
+.weather-note { font-size: 0.88rem; font-weight: 700; color: #9a2f1a; }
 .tank { padding: 0.7rem 0.4rem; border-radius: 0.5rem; background: #dcefee; }
 
 .individuals { margin: 0; padding: 0; list-style: none; }

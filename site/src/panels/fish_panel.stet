@@ -6,9 +6,10 @@ import ../rules/calendar
 import ../rules/fish { Fish, Kind }
 import ../rules/ledger
 import ../rules/lure { Lure }
-import ../rules/travels
+import ../rules/travels { Waters }
 import ../rules/valley { Reach }
 import ../rules/wariness { Verdict }
+import ../rules/weather { Weather }
 
 pub view FishPanel(reach: Reach) {
   live mother = game.river.beds.get(reach)?.mother
@@ -23,8 +24,9 @@ pub view FishPanel(reach: Reach) {
   </div>
   <div class="habits">
     <div class="tank"><LureIcon lure={@kind.favorite()}/></div>
-    <p>{habits(@kind)}</p>
+    <p>{habits(@kind, game.river.waters())}</p>
   </div>
+  if weather_note(game.river.weather()) is some(note) { <p class="weather-note">{note}</p> }
   if @mother is some(mother) {
     <p class="hint">
       "A fish bites {mother.name()}’s lure if its appeal is more than the fish’s wariness. "
@@ -42,9 +44,9 @@ fn keenest(lure: Lure?) -> Kind {
   fish.admirers(shown).max_by(kind => kind.appeal(shown)) else :bass
 }
 
-fn habits(kind: Kind) -> Text {
+fn habits(kind: Kind, waters: Waters) -> Text {
   route = travels.route(kind)
-  (leaves, returns) = travels.away(kind)
+  (leaves, returns) = travels.away(kind, waters)
   hosting = if kind.ride_days is some(days) {
     "Larvae ride it for {days} days."
   } else {
@@ -53,6 +55,14 @@ fn habits(kind: Kind) -> Text {
 
   "Likes a {kind.favorite().likeness()}. Leaves {route[0].title} in {calendar.month_name(leaves)} for "
     + "{route[route.size - 1].title}, and is home in {calendar.month_name(returns)}. {hosting}"
+}
+
+fn weather_note(weather: Weather) -> Text? {
+  match weather {
+    :warm => "This year is warm, so it sets out 15 days early."
+    :cold => "This year is cold, so it sets out 15 days late."
+    else => none
+  }
 }
 
 table verdict_text(verdict: Verdict) -> Str {

@@ -2,11 +2,11 @@ import test_tabs { css, role }
 import ../helpers { open_game }
 import ../rules/diary { Diary }
 
-expect habits(:trout)
+expect habits(:trout, Waters {})
   == "Likes a frantic sculpin. Leaves Willow Pool in July for Snow Well, and is home in December. Larvae ride it for 45 days."
 
 expect keenest(Lure { shape: 70, twitch: 70 }) == :trout and keenest(none) == :bass
-expect habits(:carp).ends_with("Larvae die on its gills.")
+expect habits(:carp, Waters {}).ends_with("Larvae die on its gills.")
 
 // In May only Birdie is still at Reed Mouth, so she bites Pearl's lure there two years running.
 const twice_fooled = Diary { seed: 1, past: [[:schedule(:mouth, :may)], []] }

@@ -64,10 +64,11 @@ test "the trout isn't offered as a ferry to Willow Pool, which it only gets back
 fn can_bring_larvae(kind: Kind, reach: Reach) -> Bool {
   ride_days = kind.ride_days else return false
   days = calendar.Month.all.flat_map(month => month.days())
+  waters = travels.Waters { open: Barrier.all }
   kind.fish().any(one => {
     days.any(day => {
-      travels.place(one, day, Barrier.all) != reach
-        and travels.place(one, day + ride_days, Barrier.all) == reach
+      travels.place(one, day, waters) != reach
+        and travels.place(one, day + ride_days, waters) == reach
     })
   })
 }

@@ -12,7 +12,7 @@ import ./lure { Lure }
 import ./mussel { Mussel }
 import ./river { Order, River }
 import ./saves
-import ./travels
+import ./travels { Waters }
 import ./valley { Barrier, Reach }
 import ./wariness { Memory }
 
@@ -24,7 +24,7 @@ fn travels_of(kind: Kind) -> Text {
   for choice in 0..16 {
     open = Barrier.all.filter(barrier => (choice >> Int(barrier)) % 2 == 1)
     for one in kind.fish() {
-      places = List.filled_by(360, day => travels.place(one, day, open).name)
+      places = List.filled_by(360, day => travels.place(one, day, Waters { open }).name)
       lines.push("{one.title} {places.join(" ")}")
     }
   }

@@ -26,8 +26,8 @@ pub data Outlook {
 
 // With no lure, it just says who passes and where they go.
 pub fn outlook(river: River, reach: Reach, lure: Lure?, kind: Kind, month: Month) -> Outlook {
-  open = river.passages.open
-  visitors = kind.fish().filter(fish => not season.days_at(reach, fish, month, open).is_empty())
+  waters = river.waters()
+  visitors = kind.fish().filter(fish => not season.days_at(reach, fish, month, waters).is_empty())
   takers = visitors.filter(
     fish => lure is some(it) and ledger.verdict(river.book.bites, fish, it, river.year) == :bites
   )
@@ -49,14 +49,14 @@ pub fn outlook(river: River, reach: Reach, lure: Lure?, kind: Kind, month: Month
 
 // Whether a fish would bite even after biting every other lure that it could come to first.
 fn is_sure(river: River, reach: Reach, lure: Lure, fish: Fish, month: Month) -> Bool {
-  (year, open) = (river.year, river.passages.open)
-  last_day = season.days_at(reach, fish, month, open).last() else return false
+  (year, waters) = (river.year, river.waters())
+  last_day = season.days_at(reach, fish, month, waters).last() else return false
   memories = ledger.memories(river.book.bites, fish)
   var to_come = List<Memory>()
   for other, bed in river.beds {
     rival = bed.mother.lure
     if other == reach or wariness.decide(fish.kind, memories, rival, year) != :bites { continue }
-    first_day = season.days_at(other, fish, bed.month else continue, open).first() else continue
+    first_day = season.days_at(other, fish, bed.month else continue, waters).first() else continue
     if first_day < last_day { to_come.push(Memory { year, lure: rival }) }
   }
 
@@ -65,8 +65,8 @@ fn is_sure(river: River, reach: Reach, lure: Lure, fish: Fish, month: Month) -> 
 
 fn drops_from(river: River, reach: Reach, fish: Fish, month: Month) -> List<Reach> {
   ride_days = fish.kind.ride_days else return []
-  open = river.passages.open
-  season.days_at(reach, fish, month, open).map(day => travels.place(fish, day + ride_days, open))
+  waters = river.waters()
+  season.days_at(reach, fish, month, waters).map(day => travels.place(fish, day + ride_days, waters))
 }
 
 // The kinds that will bite at a bed as it's planned now. There are none if it's resting.

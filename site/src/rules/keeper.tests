@@ -10,6 +10,7 @@ import ./mussel { Mussel }
 import ./river { Order, River }
 import ./travels
 import ./valley { Barrier, Reach }
+import ./weather { Weather }
 
 data Plan { reach: Reach, mother: Mussel, father: Mussel, month: Month, worth: F64 }
 
@@ -102,6 +103,11 @@ pub fn meddling_orders(state: River, edit rng: Rng) -> List<Order> {
   orders
 }
 
+// Some seeds whose wild rivers have this weather in year 3.
+pub fn seeds_with(third: Weather) -> List<Int> {
+  List.filled_by(200, seed => seed).filter(seed => weather.almanac(seed, :wild)[2] == third)[..3]
+}
+
 // That keeper's game after so many years, with the next year planned. To keep the river busy, each
 // lure is moved to a month when a fish that likes it is passing.
 pub fn busy_game(seed: Int, years: Int) -> Diary {
@@ -112,7 +118,7 @@ pub fn busy_game(seed: Int, years: Int) -> Diary {
     for reach, bed in ready.beds {
       admirers = fish.admirers(bed.mother.lure).flat_map(kind => kind.fish())
       months = Month.all.filter(month => {
-        admirers.any(one => travels.place(one, month.first_day, ready.passages.open) == reach)
+        admirers.any(one => travels.place(one, month.first_day, ready.waters()) == reach)
       })
 
       if not months.is_empty() { book.add(:schedule(reach, months[rng.below(months.size)])) }

@@ -4,8 +4,8 @@ import ./calendar { Day, LureDay, Year }
 import ./fish { Fish, Kind }
 import ./lure { Lure }
 import ./mussel { Mussel }
-import ./travels
-import ./valley { Barrier, Reach }
+import ./travels { Waters }
+import ./valley { Reach }
 import ./wariness { Memory, Verdict }
 
 // Larvae that drop off in one year are grown this many years later.
@@ -14,19 +14,19 @@ pub const years_to_grow = 2
 // The last year whose rides are grown by the time that the keeper retires.
 pub const last_year_to_ride = calendar.last_year + 1 - years_to_grow
 
-// A fish coming up to a mother's lure. `open` has the passages that were open that year.
+// A fish coming up to a mother's lure. `waters` are that year's.
 pub data Encounter {
   year: Year,
   day: LureDay,
   fish: Fish,
-  open: List<Barrier>,
+  waters: Waters,
   mother: Mussel,
   father: Mussel,
 }
 
 pub data Drop { day: Day, reach: Reach }
 
-pub fn Encounter.reach(self) -> Reach { travels.place(@fish, @day, @open) }
+pub fn Encounter.reach(self) -> Reach { travels.place(@fish, @day, @waters) }
 
 // This is read off README.md, so that it doesn't share a mistake with the table of kinds.
 spec fn stated_days(kind: Kind) -> Int? {
@@ -43,13 +43,13 @@ spec fn stated_days(kind: Kind) -> Int? {
 pub fn Encounter.drop(self) -> Drop? {
   claim (result is none) == (@fish.kind is :carp | :sunfish)
   claim if result is some(drop) {
-    @fish.kind.ride_days == drop.day - @day and drop.reach == travels.place(@fish, drop.day, @open)
+    @fish.kind.ride_days == drop.day - @day and drop.reach == travels.place(@fish, drop.day, @waters)
   }
 
   claim if result is some(drop) { drop.day - @day == stated_days(@fish.kind) }
 
   day = @day + try @fish.kind.ride_days
-  Drop { day, reach: travels.place(@fish, day, @open) }
+  Drop { day, reach: travels.place(@fish, day, @waters) }
 }
 
 // Whether this bite's larvae are grown mussels, living in `reach`, by `year`.

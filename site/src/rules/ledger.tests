@@ -1,8 +1,9 @@
 import ./fish
+import ./valley { Barrier }
 
 fn at_landing(fish: Fish, day: LureDay, open: List<Barrier> = []) -> Encounter {
   parents = mussel.founders(:landing)
-  Encounter { year: 1, day, fish, open, mother: parents[0], father: parents[1] }
+  Encounter { year: 1, day, fish, waters: Waters { open }, mother: parents[0], father: parents[1] }
 }
 
 test "larvae drop off wherever the fish has got to" {

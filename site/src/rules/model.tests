@@ -76,7 +76,7 @@ fn plain_residents(river: River) -> Map<Reach, List<Resident>> {
     next_id += 3
     if bite.year != river.year - 1 { continue }
 
-    reach = travels.place(bite.fish, bite.day + days, bite.open)
+    reach = travels.place(bite.fish, bite.day + days, bite.waters)
     if not beds.has(reach) { parents += [ids[0], ids[1]] }
     edit bed = beds.get_or_insert(reach, [])
     for id in ids {

@@ -9,6 +9,7 @@ import ./lure
 import ./mussel { Mussel }
 import ./passages { Passages }
 import ./season { Look }
+import ./travels { Waters }
 import ./valley { Barrier, Reach }
 import ./weather { Climate, Weather }
 
@@ -152,6 +153,12 @@ pub fn River.forecast(self) -> List<Weather> {
   @almanac[@year - 1..min(@year - 1 + forecast_years, calendar.last_year)]
 }
 
+pub fn River.waters(self) -> Waters {
+  claim result.delay == if @weather() == :warm { -15 } else if @weather() == :cold { 15 } else { 0 }
+
+  Waters { open: @passages.open, delay: weather.delay(@weather()) }
+}
+
 // An order for a reach with no bed, or for a passage that can't be paid for, changes nothing.
 pub fn River.obey(edit self, order: Order) {
   // No order changes the weather, the past, or which mussels live where.
@@ -198,25 +205,25 @@ pub fn River.obey(edit self, order: Order) {
 // The fish that will come to each lure this year, on the days that the seed picks. The page never
 // asks for this. It's what `run_year` is held to.
 pub fn River.meetings(self) -> List<Encounter> {
-  claim every encounter in result { season.is_at_bed(encounter, @beds, @year, @passages.open) }
+  claim every encounter in result { season.is_at_bed(encounter, @beds, @year, @waters()) }
   claim every reach: Reach {
     every fish: Fish {
-      if season.passes_lure(fish, reach, @beds, @passages.open) {
+      if season.passes_lure(fish, reach, @beds, @waters()) {
         season.has_visit(result, fish, reach)
       }
     }
   }
 
   var rng = random.stream(@seed, @year)
-  season.encounters(@beds, @year, @passages.open, edit rng)
+  season.encounters(@beds, @year, @waters(), edit rng)
 }
 
 pub fn River.run_year(edit self) {
   // History is only added to, and each new bite is at a bed's chosen lure, with this year's
-  // passages.
+  // weather and passages.
   claim (old @book.bites).is_prefix_of(@book.bites)
   claim every at in (old @book.bites.size)..@book.bites.size {
-    season.is_at_bed(@book.bites[at], old @beds, old @year, old @passages.open)
+    season.is_at_bed(@book.bites[at], old @beds, old @year, old @waters())
   }
 
   // No fish is passed over: each that comes to a lure bites, unless it's unwilling or the broods
@@ -252,7 +259,7 @@ pub fn River.run_year(edit self) {
 
   if @is_over() { return }
   var rng = random.stream(@seed, @year)
-  meetings = season.encounters(@beds, @year, @passages.open, edit rng)
+  meetings = season.encounters(@beds, @year, @waters(), edit rng)
   @looks.append(season.play(edit @book, meetings))
   spec new_bites = @book.bites[(old @book.bites.size)..]
   prove every look in old @looks { season.is_fair(look, @book.bites) } by {

@@ -4,8 +4,8 @@ import ./bed { Bed }
 import ./calendar { LureDay, Month, Year }
 import ./fish { Fish }
 import ./ledger { Encounter, Ledger }
-import ./travels
-import ./valley { Barrier, Reach }
+import ./travels { Waters }
+import ./valley { Reach }
 import ./wariness { Verdict }
 
 // Each bite takes a brood, and a mother draws in her lure when she has none left.
@@ -19,21 +19,21 @@ pub spec fn is_passing(
   reach: Reach,
   month: Month,
   day: LureDay,
-  open: [Barrier],
+  waters: Waters,
 ) -> Bool {
   month.first_day <= day < month.first_day + calendar.days_in_month
-    and travels.place(fish, day, open) == reach
+    and travels.place(fish, day, waters) == reach
 }
 
-pub fn days_at(reach: Reach, fish: Fish, month: Month, open: [Barrier]) -> List<LureDay> {
-  claim every day in result { travels.place(fish, day, open) == reach }
+pub fn days_at(reach: Reach, fish: Fish, month: Month, waters: Waters) -> List<LureDay> {
+  claim every day in result { travels.place(fish, day, waters) == reach }
   claim every day in result {
     month.first_day <= day < month.first_day + calendar.days_in_month
   }
 
-  claim every day: LureDay { result.has(day) == is_passing(fish, reach, month, day, open) }
+  claim every day: LureDay { result.has(day) == is_passing(fish, reach, month, day, waters) }
 
-  month.days().filter(day => travels.place(fish, day, open) == reach)
+  month.days().filter(day => travels.place(fish, day, waters) == reach)
 }
 
 // Whether an encounter is with the lure of the bed that the fish is passing, in its month.
@@ -41,7 +41,7 @@ pub spec fn is_at_bed(
   encounter: Encounter,
   beds: Map<Reach, Bed>,
   year: Year,
-  open: [Barrier],
+  waters: Waters,
 ) -> Bool {
   bed = beds.get(encounter.reach()) else return false
   month = bed.month else return false
@@ -49,13 +49,13 @@ pub spec fn is_at_bed(
     and encounter.mother == bed.mother
     and encounter.father == bed.father
     and encounter.year == year
-    and encounter.open == open
+    and encounter.waters == waters
 }
 
 // Whether a fish is in a reach on any day when that bed's lure is out.
-pub spec fn passes_lure(fish: Fish, reach: Reach, beds: Map<Reach, Bed>, open: [Barrier]) -> Bool {
+pub spec fn passes_lure(fish: Fish, reach: Reach, beds: Map<Reach, Bed>, waters: Waters) -> Bool {
   month = beds.get(reach)?.month else return false
-  any day: LureDay { is_passing(fish, reach, month, day, open) }
+  any day: LureDay { is_passing(fish, reach, month, day, waters) }
 }
 
 pub spec fn has_visit(meetings: [Encounter], fish: Fish, reach: Reach) -> Bool {
@@ -66,26 +66,26 @@ pub spec fn has_visit(meetings: [Encounter], fish: Fish, reach: Reach) -> Bool {
 pub fn encounters(
   beds: Map<Reach, Bed>,
   year: Year,
-  open: List<Barrier>,
+  waters: Waters,
   edit rng: Rng,
 ) -> List<Encounter> {
-  claim every encounter in result { is_at_bed(encounter, beds, year, open) }
+  claim every encounter in result { is_at_bed(encounter, beds, year, waters) }
   claim ledger.is_in_date_order(result)
   claim result.all_distinct(encounter => (encounter.fish, encounter.reach()))
   claim every reach: Reach {
     every fish: Fish {
-      if passes_lure(fish, reach, beds, open) { has_visit(result, fish, reach) }
+      if passes_lure(fish, reach, beds, waters) { has_visit(result, fish, reach) }
     }
   }
 
   var found = List<Encounter>()
   for reach, bed in beds {
-    invariant every encounter in found { is_at_bed(encounter, beds, year, open) }
+    invariant every encounter in found { is_at_bed(encounter, beds, year, waters) }
     invariant every encounter in found { not _rest.has(encounter.reach()) }
     invariant found.all_distinct(encounter => (encounter.fish, encounter.reach()))
     invariant every done: Reach {
       every fish: Fish {
-        if not _rest.has(done) and passes_lure(fish, done, beds, open) {
+        if not _rest.has(done) and passes_lure(fish, done, beds, waters) {
           has_visit(found, fish, done)
         }
       }
@@ -94,7 +94,7 @@ pub fn encounters(
     month = bed.month else continue
     spec to_visit = _rest
     for at, fish in Fish.all {
-      invariant every encounter in found { is_at_bed(encounter, beds, year, open) }
+      invariant every encounter in found { is_at_bed(encounter, beds, year, waters) }
       invariant every encounter in found {
         encounter.reach() == reach or not to_visit.has(encounter.reach())
       }
@@ -104,16 +104,16 @@ pub fn encounters(
       invariant every done: Reach {
         every other: Fish {
           if (not to_visit.has(done) or (done == reach and Int(other) < at))
-              and passes_lure(other, done, beds, open) {
+              and passes_lure(other, done, beds, waters) {
             has_visit(found, other, done)
           }
         }
       }
 
-      days = days_at(reach, fish, month, open)
+      days = days_at(reach, fish, month, waters)
       if days.is_empty() { continue }
       day = days[rng.below(days.size)]
-      found.push(Encounter { year, day, fish, open, mother: bed.mother, father: bed.father })
+      found.push(Encounter { year, day, fish, waters, mother: bed.mother, father: bed.father })
     }
   }
 

@@ -12,14 +12,14 @@ test "a bite in April puts a fish off in September, and not the other way round"
   founders = mussel.founders(:landing)
   (mother, father) = (founders[0], founders[1])
   var book = Ledger()
-  _ = book.offer(Encounter { year: 1, day: 120, fish: :bonnie, open: [], mother, father })
+  _ = book.offer(Encounter { year: 1, day: 120, fish: :bonnie, waters: Waters {}, mother, father })
   young = List.filled_by(2, at => Mussel { id: 12 + at, lure: mother.lure, ride: 0 })
 
   // The bed with the later month is listed first.
   var beds = Map<Reach, Bed>(), rng = random.new(seed)
   beds[:willow] = waving(young, :september)
   beds[:landing] = waving(founders, :april)
-  looks = play(edit book, encounters(beds, 5, [], edit rng))
+  looks = play(edit book, encounters(beds, 5, Waters {}, edit rng))
 
   // All six bass are at Willow Pool in September, so the three that bit in April leave it to the
   // rest.
@@ -35,7 +35,7 @@ test "a bite in April puts a fish off in September, and not the other way round"
 test "a mother's broods go to the first three that come" (seed: Int) {
   var beds = Map<Reach, Bed>(), rng = random.new(seed), book = Ledger()
   beds[:mouth] = waving(mussel.founders(:mouth), :march)
-  meetings = encounters(beds, 1, [], edit rng)
+  meetings = encounters(beds, 1, Waters {}, edit rng)
   _ = play(edit book, meetings)
 
   // All six bass are at Reed Mouth in March, and her lure tempts nothing else.

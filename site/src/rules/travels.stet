@@ -7,6 +7,12 @@ import ./valley { Barrier, Reach }
 // A fish's progress along its route is counted in hundredths of a reach.
 pub const whole_reach = 100
 
+pub type Delay = Int where -15 <= it <= 15
+
+// A year's river, as the fish find it. `open` has the passages that let them through, and `delay`
+// is how many days late they all set out.
+pub data Waters { open: List<Barrier> = [], delay: Delay = 0 }
+
 // `pace` is the days that a fish takes over each reach.
 data Timetable { sets_out: Day, pace: Int, home_by: Day }
 
@@ -20,7 +26,9 @@ table timetable(kind: Kind) -> Timetable {
 }
 
 // The days on which a kind leaves home and is back again.
-pub fn away(kind: Kind) -> (Day, Day) { (timetable(kind).sets_out, timetable(kind).home_by) }
+pub fn away(kind: Kind, waters: Waters) -> (Day, Day) {
+  (timetable(kind).sets_out + waters.delay, timetable(kind).home_by)
+}
 
 // The reaches that a kind swims through, from its winter home upward.
 pub table route(kind: Kind) -> List<Reach> {
@@ -38,18 +46,18 @@ fn climbable(kind: Kind, open: [Barrier]) -> Int {
   reaches[1..].find_where(reach => not reach.can_be_entered(open)) else reaches.size - 1
 }
 
-pub fn progress(fish: Fish, day: Day, open: [Barrier]) -> Int {
+pub fn progress(fish: Fish, day: Day, waters: Waters) -> Int {
   Timetable { sets_out, pace, home_by } = timetable(fish.kind)
-  climbed = (day - fish.lag - sets_out) * whole_reach / pace
+  climbed = (day - fish.lag - sets_out - waters.delay) * whole_reach / pace
   left_to_descend = (home_by + fish.lag - day) * whole_reach / pace
-  min(climbed, left_to_descend).clamp(0, climbable(fish.kind, open) * whole_reach)
+  min(climbed, left_to_descend).clamp(0, climbable(fish.kind, waters.open) * whole_reach)
 }
 
-pub fn place(fish: Fish, day: Day, open: [Barrier]) -> Reach {
+pub fn place(fish: Fish, day: Day, waters: Waters) -> Reach {
   // No fish is ever beyond a barrier whose passage is shut.
-  claim every barrier: Barrier { open.has(barrier) or not lies_beyond(result, barrier) }
+  claim every barrier: Barrier { waters.open.has(barrier) or not lies_beyond(result, barrier) }
 
-  route(fish.kind)[(progress(fish, day, open) + whole_reach / 2) / whole_reach]
+  route(fish.kind)[(progress(fish, day, waters) + whole_reach / 2) / whole_reach]
 }
 
 // This is read off the map, so that it doesn't share a mistake with the routes.

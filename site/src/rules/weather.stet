@@ -2,6 +2,7 @@
 // change it.
 import random { Rng }
 import ./calendar
+import ./travels { Delay }
 import ./valley { Stretch }
 
 pub table Climate | title: Str {
@@ -19,6 +20,13 @@ pub fn Weather.title(self) -> Text {
     :drought => "Drought"
     :flood(stretch) => "Flood in the {stretch.title}"
   }
+}
+
+// How many days late the fish set out.
+pub table delay(weather: Weather) -> Delay {
+  :warm => -15
+  :cold => 15
+  else  => 0
 }
 
 // Seven years have two fair, one warm, one cold, one drought, and floods on two stretches.
