@@ -23,6 +23,13 @@ text { paint-order: stroke; stroke: #f6f3dcd0; stroke-width: 4; stroke-linejoin:
 .stripes { stroke: #e2583e; stroke-width: 5; stroke-dasharray: 6 5; }
 .chevrons { fill: none; stroke: #17603a; stroke-width: 2.5; stroke-linecap: round; }
 
+.mud { stroke: #c9a468; }
+
+.flow-tag rect { stroke: #fffaf0; stroke-width: 1.2; }
+.flow-tag text { stroke: none; font-size: 13px; font-weight: 700; text-anchor: middle; fill: white; }
+.dry rect { fill: #9a4a1a; }
+.pumped rect { fill: #17603a; }
+
 .cost circle { fill: #ece6d2; stroke: #6f6a50; stroke-width: 1.5; }
 .cost text { stroke: none; font-size: 14px; font-weight: 700; text-anchor: middle; fill: #4a4a34; }
 .affordable circle { fill: var(--gold); stroke: #8a6410; animation: beckon 1s ease-in-out infinite alternate; }
@@ -34,4 +41,5 @@ text { paint-order: stroke; stroke: #f6f3dcd0; stroke-width: 4; stroke-linejoin:
 @media (width < 48rem) {
   .name { font-size: 24px; translate: 0 5px; }
   .month { font-size: 22px; }
+  .flow-tag { scale: 1.5; }
 }

@@ -1,7 +1,7 @@
 // The signs that stand by each reach and barrier.
 import ../art/creatures { Shell }
 import ../rules/bed { Bed }
-import ../rules/passages { Passages }
+import ../rules/river { River }
 import ../rules/valley { Barrier, Reach }
 import ./course
 
@@ -67,8 +67,17 @@ view Star(is_earned: Bool) {
   />
 }
 
-pub view BarrierSign(barrier: Barrier, passages: Passages, shows_cost: Bool, on.select) {
-  is_open = passages.open.has(barrier)
+type Flow = shut | open | dry | pumped
+
+fn flow_at(barrier: Barrier, river: River) -> Flow {
+  if not river.passages.open.has(barrier) { return :shut }
+  if river.is_dry(barrier) { :dry } else if river.is_pumped(barrier) { :pumped } else { :open }
+}
+
+pub view BarrierSign(barrier: Barrier, river: River, on.select) {
+  passages = river.passages
+  flow = flow_at(barrier, river)
+  is_open = flow != :shut
   spot = course.along(barrier.above, 0.5)
   span = course.breadth(barrier.above) / 2.0 + 10.0
   gap = if is_open { span - 9.0 } else { 0.0 }
@@ -78,7 +87,7 @@ pub view BarrierSign(barrier: Barrier, passages: Passages, shows_cost: Bool, on.
     class.open={is_open}
     role="button"
     tabindex="0"
-    aria-label="{barrier.title}, {if is_open { "open" } else { "shut" }}"
+    aria-label="{barrier.title}, {flow.name}"
     transform="translate({spot.text()})"
     on.click={on.select()}
     on.keydown.enter.prevent={on.select()}
@@ -87,13 +96,23 @@ pub view BarrierSign(barrier: Barrier, passages: Passages, shows_cost: Bool, on.
     <circle class="halo" r="27"/>
     <g transform="rotate({course.heading(barrier.above, 0.5).to_fixed(0)})">
       <path class="dam" d="M0 {-span}V{-gap}M0 {gap}V{span}"/>
-      if is_open {
+      if flow == :dry {
+        <path class="mud" d="M-9 0H9" stroke-width={2.0 * span - 14.0}/>
+      } else if is_open {
         <path class="chevrons" d="M-7-4l4 4-4 4M1-4l4 4-4 4"/>
       } else {
         <path class="stripes" d="M0 {-span}V{span}"/>
       }
     </g>
-    if shows_cost and not passages.built.has(barrier) {
+    if flow is :dry | :pumped {
+      <g transform="translate(-4 {span + 12.0})">
+        <g class="flow-tag {flow.name}">
+          <rect x={if flow == :dry { -19 } else { -34 }} y="-10" width={if flow == :dry { 38 } else { 68 }} height="20" rx="10"/>
+          <text y="4.5">{flow.name}</text>
+        </g>
+      </g>
+    }
+    if not river.is_over() and not passages.built.has(barrier) {
       <g
         class="cost"
         class.affordable={passages.can_open(barrier)}

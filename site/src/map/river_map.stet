@@ -51,8 +51,7 @@ pub view RiverMap() {
       for barrier in Barrier.all {
         <BarrierSign
           barrier={barrier}
-          passages={playback.shown.passages}
-          shows_cost={not playback.shown.is_over()}
+          river={playback.shown}
           on.select={if not playback.is_playing { @inspected = barrier }}
         />
       }

@@ -6,10 +6,10 @@ import ../rules/calendar
 import ../rules/fish { Fish, Kind }
 import ../rules/ledger
 import ../rules/lure { Lure }
+import ../rules/river { River }
 import ../rules/travels { Waters }
 import ../rules/valley { Reach }
 import ../rules/wariness { Verdict }
-import ../rules/weather { Weather }
 
 pub view FishPanel(reach: Reach) {
   live mother = game.river.beds.get(reach)?.mother
@@ -26,7 +26,7 @@ pub view FishPanel(reach: Reach) {
     <div class="tank"><LureIcon lure={@kind.favorite()}/></div>
     <p>{habits(@kind, game.river.waters())}</p>
   </div>
-  if weather_note(game.river.weather()) is some(note) { <p class="weather-note">{note}</p> }
+  if weather_note(@kind, game.river) is some(note) { <p class="weather-note">{note}</p> }
   if @mother is some(mother) {
     <p class="hint">
       "A fish bites {mother.name()}’s lure if its appeal is more than the fish’s wariness. "
@@ -57,11 +57,12 @@ fn habits(kind: Kind, waters: Waters) -> Text {
     + "{route[route.size - 1].title}, and is home in {calendar.month_name(returns)}. {hosting}"
 }
 
-fn weather_note(weather: Weather) -> Text? {
-  match weather {
+fn weather_note(kind: Kind, river: River) -> Text? {
+  match river.weather() {
     :warm => "This year is warm, so it sets out 15 days early."
     :cold => "This year is cold, so it sets out 15 days late."
-    else => none
+    :drought => "In this year’s drought, it gets as far as {travels.highest_reach(kind, river.waters().open).title}."
+    :fair | :flood(_) => none
   }
 }
 

@@ -1,4 +1,4 @@
-// Where the keeper builds, opens or shuts the passage at a barrier.
+// Where the keeper builds, opens, shuts or pumps the passage at a barrier.
 import widgets/dialog
 import ../art/creatures { FishIcon }
 import ../game
@@ -10,9 +10,11 @@ import ../rules/valley { Barrier }
 pub view PassageDialog(barrier: Barrier, on.close) {
   live passages = game.river.passages
   live is_retired = game.river.is_over()
+  live is_dry = game.river.is_dry(barrier)
+  live is_pumped = game.river.is_pumped(barrier)
   live kinds = Kind.all.filter(kind => travels.barriers_met(kind).has(barrier))
   live lower = @kinds
-    .flat_map(kind => travels.in_the_way(kind, barrier.above, @passages.open))
+    .flat_map(kind => travels.in_the_way(kind, barrier.above, game.river.waters().open))
     .first_where(other => other != barrier)
   cost = barrier.cost.with_noun("grant", "grants")
 
@@ -24,8 +26,12 @@ pub view PassageDialog(barrier: Barrier, on.close) {
   <dialog.Dialog aria-label={barrier.title} on.close={on.close()}>
     <h2>{barrier.title}</h2>
     <p>
-      if @lower is some(lower) {
+      if @lower is some(lower) and game.river.is_dry(lower) {
+        "These fish can’t get this far until the passage at {lower.title} is pumped."
+      } else if @lower is some(lower) {
         "These fish can’t get this far until there’s an open passage at {lower.title}."
+      } else if @is_dry {
+        "The {barrier.passage} is dry, so these fish have to wait below."
       } else if @passages.open.has(barrier) {
         "The {barrier.passage} is open, so these fish swim on into {barrier.above.title}."
       } else {
@@ -43,11 +49,30 @@ pub view PassageDialog(barrier: Barrier, on.close) {
         "You get one each year, and another for each new bed."
       </p>
     }
+    if @is_pumped {
+      <p class="drought">"Its pump is paid for until the year ends."</p>
+    } else if game.river.weather() == :drought {
+      <p class="drought">
+        "In this year’s drought, an open passage only works if it’s pumped. "
+        "That costs 1 grant, and you have {@passages.grants()}."
+      </p>
+    }
     <footer>
       <button on.click={on.close()}>"Leave it"</button>
       if not @is_retired {
         if @passages.open.has(barrier) {
-          <button class="primary" on.click={decide(:shut(barrier))}>"Shut the passage"</button>
+          <button class.primary={not @is_dry} on.click={decide(:shut(barrier))}>
+            "Shut the passage"
+          </button>
+          if @is_dry {
+            <button
+              class="primary"
+              disabled={not game.river.can_pump(barrier)}
+              on.click={decide(:pump(barrier))}
+            >
+              "Pump it for 1 grant"
+            </button>
+          }
         } else {
           <button
             class="primary"

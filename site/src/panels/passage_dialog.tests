@@ -65,7 +65,9 @@ test "a barrier says that fish swim on just if they would, whichever passages ar
   tab = open_game(Diary { seed: 1, past, pending: open.map(barrier => Order.open(barrier)) })
   for barrier in Barrier.all {
     would_pass = Fish.all.any(one => {
-      days.any(day => travels.place(one, day, travels.Waters { open: open + [barrier] }) == barrier.above)
+      days.any(
+        day => travels.place(one, day, travels.Waters { open: open + [barrier] }) == barrier.above
+      )
     })
 
     tab.press_in("{barrier.title}, {if open.has(barrier) { "open" } else { "shut" }}", "enter")

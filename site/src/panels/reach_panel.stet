@@ -7,7 +7,7 @@ import ../rules/fish { Kind }
 import ../rules/ledger
 import ../rules/river
 import ../rules/travels
-import ../rules/valley { Reach }
+import ../rules/valley { Barrier, Reach }
 import ./bed_panel { BedPanel }
 
 pub view ReachPanel(reach: Reach) {
@@ -68,6 +68,8 @@ view Vacancy(reach: Reach) {
 
 view Host(kind: Kind, reach: Reach) {
   in_the_way = travels.in_the_way(kind, reach, game.river.passages.open)
+  unpumped = travels.in_the_way(kind, reach, [])
+    .filter(barrier => game.river.weather() == :drought and not game.river.is_pumped(barrier))
 
   <li>
     <div class="tank"><LureIcon lure={kind.favorite()}/></div>
@@ -75,12 +77,14 @@ view Host(kind: Kind, reach: Reach) {
       <h3><FishIcon kind={kind}/>{kind.title}</h3>
       <p>
         "Likes a {kind.favorite().likeness()}. "
-        if in_the_way.is_empty() {
-          "The way is open."
-        } else {
-          "Needs a passage at {in_the_way.map(barrier => barrier.title).join(" and at ")}."
-        }
+        if in_the_way.is_empty() and unpumped.is_empty() { "The way is open." }
+        if not in_the_way.is_empty() { "Needs a passage {at_each(in_the_way)}. " }
+        if not unpumped.is_empty() { "In this drought, it needs a pump {at_each(unpumped)}." }
       </p>
     </div>
   </li>
+}
+
+fn at_each(barriers: [Barrier]) -> Text {
+  barriers.map(barrier => "at {barrier.title}").join(" and ")
 }

@@ -2,7 +2,6 @@ import test_tabs { css }
 import ../helpers { open_game }
 import ../rules/diary { Diary }
 import ../rules/keeper
-import ../rules/valley { Barrier }
 import ../rules/calendar
 
 with test_tabs

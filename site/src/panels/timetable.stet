@@ -3,11 +3,11 @@ import fields
 import extra/data_table
 import ../art/creatures { FishIcon }
 import ../game
+import ../rules/advice
 import ../rules/calendar { Month }
 import ../rules/fish { Kind }
 import ../rules/forecast { Outlook }
 import ../rules/season
-import ../rules/travels
 import ../rules/valley { Reach }
 
 data Line { kind: Kind }
@@ -31,8 +31,8 @@ pub view Timetable(reach: Reach) {
       <p class="hint">
         if game.river.is_over() {
           "The fish keep to this timetable, though you’ve put out your last lure."
-        } else if not travels.is_reachable(reach, game.river.passages.open) {
-          "No fish can get here until you open the way."
+        } else if advice.cut_off_until(game.river, reach) is some(until) {
+          "No fish can get here {until}."
         } else if @bed is not none {
           "Pick a month for her {season.broods_a_year} broods. A ticket says how many would bite and where they go (? if it varies)."
         } else {

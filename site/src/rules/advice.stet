@@ -62,11 +62,18 @@ fn young_at(river: River, goal: Reach) -> Advice? {
   }
 }
 
+// It's none if fish can get to the reach this year.
+pub fn cut_off_until(river: River, reach: Reach) -> Text? {
+  if travels.is_reachable(reach, river.waters().open) { return none }
+  if not travels.is_reachable(reach, river.passages.open) { return "until you open the way" }
+  "in this drought until you pump the way"
+}
+
 fn idle_lure(river: River) -> Advice? {
   for reach, bed in river.beds {
     month = bed.month else continue
-    if not travels.is_reachable(reach, river.passages.open) {
-      return Advice { text: "No fish can get to {reach.title} until you open the way.", reach }
+    if cut_off_until(river, reach) is some(until) {
+      return Advice { text: "No fish can get to {reach.title} {until}.", reach }
     }
 
     if forecast.takers(river, reach).any(outlook => outlook.kind.is_host()) { continue }
@@ -87,9 +94,10 @@ fn first_year(river: River) -> Advice? {
   }
 }
 
-// This is only said of the first passage. After that, the map's gold coins say it.
+// This is only said of the first passage. After that, the map's gold coins say it. One that
+// was built in a drought would be dry.
 fn passage_to_build(river: River) -> Advice? {
-  if not river.passages.built.is_empty() { return none }
+  if not river.passages.built.is_empty() or river.weather() == :drought { return none }
   barrier = try Barrier.all.first_where(it => river.passages.can_open(it))
   Advice {
     text: "You have the grants for a fish passage. Pick a striped barrier on the map, such as {barrier.title}.",

@@ -2,6 +2,7 @@ import ./diary { Diary }
 import ./keeper
 import ./river { Order }
 import ./saves
+import ./weather
 
 const in_may: List<Order> = [:schedule(:landing, :may)]
 
@@ -67,4 +68,22 @@ test "in year 30, the advice still tells of a new bed, of young that will make o
 
   won = keeper.winning_in(29)
   expect advise(diary.replay(won.seed, won.past + [[]])).text.starts_with("All three headwaters")
+}
+
+test "in a drought, the advice is to pump the way to a bed, and not to build a dry passage" {
+  seed = List
+      .filled_by(99, it => it)
+      .first_where(
+        it => weather.almanac(it, :wild)[3] == :drought and weather.almanac(it, :wild)[2] == :fair
+      )
+    else panic("no such river")
+  past: List<List<Order>> = [[], [:open(:weir), :schedule(:heron, :may)], [:schedule(:heron, none)]]
+  state = diary.obeying(diary.replay(seed, past, climate: :wild), [:schedule(:mill, :june)])
+  expect advise(state).text
+    == "No fish can get to Mill Pond in this drought until you pump the way."
+  expect not advise(diary.obeying(state, [:pump(:weir)])).text.starts_with("No fish can get")
+
+  unbuilt =
+    [2, 3].map(years => diary.replay(seed, List.filled(years, List<Order>()), climate: :wild))
+  expect unbuilt.map(it => passage_to_build(it) is none) == [false, true]
 }

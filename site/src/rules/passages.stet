@@ -1,27 +1,35 @@
-// The fish passages that the keeper has built, and the grants that are left to build more.
+// The fish passages that the keeper has built, and the grants that are left to spend.
 import ./valley { Barrier }
 
 const first_grants = 2
 
+// `spent` is the grants that went on anything but passages.
 pub type Passages {
   pub readonly built: List<Barrier> = [],
   pub readonly open: List<Barrier> = [],
   pub readonly earned: Int = first_grants,
+  pub readonly spent: Size = 0,
 }
   claim @built.all_distinct(barrier => barrier)
   claim every barrier in @open { @built.has(barrier) }
-  claim @built.sum(barrier => barrier.cost) <= @earned
+  claim @built.sum(barrier => barrier.cost) + @spent <= @earned
 
 pub fn Passages.new() -> Passages { Passages {} }
 
 pub fn Passages.grants(self) -> Int {
   claim result >= 0
-  claim result + @built.sum(barrier => barrier.cost) == @earned
+  claim result + @built.sum(barrier => barrier.cost) + @spent == @earned
 
-  @earned - @built.sum(barrier => barrier.cost)
+  @earned - @built.sum(barrier => barrier.cost) - @spent
 }
 
 pub fn Passages.earn(edit self, grants: Size) { @earned += grants }
+
+pub fn Passages.spend_grant(edit self) {
+  proved require @grants() >= 1
+
+  @spent += 1
+}
 
 pub fn Passages.can_open(self, barrier: Barrier) -> Bool {
   @built.has(barrier) or barrier.cost <= @grants()

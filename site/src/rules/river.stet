@@ -24,13 +24,14 @@ pub type Order =
   | schedule(reach: Reach, month: Month?)
   | open(barrier: Barrier)
   | shut(barrier: Barrier)
+  | pump(barrier: Barrier)
 
 pub Order is Json
 
 spec fn Order.reach(self) -> Reach? {
   match self {
     :choose(reach, _, _) | :schedule(reach, _) => reach
-    :open(_) | :shut(_) => none
+    :open(_) | :shut(_) | :pump(_) => none
   }
 }
 
@@ -91,6 +92,9 @@ spec fn gains_its_young(
   }
 }
 
+// A pump that was paid for, which works for just that year.
+pub data Pump { year: Year, barrier: Barrier }
+
 pub type River {
   seed: Int,
   next_id: Size = mussel.founder_count,
@@ -99,6 +103,7 @@ pub type River {
   pub readonly year: Year = 1,
   pub readonly beds: Map<Reach, Bed>,
   pub readonly passages: Passages = Passages(),
+  pub readonly pumps: List<Pump> = [],
   pub readonly book: Ledger = Ledger(),
   pub readonly looks: List<Look> = [],
 }
@@ -122,6 +127,11 @@ pub type River {
   // The keeper began with two grants, and has had one for each year and each bed but the first
   // three.
   claim @passages.earned == 2 + (@year - 1) + (@beds.size - 3)
+  // Each pump cost one grant, was for a drought that had come, and wasn't paid for twice.
+  claim @passages.spent == @pumps.size and @pumps.all_distinct(pump => pump)
+  claim every pump in @pumps {
+    pump.year <= @year and @almanac.get(pump.year - 1) == :drought
+  }
   // No ride is lost: wherever larvae have had time to grow, there's a bed.
   claim every bite in @book.bites {
     every reach: Reach { @beds.has(reach) or not bite.has_settled(reach, @year) }
@@ -153,13 +163,30 @@ pub fn River.forecast(self) -> List<Weather> {
   @almanac[@year - 1..min(@year - 1 + forecast_years, calendar.last_year)]
 }
 
-pub fn River.waters(self) -> Waters {
-  claim result.delay == if @weather() == :warm { -15 } else if @weather() == :cold { 15 } else { 0 }
+pub fn River.is_pumped(self, barrier: Barrier) -> Bool { @pumps.has(Pump { year: @year, barrier }) }
 
-  Waters { open: @passages.open, delay: weather.delay(@weather()) }
+// Whether a passage is open, and only the drought stops the fish.
+pub fn River.is_dry(self, barrier: Barrier) -> Bool {
+  @weather() == :drought and @passages.open.has(barrier) and not @is_pumped(barrier)
 }
 
-// An order for a reach with no bed, or for a passage that can't be paid for, changes nothing.
+pub fn River.can_pump(self, barrier: Barrier) -> Bool {
+  @is_dry(barrier) and @passages.grants() >= 1
+}
+
+pub fn River.waters(self) -> Waters {
+  claim every barrier: Barrier {
+    result.open.has(barrier)
+      == (@passages.open.has(barrier)
+        and (@weather() != :drought or @pumps.has(Pump { year: @year, barrier })))
+  }
+
+  claim result.delay == if @weather() == :warm { -15 } else if @weather() == :cold { 15 } else { 0 }
+
+  Waters { open: @passages.open.filter(it => not @is_dry(it)), delay: weather.delay(@weather()) }
+}
+
+// An order that can't be carried out, or can't be paid for, changes nothing.
 pub fn River.obey(edit self, order: Order) {
   // No order changes the weather, the past, or which mussels live where.
   claim @almanac == old @almanac and @climate == old @climate
@@ -175,7 +202,14 @@ pub fn River.obey(edit self, order: Order) {
     :schedule(reach, month) => if @beds.get(reach) is some(bed) { bed.month == month }
     :open(barrier) => @passages.open.has(barrier) == (old @passages).can_open(barrier)
     :shut(barrier) => not @passages.open.has(barrier)
+    :pump(barrier) => @is_pumped(barrier)
+      == (old @is_pumped(barrier)
+        or (@weather() == :drought and @passages.open.has(barrier) and old @passages.grants() >= 1))
   }
+
+  // No other order starts or stops a pump.
+  claim @pumps == old @pumps
+    or (order is :pump(barrier) and @pumps == old @pumps + [Pump { year: @year, barrier }])
 
   // Every other bed is left as it was.
   claim every reach: Reach {
@@ -199,6 +233,10 @@ pub fn River.obey(edit self, order: Order) {
     :schedule(reach, month) => if edit @beds.get(reach) is some(bed) { bed.schedule(month) }
     :open(barrier) => @passages.let_through(barrier)
     :shut(barrier) => @passages.shut(barrier)
+    :pump(barrier) => if @can_pump(barrier) {
+      @passages.spend_grant()
+      @pumps.push(Pump { year: @year, barrier })
+    }
   }
 }
 
@@ -208,9 +246,7 @@ pub fn River.meetings(self) -> List<Encounter> {
   claim every encounter in result { season.is_at_bed(encounter, @beds, @year, @waters()) }
   claim every reach: Reach {
     every fish: Fish {
-      if season.passes_lure(fish, reach, @beds, @waters()) {
-        season.has_visit(result, fish, reach)
-      }
+      if season.passes_lure(fish, reach, @beds, @waters()) { season.has_visit(result, fish, reach) }
     }
   }
 
@@ -254,7 +290,7 @@ pub fn River.run_year(edit self) {
   claim if not old @is_over() { gains_its_young(@beds, old @beds, @year, @book.bites) }
 
   // The keeper's plans carry over, a bed keeps the ride that started it, and a new bed rests.
-  claim @passages.open == old @passages.open
+  claim @passages.open == old @passages.open and @pumps == old @pumps
   claim keeps_plans(@beds, old @beds)
 
   if @is_over() { return }

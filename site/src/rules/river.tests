@@ -103,3 +103,39 @@ test "each youngster takes after the parents of its own ride" (seed: Int) {
     expect (2 * one.lure.twitch - mother.twitch - father.twitch).abs() <= 25
   }
 }
+
+// A wild river as its first year of some weather begins, with no order given.
+fn awaiting(wanted: Weather, seed: Int) -> River {
+  var river = River(seed, climate: :wild)
+  while river.weather() != wanted { river.run_year() }
+  river
+}
+
+test "a pump needs a drought, an open passage and a grant, and is paid for once" (seed: Int) {
+  var river = awaiting(:drought, seed)
+  grants = river.passages.grants()
+  river.obey(:pump(:weir))
+  expect river.passages.grants() == grants
+  river.obey(:open(:weir))
+  expect river.waters().open.is_empty()
+  for _ in 0..2 { river.obey(:pump(:weir)) }
+  expect river.waters().open == [:weir] and river.passages.grants() == grants - 4
+
+  // The next drought needs a pump of its own, and none can be bought ahead.
+  river.run_year()
+  while river.weather() != :drought {
+    river.obey(:pump(:weir))
+    expect river.waters().open == [:weir] and river.pumps.size == 1
+    river.run_year()
+  }
+
+  expect river.waters().open.is_empty()
+}
+
+test "with no grant in hand, a dry passage stays dry" {
+  seed = List.filled_by(99, it => it).first_where(it => awaiting(:drought, it).year == 5)
+  var river = awaiting(:drought, seed else panic("no such river"))
+  orders: List<Order> = [:open(:weir), :open(:culvert), :pump(:weir)]
+  for order in orders { river.obey(order) }
+  expect river.passages.grants() == 0 and river.is_dry(:weir) and not river.can_pump(:weir)
+}

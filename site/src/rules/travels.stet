@@ -80,6 +80,8 @@ pub fn in_the_way(kind: Kind, reach: Reach, open: [Barrier]) -> List<Barrier> {
   barriers_met(kind).filter(it => it.above.height() <= reach.height() and not open.has(it))
 }
 
+pub fn highest_reach(kind: Kind, open: [Barrier]) -> Reach { route(kind)[climbable(kind, open)] }
+
 pub fn is_reachable(reach: Reach, open: [Barrier]) -> Bool {
   Kind.all.any(kind => route(kind)[..climbable(kind, open) + 1].has(reach))
 }

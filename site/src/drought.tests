@@ -1,0 +1,99 @@
+// Droughts, and the pumps that keep a passage working.
+import test_tabs { BrowserTab, becomes_true, css }
+import ./helpers { open_game, rest_landing, skip_year, third_year, trails }
+import ./rules/diary { Diary }
+import ./rules/river { Order }
+
+with test_tabs
+
+const pump = "Pump it for 1 grant"
+
+fn with_ladder(pending: List<Order> = []) -> Diary {
+  third_year(:drought, rest_landing, [:open(:weir)], pending: pending)
+}
+
+fn may_ticket(tab: BrowserTab) -> List<Text> { tab.texts(css("[data-slot='bass may']")) }
+
+fn grants(tab: BrowserTab) -> Text { tab.texts(css(".grants"))[0] }
+
+test "a pump costs a grant, and keeps a passage working even if it's shut and opened again" {
+  tab = open_game(with_ladder())
+  tab.click("Heron Bend, 4 mussels")
+  expect grants(tab) == "1 grant" and may_ticket(tab) == ["6 ↑ Willow"]
+  expect tab.texts(css(".flow-tag")) == ["dry"]
+
+  tab.press_in("Mill Weir, dry", "enter")
+  expect tab.is_visible("The fish ladder is dry, so these fish have to wait below.")
+  tab.press_in(pump, "enter")
+  expect grants(tab) == "0 grants" and may_ticket(tab) == ["6 ↑ Mill"]
+  expect tab.texts(css(".flow-tag")) == ["pumped"]
+
+  tab.click("Mill Weir, pumped")
+  expect not tab.is_visible(pump)
+  tab.click("Shut the passage")
+  expect may_ticket(tab) == ["6 ↑ Willow"]
+  tab.click("Mill Weir, shut")
+  tab.click("Open the passage")
+  expect tab.is_visible("Mill Weir, pumped") and may_ticket(tab) == ["6 ↑ Mill"]
+  expect grants(tab) == "0 grants"
+}
+
+test "a drought's rides pass the weir just if it's pumped, and next year it works unasked" {
+  (pumps, stop) = each((List<Order>(), "willow"), ([:pump(:weir)], "mill"))
+  tab = open_game(with_ladder(pending: pumps))
+  tab.click("Heron Bend, 4 mussels")
+  tab.click("May")
+  expect trails(tab, ".planned") == ["bass heron {stop}"]
+
+  tab.set_frame_rate(4)
+  tab.click("Run year 3")
+  tab.click("Faster")
+  expect becomes_true(60s, () => tab.texts(css(".date"))[0].ends_with("August"))
+  expect trails(tab, ".ridden") == List.filled(3, "bass heron {stop}")
+
+  // The weir is about 480 across.
+  spot = tab.attribute(css(".swimmer[data-fish=bonnie]"), "transform") else ""
+  expect ((spot[10..13].to_int() else 0) > 480) == (stop == "mill")
+
+  tab.click("Skip")
+  expect tab.is_visible("Mill Weir, open") and tab.count(css(".flow-tag")) == 0
+  tab.click(css("[data-reach=forks]"))
+  expect tab.texts(css("[data-slot='bass august']")) == ["↓ Mill?"]
+}
+
+test "a pump is offered just for an open passage in a drought" {
+  tab = open_game(third_year(:drought, rest_landing, [], pending: [:open(:weir)]))
+  tab.click("Road Culvert, shut")
+  expect not tab.is_visible(pump) and tab.has_text(css(".drought"), "only works if it’s pumped")
+  tab.press("escape")
+  tab.click("Mill Weir, dry")
+  expect tab.is_enabled(pump)
+  tab.press("escape")
+
+  tab.click("Take back last year")
+  tab.click("Take it back")
+  tab.click("Mill Weir, shut")
+  tab.click("Build it for 3 grants")
+  tab.click("Mill Weir, open")
+  expect not tab.is_visible(pump) and tab.count(css(".drought")) == 0
+}
+
+test "the panels say what the drought stops, until it's pumped" {
+  tab = open_game(with_ladder())
+  tab.click("Mill Pond, no bed")
+  expect tab.is_visible("No fish can get here in this drought until you pump the way.")
+  expect tab.texts(css(".hosts p"))[0]
+    == "Likes a steady minnow. In this drought, it needs a pump at Mill Weir."
+  tab.click("Iron Sluice, shut")
+  expect tab.is_visible("These fish can’t get this far until the passage at Mill Weir is pumped.")
+  tab.press("escape")
+  tab.click("Fish")
+  expect tab.is_visible("In this year’s drought, it gets as far as Willow Pool.")
+
+  tab.click("Mill Weir, dry")
+  tab.click(pump)
+  expect tab.is_visible("In this year’s drought, it gets as far as The Forks.")
+  tab.click("Bed")
+  expect tab.texts(css(".hosts p"))[0] == "Likes a steady minnow. The way is open."
+  expect not tab.has_text(css(".timetable"), "No fish can get here")
+}
