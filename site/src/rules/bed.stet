@@ -73,3 +73,22 @@ pub fn Bed.welcome(edit self, newcomer: Mussel) {
 
   @mussels.push(newcomer)
 }
+
+// The mussels that aren't parents.
+pub fn Bed.others(self) -> List<Mussel> { @mussels.filter(one => one != @mother and one != @father) }
+
+// It's the earlier bed, with just its two parents.
+pub spec fn Bed.is_remnant_of(self, earlier: Bed) -> Bool {
+  @has_plan_of(earlier)
+    and @first_ride == earlier.first_ride
+    and @mussels.size == 2
+    and every one in @mussels { one == @mother or one == @father }
+}
+
+pub fn Bed.keep_only_parents(edit self) {
+  claim @is_remnant_of(old self)
+
+  // The older parent stays first.
+  (mother, father) = (copy @mother, copy @father)
+  @mussels = if mother.id < father.id { [mother, father] } else { [father, mother] }
+}

@@ -10,7 +10,7 @@ import ./mussel { Mussel }
 import ./river { Order, River }
 import ./travels
 import ./valley { Barrier, Reach }
-import ./weather { Weather }
+import ./weather { Climate, Weather }
 
 data Plan { reach: Reach, mother: Mussel, father: Mussel, month: Month, worth: F64 }
 
@@ -86,11 +86,17 @@ fn plans(state: River, reach: Reach, ferry: Kind) -> List<Plan> {
 fn distance(one: Mussel, ferry: Kind) -> F64 { F64(one.lure.gap(ferry.favorite())).sqrt() }
 
 // Generated orders seldom name a bed that's there, or a mussel that's in it. So this other keeper
-// gives every bed new parents and a month each year, and opens or shuts each passage.
+// gives every bed new parents and a month each year, and opens or shuts each passage. On a
+// wild river it pumps some, and now and then puts boulders somewhere.
 pub fn meddling_orders(state: River, edit rng: Rng) -> List<Order> {
   var orders = List<Order>()
   for barrier in Barrier.all {
     orders.push(if rng.below(4) == 0 { :shut(barrier) } else { :open(barrier) })
+  }
+
+  if state.climate == :wild {
+    orders += Barrier.all.filter(_ => rng.below(2) == 0).map(barrier => Order.pump(barrier))
+    if rng.below(4) == 0 { orders.push(:shelter(Reach.all[rng.below(Reach.all.size)])) }
   }
 
   for reach, bed in state.beds {
@@ -110,8 +116,8 @@ pub fn seeds_with(third: Weather) -> List<Int> {
 
 // That keeper's game after so many years, with the next year planned. To keep the river busy, each
 // lure is moved to a month when a fish that likes it is passing.
-pub fn busy_game(seed: Int, years: Int) -> Diary {
-  var book = Diary { seed }, state = River(seed), rng = random.new(seed)
+pub fn busy_game(seed: Int, years: Int, climate: Climate = :gentle) -> Diary {
+  var book = Diary { seed, climate }, state = River(seed, climate: climate), rng = random.new(seed)
   loop {
     book.pending = meddling_orders(state, edit rng)
     ready = diary.obeying(state, book.pending)

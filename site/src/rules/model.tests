@@ -1,16 +1,17 @@
 // A slow, plain year to compare with the real one. It has its own arithmetic and numbers, since
 // the claims share those with the code. It takes from the code only the tables of tastes and
-// travels, and what's left to chance: the day of each look, and the young's lures.
+// travels, and what's left to chance: the weather, the day of each look, and the young's lures.
 import random
 import ./fish { Fish }
 import ./keeper
 import ./ledger { Encounter }
 import ./lure { Lure }
-import ./river { River }
+import ./river { Order, River }
 import ./season { Look }
 import ./travels
-import ./valley { Reach }
+import ./valley { Barrier, Reach, Stretch }
 import ./wariness { Verdict }
+import ./weather { Climate }
 
 // From 100 at the center of a circle on the chart, down to 0 at its edge.
 fn nearness(lure: Lure, shape: Int, twitch: Int, radius: Int) -> Int {
@@ -66,17 +67,76 @@ fn residents(river: River) -> Map<Reach, List<Resident>> {
   })
 }
 
-// Who lives where once this year is over, and last year's passengers are grown.
-fn plain_residents(river: River) -> Map<Reach, List<Resident>> {
+// What the model keeps for itself. `lost` has the rides whose young a flood took.
+data Wilds { boulders: List<Reach> = [], pumped: List<Barrier> = [], lost: List<Int> = [] }
+
+fn obey_and_compare(edit river: River, edit wilds: Wilds, order: Order) {
+  grants = river.passages.grants()
+  is_drought = river.almanac[river.year - 1] == :drought
+  river.obey(order)
+  match order {
+    :pump(barrier) => {
+      is_paid = grants > 0
+        and is_drought
+        and river.passages.open.has(barrier)
+        and not wilds.pumped.has(barrier)
+      if is_paid { wilds.pumped.push(barrier) }
+      expect river.passages.grants() == grants - Int(is_paid)
+    }
+    :shelter(reach) => {
+      is_paid = grants > 0 and river.climate == :wild and not wilds.boulders.has(reach)
+      if is_paid { wilds.boulders.push(reach) }
+      expect river.passages.grants() == grants - Int(is_paid)
+    }
+    else => {}
+  }
+}
+
+fn plain_waters(river: River, wilds: Wilds) -> travels.Waters {
+  open = river.passages.open
+  match river.almanac[river.year - 1] {
+    :fair | :flood(_) => travels.Waters { open }
+    :warm => travels.Waters { open, delay: -15 }
+    :cold => travels.Waters { open, delay: 15 }
+    :drought => travels.Waters { open: open.filter(barrier => wilds.pumped.has(barrier)) }
+  }
+}
+
+table reaches_of(stretch: Stretch) -> List<Reach> {
+  :lowlands   => [:mouth, :landing, :heron]
+  :brook      => [:alder, :cress, :fern]
+  :millstream => [:willow, :mill, :forks]
+  :hills      => [:glide, :tarn, :gorge, :source]
+}
+
+fn plain_flood(river: River, wilds: Wilds) -> List<Reach> {
+  :flood(stretch) = river.almanac[river.year - 1] else return []
+  reaches_of(stretch).filter(reach => not wilds.boulders.has(reach))
+}
+
+// Who lives where once this year is over, any flood has been, and last year's passengers are grown.
+fn plain_residents(
+  river: River,
+  bites: [Encounter],
+  edit wilds: Wilds,
+) -> Map<Reach, List<Resident>> {
   var beds = residents(river), next_id = 12
   var parents = river.beds.values().flat_map(bed => [bed.mother.id, bed.father.id])
-  for ride, bite in river.book.bites {
+  flooded = plain_flood(river, wilds)
+  for reach in flooded {
+    if edit beds.get(reach) is some(bed) { bed.retain(one => parents.has(one.id)) }
+  }
+
+  for ride, bite in bites {
     days = bite.fish.kind.ride_days else continue
+    reach = travels.place(bite.fish, bite.day + days, bite.waters)
+    if flooded.has(reach) and bite.year >= river.year - 1 { wilds.lost.push(ride) }
+    if wilds.lost.has(ride) { continue }
+
     ids = [next_id, next_id + 1, next_id + 2]
     next_id += 3
     if bite.year != river.year - 1 { continue }
 
-    reach = travels.place(bite.fish, bite.day + days, bite.waters)
     if not beds.has(reach) { parents += [ids[0], ids[1]] }
     edit bed = beds.get_or_insert(reach, [])
     for id in ids {
@@ -89,11 +149,14 @@ fn plain_residents(river: River) -> Map<Reach, List<Resident>> {
   beds
 }
 
-fn run_and_compare(edit river: River) {
+fn run_and_compare(edit river: River, edit wilds: Wilds, orders: [Order]) {
+  for order in orders { obey_and_compare(edit river, edit wilds, order) }
   before = copy river
   river.run_year()
   expect river.looks == before.looks + plain_looks(before)
-  expect residents(river) == plain_residents(before)
+  expect before.meetings().all(meeting => meeting.waters == plain_waters(before, wilds))
+  expect residents(river) == plain_residents(before, river.book.bites, edit wilds)
+  wilds.pumped.clear()
 
   new_beds = Reach.all.count(reach => river.beds.has(reach) and not before.beds.has(reach))
   expect river.passages.grants() == before.passages.grants() + 1 + new_beds
@@ -101,24 +164,39 @@ fn run_and_compare(edit river: River) {
 
 test "a meddling keeper's years go as the plain year says" (seed: Int) {
   set_time_limit(120s)
-  var river = River(seed), rng = random.new(seed)
+  var river = River(seed), rng = random.new(seed), wilds = Wilds {}
   for _ in 0..10 {
-    for order in keeper.meddling_orders(river, edit rng) { river.obey(order) }
-    run_and_compare(edit river)
+    run_and_compare(edit river, edit wilds, keeper.meddling_orders(river, edit rng))
   }
+}
+
+test "so do a busy keeper's thirty years on a wild river" {
+  set_time_limit(120s)
+  seed = each(1..=12)
+  var river = River(seed, climate: :wild), wilds = Wilds {}
+  for orders in keeper.busy_game(seed, 30, climate: :wild).past {
+    run_and_compare(edit river, edit wilds, orders)
+  }
+
+  expect not wilds.lost.is_empty() and not wilds.boulders.is_empty()
+}
+
+test "so do any orders, on either kind of river" (
+  seed: Int,
+  climate: Climate,
+  years: List<List<Order>>,
+) {
+  var river = River(seed, climate: climate), wilds = Wilds {}
+  for orders in years[..min(years.size, 30)] { run_and_compare(edit river, edit wilds, orders) }
 }
 
 test "so does a winning game, which takes every kind of host, and then the rest of its 30 years" {
   set_time_limit(120s)
-  var river = River(1), rng = random.new(1)
-  for orders in keeper.play(1, 30).past {
-    for order in orders { river.obey(order) }
-    run_and_compare(edit river)
-  }
+  var river = River(1), rng = random.new(1), wilds = Wilds {}
+  for orders in keeper.play(1, 30).past { run_and_compare(edit river, edit wilds, orders) }
 
   while not river.is_over() {
-    for order in keeper.meddling_orders(river, edit rng) { river.obey(order) }
-    run_and_compare(edit river)
+    run_and_compare(edit river, edit wilds, keeper.meddling_orders(river, edit rng))
   }
 
   expect river.is_won() and river.year == 31

@@ -4,6 +4,7 @@ import random { Rng }
 import ./bed { Bed, Role }
 import ./calendar { Month, Year }
 import ./fish { Fish }
+import ./flood { Sweep }
 import ./ledger { Encounter, Ledger }
 import ./lure
 import ./mussel { Mussel }
@@ -25,13 +26,14 @@ pub type Order =
   | open(barrier: Barrier)
   | shut(barrier: Barrier)
   | pump(barrier: Barrier)
+  | shelter(reach: Reach)
 
 pub Order is Json
 
 spec fn Order.reach(self) -> Reach? {
   match self {
     :choose(reach, _, _) | :schedule(reach, _) => reach
-    :open(_) | :shut(_) | :pump(_) => none
+    :open(_) | :shut(_) | :pump(_) | :shelter(_) => none
   }
 }
 
@@ -60,6 +62,19 @@ spec fn is_traced(bed: Bed, reach: Reach, year: Int, bites: [Encounter]) -> Bool
   has_origin and every one in bed.mussels { ledger.belongs(one, reach, year, bites) }
 }
 
+// No bed was started by a ride that a flood took, and no mussel grew from one.
+spec fn has_no_lost_young(beds: Map<Reach, Bed>, bites: [Encounter], sweeps: [Sweep]) -> Bool {
+  every _, bed in beds {
+    is_spared(bed.first_ride, bites, sweeps)
+      and every one in bed.mussels { is_spared(one.ride, bites, sweeps) }
+  }
+}
+
+spec fn is_spared(ride: Size?, bites: [Encounter], sweeps: [Sweep]) -> Bool {
+  at = ride else return true
+  at < bites.size and not flood.is_lost(bites[at], sweeps)
+}
+
 spec fn keeps_plans(beds: Map<Reach, Bed>, before: Map<Reach, Bed>) -> Bool {
   every reach, bed in beds {
     match before.get(reach) {
@@ -79,15 +94,25 @@ spec fn headcount(beds: Map<Reach, Bed>, reach: Reach) -> Int {
   beds.get(reach)?.mussels.size else 0
 }
 
-// Each ride that ended in a reach two years ago adds three young to it, until it has twelve.
+// How many rides ended in a reach two years ago, and weren't lost to a flood.
+pub spec fn rides_grown(reach: Reach, year: Int, bites: [Encounter], sweeps: [Sweep]) -> Int {
+  bites.count(
+    bite => bite.year + 2 == year
+      and bite.drop()?.reach == reach
+      and not flood.is_lost(bite, sweeps)
+  )
+}
+
+// Each of those adds three young to it, until it has twelve.
 spec fn gains_its_young(
   beds: Map<Reach, Bed>,
   before: Map<Reach, Bed>,
   year: Int,
   bites: [Encounter],
+  sweeps: [Sweep],
 ) -> Bool {
   every reach: Reach {
-    rides = bites.count(bite => bite.year + 2 == year and bite.drop()?.reach == reach)
+    rides = rides_grown(reach, year, bites, sweeps)
     headcount(beds, reach) == min(headcount(before, reach) + 3 * rides, 12)
   }
 }
@@ -104,6 +129,8 @@ pub type River {
   pub readonly beds: Map<Reach, Bed>,
   pub readonly passages: Passages = Passages(),
   pub readonly pumps: List<Pump> = [],
+  pub readonly boulders: List<Reach> = [],
+  pub readonly sweeps: List<Sweep> = [],
   pub readonly book: Ledger = Ledger(),
   pub readonly looks: List<Look> = [],
 }
@@ -112,6 +139,11 @@ pub type River {
   // Every bed, and every mussel in it, traces to an actual ride or to the founders.
   claim every reach, bed in @beds { is_traced(bed, reach, @year, @book.bites) }
   claim has_ids_below(@beds, @next_id)
+  claim has_no_lost_young(@beds, @book.bites, @sweeps)
+  // A reach was only ever swept by a flood that the almanac has for its stretch.
+  claim every sweep in @sweeps {
+    sweep.year < @year and @almanac.get(sweep.year - 1) == :flood(valley.stretch_of(sweep.reach))
+  }
   // Every bite on record is from a year that's over.
   claim every bite in @book.bites { bite.year < @year }
   // The looks are what the page tells of a year. They have just the ledger's bites, and each was
@@ -127,14 +159,19 @@ pub type River {
   // The keeper began with two grants, and has had one for each year and each bed but the first
   // three.
   claim @passages.earned == 2 + (@year - 1) + (@beds.size - 3)
-  // Each pump cost one grant, was for a drought that had come, and wasn't paid for twice.
-  claim @passages.spent == @pumps.size and @pumps.all_distinct(pump => pump)
+  // Each pump and each reach's boulders cost one grant, and none was paid for twice.
+  claim @passages.spent == @pumps.size + @boulders.size
+  claim @pumps.all_distinct(pump => pump) and @boulders.all_distinct(reach => reach)
+  // Boulders are only for a wild river, and a pump for a drought that has come.
+  claim @climate == :wild or @boulders.is_empty()
   claim every pump in @pumps {
     pump.year <= @year and @almanac.get(pump.year - 1) == :drought
   }
-  // No ride is lost: wherever larvae have had time to grow, there's a bed.
+  // No ride is lost but to a flood: wherever other larvae have had time to grow, there's a bed.
   claim every bite in @book.bites {
-    every reach: Reach { @beds.has(reach) or not bite.has_settled(reach, @year) }
+    every reach: Reach {
+      @beds.has(reach) or not bite.has_settled(reach, @year) or flood.is_lost(bite, @sweeps)
+    }
   }
 
 pub fn River.new(seed: Int, climate: Climate = :gentle) -> River {
@@ -186,11 +223,24 @@ pub fn River.waters(self) -> Waters {
   Waters { open: @passages.open.filter(it => not @is_dry(it)), delay: weather.delay(@weather()) }
 }
 
+pub fn River.can_shelter(self, reach: Reach) -> Bool {
+  @climate == :wild and not @boulders.has(reach) and @passages.grants() >= 1
+}
+
+// Whether a flood would sweep this reach at the end of `year`, with the boulders that there are
+// now.
+pub fn River.is_exposed(self, reach: Reach, year: Int) -> Bool {
+  @weather_in(year) == :flood(valley.stretch_of(reach)) and not @boulders.has(reach)
+}
+
 // An order that can't be carried out, or can't be paid for, changes nothing.
 pub fn River.obey(edit self, order: Order) {
   // No order changes the weather, the past, or which mussels live where.
   claim @almanac == old @almanac and @climate == old @climate
-  claim @year == old @year and @book == old @book and @looks == old @looks
+  claim @year == old @year
+    and @book == old @book
+    and @looks == old @looks
+    and @sweeps == old @sweeps
   claim every reach: Reach { @beds.get(reach)?.mussels == (old @beds).get(reach)?.mussels }
 
   // An order is carried out at the bed or the barrier that it names.
@@ -205,9 +255,13 @@ pub fn River.obey(edit self, order: Order) {
     :pump(barrier) => @is_pumped(barrier)
       == (old @is_pumped(barrier)
         or (@weather() == :drought and @passages.open.has(barrier) and old @passages.grants() >= 1))
+    :shelter(reach) => @boulders.has(reach)
+      == ((old @boulders).has(reach) or (@climate == :wild and old @passages.grants() >= 1))
   }
 
-  // No other order starts or stops a pump.
+  // No other order starts or stops a pump, or moves any boulders.
+  claim @boulders == old @boulders
+    or (order is :shelter(reach) and @boulders == old @boulders + [reach])
   claim @pumps == old @pumps
     or (order is :pump(barrier) and @pumps == old @pumps + [Pump { year: @year, barrier }])
 
@@ -236,6 +290,10 @@ pub fn River.obey(edit self, order: Order) {
     :pump(barrier) => if @can_pump(barrier) {
       @passages.spend_grant()
       @pumps.push(Pump { year: @year, barrier })
+    }
+    :shelter(reach) => if @can_shelter(reach) {
+      @passages.spend_grant()
+      @boulders.push(reach)
     }
   }
 }
@@ -287,13 +345,37 @@ pub fn River.run_year(edit self) {
   claim @passages.grants()
     == old @passages.grants() + (@year - old @year) + (@beds.size - old @beds.size)
 
-  claim if not old @is_over() { gains_its_young(@beds, old @beds, @year, @book.bites) }
+  // This year's flood sweeps just the reaches of its stretch that have no boulders, and takes the
+  // grown mussels there that aren't parents.
+  claim (old @sweeps).is_prefix_of(@sweeps)
+  claim every reach: Reach {
+    @sweeps.any(sweep => sweep.year == old @year and sweep.reach == reach)
+      == (old @weather() == :flood(valley.stretch_of(reach)) and not (old @boulders).has(reach))
+  }
+
+  claim every sweep in @sweeps[(old @sweeps.size)..] {
+    sweep.year == old @year and sweep.mussels == ((old @beds).get(sweep.reach)?.others() else [])
+  }
+
+  // A swept bed is left with two. Any other reach keeps its number, and gains its young.
+  claim if not old @is_over() {
+    every reach: Reach {
+      before = headcount(old @beds, reach)
+      headcount(@beds, reach)
+        == if old @is_exposed(reach, old @year) {
+          min(before, 2)
+        } else {
+          min(before + 3 * rides_grown(reach, @year, @book.bites, @sweeps), 12)
+        }
+    }
+  }
 
   // The keeper's plans carry over, a bed keeps the ride that started it, and a new bed rests.
-  claim @passages.open == old @passages.open and @pumps == old @pumps
+  claim @passages.open == old @passages.open and @pumps == old @pumps and @boulders == old @boulders
   claim keeps_plans(@beds, old @beds)
 
   if @is_over() { return }
+  exposed = Reach.all.filter(reach => @is_exposed(reach, @year))
   var rng = random.stream(@seed, @year)
   meetings = season.encounters(@beds, @year, @waters(), edit rng)
   @looks.append(season.play(edit @book, meetings))
@@ -302,9 +384,10 @@ pub fn River.run_year(edit self) {
     season.stays_fair(look, old @book.bites, new_bites)
   }
 
+  @sweeps.append(flood.sweep(edit @beds, exposed, @year))
   bed_count = @beds.size
   @year += 1
-  settle(edit @beds, @book.bites, @year, edit @next_id, edit rng)
+  settle(edit @beds, @book.bites, @sweeps, @year, edit @next_id, edit rng)
 
   // There's a grant for each year, and another for each new bed.
   @passages.earn(1 + @beds.size - bed_count)
@@ -314,28 +397,31 @@ pub fn River.run_year(edit self) {
 fn settle(
   edit beds: Map<Reach, Bed>,
   bites: [Encounter],
+  sweeps: [Sweep],
   year: Year,
   edit next_id: Size,
   edit rng: Rng,
 ) {
   proved require every reach, bed in beds { is_traced(bed, reach, year, bites) }
   proved require has_ids_below(beds, next_id)
+  proved require has_no_lost_young(beds, bites, sweeps)
   claim every reach, bed in beds { is_traced(bed, reach, year, bites) }
   claim has_ids_below(beds, next_id)
-  claim gains_its_young(beds, old beds, year, bites)
+  claim has_no_lost_young(beds, bites, sweeps)
+  claim gains_its_young(beds, old beds, year, bites, sweeps)
   claim every reach, _ in old beds { beds.has(reach) }
   claim keeps_plans(beds, old beds)
   claim every bite in bites {
     if bite.year + ledger.years_to_grow == year and bite.drop() is some(drop) {
-      beds.has(drop.reach)
+      beds.has(drop.reach) or flood.is_lost(bite, sweeps)
     }
   }
 
   for ride, bite in bites {
     invariant has_ids_below(beds, next_id)
-    invariant gains_its_young(beds, old beds, year, bites[..ride])
+    invariant gains_its_young(beds, old beds, year, bites[..ride], sweeps)
 
-    if bite.year + ledger.years_to_grow != year { continue }
+    if bite.year + ledger.years_to_grow != year or flood.is_lost(bite, sweeps) { continue }
     drop = bite.drop() else continue
     young = grow(bite, ride, next_id, edit rng)
     next_id += young.size

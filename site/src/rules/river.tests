@@ -139,3 +139,12 @@ test "with no grant in hand, a dry passage stays dry" {
   for order in orders { river.obey(order) }
   expect river.passages.grants() == 0 and river.is_dry(:weir) and not river.can_pump(:weir)
 }
+
+test "boulders need a wild river and a grant, but no bed, and are paid for once" {
+  orders: List<Order> = [:shelter(:tarn), :shelter(:tarn), :shelter(:mouth), :shelter(:heron)]
+  expect after(0, orders) == River(1)
+
+  var river = River(1, climate: :wild)
+  for order in orders { river.obey(order) }
+  expect river.boulders == [:tarn, :mouth] and river.passages.grants() == 0
+}
