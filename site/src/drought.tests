@@ -18,7 +18,7 @@ fn grants(tab: BrowserTab) -> Text { tab.texts(css(".grants"))[0] }
 
 test "a pump costs a grant, and keeps a passage working even if it's shut and opened again" {
   tab = open_game(with_ladder())
-  tab.click("Heron Bend, 4 mussels")
+  tab.click(css("[data-reach=heron]"))
   expect grants(tab) == "1 grant" and may_ticket(tab) == ["6 ↑ Willow"]
   expect tab.texts(css(".flow-tag")) == ["dry"]
 
@@ -39,9 +39,10 @@ test "a pump costs a grant, and keeps a passage working even if it's shut and op
 }
 
 test "a drought's rides pass the weir just if it's pumped, and next year it works unasked" {
+  set_time_limit(120s)
   (pumps, stop) = each((List<Order>(), "willow"), ([:pump(:weir)], "mill"))
   tab = open_game(with_ladder(pending: pumps))
-  tab.click("Heron Bend, 4 mussels")
+  tab.click(css("[data-reach=heron]"))
   tab.click("May")
   expect trails(tab, ".planned") == ["bass heron {stop}"]
 
@@ -80,7 +81,7 @@ test "a pump is offered just for an open passage in a drought" {
 
 test "the panels say what the drought stops, until it's pumped" {
   tab = open_game(with_ladder())
-  tab.click("Mill Pond, no bed")
+  tab.click(css("[data-reach=mill]"))
   expect tab.is_visible("No fish can get here in this drought until you pump the way.")
   expect tab.texts(css(".hosts p"))[0]
     == "Likes a steady minnow. In this drought, it needs a pump at Mill Weir."

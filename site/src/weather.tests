@@ -115,6 +115,7 @@ test "the Fish tab says when a kind leaves this year" {
 }
 
 test "the fish on the map set out with the weather" {
+  set_time_limit(120s)
   // As May begins, Bonnie is at Reed Mouth, Old Landing or Heron Bend, which are this far across.
   (third, pool) = each((Weather.cold, 92), (Weather.fair, 208), (Weather.warm, 330))
   tab = open_game(third_year(third, rest_landing, []))

@@ -5,7 +5,7 @@ import ../rules/river { River }
 import ../rules/valley { Barrier, Reach }
 import ./course
 
-pub view ReachSign(reach: Reach, bed: Bed?, young: Int, is_selected: Bool, on.select) {
+pub view ReachSign(reach: Reach, bed: Bed?, young: Int, flood_note: Text?, is_selected: Bool, on.select) {
   (sign, pool) = (course.sign(reach), course.pool(reach))
   is_goal = valley.headwaters.has(reach)
   state = if bed is some(it) { it.mussels.size.with_noun("mussel", "mussels") } else { "no bed" }
@@ -17,7 +17,7 @@ pub view ReachSign(reach: Reach, bed: Bed?, young: Int, is_selected: Bool, on.se
     data-reach={reach.name}
     role="button"
     tabindex="0"
-    aria-label="{reach.title}, {state}"
+    aria-label="{reach.title}, {state}{flood_note.map(note => ", {note}") else ""}"
     aria-pressed={is_selected}
     on.click={on.select()}
     on.keydown.enter.prevent={on.select()}

@@ -4,8 +4,10 @@ import ../panels/passage_dialog { PassageDialog }
 import ../playback
 import ../rules/calendar { Day }
 import ../rules/chronicle
+import ../rules/river { River }
 import ../rules/valley { Barrier, Reach }
 import ./course
+import ./floods { Boulders, FloodWarnings }
 import ./markers { BarrierSign, ReachSign }
 import ./scenery { Scenery }
 import ./shoal { Shoal }
@@ -18,6 +20,12 @@ table season_of(day: Day) -> Season {
   150..=239 => :summer
   240..=299 => :autumn
   else      => :winter
+}
+
+// What the marks on a reach's pool say, for those who can't see them.
+fn flood_note(river: River, reach: Reach) -> Text? {
+  if river.boulders.has(reach) { return "boulders" }
+  "flood in year {try chronicle.floods_ahead(river, reach).first()}"
 }
 
 pub view RiverMap() {
@@ -33,6 +41,7 @@ pub view RiverMap() {
       aria-label="The valley"
     >
       <Scenery/>
+      <Boulders reaches={playback.shown.boulders}/>
       if playback.is_playing {
         <Rides class="ridden" rides={@arrivals}/>
         <Shoal
@@ -48,6 +57,7 @@ pub view RiverMap() {
           <PlannedRides river={game.river}/>
         }
       }
+      <FloodWarnings river={playback.shown}/>
       for barrier in Barrier.all {
         <BarrierSign
           barrier={barrier}
@@ -60,6 +70,7 @@ pub view RiverMap() {
           reach={reach}
           bed={playback.shown.beds.get(reach)}
           young={chronicle.young_to_come(playback.shown, reach, @arrivals)}
+          flood_note={flood_note(playback.shown, reach)}
           is_selected={game.reach == reach}
           on.select={game.visit(reach)}
         />

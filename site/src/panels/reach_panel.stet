@@ -9,8 +9,10 @@ import ../rules/river
 import ../rules/travels
 import ../rules/valley { Barrier, Reach }
 import ./bed_panel { BedPanel }
+import ./shelter { Shelter }
 
 pub view ReachPanel(reach: Reach) {
+  if game.river.climate == :wild { <Shelter reach={reach}/> }
   if game.river.beds.get(reach) is some(bed) {
     <BedPanel key={reach} reach={reach} bed={bed}><Growing reach={reach}/></BedPanel>
     if game.river.year <= ledger.years_to_grow { <Primer/> }
@@ -36,6 +38,7 @@ view Primer() {
 view Growing(reach: Reach) {
   young = chronicle.growing(game.river, reach).size * river.young_a_ride
   kept = chronicle.young_next_year(game.river, reach)
+  at_risk = chronicle.young_at_risk(game.river, reach)
   late = chronicle.late_rides(game.river, reach)
 
   if young > 0 {
@@ -44,6 +47,7 @@ view Growing(reach: Reach) {
       if young > kept { ", and no room for {young - kept} more" }
     </div>
   }
+  if at_risk > 0 { <div class="at-risk">"{at_risk} young at risk"</div> }
   if late > 0 {
     <div class="too-late">"{late.with_noun("ride", "rides")} came too late to grow"</div>
   }

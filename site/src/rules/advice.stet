@@ -12,7 +12,8 @@ import ./valley { Barrier, Reach }
 pub data Advice { text: Text, reach: Reach? = none }
 
 pub fn advise(river: River) -> Advice {
-  farewell(river)
+  flood_warning(river)
+    else farewell(river)
     else new_bed(river)
     else last_year(river)
     else idle_lure(river)
@@ -26,6 +27,20 @@ pub fn deadline(river: River) -> Text? {
   if river.year == ledger.last_year_to_ride { return "This is the last year whose rides can grow." }
   if river.is_over() or not chronicle.is_too_late(river.year) { return none }
   "Rides this year come too late to grow."
+}
+
+// It leads to the reach that has the most to lose.
+fn flood_warning(river: River) -> Advice? {
+  threatened = Reach.all.filter(reach => chronicle.young_at_risk(river, reach) > 0)
+  worst = try threatened.max_by(reach => chronicle.young_at_risk(river, reach))
+  losses = threatened.map(reach => "{chronicle.young_at_risk(river, reach)} young at {reach.title}")
+  remedy = if river.can_shelter(worst) {
+    "Boulders would shelter them, for 1 grant a reach."
+  } else {
+    "You have no grant left for boulders."
+  }
+
+  Advice { text: "This year’s flood will take {losses.join(" and ")}. {remedy}", reach: worst }
 }
 
 fn farewell(river: River) -> Advice? {
@@ -45,7 +60,7 @@ fn new_bed(river: River) -> Advice? {
   Advice { text: "{news} Choose its parents, and a month for the lure.", reach }
 }
 
-// No order can bring young now, so none is urged.
+// No lure can bring young now, so none is urged.
 fn last_year(river: River) -> Advice? {
   if not chronicle.is_too_late(river.year) { return none }
   if river.is_won() { return next_headwater(river) }

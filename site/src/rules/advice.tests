@@ -87,3 +87,24 @@ test "in a drought, the advice is to pump the way to a bed, and not to build a d
     [2, 3].map(years => diary.replay(seed, List.filled(years, List<Order>()), climate: :wild))
   expect unbuilt.map(it => passage_to_build(it) is none) == [false, true]
 }
+
+test "young at risk come before any other advice, and each reach that has some is named" {
+  set_time_limit(120s)
+  seed = each(1..=4)
+  var state = River(seed, climate: :wild), warnings = 0
+  for orders in keeper.busy_game(seed, 30, climate: :wild).past {
+    state = diary.obeying(state, orders)
+    tip = advise(state)
+    for reach in Reach.all {
+      at_risk = chronicle.young_at_risk(state, reach)
+      expect tip.text.contains(" {at_risk} young at {reach.title}") == (at_risk > 0)
+      if at_risk == 0 { continue }
+      warnings += 1
+      expect tip.text.ends_with("no grant left for boulders.") == (state.passages.grants() == 0)
+    }
+
+    state.run_year()
+  }
+
+  expect warnings > 0
+}

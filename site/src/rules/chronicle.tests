@@ -51,3 +51,32 @@ test "a bed that's still to appear has room for twelve of its first young, and t
   arrivals = growing(diary.replay(1, [orders, []]), :willow)
   expect arrivals.size == 6 and young_to_come(diary.replay(1, [orders]), :willow, arrivals) == 22
 }
+
+fn newcomers(before: River, after: River, reach: Reach) -> Int {
+  residents = before.beds.get(reach)?.mussels else []
+  (after.beds.get(reach)?.mussels else []).count(one => not residents.has(one))
+}
+
+test "on a wild river, the young that are promised come, and those at risk are what boulders would save" {
+  set_time_limit(120s)
+  seed = each(1..=8)
+  var now = River(seed, climate: :wild)
+  for orders in keeper.busy_game(seed, 30, climate: :wild).past {
+    now = diary.obeying(now, orders)
+    var next = copy now
+    next.run_year()
+    var later = copy next
+    later.run_year()
+    arrivals = next.book.bites[now.book.bites.size..]
+    for reach in Reach.all {
+      first = newcomers(now, next, reach)
+      expect young_next_year(now, reach) == first
+      expect young_to_come(now, reach, arrivals) == first + newcomers(next, later, reach)
+      if not now.can_shelter(reach) { continue }
+      saved = growing(diary.obeying(now, [:shelter(reach)]), reach).size - growing(now, reach).size
+      expect young_at_risk(now, reach) == 3 * saved
+    }
+
+    now = next
+  }
+}

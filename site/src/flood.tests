@@ -1,0 +1,165 @@
+// Floods, and the boulders that shelter a reach from them.
+import test_tabs { BrowserTab, becomes_true, css }
+import ./helpers { open_game, rest_landing, skip_year, third_year, trails }
+import ./rules/diary { Diary }
+import ./rules/keeper
+import ./rules/river { Order }
+import ./rules/saves
+import ./rules/valley { Reach }
+import ./rules/weather
+
+with test_tabs
+
+const boulders = "Put boulders for 1 grant"
+const in_may: List<Order> = [:schedule(:landing, :may)]
+
+fn visit(tab: BrowserTab, reach: Reach) { tab.press_in(css("[data-reach={reach.name}]"), "enter") }
+
+fn mussels(tab: BrowserTab, reach: Reach) -> List<Text> {
+  visit(tab, reach)
+  tab.texts(css(".mussels .name"))
+}
+
+fn grants(tab: BrowserTab) -> Text { tab.texts(css(".grants"))[0] }
+
+fn plus(tab: BrowserTab, reach: Reach) -> Text {
+  tab.texts(css("[data-reach={reach.name}] .young")).join("")
+}
+
+fn marked(tab: BrowserTab, mark: Str) -> List<Reach> {
+  Reach.all.filter(reach => tab.count(css("[data-{mark}={reach.name}]")) > 0)
+}
+
+test "a flood leaves a bed its two parents, and takes the young that were at risk" {
+  tab = open_game(third_year(:flood(:millstream), [], []))
+  before = mussels(tab, :willow)
+  expect grants(tab) == "5 grants" and before.size == 9 and plus(tab, :willow) == ""
+  expect tab.texts(css(".at-risk")) == ["9 young at risk"] and tab.count(css(".growing")) == 0
+  expect tab.texts(css(".advice")) == [
+    "This year’s flood will take 9 young at Willow Pool. Boulders would shelter them, for 1 grant a reach.",
+  ]
+
+  visit(tab, :landing)
+  tab.click("Rest this year")
+  skip_year(tab, 3)
+  expect mussels(tab, :willow) == before[..2] and grants(tab) == "6 grants"
+}
+
+test "boulders shelter a bed and its young at once" {
+  tab = open_game(third_year(:flood(:millstream), [], [], pending: rest_landing))
+  tab.click("Go to Willow Pool")
+  expect tab.has_text(css(".shelter"), "In the Millstream. A flood will hit in year 3.")
+  expect tab.is_visible("Willow Pool, 9 mussels, flood in year 3")
+  tab.press_in(boulders, "enter")
+  expect grants(tab) == "4 grants" and plus(tab, :willow) == "+9"
+  expect not tab.screen().contains("at risk") and not tab.has_text(css(".advice"), "flood")
+  expect tab.texts(css(".growing")) == ["9 young next year"] and not tab.is_visible(boulders)
+  expect marked(tab, "boulders") == [:willow] and tab.is_visible("Willow Pool, 9 mussels, boulders")
+  expect tab.is_focused(css("#shelter"))
+
+  skip_year(tab, 3)
+  expect mussels(tab, :willow).size == 12 and grants(tab) == "5 grants"
+  expect tab.texts(css(".tally")) == ["Last year: 0 rides"]
+}
+
+test "rides that next year's flood would take are never promised, and start no bed unless sheltered" {
+  set_time_limit(120s)
+  is_sheltered = each(false, true)
+  var played = third_year(:flood(:millstream), rest_landing, in_may)
+  played.reopen_year()
+  tab = open_game(played)
+  tab.set_frame_rate(4)
+  always(
+    () => plus(tab, :willow) == "",
+    () => {
+      tab.click("Run year 2")
+      tab.click("Faster")
+      expect becomes_true(60s, () => trails(tab, ".ridden").size == 3)
+      expect trails(tab, ".ridden") == List.filled(3, Text("bass landing willow"))
+      expect becomes_true(60s, () => tab.is_visible("Run year 3"))
+    },
+  )
+
+  tab.click("Rest this year")
+  visit(tab, :willow)
+  expect tab.texts(css(".at-risk")) == ["9 young at risk"]
+  if is_sheltered { tab.click(boulders) }
+  skip_year(tab, 3)
+  expect mussels(tab, :willow).size == if is_sheltered { 9 } else { 0 }
+  expect grants(tab) == "5 grants" and plus(tab, :willow) == ""
+}
+
+test "a flood spares the parents as they're chosen that year, and taking it back restores the rest" {
+  tab = open_game(third_year(:flood(:lowlands), rest_landing, []))
+  tab.click("Iris as mother")
+  visit(tab, :mouth)
+  tab.click(boulders)
+  skip_year(tab, 3)
+  expect mussels(tab, :mouth).size == 4 and mussels(tab, :heron).size == 2
+  expect mussels(tab, :landing) == ["Olive", "Iris"]
+
+  tab.click("Take back last year")
+  for reach in [Reach.mouth, :landing, :heron] { expect mussels(tab, reach).size == 4 }
+}
+
+test "the map marks just the unsheltered reaches of the floods in the forecast" {
+  seed = keeper.seeds_with(:flood(:hills))[0]
+  tab = open_game(Diary { seed, climate: :wild })
+  expect marked(tab, "flood") == [:glide, :tarn, :gorge, :source]
+  expect tab.texts(css("[data-flood]")) == List.filled(4, Text("yr 3"))
+
+  // There are two grants, and a reach needs no bed.
+  for reach in [Reach.tarn, :fern] {
+    visit(tab, reach)
+    tab.click(boulders)
+  }
+
+  expect marked(tab, "flood") == [:glide, :gorge, :source]
+  expect marked(tab, "boulders") == [:fern, :tarn]
+  visit(tab, :source)
+  expect grants(tab) == "0 grants" and tab.is_disabled(boulders)
+}
+
+test "the map gives away no flood that's beyond the forecast" {
+  seed = each(1..=3)
+  years = weather.almanac(seed, :wild)
+  tab = open_game(Diary { seed, climate: :wild })
+  for year in 1..=9 {
+    told = years[year - 1..year + 2]
+    expect marked(tab, "flood") == Reach.all.filter(it => told.has(:flood(valley.stretch_of(it))))
+    skip_year(tab, year)
+  }
+}
+
+test "neither a gentle river nor a retired keeper is offered boulders or a pump" {
+  retired = Diary {
+    seed: 1,
+    climate: :wild,
+    past: List.filled(30, [Order.open(:weir), :shelter(:mill)]),
+  }
+
+  tab = open_game(each(saves.won_in_year_11(), retired))
+  for reach in Reach.all {
+    visit(tab, reach)
+    expect not tab.is_visible(boulders)
+  }
+
+  expect marked(tab, "flood").is_empty() and tab.count(css(".flow-tag")) == 0
+  tab.press_in("Mill Weir, open", "enter")
+  expect not tab.screen().contains("ump")
+}
+
+test "in year 30 the advice warns of young at risk, and boulders still save them" {
+  seed = List.filled_by(300, it => it).first_where(it => {
+    weather.almanac(it, :wild)[28..] == [:fair, :flood(:millstream)]
+  }) else panic("no such river")
+
+  tab = open_game(Diary { seed, climate: :wild, past: List.filled(28, List<Order>()) + [in_may] })
+  expect tab.texts(css(".advice"))[0]
+    .starts_with("This year’s flood will take 9 young at Willow Pool.")
+  tab.click("Go to Willow Pool")
+  tab.click(boulders)
+  skip_year(tab, 30)
+  tab.click("Look around")
+  expect mussels(tab, :willow).size == 9
+}

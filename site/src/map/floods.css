@@ -1,0 +1,13 @@
+.boulders, .warning { pointer-events: none; }
+.rocks { fill: #9aa3a0; stroke: #4c4a48; stroke-width: 1.5; stroke-linejoin: round; }
+
+.warning { color: #3a5a8c; }
+.imminent { color: #b3402a; }
+ellipse { fill: currentColor; fill-opacity: 0.12; stroke: currentColor; stroke-width: 3; stroke-dasharray: 7 5; }
+.tag rect { fill: currentColor; stroke: #fffaf0; stroke-width: 1.2; }
+.tag path { fill: none; stroke: white; stroke-width: 1.6; stroke-linecap: round; }
+.tag text { font-size: 13px; font-weight: 700; text-anchor: middle; fill: white; }
+
+@media (width < 48rem) {
+  .rocks, .tag { scale: 1.5; }
+}

@@ -1,0 +1,42 @@
+// Boulders, and the floods that are forecast, drawn on the pools.
+import ../rules/chronicle
+import ../rules/river { River }
+import ../rules/valley { Reach }
+import ./course
+
+// These go under the fish.
+pub view Boulders(reaches: List<Reach>) {
+  for reach in reaches {
+    <g class="boulders" data-boulders={reach.name} aria-hidden="true" transform="translate({course.pool(reach).text()})">
+      <g class="rocks">
+        <path d="M-21 7Q-24-4-14-6T-4 7Z"/>
+        <path d="M4 8Q2-3 12-4T22 8Z"/>
+        <path d="M-10 4Q-12-13 0-14T10 4Z"/>
+      </g>
+    </g>
+  }
+}
+
+// Each pool that a forecast flood would sweep is ringed, and tagged with the first such year.
+pub view FloodWarnings(river: River) {
+  for reach in Reach.all {
+    year = chronicle.floods_ahead(river, reach).first() else continue
+    radius = course.pool_radius(reach)
+    <g
+      class="warning"
+      class.imminent={year == river.year}
+      data-flood={reach.name}
+      aria-hidden="true"
+      transform="translate({course.pool(reach).text()})"
+    >
+      <ellipse rx={radius * 1.2 + 4.0} ry={radius * 0.85 + 4.0}/>
+      <g transform="translate(0 {radius * 0.85})">
+        <g class="tag">
+          <rect x="-30" y="-10" width="60" height="20" rx="10"/>
+          <path d="M-24-2.5q2-3 4 0t4 0 4 0M-24 3q2-3 4 0t4 0 4 0"/>
+          <text x="8" y="4.5">"yr {year}"</text>
+        </g>
+      </g>
+    </g>
+  }
+}
