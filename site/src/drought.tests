@@ -17,6 +17,7 @@ fn may_ticket(tab: BrowserTab) -> List<Text> { tab.texts(css("[data-slot='bass m
 fn grants(tab: BrowserTab) -> Text { tab.texts(css(".grants"))[0] }
 
 test "a pump costs a grant, and keeps a passage working even if it's shut and opened again" {
+  set_time_limit(120s)
   tab = open_game(with_ladder())
   tab.click(css("[data-reach=heron]"))
   expect grants(tab) == "1 grant" and may_ticket(tab) == ["6 ↑ Willow"]

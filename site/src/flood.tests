@@ -43,6 +43,13 @@ test "a flood leaves a bed its two parents, and takes the young that were at ris
   tab.click("Rest this year")
   skip_year(tab, 3)
   expect mussels(tab, :willow) == before[..2] and grants(tab) == "6 grants"
+  expect tab.texts(css(".tally")) == ["Last year: 0 rides, flood took 7 mussels and 9 young"]
+
+  tab.click("Logbook")
+  rows = tab.texts(css("dialog tbody tr"))
+  expect rows[0]
+    == "Year 3, 11 December Willow Pool Flood 7 mussels and 9 young. Grown: {before[2..].join(", ")}"
+  expect rows.count(row => row.ends_with("Old Landing Ride Willow Pool")) == 6
 }
 
 test "boulders shelter a bed and its young at once" {
@@ -60,6 +67,8 @@ test "boulders shelter a bed and its young at once" {
   skip_year(tab, 3)
   expect mussels(tab, :willow).size == 12 and grants(tab) == "5 grants"
   expect tab.texts(css(".tally")) == ["Last year: 0 rides"]
+  tab.click("Logbook")
+  expect tab.texts(css("dialog tbody tr"))[0] == "Year 3, 11 December The Millstream Flood Nothing"
 }
 
 test "rides that next year's flood would take are never promised, and start no bed unless sheltered" {
@@ -97,6 +106,11 @@ test "a flood spares the parents as they're chosen that year, and taking it back
   skip_year(tab, 3)
   expect mussels(tab, :mouth).size == 4 and mussels(tab, :heron).size == 2
   expect mussels(tab, :landing) == ["Olive", "Iris"]
+  expect tab.texts(css(".tally")) == ["Last year: 0 rides, flood took 4 mussels"]
+  tab.click("Logbook")
+  expect tab.texts(css("dialog tbody td:nth-child(4)")) == ["Old Landing", "Heron Bend"]
+  expect tab.texts(css("dialog .taken"))[0] == "2 mussels. Grown: Cinder, Yarrow"
+  tab.click("Close")
 
   tab.click("Take back last year")
   for reach in [Reach.mouth, :landing, :heron] { expect mussels(tab, reach).size == 4 }

@@ -1,19 +1,47 @@
-// Every bite and refusal so far, to sort and search.
+// Every bite, refusal and flood so far, to sort and search.
 import fields
 import extra/data_table { DataTable }
 import widgets/dialog
 import ../rules/calendar
-import ../rules/chronicle { Event }
+import ../rules/chronicle { Event, Flood }
 import ../rules/river { River }
 
 // `when` counts days from the keeper's first, so that the dates sort in order.
-data Entry { when: Int, date: Text, fish: Text, mother: Text, from: Text, outcome: Text, to: Text }
+data Entry {
+  when: Int,
+  date: Text,
+  fish: Text = "",
+  mother: Text = "",
+  from: Text,
+  outcome: Text,
+  to: Text = "",
+  taken: Text = "",
+}
+
 Entry is fields.Fields
 
 fn entries(river: River) -> List<Entry> {
   var found = List<Entry>()
-  for year in 1..river.year { found += chronicle.events(river, year).filter_map(entry) }
+  for year in 1..river.year {
+    found += chronicle.events(river, year).filter_map(entry)
+    if chronicle.flood_of(river, year) is some(flood) { found += flood_entries(flood, year) }
+  }
+
   found
+}
+
+// There's one for each reach that lost something, or else one for the whole stretch.
+fn flood_entries(flood: Flood, year: Int) -> List<Entry> {
+  harmless = Entry {
+    when: year * calendar.days_in_year + calendar.flood_day,
+    date: "Year {year}, {calendar.date_text(calendar.flood_day)}",
+    from: "The {flood.stretch.title}",
+    outcome: "Flood",
+    taken: "Nothing",
+  }
+
+  if flood.losses.is_empty() { return [harmless] }
+  flood.losses.map(loss => Entry { ..harmless, from: loss.reach.title, taken: loss.details() })
 }
 
 // A ride has one entry, for the day that it began.
@@ -46,9 +74,16 @@ pub view Logbook(river: River, on.close) {
     data_table.column("outcome", "Outcome", filter: true),
     data_table.column("to", "Dropped at", filter: true),
   ]
+    + [data_table.column("taken", "Flood took", sortable: false)].filter(
+      _ => river.climate == :wild
+    )
   live rows = entries(river)
-  live table =
-    data_table.table(@rows, row => "{row.when} {row.fish}", @columns, default_sort: "-when")
+  live table = data_table.table(
+    @rows,
+    row => "{row.when} {row.fish} {row.from}",
+    @columns,
+    default_sort: "-when",
+  )
 
   <dialog.Dialog class="logbook" aria-label="Logbook" on.close={on.close()}>
     <header>
@@ -57,7 +92,13 @@ pub view Logbook(river: River, on.close) {
     </header>
     <DataTable table={@table} label="Encounters" empty="No fish has come up to a lure yet.">
       view cell(row, field) {
-        if field == "when" { "{row.date}" } else { "{@table.cell_text(row, field)}" }
+        if field == "when" {
+          "{row.date}"
+        } else if field == "taken" {
+          <span class="taken">{row.taken}</span>
+        } else {
+          "{@table.cell_text(row, field)}"
+        }
       }
     </DataTable>
   </dialog.Dialog>

@@ -10,6 +10,9 @@ pub type Day = Int where 0 <= it < days_in_year
 // Lures are only waved from March to September, so every ride ends within its year.
 pub type LureDay = Int where 60 <= it < 270
 
+// A flood comes in December, long after the last larvae have dropped off.
+pub const flood_day = 340
+
 // The year after the last is the keeper's retirement, in which nothing more is played.
 pub type Year = Int where 1 <= it <= last_year + 1
 

@@ -1,10 +1,11 @@
 // What happened in a year, in order and in words.
 import ./bed { room_for_young }
 import ./calendar { Day }
-import ./flood
+import ./flood { Sweep }
 import ./ledger { Drop, Encounter }
+import ./mussel { Mussel }
 import ./river { River, rides_grown, young_a_ride }
-import ./valley { Reach }
+import ./valley { Reach, Stretch }
 
 pub type Outcome = boarded | wasted | refused | dropped(Drop)
 
@@ -42,6 +43,41 @@ pub fn Event.sentence(self) -> Text {
   }
 }
 
+// What a flood took from one reach.
+pub data Loss { key reach: Reach, mussels: List<Mussel>, young: Int }
+
+// `losses` leaves out the reaches that lost nothing.
+pub data Flood { stretch: Stretch, losses: List<Loss> }
+
+// The flood of a year that has been run, if it had one.
+pub fn flood_of(river: River, year: Int) -> Flood? {
+  :flood(stretch) = river.weather_in(year) else return none
+  losses = river.sweeps.filter(sweep => sweep.year == year).map(sweep => loss(river, sweep))
+  Flood { stretch, losses: losses.filter(it => it.young > 0 or not it.mussels.is_empty()) }
+}
+
+// A stretch may flood two years running, and the second can't take what the first already has.
+fn loss(river: River, sweep: Sweep) -> Loss {
+  earlier = river.sweeps.filter(other => other.year < sweep.year)
+  rides = river.book.bites.count(bite => sweep.catches(bite) and not flood.is_lost(bite, earlier))
+  Loss { reach: sweep.reach, mussels: sweep.mussels, young: rides * young_a_ride }
+}
+
+// Such as "7 mussels and 9 young".
+pub fn toll(losses: [Loss]) -> Text {
+  (grown, young) = (losses.sum(it => it.mussels.size), losses.sum(it => it.young))
+  var parts = List<Text>()
+  if grown > 0 { parts.push(grown.with_noun("mussel", "mussels")) }
+  if young > 0 { parts.push("{young} young") }
+  parts.join(" and ")
+}
+
+// Such as "2 mussels and 9 young. Grown: Yarrow, Iris".
+pub fn Loss.details(self) -> Text {
+  names = @mussels.map(one => one.name()).join(", ")
+  if names.is_empty() { toll([self]) } else { "{toll([self])}. Grown: {names}" }
+}
+
 // Such as "3 rides, 1 brood lost".
 pub fn tally(river: River, year: Int) -> Text {
   told = events(river, year)
@@ -52,6 +88,8 @@ pub fn tally(river: River, year: Int) -> Text {
   var text = told.count(it => it.outcome == :boarded).with_noun("ride", "rides")
   if wasted > 0 { text.add(", {wasted.with_noun("brood", "broods")} lost") }
   if wary > 0 { text.add(", {wary} fish too wary") }
+  losses = flood_of(river, year)?.losses else []
+  if not losses.is_empty() { text.add(", flood took {toll(losses)}") }
   text
 }
 

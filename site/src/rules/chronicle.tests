@@ -1,6 +1,7 @@
 import ./diary
 import ./fish { Fish }
 import ./keeper
+import ./weather
 
 test "a year's events are in order, and every passenger gets off after its stated days" (
   seed: Int,
@@ -79,4 +80,29 @@ test "on a wild river, the young that are promised come, and those at risk are w
 
     now = next
   }
+}
+
+test "a stretch that floods two years running loses each ride's young just once" {
+  seed = List.filled_by(5000, it => it).first_where(it => {
+    weather.almanac(it, :wild)[8..10] == [:flood(:millstream), :flood(:millstream)]
+  }) else panic("no such river")
+
+  rides: List<List<river.Order>> = [[:schedule(:landing, :may)], []]
+  state = diary.replay(seed, List.filled(8, List<river.Order>()) + rides, climate: :wild)
+  for year in [9, 10] { expect tally(state, year) == "3 rides, flood took 9 young" }
+}
+
+test "over a whole wild game, each loss to a flood is told just once" {
+  set_time_limit(120s)
+  seed = each(1..=8)
+  state = diary.replay(seed, keeper.busy_game(seed, 30, climate: :wild).past, climate: :wild)
+  rides = state.book.bites.filter(bite => bite.fish.kind.is_host())
+  losses = List.filled_by(30, at => flood_of(state, at + 1)?.losses else []).flat_map(it => it)
+  lost = rides.count(ride => flood.is_lost(ride, state.sweeps))
+  expect lost > 0 and losses.sum(it => it.young) == 3 * lost
+
+  // A mussel that a flood took is named once, and is never seen again.
+  taken = losses.flat_map(it => it.mussels)
+  expect Set.of(taken).size == taken.size
+  expect state.beds.values().all(bed => not bed.mussels.any(one => taken.has(one)))
 }
