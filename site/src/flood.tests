@@ -52,6 +52,31 @@ test "a flood leaves a bed its two parents, and takes the young that were at ris
   expect rows.count(row => row.ends_with("Old Landing Ride Willow Pool")) == 6
 }
 
+test "the flood is seen at the end of its year's showing, and not in the next year's" {
+  set_time_limit(120s)
+  tab = open_game(third_year(:flood(:millstream), [], []))
+  tab.set_frame_rate(4)
+  tab.click("Run year 3")
+  tab.click("Faster")
+  expect marked(tab, "surge").is_empty()
+  expect becomes_true(60s, () => tab.count(css(".surge")) == 1)
+  expect marked(tab, "surge") == [:willow, :mill, :forks]
+    and tab.texts(css(".date")) == ["11 December"]
+
+  // This year's rides have ended there too.
+  young = 9 + 3 * trails(tab, ".ridden").size
+  expect young > 9 and plus(tab, :willow) == ""
+  expect tab.texts(css(".advice"))
+    == ["A flood sweeps the Millstream, and takes 7 mussels and {young} young."]
+  expect tab.texts(css(".flood p"))[0]
+    .starts_with("Willow Pool loses 7 mussels and {young} young. Grown: ")
+
+  expect becomes_true(60s, () => tab.is_visible("Run year 4"))
+  expect tab.count(css(".surge")) == 0
+  tab.click("Run year 4")
+  expect tab.count(css(".surge, .flood")) == 0
+}
+
 test "boulders shelter a bed and its young at once" {
   tab = open_game(third_year(:flood(:millstream), [], [], pending: rest_landing))
   tab.click("Go to Willow Pool")

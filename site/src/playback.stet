@@ -22,7 +22,10 @@ pub fn run_year() {
   if @is_playing or game.river.is_over() { return }
   start = copy game.river
   if not game.close_year() { return }
-  @reel = Reel(chronicle.events(game.river, start.year))
+  @reel = Reel(
+    chronicle.events(game.river, start.year),
+    flood: chronicle.flood_of(game.river, start.year),
+  )
   @before = start
   @is_paused = false
   @is_ending_shown = false

@@ -1,10 +1,28 @@
-// Boulders, and the floods that are forecast, drawn on the pools.
+// Boulders, the floods that are forecast, and the one that has come.
+import ../art/point
 import ../rules/chronicle
 import ../rules/river { River }
-import ../rules/valley { Reach }
+import ../rules/valley { Reach, Stretch }
 import ./course
 
-// These go under the fish.
+// Muddy water over the banks of a whole stretch. Boulders are drawn on top, and stand clear of it.
+pub view Surge(stretch: Stretch) {
+  reaches = Reach.all.filter(reach => valley.stretch_of(reach) == stretch)
+
+  <g class="surge" aria-hidden="true">
+    for reach in reaches {
+      (pool, radius) = (course.pool(reach), course.pool_radius(reach))
+      <ellipse data-surge={reach.name} cx={pool.x} cy={pool.y} rx={radius * 1.2 + 16.0} ry={radius * 0.85 + 16.0}/>
+    }
+    for reach in reaches {
+      if not (reach.below is some(below) and reaches.has(below)) { continue }
+      line = point.path(course.stretch(reach))
+      <path class="torrent" d={line} stroke-width={course.breadth(reach) + 26.0}/>
+      <path class="foam" d={line}/>
+    }
+  </g>
+}
+
 pub view Boulders(reaches: List<Reach>) {
   for reach in reaches {
     <g class="boulders" data-boulders={reach.name} aria-hidden="true" transform="translate({course.pool(reach).text()})">

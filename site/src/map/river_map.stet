@@ -7,7 +7,7 @@ import ../rules/chronicle
 import ../rules/river { River }
 import ../rules/valley { Barrier, Reach }
 import ./course
-import ./floods { Boulders, FloodWarnings }
+import ./floods { Boulders, FloodWarnings, Surge }
 import ./markers { BarrierSign, ReachSign }
 import ./scenery { Scenery }
 import ./shoal { Shoal }
@@ -41,6 +41,7 @@ pub view RiverMap() {
       aria-label="The valley"
     >
       <Scenery/>
+      if playback.is_playing and playback.reel.flood is some(flood) { <Surge stretch={flood.stretch}/> }
       <Boulders reaches={playback.shown.boulders}/>
       if playback.is_playing {
         <Rides class="ridden" rides={@arrivals}/>

@@ -22,6 +22,9 @@
 :is(.wasted, .refused) .cry { fill: #ffd0c2; }
 @keyframes cry { 0%, 65% { opacity: 0; } }
 
+.flood { display: grid; gap: 0.4rem; padding: 1rem; border-radius: 0.6rem; background: #6f5631; color: #fff8e6; }
+.flood h2 { display: flex; align-items: center; gap: 0.5rem; color: inherit; }
+
 .events { display: grid; gap: 0.3rem; margin: 0; padding: 0; list-style: none; }
 .events li { display: flex; align-items: center; gap: 0.6rem; margin: 0; padding: 0.3rem 0.6rem; border-radius: 0.5rem; background: #e7f2ee; }
 .events .lost { background: #f9e9e0; }

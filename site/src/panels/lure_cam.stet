@@ -1,16 +1,19 @@
 // While a year runs: a close look at the latest fish to come up to a lure, and the events so far.
+import icons { Icon }
 import ../art/creatures { FishIcon, FishShape }
 import ../art/point
 import ../art/riverbed { Riverbed }
 import ../playback
 import ../rules/calendar
-import ../rules/chronicle { Event }
+import ../rules/chronicle { Event, Flood }
 
 pub view LureCam() {
   live told = playback.reel.told
   live latest = @told.find_last_where(event => event.outcome is not :dropped(_))
 
-  if @latest is some(at) {
+  if playback.reel.flood is some(flood) {
+    <FloodNews flood={flood}/>
+  } else if @latest is some(at) {
     <Scene key={at} event={@told[at]}/>
   } else if playback.shown.beds.values()
         .filter(bed => bed.month is not none)
@@ -24,6 +27,14 @@ pub view LureCam() {
     <p class="hint">"Every bed is resting this year."</p>
   }
   <Events events={@told.reversed()}/>
+}
+
+view FloodNews(flood: Flood) {
+  <section class="flood">
+    <h2><Icon name={icons.waves}/>"Flood in the {flood.stretch.title}"</h2>
+    for loss in flood.losses { <p><b>{loss.reach.title}</b> " loses {loss.details()}"</p> }
+    if flood.losses.is_empty() { <p>"It takes nothing."</p> }
+  </section>
 }
 
 table cry(outcome: chronicle.Outcome) -> Str {

@@ -13,7 +13,13 @@ pub view Notice() {
       <p class="warning" role="alert">"Your saved river couldn’t be read, so this is a new one."</p>
     }
     <p class="advice" role="status">
-      if playback.is_playing { "Year {playback.shown.year} is under way." } else { "{@tip.text}" }
+      if not playback.is_playing {
+        "{@tip.text}"
+      } else if playback.reel.flood is some(flood) {
+        "A flood sweeps the {flood.stretch.title}, and takes {chronicle.toll(flood.losses)}."
+      } else {
+        "Year {playback.shown.year} is under way."
+      }
     </p>
     if not playback.is_playing and @tip.reach is some(reach) and reach != game.reach {
       <button class="link" on.click={game.visit(reach)}>

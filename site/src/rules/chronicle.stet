@@ -63,13 +63,13 @@ fn loss(river: River, sweep: Sweep) -> Loss {
   Loss { reach: sweep.reach, mussels: sweep.mussels, young: rides * young_a_ride }
 }
 
-// Such as "7 mussels and 9 young".
+// Such as "7 mussels and 9 young", or "nothing".
 pub fn toll(losses: [Loss]) -> Text {
   (grown, young) = (losses.sum(it => it.mussels.size), losses.sum(it => it.young))
   var parts = List<Text>()
   if grown > 0 { parts.push(grown.with_noun("mussel", "mussels")) }
   if young > 0 { parts.push("{young} young") }
-  parts.join(" and ")
+  if parts.is_empty() { "nothing" } else { parts.join(" and ") }
 }
 
 // Such as "2 mussels and 9 young. Grown: Yarrow, Iris".

@@ -1,6 +1,6 @@
 // A year that has already been decided, being shown a little at a time.
 import ./calendar
-import ./chronicle { Event }
+import ./chronicle { Event, Flood }
 import ./fish { Fish }
 import ./ledger { Encounter }
 
@@ -11,15 +11,22 @@ const last_day = 345.0
 const days_a_second = 75.0
 const days_a_second_with_passengers = 22.0
 
-// `time` is in days, and `pause` is the seconds left to dwell on the latest event.
+const seconds_of_flood = 3.5
+
+// `time` is in days, and `pause` is the seconds left to dwell on the latest event. `coming` is the
+// year's flood until it has come, and `flood` from then on.
 pub type Reel {
   events: List<Event>,
   pub readonly told: List<Event> = [],
   pub readonly time: F64 = first_day,
   pause: F64 = 0.0,
+  coming: Flood?,
+  pub readonly flood: Flood? = none,
 }
 
-pub fn Reel.new(take events: List<Event>) -> Reel { Reel { events } }
+pub fn Reel.new(take events: List<Event>, take flood: Flood? = none) -> Reel {
+  Reel { events, coming: flood }
+}
 
 pub fn Reel.is_finished(self) -> Bool { @time >= last_day }
 
@@ -55,5 +62,9 @@ pub fn Reel.advance(edit self, seconds: F64) {
     @time = F64(next.day)
     @pause = dwell(next.outcome)
     @told.push(next)
+  } else if @coming is not none and F64(calendar.flood_day) <= @time {
+    @time = F64(calendar.flood_day)
+    @pause = seconds_of_flood
+    @flood = @coming.take()
   }
 }
