@@ -116,6 +116,7 @@ test "the Fish tab says when a kind leaves this year" {
 
 test "the fish on the map set out with the weather" {
   set_time_limit(120s)
+
   // As May begins, Bonnie is at Reed Mouth, Old Landing or Heron Bend, which are this far across.
   (third, pool) = each((Weather.cold, 92), (Weather.fair, 208), (Weather.warm, 330))
   tab = open_game(third_year(third, rest_landing, []))
@@ -125,4 +126,16 @@ test "the fish on the map set out with the weather" {
   spot = tab.attribute(css(".swimmer[data-fish=bonnie]"), "transform") else ""
   across = spot[10..].cut('.').0.to_int() else panic("no place")
   expect (across - pool).abs() < 45
+}
+
+test "the help explains the weather, and names each stretch's reaches" {
+  tab = open_tab("/")
+  tab.click("How to play")
+  for topic in ["Warm or cold.", "Drought.", "Flood.", "Boulders."] { expect tab.is_visible(topic) }
+  expect tab.texts(css(".stretches li")) == [
+    "The Lowlands: Reed Mouth, Old Landing, Heron Bend",
+    "The Brook: Alder Brook, Cress Riffle, Fern Spring",
+    "The Millstream: Willow Pool, Mill Pond, The Forks",
+    "The Hills: Long Glide, Otter Tarn, Slate Gorge, Snow Well",
+  ]
 }

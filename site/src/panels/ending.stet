@@ -7,13 +7,17 @@ import ../rules/calendar
 import ../rules/chronicle
 import ../rules/river { River }
 import ../rules/valley { Reach }
+import ../rules/weather { Climate }
 import ./new_river { NewRiver }
 
-table rank(year: Int) -> Str {
-  0..=11  => "Pearl of the Valley"
-  12..=15 => "Master of Ferries"
-  16..=21 => "Seasoned Keeper"
-  else    => "Patient Keeper"
+table rank(climate: Climate, year: Int) -> Str {
+  :gentle | 0..=11  => "Pearl of the Valley"
+  :gentle | 12..=15 => "Master of Ferries"
+  :gentle | 16..=21 => "Seasoned Keeper"
+  :wild   | 0..=13  => "Pearl of the Valley"
+  :wild   | 14..=17 => "Master of Ferries"
+  :wild   | 18..=23 => "Seasoned Keeper"
+  _       | _       => "Patient Keeper"
 }
 
 pub view Ending(river: River, on.close) {
@@ -24,13 +28,18 @@ pub view Ending(river: River, on.close) {
     if chronicle.winning_year(river) is some(year) {
       when = if year > calendar.last_year { "as you retired" } else { "by year {year}" }
       <h2>"Every headwater has mussels"</h2>
-      <p class="result">"You did it {when}, which makes you a " <b>{rank(year)}</b> "."</p>
+      <p class="result">
+        "You did it {when}, which makes you a " <b>{rank(river.climate, year)}</b> "."
+      </p>
     } else {
       settled = valley.headwaters.count(reach => river.beds.has(reach))
       <h2>"The keeper retires"</h2>
       <p class="result">
         "In {calendar.last_year} years, mussels reached {settled} of the 3 headwaters."
       </p>
+    }
+    if river.climate == :wild {
+      <p class="climate">"This was a wild river, with droughts and floods."</p>
     }
     <ul>
       for reach in valley.headwaters { <Headwater river={river} reach={reach}/> }

@@ -17,7 +17,7 @@ test "the year that settles the last headwater ends the game, once" {
   skip_year(tab, years)
   expect tab.count(css(".goals .settled")) == 3
   expect tab.texts(css(".result"))
-    == ["You did it by year {years + 1}, which makes you a {rank(years + 1)}."]
+    == ["You did it by year {years + 1}, which makes you a {rank(:gentle, years + 1)}."]
   expect tab.texts(css(".when")).any(line => line.starts_with("Year {years + 1}, "))
   expect tab.texts(css(".totals"))[0].ends_with("has {helpers.beds_on_map(tab).size} beds.")
 
@@ -31,7 +31,32 @@ test "each year has its rank: up to 11, 12 to 15, 16 to 21, and later" {
     + List.filled(4, "Master of Ferries")
     + List.filled(6, "Seasoned Keeper")
     + List.filled(10, "Patient Keeper")
-  for year in 1..=31 { expect rank(year) == ranks[year - 1] }
+  for year in 1..=31 { expect rank(:gentle, year) == ranks[year - 1] }
+}
+
+test "a wild river's ranks allow two more years: up to 13, 14 to 17, 18 to 23, and later" {
+  ranks = List.filled(13, "Pearl of the Valley")
+    + List.filled(4, "Master of Ferries")
+    + List.filled(6, "Seasoned Keeper")
+    + List.filled(8, "Patient Keeper")
+  for year in 1..=31 { expect rank(:wild, year) == ranks[year - 1] }
+}
+
+test "a wild river's ending says that it was wild, and gives a wild river's rank" {
+  set_time_limit(120s)
+  played = keeper.play(0, 30, climate: :wild)
+  tab = open_game(played)
+  tab.click("See your win")
+  expect tab.texts(css(".result"))
+    == ["You did it by year 17, which makes you a Master of Ferries."]
+  expect tab.texts(css(".climate")) == ["This was a wild river, with droughts and floods."]
+}
+
+test "a keeper who retires without a win is told that the river was wild, just if it was" {
+  climate = each(Climate.gentle, Climate.wild)
+  tab = open_game(Diary { seed: 1, climate, past: List.filled(30, List<river.Order>()) })
+  tab.click("How it ended")
+  expect tab.has_text(css("dialog"), "wild river") == (climate == :wild)
 }
 
 test "a saved game that was won by year 11 makes a Pearl of the Valley" {

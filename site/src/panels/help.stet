@@ -6,6 +6,7 @@ import ../rules/ledger
 import ../rules/lure { Lure, Markings }
 import ../rules/river
 import ../rules/season
+import ../rules/valley { Reach, Stretch }
 
 pub view Help(on.close) {
   <dialog.Dialog class="help" aria-label="How to play" on.close={on.close()}>
@@ -50,5 +51,34 @@ pub view Help(on.close) {
       <b>"Fish remember. "</b>
       "One that has been fooled avoids lures like that one for a while. Change the markings, and rest the beds that you don’t need."
     </p>
+    <h3>"Weather on a wild river"</h3>
+    <p>
+      "A new river can be gentle, where every year is fair, or wild. A wild one has a forecast for this year and the next two, and it’s never wrong. "
+      "After two fair years, every seven have two fair, one warm, one cold, one drought and two floods."
+    </p>
+    <ul>
+      <li>
+        <b>"Warm or cold. "</b>
+        "Fish set out 15 days early if it’s warm, and 15 late if it’s cold. They come home as usual."
+      </li>
+      <li>
+        <b>"Drought. "</b>
+        "Every passage counts as shut. Pick an open one on the map to pump it for 1 grant, and it works until the year ends."
+      </li>
+      <li>
+        <b>"Flood. "</b>
+        "At the year’s end it hits one stretch, whose pools are ringed on the map. It takes the young of this year’s and last year’s rides, and every grown mussel but the two parents."
+      </li>
+      <li>
+        <b>"Boulders. "</b>
+        "Pick any reach, and put boulders there for 1 grant. They shelter it from every flood from then on."
+      </li>
+    </ul>
+    <ul class="stretches">
+      for stretch in Stretch.all {
+        reaches = Reach.all.filter(reach => valley.stretch_of(reach) == stretch)
+        <li><b>"The {stretch.title}: "</b> {reaches.map(reach => reach.title).join(", ")}</li>
+      }
+    </ul>
   </dialog.Dialog>
 }

@@ -3,6 +3,7 @@
 import random { Rng }
 import ./bed { Role }
 import ./calendar { Month }
+import ./chronicle
 import ./diary { Diary }
 import ./fish { Kind }
 import ./forecast
@@ -15,8 +16,13 @@ import ./weather { Climate, Weather }
 data Plan { reach: Reach, mother: Mussel, father: Mussel, month: Month, worth: F64 }
 
 // It stops early once each of its goals has a bed.
-pub fn play(seed: Int, years: Int, goals: [Reach] = valley.headwaters) -> Diary {
-  var book = Diary { seed }, state = River(seed)
+pub fn play(
+  seed: Int,
+  years: Int,
+  goals: [Reach] = valley.headwaters,
+  climate: Climate = :gentle,
+) -> Diary {
+  var book = Diary { seed, climate }, state = River(seed, climate: climate)
   while state.year <= years and not goals.all(goal => state.beds.has(goal)) {
     book.pending = orders_for(state, goals)
     state = diary.obeying(state, book.pending)
@@ -42,7 +48,10 @@ pub fn winning_in(year: Int) -> Diary {
 
 fn orders_for(state: River, goals: [Reach]) -> List<Order> {
   unbuilt = Barrier.all.filter(barrier => not state.passages.built.has(barrier))
-  var orders = unbuilt.map(barrier => Order.open(barrier))
+  at_risk = Reach.all.filter(reach => chronicle.young_at_risk(state, reach) > 0)
+  var orders = at_risk.map(reach => Order.shelter(reach))
+  orders += Barrier.all.filter(barrier => state.is_dry(barrier)).map(barrier => Order.pump(barrier))
+  orders += unbuilt.map(barrier => Order.open(barrier))
   orders += state.beds.keys().map(reach => Order.schedule(reach, none))
 
   ready = diary.obeying(state, orders)
@@ -143,4 +152,11 @@ test "following the forecast wins the game, though not quickly" {
   book = play(seed, calendar.last_year)
   expect diary.replay(seed, book.past).is_won()
   expect 8 <= book.past.size <= 20
+}
+
+test "with boulders and pumps, it wins on a wild river too" {
+  set_time_limit(120s)
+  seed = each(1, 2, 3)
+  book = play(seed, calendar.last_year, climate: :wild)
+  expect diary.replay(seed, book.past, climate: :wild).is_won()
 }
