@@ -94,7 +94,7 @@ pub view Logbook(river: River, on.close) {
       view cell(row, field) {
         if field == "when" {
           "{row.date}"
-        } else if field == "taken" {
+        } else if field == "taken" and row.taken != "" {
           <span class="taken">{row.taken}</span>
         } else {
           "{@table.cell_text(row, field)}"
