@@ -3,6 +3,7 @@ import ../helpers { open_game }
 import ../rules/diary { Diary }
 import ../rules/keeper
 import ../rules/river
+import ../rules/saves
 
 with test_tabs
 
@@ -66,4 +67,22 @@ test "the keyboard can find a mussel's dot on the chart, and what its numbers me
   tab.focus("Yarrow as father")
   expect tab.count(css(".dot.pointed[transform='translate(43 56)']")) == 1
   expect tab.has_text(css("aside"), "shape and twitch, out of 100")
+}
+
+test "on the chart, no dot covers a fish's name, and neither parent hides the other" {
+  set_time_limit(120s)
+  played = saves.won_in_year_11()
+  tab = open_game(played)
+  var stepped_aside = 0
+  for reach in diary.replay(played.seed, played.past).beds.keys() {
+    tab.press_in(css("[data-reach={reach.name}]"), "enter")
+    dots = tab.bounding_boxes(css(".dot circle"))
+    names = tab.bounding_boxes(css(".taste text"))
+    expect names.size == 6 and names.all(name => not dots.any(dot => dot.overlaps(name)))
+    badges = tab.bounding_boxes(css(".parent-badge"))
+    expect not badges[0].overlaps(badges[1])
+    stepped_aside += tab.count(css(".tie"))
+  }
+
+  expect stepped_aside > 0
 }

@@ -4,13 +4,12 @@ import ../rules/bed { Bed }
 import ../rules/fish { Kind }
 import ../rules/lure
 import ../rules/mussel { Mussel }
-
-// Twitch runs up the chart, and SVG's y runs down.
-fn y_of(twitch: Int) -> Int { 100 - twitch }
+import ./chart_layout { Patch, y_of }
 
 // `pointed` is the id of the mussel that was last under the pointer, here or in the list, or whose
 // card last had the focus. It stays lit, so that the keeper can find its card.
 pub view TasteChart(bed: Bed, shows_young: Bool, edit pointed: Int?) {
+  live layout = chart_layout.lay_out(bed)
   (left, right) = lure.inherited_range(bed.mother.lure.shape, bed.father.lure.shape)
   (bottom, top) = lure.inherited_range(bed.mother.lure.twitch, bed.father.lure.twitch)
   label = if shows_young {
@@ -25,7 +24,6 @@ pub view TasteChart(bed: Bed, shows_young: Bool, edit pointed: Int?) {
       for kind in Kind.all {
         <g class="taste kind-{kind.name}" class.dead-end={not kind.is_host()}>
           <circle cx={kind.shape} cy={y_of(kind.twitch)} r={kind.leeway}/>
-          <text x={kind.shape} y={y_of(kind.twitch) + label_shift(kind)}>{kind.title}</text>
         </g>
       }
     </svg>
@@ -39,18 +37,15 @@ pub view TasteChart(bed: Bed, shows_young: Bool, edit pointed: Int?) {
         rx="1.5"
       />
     }
-    for one in bed.mussels.sorted_by(one => bed.role_of(one) is not none) {
-      <Dot one={one} role={bed.role_of(one)} pointed={edit @pointed}/>
+    for at, kind in Kind.all key at {
+      <g class="taste kind-{kind.name}" class.dead-end={not kind.is_host()}>
+        <text x={@layout.names[at].x} y={F64(@layout.names[at].y) + 1.5}>{kind.title}</text>
+      </g>
     }
+    for one in bed.others() { <Dot one={one} pointed={edit @pointed}/> }
+    <Parent one={bed.father} role={:father} badge={@layout.father} pointed={edit @pointed}/>
+    <Parent one={bed.mother} role={:mother} badge={@layout.mother} pointed={edit @pointed}/>
   </svg>
-}
-
-// Each name sits on the side of its circle that the fewest lures will cross.
-table label_shift(kind: Kind) -> Int {
-  :darter            => -9
-  :trout or :sunfish => -6
-  :bass              => 13
-  :walleye or :carp  => 10
 }
 
 view Axes() {
@@ -67,18 +62,37 @@ view Axes() {
   </g>
 }
 
-view Dot(one: Mussel, role: bed.Role?, edit pointed: Int?) {
+view Dot(one: Mussel, edit pointed: Int?) {
   <g
-    class="dot {role?.name else "other"}"
+    class="dot"
     class.pointed={@pointed == one.id}
     transform="translate({one.lure.shape} {y_of(one.lure.twitch)})"
     on.pointerenter={@pointed = one.id}
   >
-    <circle r={if role is none { 1.7 } else { 3.2 }}/>
-    if role is some(it) {
-      <text y="1.5">
-        if it == :mother { "M" } else { "F" }
-      </text>
+    <circle r="1.7"/>
+  </g>
+}
+
+// A badge that has had to step aside is tied to a pin at the lure's true place.
+view Parent(one: Mussel, role: bed.Role, badge: Patch, edit pointed: Int?) {
+  (x, y) = (one.lure.shape, y_of(one.lure.twitch))
+  aside = "{badge.x - x} {badge.y - y}"
+
+  <g
+    class="dot {role.name}"
+    class.pointed={@pointed == one.id}
+    transform="translate({x} {y})"
+    on.pointerenter={@pointed = one.id}
+  >
+    if (badge.x, badge.y) != (x, y) {
+      <path class="tie" d="M0 0L{aside}"/>
+      <circle r="1.7"/>
     }
+    <g class="parent-badge" transform="translate({aside})">
+      <circle r="3.2"/>
+      <text y="1.5">
+        if role == :mother { "M" } else { "F" }
+      </text>
+    </g>
   </g>
 }
