@@ -9,11 +9,11 @@ aside { display: grid; grid-template-columns: minmax(0, 1fr); align-content: sta
 
 /* The map is as large as it can be with the timetable still in the window. */
 @media (width >= 72rem) {
-  .app { --least-map: 52rem; --beside-map: 22.2rem; }
-  .wild { --least-map: 47.5rem; --beside-map: 25.3rem; }
+  .app { --beside-map: 22.2rem; }
+  .wild { --beside-map: 25.3rem; }
 
   main {
-    grid-template-columns: minmax(0, max(var(--least-map), (100dvh - var(--beside-map)) * 1000 / 520)) clamp(27rem, 35vw, 38rem);
+    grid-template-columns: minmax(0, max(52rem, (100dvh - var(--beside-map)) * 1000 / 520)) clamp(27rem, 35vw, 38rem);
     justify-content: center;
   }
 

@@ -4,6 +4,7 @@ import ./helpers { beds_on_map, skip_year }
 import ./rules/keeper
 import ./rules/river
 import ./rules/valley { Barrier, Reach }
+import ./rules/weather { Climate }
 
 with test_tabs
 
@@ -62,7 +63,8 @@ test "the help states the game's numbers" {
 }
 
 test "the page fits a phone and a small laptop" {
-  tab = helpers.open_game(Diary { seed: 1, past: [[:schedule(:landing, :may)], []] })
+  climate = each(Climate.gentle, Climate.wild)
+  tab = helpers.open_game(Diary { seed: 1, climate, past: [[:schedule(:landing, :may)], []] })
   tab.click("Go to Willow Pool")
   for width in [360, 800, 1180] {
     tab.resize(width, 740)
@@ -88,7 +90,7 @@ fn expect_no_overlap(tab: BrowserTab) {
 
 test "no part of a crowded page covers another, between years or during one" {
   set_time_limit(120s)
-  tab = helpers.open_game(keeper.busy_game(1, 20))
+  tab = helpers.open_game(keeper.busy_game(1, 20, climate: each(Climate.gentle, Climate.wild)))
   tab.click(css("[data-reach=willow]"))
   for page in ["Fish", "Story", "Bed"] {
     tab.click(role(:tab, page))
@@ -169,7 +171,8 @@ test "whatever resting the pointer shows, the keyboard's focus shows too" {
 
 test "no run of clicks breaks the page" {
   set_time_limit(120s)
-  tab = helpers.open_game(Diary { seed: 1, past: [[:schedule(:landing, :may)], [], []] })
+  climate = each(Climate.gentle, Climate.wild)
+  tab = helpers.open_game(Diary { seed: 1, climate, past: [[:schedule(:landing, :may)], [], []] })
   tab.set_frame_rate(4)
   tab.run_random_steps(120)
 }

@@ -16,4 +16,7 @@
 
 @media (width < 48rem) {
   .rocks, .tag { scale: 1.5; }
+
+  /* A larger tag needs the middle of its pool. */
+  .mooring { transform: none; }
 }

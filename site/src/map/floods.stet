@@ -12,7 +12,13 @@ pub view Surge(stretch: Stretch) {
   <g class="surge" aria-hidden="true">
     for reach in reaches {
       (pool, radius) = (course.pool(reach), course.pool_radius(reach))
-      <ellipse data-surge={reach.name} cx={pool.x} cy={pool.y} rx={radius * 1.2 + 16.0} ry={radius * 0.85 + 16.0}/>
+      <ellipse
+        data-surge={reach.name}
+        cx={pool.x}
+        cy={pool.y}
+        rx={radius * 1.2 + 16.0}
+        ry={radius * 0.85 + 16.0}
+      />
     }
     for reach in reaches {
       if not (reach.below is some(below) and reaches.has(below)) { continue }
@@ -25,7 +31,12 @@ pub view Surge(stretch: Stretch) {
 
 pub view Boulders(reaches: List<Reach>) {
   for reach in reaches {
-    <g class="boulders" data-boulders={reach.name} aria-hidden="true" transform="translate({course.pool(reach).text()})">
+    <g
+      class="boulders"
+      data-boulders={reach.name}
+      aria-hidden="true"
+      transform="translate({course.pool(reach).text()})"
+    >
       <g class="rocks">
         <path d="M-21 7Q-24-4-14-6T-4 7Z"/>
         <path d="M4 8Q2-3 12-4T22 8Z"/>
@@ -48,7 +59,7 @@ pub view FloodWarnings(river: River) {
       transform="translate({course.pool(reach).text()})"
     >
       <ellipse rx={radius * 1.2 + 4.0} ry={radius * 0.85 + 4.0}/>
-      <g transform="translate(0 {radius * 0.85})">
+      <g class="mooring" transform="translate(0 {radius * 0.85})">
         <g class="tag">
           <rect x="-30" y="-10" width="60" height="20" rx="10"/>
           <path d="M-24-2.5q2-3 4 0t4 0 4 0M-24 3q2-3 4 0t4 0 4 0"/>

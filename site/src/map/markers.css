@@ -41,5 +41,29 @@ text { paint-order: stroke; stroke: #f6f3dcd0; stroke-width: 4; stroke-linejoin:
 @media (width < 48rem) {
   .name { font-size: 24px; translate: 0 5px; }
   .month { font-size: 22px; }
-  .flow-tag { scale: 1.5; }
+  .flow-tag { scale: 1.5; translate: 0 10px; }
+  [data-barrier="weir"] .flow-tag { translate: -6px 16px; }
+  [data-barrier="culvert"] .flow-tag { translate: 62px -44px; }
+  [data-barrier="falls"] .flow-tag { translate: 56px 4px; }
+}
+
+/* On a phone these come to 12 pixels or more, and some have to shift to keep apart. */
+@media (width < 34rem) {
+  .name { font-size: 36px; stroke-width: 6; translate: var(--across, 0px) var(--down, 12px); }
+  .month { font-size: 28px; }
+  .young > * { scale: 1.5; translate: -10px -6px; }
+  [data-reach="mouth"] { --across: -28px; }
+  [data-reach="landing"] { --across: -24px; }
+  [data-reach="mouth"] .month { translate: 0 -28px; }
+  [data-reach="heron"] { --across: 8px; }
+  [data-reach="alder"] { --across: -46px; --down: 6px; }
+  [data-reach="cress"] { --across: 8px; --down: 6px; }
+  [data-reach="cress"] .young > * { translate: -4px -34px; }
+  [data-reach="fern"] { --across: 26px; }
+  [data-reach="willow"] { --across: 8px; }
+  [data-reach="mill"] { --across: -14px; }
+  [data-reach="glide"] { --across: -28px; }
+  [data-reach="tarn"] { --across: -2px; }
+  [data-reach="gorge"] { --across: 56px; --down: 4px; }
+  [data-reach="source"] { --across: 6px; }
 }

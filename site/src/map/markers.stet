@@ -5,7 +5,14 @@ import ../rules/river { River }
 import ../rules/valley { Barrier, Reach }
 import ./course
 
-pub view ReachSign(reach: Reach, bed: Bed?, young: Int, flood_note: Text?, is_selected: Bool, on.select) {
+pub view ReachSign(
+  reach: Reach,
+  bed: Bed?,
+  young: Int,
+  flood_note: Text?,
+  is_selected: Bool,
+  on.select,
+) {
   (sign, pool) = (course.sign(reach), course.pool(reach))
   is_goal = valley.headwaters.has(reach)
   state = if bed is some(it) { it.mussels.size.with_noun("mussel", "mussels") } else { "no bed" }
@@ -85,6 +92,7 @@ pub view BarrierSign(barrier: Barrier, river: River, on.select) {
   <g
     class="sign barrier"
     class.open={is_open}
+    data-barrier={barrier.name}
     role="button"
     tabindex="0"
     aria-label="{barrier.title}, {flow.name}"
@@ -107,7 +115,13 @@ pub view BarrierSign(barrier: Barrier, river: River, on.select) {
     if flow is :dry | :pumped {
       <g transform="translate(-4 {span + 12.0})">
         <g class="flow-tag {flow.name}">
-          <rect x={if flow == :dry { -19 } else { -34 }} y="-10" width={if flow == :dry { 38 } else { 68 }} height="20" rx="10"/>
+          <rect
+            x={if flow == :dry { -19 } else { -34 }}
+            y="-10"
+            width={if flow == :dry { 38 } else { 68 }}
+            height="20"
+            rx="10"
+          />
           <text y="4.5">{flow.name}</text>
         </g>
       </g>

@@ -3,6 +3,11 @@
 /* The zoom buttons go over the sea and the woods, where they hide no bed. */
 .frame :global(div:has(> button[aria-label="Zoom in"])) { inset: 0.4rem auto auto 0.4rem; }
 
+/* On a phone, the map takes the page's margins too. */
+@media (width < 34rem) {
+  .frame { margin-inline: -0.6rem; border-radius: 0; }
+}
+
 .map { display: block; width: 100%; user-select: none; }
 
 .spring { --land: #d3e2a8; --leaves: #86b562; --water: #8fcbd6; }

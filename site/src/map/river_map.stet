@@ -41,7 +41,9 @@ pub view RiverMap() {
       aria-label="The valley"
     >
       <Scenery/>
-      if playback.is_playing and playback.reel.flood is some(flood) { <Surge stretch={flood.stretch}/> }
+      if playback.is_playing and playback.reel.flood is some(flood) {
+        <Surge stretch={flood.stretch}/>
+      }
       <Boulders reaches={playback.shown.boulders}/>
       if playback.is_playing {
         <Rides class="ridden" rides={@arrivals}/>

@@ -3,6 +3,7 @@ import ../helpers { open_game }
 import ../rules/diary
 import ../rules/keeper
 import ../rules/river { River }
+import ../rules/saves
 
 with test_tabs
 
@@ -49,4 +50,21 @@ test "once a year's rides have all ended, it promises just the young of that yea
   tab.click("Faster")
   expect rides > 0 and becomes_true(5m, () => tab.count(css(".ridden .trail")) == rides)
   expect_promises(tab, newcomers(now, 2))
+}
+
+test "on a phone, the map's names are 12 pixels or more, and cover no other words" {
+  set_time_limit(120s)
+  tab = open_game(each(saves.won_in_year_11(), keeper.busy_game(1, 20, climate: :wild)))
+  for width in [360, 390, 430] {
+    tab.resize(width, 740)
+    names = tab.bounding_boxes(css(".map .name"))
+    months = tab.bounding_boxes(css(".map .month"))
+    expect names.size == 13 and not tab.overflows_horizontally(css("html"))
+    for at, name in names {
+      // A line's box is a little taller than its letters.
+      expect name.height >= 13.5
+      expect 0.0 <= name.x and name.x + name.width <= F64(width)
+      expect not (names[..at] + months).any(other => other.overlaps(name))
+    }
+  }
 }

@@ -6,6 +6,7 @@ import ../rules/valley { Reach }
 pub view Shelter(reach: Reach) {
   is_sheltered = game.river.boulders.has(reach)
   floods = chronicle.floods_ahead(game.river, reach).map(year => "year {year}")
+
   if game.river.is_over() and not is_sheltered { return }
 
   <div class="shelter" class.threatened={not floods.is_empty()}>
@@ -20,7 +21,11 @@ pub view Shelter(reach: Reach) {
       }
     </p>
     if not is_sheltered {
-      <button class="small" disabled={not game.river.can_shelter(reach)} on.click={put_boulders(reach)}>
+      <button
+        class="small"
+        disabled={not game.river.can_shelter(reach)}
+        on.click={put_boulders(reach)}
+      >
         "Put boulders for 1 grant"
       </button>
     }

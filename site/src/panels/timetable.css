@@ -1,4 +1,4 @@
-.timetable { padding: 0.5rem 0.6rem; }
+.timetable { container-type: inline-size; padding: 0.5rem 0.6rem; }
 header { display: flex; flex-wrap: wrap; align-items: baseline; gap: 0 0.75rem; margin-bottom: 0.3rem; }
 
 .timetable :global(table) { width: 100%; min-width: 43rem; table-layout: fixed; font-size: 0.76rem; }
@@ -31,4 +31,12 @@ header { display: flex; flex-wrap: wrap; align-items: baseline; gap: 0 0.75rem; 
   .timetable :global(th:first-child) { width: 6.4rem; }
   .kind { flex-wrap: wrap; gap: 0 0.3rem; }
   .kind small { margin: -0.4rem 0 0 2.4rem; }
+}
+
+/* Where the table is wider than its sheet, a line says so. */
+.more-months { display: none; align-items: center; justify-content: end; gap: 0.3rem; margin-bottom: 0.3rem; padding: 0.2rem 0.5rem; border-radius: 0.45rem; background: #dcefee; font-size: 0.8rem; font-weight: 700; color: var(--deep); }
+
+@container (width < 41rem) {
+  .more-months { display: flex; }
+  .timetable :global(.months) { margin-inline: 0; padding-inline: 0; }
 }

@@ -1,5 +1,6 @@
 // The ferry timetable: which fish pass a reach in each month, and where they'd take its larvae.
 import fields
+import icons { Icon }
 import extra/data_table
 import ../art/creatures { FishIcon }
 import ../game
@@ -40,7 +41,10 @@ pub view Timetable(reach: Reach) {
         }
       </p>
     </header>
-    <data_table.Table table={@table} label="Ferry timetable" cards={false} class="pin-first">
+    <p class="more-months">
+      "Scroll sideways for more months"<Icon name={icons.arrow_right}/>
+    </p>
+    <data_table.Table table={@table} label="Ferry timetable" cards={false} class="pin-first months">
       view header(_, column) {
         <th scope="col">
           match (@tended, Month.from_name(column.field)) {

@@ -84,3 +84,12 @@ test "a ticket's count is in doubt if its fish may be fooled at another bed firs
   tab.click(css("[data-reach=mouth]"))
   expect tab.texts(css(".chosen .taken b")) == ["5"]
 }
+
+test "the timetable says that it has more months just when some are out of sight" with test_tabs {
+  tab = open_game(Diary { seed: 1 })
+  for width in [320, 390, 600, 700, 800, 1280] {
+    tab.resize(width, 740)
+    is_cut = tab.overflows_horizontally(css(".months"))
+    expect is_cut == (width < 700) and tab.is_visible("Scroll sideways for more months") == is_cut
+  }
+}

@@ -13,15 +13,12 @@ table effect(weather: Weather) -> Str {
 
 pub view WeatherStrip(river: River) {
   years = river.forecast()
+
   if years.is_empty() { return }
 
   <ol class="forecast" aria-label="Forecast">
     for ahead, expected in years key ahead {
-      <li
-        class="sheet"
-        class.hazard={expected is :drought | :flood(_)}
-        aria-current={ahead == 0}
-      >
+      <li class="sheet" class.hazard={expected is :drought | :flood(_)} aria-current={ahead == 0}>
         <WeatherIcon weather={expected}/>
         <span class="forecast-year">"Year {river.year + ahead}"</span>
         <b>{expected.title()}</b>

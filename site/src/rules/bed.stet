@@ -75,7 +75,9 @@ pub fn Bed.welcome(edit self, newcomer: Mussel) {
 }
 
 // The mussels that aren't parents.
-pub fn Bed.others(self) -> List<Mussel> { @mussels.filter(one => one != @mother and one != @father) }
+pub fn Bed.others(self) -> List<Mussel> {
+  @mussels.filter(one => one != @mother and one != @father)
+}
 
 // It's the earlier bed, with just its two parents.
 pub spec fn Bed.is_remnant_of(self, earlier: Bed) -> Bool {

@@ -22,8 +22,11 @@ pub fn is_lost(ride: Encounter, sweeps: [Sweep]) -> Bool { sweeps.any(it => it.c
 pub spec fn is_swept(beds: Map<Reach, Bed>, before: Map<Reach, Bed>, reaches: [Reach]) -> Bool {
   every reach: Reach {
     match (before.get(reach), beds.get(reach)) {
-      (some(earlier), some(bed)) =>
-        if reaches.has(reach) { bed.is_remnant_of(earlier) } else { bed == earlier }
+      (some(earlier), some(bed)) => if reaches.has(reach) {
+        bed.is_remnant_of(earlier)
+      } else {
+        bed == earlier
+      }
       (none, none) => true
       else => false
     }

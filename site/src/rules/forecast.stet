@@ -66,7 +66,8 @@ fn is_sure(river: River, reach: Reach, lure: Lure, fish: Fish, month: Month) -> 
 fn drops_from(river: River, reach: Reach, fish: Fish, month: Month) -> List<Reach> {
   ride_days = fish.kind.ride_days else return []
   waters = river.waters()
-  season.days_at(reach, fish, month, waters).map(day => travels.place(fish, day + ride_days, waters))
+  season.days_at(reach, fish, month, waters)
+    .map(day => travels.place(fish, day + ride_days, waters))
 }
 
 // The kinds that will bite at a bed as it's planned now. There are none if it's resting.

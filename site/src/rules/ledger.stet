@@ -43,7 +43,8 @@ spec fn stated_days(kind: Kind) -> Int? {
 pub fn Encounter.drop(self) -> Drop? {
   claim (result is none) == (@fish.kind is :carp | :sunfish)
   claim if result is some(drop) {
-    @fish.kind.ride_days == drop.day - @day and drop.reach == travels.place(@fish, drop.day, @waters)
+    @fish.kind.ride_days == drop.day - @day
+      and drop.reach == travels.place(@fish, drop.day, @waters)
   }
 
   claim if result is some(drop) { drop.day - @day == stated_days(@fish.kind) }

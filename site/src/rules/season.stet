@@ -31,7 +31,9 @@ pub fn days_at(reach: Reach, fish: Fish, month: Month, waters: Waters) -> List<L
     month.first_day <= day < month.first_day + calendar.days_in_month
   }
 
-  claim every day: LureDay { result.has(day) == is_passing(fish, reach, month, day, waters) }
+  claim every day: LureDay {
+    result.has(day) == is_passing(fish, reach, month, day, waters)
+  }
 
   month.days().filter(day => travels.place(fish, day, waters) == reach)
 }

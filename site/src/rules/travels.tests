@@ -4,7 +4,9 @@ expect place(:bonnie, 114, Waters {}) == :mouth and place(:bonnie, 115, Waters {
 // Birdie runs ten days late both ways. She's home on day 330, and nearer to it from day 323.
 expect place(:birdie, 322, Waters {}) == :landing and place(:birdie, 323, Waters {}) == :mouth
 
-expect place(:bonnie, 200, Waters {}) == :willow and place(:bonnie, 200, Waters { open: [:weir] }) == :forks
+expect place(:bonnie, 200, Waters {}) == :willow
+  and place(:bonnie, 200, Waters { open: [:weir] }) == :forks
+
 expect place(:wanda, 140, Waters { open: [:sluice] }) == :willow
 expect place(:wanda, 140, Waters { open: [:weir, :sluice] }) == :tarn
 expect barriers_met(:trout) == [:weir, :falls]
@@ -24,7 +26,10 @@ test "with every passage open, each fish swims the whole of its route" {
   delay: Delay = each(-15, 0, 15)
   for fish in Fish.all {
     var visited = Set<Reach>()
-    for day in 0..360 { visited.add(place(fish, day, Waters { open: Barrier.all, delay })) }
+    for day in 0..360 {
+      visited.add(place(fish, day, Waters { open: Barrier.all, delay }))
+    }
+
     expect visited == Set.of(route(fish.kind))
   }
 }
