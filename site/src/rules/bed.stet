@@ -76,6 +76,10 @@ pub fn Bed.welcome(edit self, newcomer: Mussel) {
 
 // The mussels that aren't parents.
 pub fn Bed.others(self) -> List<Mussel> {
+  claim not result.has(@mother) and not result.has(@father)
+  claim every one in result { @mussels.has(one) }
+  claim every one in @mussels { result.has(one) or one == @mother or one == @father }
+
   @mussels.filter(one => one != @mother and one != @father)
 }
 

@@ -357,6 +357,14 @@ pub fn River.run_year(edit self) {
     sweep.year == old @year and sweep.mussels == ((old @beds).get(sweep.reach)?.others() else [])
   }
 
+  // Whatever the weather, no parent is lost, and no bed that has boulders shrinks.
+  claim every reach, before in old @beds {
+    @beds.get(reach) is some(bed)
+      and bed.mussels.has(before.mother)
+      and bed.mussels.has(before.father)
+      and (bed.mussels.size >= before.mussels.size or not @boulders.has(reach))
+  }
+
   // A swept bed is left with two. Any other reach keeps its number, and gains its young.
   claim if not old @is_over() {
     every reach: Reach {
@@ -384,13 +392,112 @@ pub fn River.run_year(edit self) {
     season.stays_fair(look, old @book.bites, new_bites)
   }
 
-  @sweeps.append(flood.sweep(edit @beds, exposed, @year))
+  prove every bite in old @book.bites {
+    season.broods_given(bite, calendar.days_in_year, new_bites) == 0
+  }
+
+  prove every bite in @book.bites {
+    season.broods_given(bite, calendar.days_in_year, @book.bites) <= 3
+  }
+
   bed_count = @beds.size
+  end_year(edit @beds, edit @sweeps, exposed, @book.bites, @year, edit @next_id, edit rng)
   @year += 1
-  settle(edit @beds, @book.bites, @sweeps, @year, edit @next_id, edit rng)
 
   // There's a grant for each year, and another for each new bed.
   @passages.earn(1 + @beds.size - bed_count)
+}
+
+// Any flood sweeps the `exposed` reaches, and only then are last year's young grown.
+fn end_year(
+  edit beds: Map<Reach, Bed>,
+  edit sweeps: List<Sweep>,
+  exposed: [Reach],
+  bites: [Encounter],
+  year: Year,
+  edit next_id: Size,
+  edit rng: Rng,
+) {
+  proved require year <= calendar.last_year and exposed.all_distinct(reach => reach)
+  proved require every reach, bed in beds { is_traced(bed, reach, year, bites) }
+  proved require has_ids_below(beds, next_id)
+  proved require has_no_lost_young(beds, bites, sweeps)
+  claim every reach, bed in beds { is_traced(bed, reach, year + 1, bites) }
+  claim has_ids_below(beds, next_id)
+  claim has_no_lost_young(beds, bites, sweeps)
+  claim every reach, _ in old beds { beds.has(reach) }
+  claim beds.size >= old beds.size and keeps_plans(beds, old beds)
+  claim (old sweeps).is_prefix_of(sweeps)
+  claim every sweep in sweeps[(old sweeps.size)..] {
+    sweep.year == year
+      and exposed.has(sweep.reach)
+      and sweep.mussels == ((old beds).get(sweep.reach)?.others() else [])
+  }
+
+  claim every reach in exposed {
+    sweeps.any(sweep => sweep.year == year and sweep.reach == reach)
+  }
+
+  claim every reach: Reach {
+    before = headcount(old beds, reach)
+    headcount(beds, reach)
+      == if exposed.has(reach) {
+        min(before, 2)
+      } else {
+        min(before + 3 * rides_grown(reach, year + 1, bites, sweeps), 12)
+      }
+  }
+
+  claim every bite in bites {
+    if bite.year + 1 == year and bite.drop() is some(drop) {
+      beds.has(drop.reach) or flood.is_lost(bite, sweeps)
+    }
+  }
+
+  sweeps.append(flood.sweep(edit beds, exposed, year))
+  proof remnants_are_sound(beds, old beds, exposed, year, next_id, bites, sweeps, old sweeps)
+  prove every reach in exposed {
+    sweeps.any(sweep => sweep.year == year and sweep.reach == reach)
+  }
+
+  prove every reach in exposed { rides_grown(reach, year + 1, bites, sweeps) == 0 }
+  settle(edit beds, bites, sweeps, year + 1, edit next_id, edit rng)
+}
+
+// A flood only removes mussels, and catches no ride whose young are already grown.
+proof fn remnants_are_sound(
+  beds: Map<Reach, Bed>,
+  before: Map<Reach, Bed>,
+  exposed: [Reach],
+  year: Year,
+  next_id: Size,
+  bites: [Encounter],
+  sweeps: List<Sweep>,
+  earlier_sweeps: List<Sweep>,
+) {
+  require flood.is_swept(beds, before, exposed)
+  require every sweep in sweeps { sweep.year == year or earlier_sweeps.has(sweep) }
+  require every reach, bed in before { is_traced(bed, reach, year, bites) }
+  require has_ids_below(before, next_id)
+  require has_no_lost_young(before, bites, earlier_sweeps)
+  claim every reach, bed in beds { is_traced(bed, reach, year + 1, bites) }
+  claim has_ids_below(beds, next_id)
+  claim has_no_lost_young(beds, bites, sweeps)
+  claim keeps_plans(beds, before)
+  claim every reach: Reach {
+    headcount(beds, reach)
+      == if exposed.has(reach) {
+        min(headcount(before, reach), 2)
+      } else {
+        headcount(before, reach)
+      }
+  }
+
+  prove every reach, bed in beds {
+    before.get(reach) is some(earlier)
+      and bed.first_ride == earlier.first_ride
+      and every one in bed.mussels { earlier.mussels.has(one) }
+  }
 }
 
 // Adds the young that have just finished growing to the reaches where they dropped off.
