@@ -15,16 +15,19 @@ import ./saves
 import ./travels { Waters }
 import ./valley { Barrier, Reach }
 import ./wariness { Memory }
+import ./weather
 
 fn fingerprint(lines: [Text]) -> Text { codec.hex(sha256.sha256(lines.join("\n"))[..6]) }
 
 // Where each fish is on every day, with every set of open passages.
-fn travels_of(kind: Kind) -> Text {
+fn travels_of(kind: Kind) -> Text { delayed_travels_of(kind, 0) }
+
+fn delayed_travels_of(kind: Kind, delay: travels.Delay) -> Text {
   var lines = List<Text>()
   for choice in 0..16 {
     open = Barrier.all.filter(barrier => (choice >> Int(barrier)) % 2 == 1)
     for one in kind.fish() {
-      places = List.filled_by(360, day => travels.place(one, day, Waters { open }).name)
+      places = List.filled_by(360, day => travels.place(one, day, Waters { open, delay }).name)
       lines.push("{one.title} {places.join(" ")}")
     }
   }
@@ -39,6 +42,16 @@ test travels_of {
   :trout   => "fea7ac3ae26c"
   :carp    => "e242377c9147"
   :sunfish => "b295dad2de35"
+}
+
+test "the fish travel as they did in warm and cold years" {
+  expect fingerprint(Kind.all.map(kind => delayed_travels_of(kind, -15))) == "c5139b84c650"
+  expect fingerprint(Kind.all.map(kind => delayed_travels_of(kind, 15))) == "db3c99ad5ae7"
+}
+
+test "each seed has the weather that it had" {
+  years = List.filled_by(200, seed => weather.almanac(seed, :wild)).flat_map(it => it)
+  expect fingerprint(years.map(it => it.title())) == "570e61b08e35"
 }
 
 fn every_plain_lure() -> List<Lure> {
@@ -106,6 +119,14 @@ fn drawn_orders(state: River, edit rng: Rng) -> List<Order> {
     orders.push(if rng.below(6) == 0 { :shut(barrier) } else { :open(barrier) })
   }
 
+  if state.climate == :wild {
+    for barrier in Barrier.all {
+      if rng.below(2) == 0 { orders.push(:pump(barrier)) }
+    }
+
+    if rng.below(4) == 0 { orders.push(:shelter(Reach.all[rng.below(Reach.all.size)])) }
+  }
+
   for reach in Reach.all {
     orders.push(:schedule(reach, Month.all.get(rng.below(8))))
     mussels = state.beds.get(reach)?.mussels else []
@@ -119,7 +140,9 @@ fn drawn_orders(state: River, edit rng: Rng) -> List<Order> {
 
 // Every year of a saved game, and then of drawn orders until retirement.
 fn history(saved: Diary, seed: Int) -> Text {
-  var state = River(saved.seed), rng = random.new(seed), lines = List<Text>()
+  var state = River(saved.seed, climate: saved.climate)
+  var rng = random.new(seed)
+  var lines = List<Text>()
   years = saved.past + [saved.pending]
   while not state.is_over() {
     orders = years.get(state.year - 1) else drawn_orders(state, edit rng)
@@ -145,4 +168,14 @@ test "sixty drawn games turn out as they did" {
   starts = [saves.won_game(), saves.late_trout()]
   histories = List.filled_by(60, seed => history(starts.get(seed % 4) else Diary { seed }, seed))
   expect fingerprint(histories) == "e002f86d65ad"
+}
+
+test "thirty drawn games on wild rivers turn out as they did" {
+  set_time_limit(120s)
+  starts = [saves.won_game(), saves.won_in_year_11()]
+  histories = List.filled_by(30, seed => {
+    history(Diary { ..(starts.get(seed % 4) else Diary { seed }), climate: :wild }, seed)
+  })
+
+  expect fingerprint(histories) == "375edbfffa7a"
 }

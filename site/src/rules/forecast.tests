@@ -1,5 +1,6 @@
 import ./diary
 import ./keeper
+import ./weather { Climate }
 
 type FounderId = Int where 0 <= it < 12
 
@@ -58,8 +59,9 @@ test "with every lure out, each bed gets the bites that were sure, and only ones
   seed: Int,
 ) {
   set_time_limit(120s)
-  var river = River(seed)
-  for orders in keeper.busy_game(seed, 8).past {
+  climate = each(Climate.gentle, Climate.wild)
+  var river = River(seed, climate: climate)
+  for orders in keeper.busy_game(seed, 8, climate: climate).past {
     before = diary.obeying(river, orders)
     river = before
     river.run_year()
