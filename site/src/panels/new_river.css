@@ -2,5 +2,5 @@ ul { display: grid; gap: 0.9rem; margin: 1rem 0; padding: 0; list-style: none; }
 li { display: grid; gap: 0.25rem; margin: 0; }
 li button { min-height: 3rem; background: #dcefee; font-weight: 700; }
 li button:hover { background: #c6e3e1; }
-p { font-size: 0.88rem; text-align: center; color: var(--muted-foreground); }
+li p { font-size: 0.88rem; text-align: center; color: var(--muted-foreground); }
 footer { display: flex; justify-content: end; }

@@ -17,6 +17,7 @@ pub view NewRiver(on.close) {
 
   <dialog.Dialog aria-label="Which kind of river?" on.close={on.close()}>
     <h2>"Which kind of river?"</h2>
+    <p class="hint">"It will take the place of this one."</p>
     <ul>
       for climate in Climate.all {
         <li>
