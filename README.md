@@ -13,10 +13,10 @@ It's written in Stet, and drawn in HTML and SVG. Stet's pages are experimental, 
 
 1. **Pick a bed on the map, and choose its parents.** The chart shows each kind of fish's taste as a circle, and where the young will fall. Breed toward the fish that you need.
 2. **Pick a month in the ferry timetable,** which shows who passes, who would bite, and where they'll be when the ride ends. A ? after a count means that another of your lures may put some of those fish off first.
-3. **Pick a barrier** to spend grants on a fish passage. Once it's built, opening and shutting it is free.
+3. **Pick a barrier** to spend grants on a fish passage. Once it's built, opening and shutting it is free. On a wild river that's where you pump it too, and a reach's Bed tab offers boulders.
 4. **Run the year,** and watch. Two years after a ride, there's a bed where the larvae dropped off.
 
-The Fish tab shows what each fish remembers, the Story tab traces a bed or a mussel back to the founders, and the logbook has every bite. The game is saved in the browser, and you can take back a year. That asks first if you've made plans since, as they go with it.
+The Fish tab shows what each fish remembers, the Story tab traces a bed or a mussel back to the founders, and the logbook has every bite and flood. The game is saved in the browser, and you can take back a year. That asks first if you've made plans since, as they go with it.
 
 ## Wild rivers
 
@@ -38,7 +38,7 @@ A new river is gentle or wild. A gentle one has no weather, and so is a first vi
 
 ## What the owner has settled
 
-- **A saved game must turn out the same in every later version,** with the same bites, beds, mussels and grants. A save holds just the seed and your orders, so a change to any rule or number would rewrite its past. No rule has changed yet, so a save has no version. Before one does, saves need a version, and the old ones need their old rules. So if a test in rules/fingerprints.tests fails, don't record a new answer.
+- **A saved game must turn out the same in every later version,** with the same bites, beds, mussels and grants. A save holds just the seed, the kind of river and your orders, so a change to any rule or number would rewrite its past. No rule of either kind has changed yet, so a save has no version. Before one does, saves need a version, and the old ones need their old rules. So if a test in rules/fingerprints.tests fails, don't record a new answer.
 - **The page never promises young that won't come.** The + on the map and a reach's panel count only the young that will be grown by retirement, that no flood would take, and that the bed has room for.
 - **A ride may leave no mussel.** A bed has room for ten of a year's young, or twelve if it's new, and later rides push out earlier ones.
 - **Fish that come on one day take turns in the field guide's order,** which settles who gets a mother's last brood.
@@ -48,32 +48,37 @@ A new river is gentle or wild. A gentle one has no weather, and so is a first vi
 
 These are proved, for every game:
 
+- **The weather is always as forecast.** It depends only on the seed and the kind of river, and no order, year or take-back changes those. The forecast is this year's and the next two's, up to year 30. A gentle river is always fair, and a wild one has two fair years and then the stated mix in each run of seven.
+- **A flood sweeps just the reaches of its stretch that have no boulders, and never takes a parent.** A swept bed is left with its two parents, and no bed or mussel ever comes from a ride that ended there that year or the year before. No other bed shrinks, and no other ride is lost. Which reaches make up each stretch is only tested.
+- **A passage works just if it's open, and in a drought, pumped that year.** A pump needs a drought, an open passage and a grant, and boulders need a wild river and a grant. Each costs one grant, is never paid for twice over, and can't be undone by another order.
 - **A fish decides from the lure and its own past.** Shown a lure, it bites exactly when the lure's appeal to its kind is more than its wariness, and every bite and refusal on record was decided that way. Its wariness comes from its own bites on earlier dates, and never from a later one or another fish's. It never bites outside its kind's taste, or the same lure twice in a year, and three quiet years end its wariness.
 - **No fish is passed over.** In each year that's run, every fish that's at a bed on any day of its month comes to the lure on one of those days. If it's willing, it bites, unless the mother has given all three of her broods by the end of that day. No mother gives more than three in a year.
-- **Larvae survive only on a host, and drop off where that fish is after the stated days.** They die on carp and sunfish, and on nothing else. Two years on, each ride raises the number of mussels in that reach by three, up to twelve.
-- **Every new bed traces to actual rides.** Each bed but the first three, and each mussel but the founders, comes from a recorded bite whose larvae dropped off in that reach at least two years before. That bite's parents got to their own reach in the same way, so the chain always ends at a founder. The other way round, wherever larvae have had two years, there's a bed, and no bed is ever lost.
-- **Each bite is at a lure that you put out:** that bed's chosen parents, in its chosen month, with that year's passages. An order changes only the month, the parent or the passage that it names, though giving one parent the other's role swaps the two. No mussel is its own mate, and running a year changes none of your plans.
+- **Larvae survive only on a host, and drop off where that fish is after the stated days.** They die on carp and sunfish, and on nothing else. Two years on, each ride that no flood took raises the number of mussels in that reach by three, up to twelve.
+- **Every new bed traces to actual rides.** Each bed but the first three, and each mussel but the founders, comes from a recorded bite whose larvae dropped off in that reach at least two years before. That bite's parents got to their own reach in the same way, so the chain always ends at a founder. The other way round, wherever larvae have had two years and no flood took them, there's a bed, and no bed is ever lost.
+- **Each bite is at a lure that you put out:** that bed's chosen parents, in its chosen month, with that year's weather and passages. An order changes only the month, the parent, the passage, the pump or the boulders that it names, though giving one parent the other's role swaps the two. No mussel is its own mate, and running a year changes none of your plans.
 - **You start with two grants, and get one for each year and one for each new bed,** however many appear at once. A passage costs its price once, and grants are never overspent.
-- **No fish is ever beyond a shut barrier,** and a passage is only open if it was built.
+- **No fish is ever beyond a shut barrier or a dry passage,** and a passage is only open if it was built.
 - **Each mussel born in the river has a shape and a twitch within 12 of the average of its own parents',** rounded down.
 - **The page drops none of your orders, and swaps no river for another, unless you've said yes to a question.** That's proved of what it asks to have saved. The saving itself is only tested.
 - **Once you've retired, only taking back a year or starting a new river changes the save.** That too is proved of what the page asks to have saved.
-- **A reach is counted as having as many growing rides as will bring young there next year,** which is none after retirement, and as many late rides as ended there in year 30. Turning those counts into the figures on the page is only tested.
+- **A reach is counted as having as many growing rides as will bring young there next year,** and as many late rides as ended there in year 30. It has none growing after retirement, or if this year's flood would sweep it, which puts three young at risk for each of last year's rides that's still there. Turning those counts into the figures on the page is only tested.
 
 Otherwise the proofs stop at the river. They take the amounts of appeal and wariness, each fish's travels and the passages' prices from the code. They don't cover how a click becomes an order, how a save is replayed or what the page draws. Nor do they show that nothing panics: indexes and sums that the compiler can't prove safe are checked at run time.
 
 These are only tested:
 
 - The amounts of appeal and wariness, and how markings and years lessen a memory.
+- That a warm or a cold year moves a fish's climb by 15 days, and leaves its way home alone.
 - That fish swim one reach at a time and winter at home, and that chance can pick any day of a fish's stay.
 - Which fish gets a mother's last brood when several come on one day, and that a refusal is recorded just once.
 - Which mussels make way in a full bed, and that the young's markings are mostly a parent's.
-- That whole games go as a slow, plain version of the year says (rules/model.tests).
-- That saved games turn out as they did. rules/fingerprints.tests has recorded answers for every fish's place on every day, every taste and memory, and each year of four saved games and sixty drawn ones.
-- That the young promised by the map and the panels are those that then come, and that year 30's advice urges no order.
+- That whole games, gentle and wild, go as a slow, plain version of the year says (rules/model.tests).
+- That saved games turn out as they did. rules/fingerprints.tests has recorded answers for every fish's place on every day, every taste and memory, the weather of 200 seeds, and each year of five saved games, sixty drawn gentle ones and thirty wild ones.
+- That the young promised by the map and the panels are those that then come, that the advice warns of young at risk first, and that otherwise year 30's advice urges no order.
+- The figures and names that the tally and the logbook give for a flood.
 - The rank of each winning year, and the ending for each set of settled headwaters.
 - That the timetable agrees with what then happens: no more fish bite than it says, and those of a count with no ? all do, for as long as the broods last.
-- That the game can be won. A simple automatic keeper wins it from three different seeds.
+- That the game can be won. A simple automatic keeper wins it from three different seeds, on each kind of river.
 - All that the page shows, including where the fish are drawn, and saving, two tabs at once, the keyboard and narrow screens.
 
 ## Where the brief was silent
@@ -81,13 +86,19 @@ These are only tested:
 - The stated days are the host's: bass 30, darter 25, walleye 27 and trout 45. Every month has 30 days.
 - Any mussel can be either parent, and none dies of age. In a full bed, the oldest that isn't a parent makes way.
 - A fish remembers only the lures that it bit. Chance decides just the day on which it looks, and the young's lures.
+- "At risk" counts the young that are already in the gravel, and not rides that are only planned. The map's rings warn of those: one is on each pool that a forecast flood would sweep, with the year, and goes once the reach has boulders.
+- A flood comes on 11 December. The logbook has a row for each reach that lost something, or one for the stretch if none did. The tally leaves out a count that's 0.
+- A flood in year 30 counts that year's rides among its young, though they also came too late to grow.
+- In a drought, the advice doesn't urge a first passage, since it would be dry.
+- After you pick a kind of new river, the page still asks before it throws the old one away.
+- On the chart, a fish's name moves if a dot would cover it. If the parents are too close, the father's badge steps aside, with a line to his true place.
 - A new bed rests until you give it a month. Other plans carry over from year to year.
 - Tabs share one river. If a tab has missed another's saves, a click in it only brings it up to date.
 - If a save can't be read, the page says so and starts a new river. The browser keeps the old text, under "river-diary.unread".
 
 ## The code
 
-It's all in site/src. rules/ has the rules and their claims, with no vars or views: start at wariness.stet, ledger.stet, season.stet and river.stet. game.stet and playback.stet have the state, and map/, panels/ and art/ draw it.
+It's all in site/src. rules/ has the rules and their claims, with no vars or views: start at wariness.stet, ledger.stet, season.stet and river.stet, and for wild rivers, weather.stet and flood.stet. game.stet and playback.stet have the state, and map/, panels/ and art/ draw it.
 
 The page uses Stet's look, icons, dialogs, tabs and tooltips, extra/data_table for the timetable and the logbook, and extra/zoomable for the map. It leaves out these parts:
 
