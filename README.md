@@ -11,12 +11,22 @@ It's written in Stet, and drawn in HTML and SVG. Stet's pages are experimental, 
 
 ## How to play
 
-1. **Pick a bed on the map, and choose its parents.** The chart shows each kind of fish's taste as a circle, and where the young will fall. Breed toward the fish that you need.
+1. **Pick a bed on the map, and choose its parents.** The chart shows each kind of fish's taste as a circle, and where the young will fall. Breed toward the fish that you need, and keep any mussel that you can't spare.
 2. **Pick a month in the ferry timetable,** which shows who passes, who would bite, and where they'll be when the ride ends. A ? after a count means that another of your lures may put some of those fish off first.
 3. **Pick a barrier** to spend grants on a fish passage. Once it's built, opening and shutting it is free. On a wild river that's where you pump it too, and a reach's Bed tab offers boulders.
 4. **Run the year,** and watch. Two years after a ride, there's a bed where the larvae dropped off.
 
 The Fish tab shows what each fish remembers, the Story tab traces a bed or a mussel back to the founders, and the logbook has every bite and flood. The game is saved in the browser, and you can take back a year. That asks first if you've made plans since, as they go with it.
+
+## Keeping a mussel
+
+Every mussel's card has a Keep button, on both kinds of river. One press keeps the mussel, and another lets it go. It's free, lasts from year to year, and is saved and taken back like any other plan.
+
+- **A kept mussel never makes way for young.** In a full bed, the oldest that's neither a parent nor kept goes. One that you let go stays in its bed, as old as it was, until its turn comes.
+- **A parent can be kept too,** and stays kept when it stops being a parent. Keeping changes no parent or month.
+- **Keeping is no shelter.** A flood takes a kept mussel as it would any other, and that's the only way for one to leave its bed.
+- **A kept mussel's card says "Kept", and its dot on the chart has a square around it.** A retired keeper still sees both.
+- **You can keep a whole bed, and then it has no room for young.** The ticket set no limit, and a bed still holds twelve. So if all twelve are parents or kept, the young that are due there are lost, and the reach's panel says so beforehand.
 
 ## Wild rivers
 
@@ -34,13 +44,13 @@ A new river is gentle or wild. A gentle one has no weather, and so is a first vi
 - **A ride in year 29 is the last that grows.** Years 29 and 30 each have a warning beside the advice, and in year 30 the advice urges no lure, month or passage. That year's rides still happen, and are in the logbook and the totals. They're never shown as young to come, and the panel of the reach where they ended says that they came too late.
 - **The rank follows the winning year:** Pearl of the Valley up to 11, Master of Ferries from 12 to 15, Seasoned Keeper from 16 to 21, and Patient Keeper after that. A wild river's ending says that it was wild, and allows two more years: up to 13, 14 to 17, 18 to 23, and later. A win by year 29's rides comes "as you retired", and its last headwater is dated "At retirement".
 - **A win stays on show.** The ending comes up by itself after the year that wins, and at retirement. In between, "See your win" in the top bar opens it, except while a year is being shown. The button goes if the win is taken back.
-- **A retired keeper only looks.** No parent, month or passage can be changed, no boulders or pump can be bought, nothing invites it, and the map draws no planned rides. Taking back year 30 lets you give orders again. A save that already has orders from after retirement opens with them carried out.
+- **A retired keeper only looks.** No parent, month or passage can be changed, no mussel can be kept or let go, no boulders or pump can be bought, nothing invites it, and the map draws no planned rides. Taking back year 30 lets you give orders again. A save that already has orders from after retirement opens with them carried out.
 
 ## What the owner has settled
 
-- **A saved game must turn out the same in every later version,** with the same bites, beds, mussels and grants. A save holds just the seed, the kind of river and your orders, so a change to any rule or number would rewrite its past. No rule of either kind has changed yet, so a save has no version. Before one does, saves need a version, and the old ones need their old rules. So if a test in rules/fingerprints.tests fails, don't record a new answer.
+- **A saved game must turn out the same in every later version,** with the same bites, beds, mussels and grants. A save holds just the seed, the kind of river and your orders, so a change to any rule or number would rewrite its past. Keeping only added orders, which no older save has. No rule has changed for a saved game yet, so a save has no version. Before one does, saves need a version, and the old ones need their old rules. So if a test in rules/fingerprints.tests fails, don't record a new answer.
 - **The page never promises young that won't come.** The + on the map and a reach's panel count only the young that will be grown by retirement, that no flood would take, and that the bed has room for.
-- **A ride may leave no mussel.** A bed has room for ten of a year's young, or twelve if it's new, and later rides push out earlier ones.
+- **A ride may leave no mussel.** A bed has room for ten of a year's young, less one for each kept mussel that isn't a parent, or twelve if it's new, and later rides push out earlier ones.
 - **Fish that come on one day take turns in the field guide's order,** which settles who gets a mother's last brood.
 - **A browser that's killed can lose its last minute of play.**
 
@@ -84,7 +94,7 @@ These are only tested:
 ## Where the brief was silent
 
 - The stated days are the host's: bass 30, darter 25, walleye 27 and trout 45. Every month has 30 days.
-- Any mussel can be either parent, and none dies of age. In a full bed, the oldest that isn't a parent makes way.
+- Any mussel can be either parent, and none dies of age.
 - A fish remembers only the lures that it bit. Chance decides just the day on which it looks, and the young's lures.
 - "At risk" counts the young that are already in the gravel, and not rides that are only planned. The map's rings warn of those: one is on each pool that a forecast flood would sweep, with the year, and goes once the reach has boulders.
 - A flood comes on 11 December. The logbook has a row for each reach that lost something, or one for the stretch if none did. The tally leaves out a count that's 0.
