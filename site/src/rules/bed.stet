@@ -1,4 +1,5 @@
-// A bed is the mussels of one reach, with the keeper's choice of parents and month.
+// A bed is the mussels of one reach, with the keeper's choice of parents and month, and of which
+// mussels to keep.
 import ./calendar { Month }
 import ./mussel { Mussel }
 
@@ -15,9 +16,11 @@ pub type Bed {
   pub readonly mother: Mussel,
   pub readonly father: Mussel,
   pub readonly month: Month? = none,
+  pub readonly kept: List<Mussel> = [],
 }
   claim @mussels.has(@mother) and @mussels.has(@father)
   claim @mother != @father
+  claim every one in @kept { @mussels.has(one) }
   claim @mussels.size <= 12 and @mussels.all_distinct(one => one.id)
 
 pub fn Bed.new(take mussels: List<Mussel>) -> Bed {
@@ -26,7 +29,7 @@ pub fn Bed.new(take mussels: List<Mussel>) -> Bed {
   Bed { first_ride: mussels[0].ride, mother: mussels[0], father: mussels[1], mussels }
 }
 
-// The keeper's choices are the same in both.
+// The parents and the month are the same in both.
 pub spec fn Bed.has_plan_of(self, other: Bed) -> Bool {
   @mother == other.mother and @father == other.father and @month == other.month
 }
@@ -52,23 +55,35 @@ pub fn Bed.choose(edit self, role: Role, id: Size) {
 
 pub fn Bed.schedule(edit self, month: Month?) { @month = month }
 
+// A mussel from elsewhere is ignored.
+pub fn Bed.keep(edit self, id: Size) {
+  chosen = @mussels.first_where(one => one.id == id) else return
+  if not @kept.has(chosen) { @kept.push(chosen) }
+}
+
+pub fn Bed.let_go(edit self, id: Size) { @kept.retain(one => one.id != id) }
+
+// Whether a mussel never has to make way for young.
+fn Bed.holds(self, one: Mussel) -> Bool { one == @mother or one == @father or @kept.has(one) }
+
 // How many of one year's young a reach can keep. All but the parents make way for them.
 pub fn room_for_young(has_bed: Bool) -> Size {
   if has_bed { capacity - 2 } else { capacity }
 }
 
-// In a full bed, the oldest mussel that isn't a parent makes way.
+// In a full bed, the oldest mussel that's neither a parent nor kept makes way. If there's none, the
+// newcomer finds no room.
 pub fn Bed.welcome(edit self, newcomer: Mussel) {
   proved require @mussels.all(one => one.id != newcomer.id)
   claim @mussels.has(newcomer)
+    == (old @mussels.size < 12 or (old @mussels).any(one => not @holds(one)))
   claim @mussels.size == min(old @mussels.size + 1, 12)
   claim every one in @mussels { one == newcomer or (old @mussels).has(one) }
   claim @has_plan_of(old self) and @first_ride == old @first_ride
 
   if @mussels.size >= capacity {
-    if @mussels.find_where(one => one != @mother and one != @father) is some(oldest) {
-      _ = @mussels.remove(oldest)
-    }
+    oldest = @mussels.find_where(one => not @holds(one)) else return
+    _ = @mussels.remove(oldest)
   }
 
   @mussels.push(newcomer)
@@ -91,10 +106,11 @@ pub spec fn Bed.is_remnant_of(self, earlier: Bed) -> Bool {
     and every one in @mussels { one == @mother or one == @father }
 }
 
-pub fn Bed.keep_only_parents(edit self) {
+pub fn Bed.lose_all_but_parents(edit self) {
   claim @is_remnant_of(old self)
 
   // The older parent stays first.
   (mother, father) = (copy @mother, copy @father)
   @mussels = if mother.id < father.id { [mother, father] } else { [father, mother] }
+  @kept.retain(one => one == mother or one == father)
 }

@@ -47,7 +47,7 @@ pub fn sweep(edit beds: Map<Reach, Bed>, reaches: [Reach], year: Year) -> List<S
   for reach in reaches {
     mussels = beds.get(reach)?.others() else []
     sweeps.push(Sweep { year, reach, mussels })
-    if edit beds.get(reach) is some(bed) { bed.keep_only_parents() }
+    if edit beds.get(reach) is some(bed) { bed.lose_all_but_parents() }
   }
 
   sweeps

@@ -118,6 +118,24 @@ pub fn meddling_orders(state: River, edit rng: Rng) -> List<Order> {
   orders
 }
 
+// Each year, a bed has none, some or all of its mussels kept, and others let go. Some of these
+// orders name a mussel that lives elsewhere, or has gone.
+fn keeping_orders(state: River, edit rng: Rng) -> List<Order> {
+  var orders = List<Order>()
+  for reach, bed in state.beds {
+    fondness = rng.below(4)
+    for id in bed.mussels.map(one => one.id) + [rng.below(100)] {
+      if rng.below(3) < fondness {
+        orders.push(:keep(reach, id))
+      } else if rng.below(2) == 0 {
+        orders.push(:let_go(reach, id))
+      }
+    }
+  }
+
+  orders
+}
+
 // Some seeds whose wild rivers have this weather in year 3.
 pub fn seeds_with(third: Weather) -> List<Int> {
   List.filled_by(200, seed => seed).filter(seed => weather.almanac(seed, :wild)[2] == third)[..3]
@@ -125,10 +143,11 @@ pub fn seeds_with(third: Weather) -> List<Int> {
 
 // That keeper's game after so many years, with the next year planned. To keep the river busy, each
 // lure is moved to a month when a fish that likes it is passing.
-pub fn busy_game(seed: Int, years: Int, climate: Climate = :gentle) -> Diary {
+pub fn busy_game(seed: Int, years: Int, climate: Climate = :gentle, keeps: Bool = false) -> Diary {
   var book = Diary { seed, climate }, state = River(seed, climate: climate), rng = random.new(seed)
   loop {
     book.pending = meddling_orders(state, edit rng)
+    if keeps { book.pending += keeping_orders(state, edit rng) }
     ready = diary.obeying(state, book.pending)
     for reach, bed in ready.beds {
       admirers = fish.admirers(bed.mother.lure).flat_map(kind => kind.fish())

@@ -67,8 +67,18 @@ fn residents(river: River) -> Map<Reach, List<Resident>> {
   })
 }
 
-// What the model keeps for itself. `lost` has the rides whose young a flood took.
-data Wilds { boulders: List<Reach> = [], pumped: List<Barrier> = [], lost: List<Int> = [] }
+// What the model tracks for itself. `lost` has the rides whose young a flood took, and `kept` the
+// id of each mussel that was kept and hasn't been let go, even if it has gone.
+data Wilds {
+  boulders: List<Reach> = [],
+  pumped: List<Barrier> = [],
+  lost: List<Int> = [],
+  kept: List<Int> = [],
+}
+
+fn lives_at(river: River, reach: Reach, id: Int) -> Bool {
+  river.beds.get(reach) is some(bed) and bed.mussels.any(one => one.id == id)
+}
 
 fn obey_and_compare(edit river: River, edit wilds: Wilds, order: Order) {
   grants = river.passages.grants()
@@ -87,6 +97,14 @@ fn obey_and_compare(edit river: River, edit wilds: Wilds, order: Order) {
       is_paid = grants > 0 and river.climate == :wild and not wilds.boulders.has(reach)
       if is_paid { wilds.boulders.push(reach) }
       expect river.passages.grants() == grants - Int(is_paid)
+    }
+    :keep(reach, id) => {
+      if lives_at(river, reach, id) { wilds.kept.push(id) }
+      expect river.passages.grants() == grants
+    }
+    :let_go(reach, id) => {
+      if lives_at(river, reach, id) { wilds.kept.retain(other => other != id) }
+      expect river.passages.grants() == grants
     }
     else => {}
   }
@@ -142,7 +160,8 @@ fn plain_residents(
     for id in ids {
       bed.push(Resident { id, ride })
       if bed.size <= 12 { continue }
-      _ = bed.remove(bed.find_where(one => not parents.has(one.id)) else panic("all are parents"))
+      oldest = bed.find_where(one => not parents.has(one.id) and not wilds.kept.has(one.id))
+      _ = bed.remove(oldest else panic("the newcomer is neither a parent nor kept"))
     }
   }
 
@@ -156,6 +175,10 @@ fn run_and_compare(edit river: River, edit wilds: Wilds, orders: [Order]) {
   expect river.looks == before.looks + plain_looks(before)
   expect before.meetings().all(meeting => meeting.waters == plain_waters(before, wilds))
   expect residents(river) == plain_residents(before, river.book.bites, edit wilds)
+  for _, bed in river.beds {
+    expect Set.of(bed.kept) == Set.of(bed.mussels.filter(one => wilds.kept.has(one.id)))
+  }
+
   wilds.pumped.clear()
 
   new_beds = Reach.all.count(reach => river.beds.has(reach) and not before.beds.has(reach))
@@ -179,6 +202,18 @@ test "so do a busy keeper's thirty years on a wild river" {
   }
 
   expect not wilds.lost.is_empty() and not wilds.boulders.is_empty()
+}
+
+test "so do those of one who keeps mussels, and at times a whole bed" {
+  set_time_limit(120s)
+  (seed, climate) = (each(1..=6), each(Climate.gentle, Climate.wild))
+  var river = River(seed, climate: climate), wilds = Wilds {}, was_all_kept = false
+  for orders in keeper.busy_game(seed, 30, climate: climate, keeps: true).past {
+    run_and_compare(edit river, edit wilds, orders)
+    if river.beds.any((_, bed) => bed.kept.size == 12) { was_all_kept = true }
+  }
+
+  expect was_all_kept
 }
 
 test "so do any orders, on either kind of river" (

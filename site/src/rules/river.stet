@@ -27,12 +27,14 @@ pub type Order =
   | shut(barrier: Barrier)
   | pump(barrier: Barrier)
   | shelter(reach: Reach)
+  | keep(reach: Reach, id: Size)
+  | let_go(reach: Reach, id: Size)
 
 pub Order is Json
 
 spec fn Order.reach(self) -> Reach? {
   match self {
-    :choose(reach, _, _) | :schedule(reach, _) => reach
+    :choose(reach, _, _) | :schedule(reach, _) | :keep(reach, _) | :let_go(reach, _) => reach
     :open(_) | :shut(_) | :pump(_) | :shelter(_) => none
   }
 }
@@ -257,6 +259,10 @@ pub fn River.obey(edit self, order: Order) {
         or (@weather() == :drought and @passages.open.has(barrier) and old @passages.grants() >= 1))
     :shelter(reach) => @boulders.has(reach)
       == ((old @boulders).has(reach) or (@climate == :wild and old @passages.grants() >= 1))
+    :keep(reach, id) => if @beds.get(reach) is some(bed) {
+      every one in bed.mussels { one.id != id or bed.kept.has(one) }
+    }
+    :let_go(reach, id) => if @beds.get(reach) is some(bed) { bed.kept.all(one => one.id != id) }
   }
 
   // No other order starts or stops a pump, or moves any boulders.
@@ -295,6 +301,8 @@ pub fn River.obey(edit self, order: Order) {
       @passages.spend_grant()
       @boulders.push(reach)
     }
+    :keep(reach, id) => if edit @beds.get(reach) is some(bed) { bed.keep(id) }
+    :let_go(reach, id) => if edit @beds.get(reach) is some(bed) { bed.let_go(id) }
   }
 }
 
