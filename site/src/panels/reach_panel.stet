@@ -37,14 +37,18 @@ view Primer() {
 
 view Growing(reach: Reach) {
   young = chronicle.growing(game.river, reach).size * river.young_a_ride
-  kept = chronicle.young_next_year(game.river, reach)
+  with_room = chronicle.young_next_year(game.river, reach)
   at_risk = chronicle.young_at_risk(game.river, reach)
   late = chronicle.late_rides(game.river, reach)
 
   if young > 0 {
     <div class="growing">
-      "{kept} young next year"
-      if young > kept { ", and no room for {young - kept} more" }
+      if with_room == 0 {
+        "No room for {young} young next year, as every mussel here is a parent or kept"
+      } else {
+        "{with_room} young next year"
+        if young > with_room { ", and no room for {young - with_room} more" }
+      }
     </div>
   }
   if at_risk > 0 { <div class="at-risk">"{at_risk} young at risk"</div> }

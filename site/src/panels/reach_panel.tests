@@ -40,6 +40,28 @@ test "a bed isn't promised more young than it has room for" {
   expect tab.texts(css(".growing")) == ["10 young next year, and no room for 8 more"]
 }
 
+test "a kept mussel leaves room for one young fewer, unless it's a parent, and a whole bed for none" {
+  // Willow Pool is full, its oldest two are the parents, and eighteen young are growing there.
+  (kept_count, promise, badge) = each(
+    (2, "10 young next year, and no room for 8 more", "+10"),
+    (3, "9 young next year, and no room for 9 more", "+9"),
+    (11, "1 young next year, and no room for 17 more", "+1"),
+    (12, "No room for 18 young next year, as every mussel here is a parent or kept", ""),
+  )
+
+  past: List<List<river.Order>> = [[:schedule(:landing, :may), :schedule(:heron, :may)], []]
+  residents = diary.replay(1, past).beds.get(:willow)?.mussels else panic("no bed")
+  pending = residents[..kept_count].map(one => river.Order.keep(:willow, one.id))
+  tab = open_game(Diary { seed: 1, past, pending })
+  tab.click("Willow Pool, 12 mussels")
+  before = tab.texts(css(".mussels .name"))
+  expect tab.texts(css(".growing")) == [promise]
+  expect tab.texts(css("[data-reach=willow] .young")).join("") == badge
+  helpers.skip_year(tab, 3)
+  after = tab.texts(css(".mussels .name"))
+  expect after.size == 12 and after.filter(name => before.has(name)) == before[..kept_count]
+}
+
 test "in a busy game too, every reach gets just the young that it was promised" {
   set_time_limit(5m)
   played = keeper.busy_game(each(1..=4), each(1, 4, 9, 29, 30))

@@ -1,5 +1,5 @@
 // What happened in a year, in order and in words.
-import ./bed { room_for_young }
+import ./bed
 import ./calendar { Day }
 import ./flood { Sweep }
 import ./ledger { Drop, Encounter }
@@ -154,9 +154,15 @@ pub fn late_rides(river: River, reach: Reach) -> Int {
   river.book.bites.count(bite => bite.drop()?.reach == reach and is_too_late(bite.year))
 }
 
+// Where there's no bed yet, an earlier year's young may have started one, and be its two parents.
+fn room_for_young(river: River, reach: Reach, earlier_young: Int) -> Int {
+  if river.beds.get(reach) is some(home) { return home.room_for_young() }
+  if earlier_young > 0 { bed.capacity - 2 } else { bed.capacity }
+}
+
 // How many of the young that are growing in a reach will find room there.
 pub fn young_next_year(river: River, reach: Reach) -> Int {
-  min(growing(river, reach).size * young_a_ride, room_for_young(river.beds.has(reach)))
+  min(growing(river, reach).size * young_a_ride, room_for_young(river, reach, 0))
 }
 
 // Those, and the young that follow a year later from the rides that have ended so far this year,
@@ -165,7 +171,7 @@ pub fn young_to_come(river: River, reach: Reach, arrivals: [Encounter]) -> Int {
   first = young_next_year(river, reach)
   if river.is_exposed(reach, river.year) or river.is_exposed(reach, river.year + 1) { return first }
   later = arrivals.count(ride => leaves_young(ride, reach)) * young_a_ride
-  first + min(later, room_for_young(river.beds.has(reach) or first > 0))
+  first + min(later, room_for_young(river, reach, first))
 }
 
 // The beds that appeared at the start of this year.

@@ -62,7 +62,7 @@ test "on a wild river, the young that are promised come, and those at risk are w
   set_time_limit(120s)
   seed = each(1..=8)
   var now = River(seed, climate: :wild)
-  for orders in keeper.busy_game(seed, 30, climate: :wild).past {
+  for orders in keeper.busy_game(seed, 30, climate: :wild, keeps: each(false, true)).past {
     now = diary.obeying(now, orders)
     var next = copy now
     next.run_year()
