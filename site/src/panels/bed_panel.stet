@@ -1,4 +1,4 @@
-// Where the keeper chooses a bed's parents.
+// Where the keeper chooses a bed's parents, and which mussels to keep.
 import ../art/lure_art { LureIcon }
 import ../art/riverbed { Riverbed }
 import ../game
@@ -49,21 +49,31 @@ pub view BedPanel(reach: Reach, bed: Bed, children: view()) {
         <MusselCard
           one={one}
           role={bed.role_of(one)}
+          is_kept={bed.kept.has(one)}
           can_choose={not @is_retired}
           on.choose={game.give(:choose(reach, value, one.id))}
+          on.keep={game.give(if value { :keep(reach, one.id) } else { :let_go(reach, one.id) })}
         />
       </li>
     }
   </ul>
 }
 
-view MusselCard(one: Mussel, role: Role?, can_choose: Bool, on.choose: Role) {
+view MusselCard(
+  one: Mussel,
+  role: Role?,
+  is_kept: Bool,
+  can_choose: Bool,
+  on.choose: Role,
+  on.keep: Bool,
+) {
   <div class="tank">
     <p class="caption">
       <b class="name">{one.name()}</b>
       <span class="traits">"{one.lure.shape}·{one.lure.twitch}"</span>
     </p>
     <LureIcon lure={one.lure}/>
+    if is_kept { <span class="kept-tag">"Kept"</span> }
   </div>
   <Admirers lure={one.lure}/>
   if not can_choose { return }
@@ -78,6 +88,14 @@ view MusselCard(one: Mussel, role: Role?, can_choose: Bool, on.choose: Role) {
         {choice.name}
       </button>
     }
+    <button
+      class="plain keep"
+      aria-label="Keep {one.name()}"
+      aria-pressed={is_kept}
+      on.click={on.keep(not is_kept)}
+    >
+      "Keep"
+    </button>
   </div>
 }
 
