@@ -101,7 +101,7 @@ These are only tested:
 - A flood in year 30 counts that year's rides among its young, though they also came too late to grow.
 - In a drought, the advice doesn't urge a first passage, since it would be dry.
 - After you pick a kind of new river, the page still asks before it throws the old one away.
-- On the chart, a fish's name moves if a dot would cover it. If the parents are too close, the father's badge steps aside, with a line to his true place.
+- On the chart, a fish's name moves if a dot would cover it. If the parents are too close, the father's badge steps aside, with a line to his true place. So does either parent's, if it would hide a kept mussel's dot.
 - A new bed rests until you give it a month. Other plans carry over from year to year.
 - Tabs share one river. If a tab has missed another's saves, a click in it only brings it up to date.
 - If a save can't be read, the page says so and starts a new river. The browser keeps the old text, under "river-diary.unread".

@@ -31,8 +31,18 @@ fn mussels(tab: BrowserTab) -> List<Text> { tab.texts(css(".mussels .name")) }
 
 fn parents_and(third: Text, young: [Text]) -> List<Text> { first_nine[..2] + [third] + young }
 
-// The mussels whose cards are marked.
-fn kept(tab: BrowserTab) -> List<Text> { tab.texts(css(".mussels li:has(.kept-tag) .name")) }
+// The mussels whose cards are marked. The chart has to mark just the same ones.
+fn kept(tab: BrowserTab) -> List<Text> {
+  lures = tab.texts(css(".mussels li:has(.kept-tag) .traits"))
+  expect tab.count(css(".dot .kept-square")) == lures.size
+  for lure in lures {
+    [shape, twitch] =
+      lure.split_text("·").list().filter_map(it => it.to_int()) else panic("no lure")
+    expect tab.count(css(".dot[transform='translate({shape} {100 - twitch})'] .kept-square")) > 0
+  }
+
+  tab.texts(css(".mussels li:has(.kept-tag) .name"))
+}
 
 fn rest_old_landing(tab: BrowserTab) {
   tab.press_in(css("[data-reach=landing]"), "enter")

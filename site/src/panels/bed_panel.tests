@@ -69,6 +69,24 @@ test "the keyboard can find a mussel's dot on the chart, and what its numbers me
   expect tab.has_text(css("aside"), "shape and twitch, out of 100")
 }
 
+test "a kept mussel's marks cover no name or number, on the chart or on its card" {
+  set_time_limit(120s)
+  tab = open_game(keeper.busy_game(2, 29, keeps: true))
+  tab.resize(each(360, 1180), 740)
+  var marks = 0
+  for reach in ["landing", "heron", "willow", "mill"] {
+    tab.press_in(css("[data-reach={reach}]"), "enter")
+    if tab.count(css(".kept-tag")) == 0 { continue }
+    words = tab.bounding_boxes(css(".taste text, .mussels :is(.name, .traits)"))
+    for mark in tab.bounding_boxes(css(".kept-square, .kept-tag")) {
+      expect not words.any(word => word.overlaps(mark))
+      marks += 1
+    }
+  }
+
+  expect marks > 12
+}
+
 test "on the chart, no dot covers a fish's name, and neither parent hides the other" {
   set_time_limit(120s)
   played = saves.won_in_year_11()

@@ -1,5 +1,5 @@
-// Where things go on the taste chart, so that no dot covers a fish's name, and neither parent hides
-// the other.
+// Where things go on the taste chart, so that no dot covers a fish's name, and no parent hides
+// the other or a kept mussel.
 import ../rules/bed { Bed }
 import ../rules/fish { Kind }
 import ../rules/lure { Lure }
@@ -46,15 +46,25 @@ fn name(kind: Kind) -> Patch {
 pub fn lay_out(bed: Bed) -> Layout {
   var taken = bed.mussels.map(one => dot(one.lure))
 
-  // It's her lure that the fish see, so she keeps her place and he steps aside.
-  mother = badge(bed.mother.lure)
-  var father = badge(bed.father.lure)
-  if father.overlaps(mother) { father = nearest_clear(father, taken + [mother]) }
+  var mother = badge(bed.mother.lure), father = badge(bed.father.lure)
+  if hides_kept(mother, bed) { mother = nearest_clear(mother, taken + [father]) }
+
+  // It's her lure that the fish see, so of the two, he steps aside.
+  if father.overlaps(mother) or hides_kept(father, bed) {
+    father = nearest_clear(father, taken + [mother])
+  }
 
   taken += [mother, father]
   first_name = taken.size
   for kind in Kind.all { taken.push(nearest_clear(name(kind), taken, home: kind)) }
   Layout { mother, father, names: taken[first_name..] }
+}
+
+// Half of a square is enough to see, so a badge only hides one if it covers the dot's middle.
+fn hides_kept(patch: Patch, bed: Bed) -> Bool {
+  bed.others().any(one => {
+    bed.kept.has(one) and patch.overlaps(Patch { ..dot(one.lure), across: 0, down: 0 })
+  })
 }
 
 // A name stays in the circle that's its `home`, if there's room there.

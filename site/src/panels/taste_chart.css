@@ -13,6 +13,7 @@
 .mother { color: var(--mother); }
 .father { color: var(--father); }
 :is(.mother, .father) circle { fill: currentColor; }
+.kept-square { fill: none; stroke: var(--deep); stroke-width: 0.6; }
 .tie { stroke: currentColor; stroke-width: 0.7; }
 .pointed circle { scale: 1.5; stroke: var(--gold); }
 .pointed .parent-badge circle { scale: 1.15; }

@@ -1,6 +1,6 @@
 // Shape against twitch: what each kind of fish likes, where a bed's lures fall, and where its
 // young will.
-import ../rules/bed { Bed }
+import ../rules/bed { Bed, Role }
 import ../rules/fish { Kind }
 import ../rules/lure
 import ../rules/mussel { Mussel }
@@ -42,9 +42,12 @@ pub view TasteChart(bed: Bed, shows_young: Bool, edit pointed: Int?) {
         <text x={@layout.names[at].x} y={F64(@layout.names[at].y) + 1.5}>{kind.title}</text>
       </g>
     }
-    for one in bed.others() { <Dot one={one} pointed={edit @pointed}/> }
-    <Parent one={bed.father} role={:father} badge={@layout.father} pointed={edit @pointed}/>
-    <Parent one={bed.mother} role={:mother} badge={@layout.mother} pointed={edit @pointed}/>
+    // The kept go on top, so that no other dot covers their squares.
+    for one in bed.others().sorted_by(one => bed.kept.has(one)) {
+      <Dot one={one} is_kept={bed.kept.has(one)} pointed={edit @pointed}/>
+    }
+    <Parent bed={bed} role={:father} badge={@layout.father} pointed={edit @pointed}/>
+    <Parent bed={bed} role={:mother} badge={@layout.mother} pointed={edit @pointed}/>
   </svg>
 }
 
@@ -62,7 +65,11 @@ view Axes() {
   </g>
 }
 
-view Dot(one: Mussel, edit pointed: Int?) {
+view KeptSquare(half_side: F64) {
+  <rect class="kept-square" x={-half_side} y={-half_side} width={2.0 * half_side} height={2.0 * half_side}/>
+}
+
+view Dot(one: Mussel, is_kept: Bool, edit pointed: Int?) {
   <g
     class="dot"
     class.pointed={@pointed == one.id}
@@ -70,11 +77,13 @@ view Dot(one: Mussel, edit pointed: Int?) {
     on.pointerenter={@pointed = one.id}
   >
     <circle r="1.7"/>
+    if is_kept { <KeptSquare half_side={2.6}/> }
   </g>
 }
 
 // A badge that has had to step aside is tied to a pin at the lure's true place.
-view Parent(one: Mussel, role: bed.Role, badge: Patch, edit pointed: Int?) {
+view Parent(bed: Bed, role: Role, badge: Patch, edit pointed: Int?) {
+  one = if role == :mother { bed.mother } else { bed.father }
   (x, y) = (one.lure.shape, y_of(one.lure.twitch))
   aside = "{badge.x - x} {badge.y - y}"
 
@@ -90,6 +99,7 @@ view Parent(one: Mussel, role: bed.Role, badge: Patch, edit pointed: Int?) {
     }
     <g class="parent-badge" transform="translate({aside})">
       <circle r="3.2"/>
+      if bed.kept.has(one) { <KeptSquare half_side={3.7}/> }
       <text y="1.5">
         if role == :mother { "M" } else { "F" }
       </text>
