@@ -148,7 +148,7 @@ test "the keyboard keeps a mussel and lets it go, and its button holds the focus
   }
 }
 
-test "on a phone, a finger keeps a mussel, and its button stays where it was" {
+test "on a phone, a finger keeps a mussel and lets it go" {
   tab = test_tabs.open_blank_tab()
   tab.add_touch_screen()
   tab.resize(360, 740)
@@ -158,7 +158,29 @@ test "on a phone, a finger keeps a mussel, and its button stays where it was" {
   expect kept(tab) == ["Yarrow"] and button.height >= 36.0 and button.width >= 80.0
   expect not tab.overflows_horizontally(css("html"))
   tab.tap("Keep Yarrow")
-  expect kept(tab).is_empty() and tab.bounding_box("Keep Yarrow") == button
+  expect kept(tab).is_empty()
+}
+
+// If the cards moved, a second press would land on a parent's button.
+test "the cards stay where they are as the room for young runs out" {
+  set_time_limit(120s)
+  tab = open_game(Diary { seed: 1, past: [[:schedule(:landing, :may)], [], []] })
+  tab.resize(each(360, 1180), 740)
+  visit_willow(tab)
+  depth = depth_of_cards(tab)
+  expect tab.texts(css(".growing")) == ["9 young next year"]
+  for name in mussels(tab) {
+    tab.click("Keep {name}")
+    expect depth_of_cards(tab) == depth
+  }
+
+  expect tab.texts(css(".growing")) == ["No room for any of next year’s 9 young"]
+}
+
+// How far the foot of the cards is below the parents, however the page has scrolled.
+fn depth_of_cards(tab: BrowserTab) -> F64 {
+  cards = tab.bounding_box(css(".mussels"))
+  (cards.y + cards.height - tab.bounding_box(css(".pairing")).y).round()
 }
 
 test "two tabs that each keep a mussel share both" {

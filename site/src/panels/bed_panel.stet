@@ -10,7 +10,8 @@ import ../rules/mussel { Mussel }
 import ../rules/valley { Reach }
 import ./taste_chart { TasteChart }
 
-// `children` go under the parents' names.
+// `children` have the panel's whole width. Keeping a mussel changes the count of young there, and if
+// that took another line, the cards would move from under the pointer.
 pub view BedPanel(reach: Reach, bed: Bed, children: view()) {
   var pointed: Int? = none
   live can_breed = not chronicle.is_too_late(game.river.year)
@@ -27,10 +28,10 @@ pub view BedPanel(reach: Reach, bed: Bed, children: view()) {
       <p class="father">
         <b>"Father: {bed.father.name()}"</b> <span>{bed.father.lure.description()}</span>
       </p>
-      children()
     </div>
     <TasteChart bed={bed} shows_young={@can_breed} pointed={edit @pointed}/>
   </div>
+  children()
   <p class="hint">
     "Fish see only the mother’s lure. "
     if @can_breed { "The young will fall in the dashed box. " }

@@ -1,4 +1,4 @@
-.growing, .at-risk, .too-late { margin-top: 0.35rem; padding: 0.15rem 0.5rem; border-radius: 0.5rem; background: #fbf0c9; font-size: 0.8rem; }
+.growing, .at-risk, .too-late { padding: 0.15rem 0.5rem; border-radius: 0.5rem; background: #fbf0c9; font-size: 0.8rem; }
 .at-risk { background: #f9e9e0; font-weight: 700; color: #9a2f1a; }
 .too-late { background: #ece6d2; }
 .hosts { display: grid; gap: 0.6rem; margin: 0; padding: 0; list-style: none; }

@@ -44,7 +44,7 @@ view Growing(reach: Reach) {
   if young > 0 {
     <div class="growing">
       if with_room == 0 {
-        "No room for {young} young next year, as every mussel here is a parent or kept"
+        "No room for any of next year’s {young} young"
       } else {
         "{with_room} young next year"
         if young > with_room { ", and no room for {young - with_room} more" }

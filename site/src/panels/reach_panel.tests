@@ -46,7 +46,7 @@ test "a kept mussel leaves room for one young fewer, unless it's a parent, and a
     (2, "10 young next year, and no room for 8 more", "+10"),
     (3, "9 young next year, and no room for 9 more", "+9"),
     (11, "1 young next year, and no room for 17 more", "+1"),
-    (12, "No room for 18 young next year, as every mussel here is a parent or kept", ""),
+    (12, "No room for any of next year’s 18 young", ""),
   )
 
   past: List<List<river.Order>> = [[:schedule(:landing, :may), :schedule(:heron, :may)], []]
