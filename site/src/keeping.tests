@@ -192,3 +192,15 @@ test "two tabs that each keep a mussel share both" {
   expect kept(first) == ["Amber", "Teal"] and kept(second) == ["Amber", "Teal"]
   expect saved_diary(first).pending == [:keep(:willow, 14), :keep(:willow, 16)]
 }
+
+test "the help explains keeping" {
+  tab = test_tabs.open_tab("/")
+  tab.click("How to play")
+  for words in [
+    "Press Keep on its card",
+    "neither parents nor kept make way",
+    "a flood takes a kept",
+  ] {
+    expect tab.has_text(css("dialog"), words)
+  }
+}

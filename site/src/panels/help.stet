@@ -44,9 +44,15 @@ pub view Help(on.close) {
       </li>
       <li>
         <b>"Run the year. "</b>
-        "Each ride leaves {river.young_a_ride} young, which are grown {ledger.years_to_grow} years later. A bed holds {bed.capacity}, and then the oldest that aren’t parents make way."
+        "Each ride leaves {river.young_a_ride} young, which are grown {ledger.years_to_grow} years later. A bed holds {bed.capacity}, and then the oldest that are neither parents nor kept make way."
       </li>
     </ol>
+    <p>
+      <b>"Keep a mussel that you still need. "</b>
+      "Press Keep on its card, and it never makes way for young. Press again to let it go. It’s free, and lasts from year to year. "
+      "Its card says Kept, and its dot on the chart has a square around it. "
+      "Each one leaves less room for young, and a flood takes a kept mussel like any other."
+    </p>
     <p>
       <b>"Fish remember. "</b>
       "One that has been fooled avoids lures like that one for a while. Change the markings, and rest the beds that you don’t need."
