@@ -51,6 +51,9 @@ pub view FloodWarnings(river: River) {
   for reach in Reach.all {
     year = chronicle.floods_ahead(river, reach).first() else continue
     radius = course.pool_radius(reach)
+
+    // The tag goes on the far bank from the reach's sign, whose ring would cover it.
+    bank = if course.sign(reach).y > course.pool(reach).y { -1.0 } else { 1.0 }
     <g
       class="warning"
       class.imminent={year == river.year}
@@ -59,7 +62,7 @@ pub view FloodWarnings(river: River) {
       transform="translate({course.pool(reach).text()})"
     >
       <ellipse rx={radius * 1.2 + 4.0} ry={radius * 0.85 + 4.0}/>
-      <g class="mooring" transform="translate(0 {radius * 0.85})">
+      <g class="mooring" transform="translate(0 {bank * radius * 0.85})">
         <g class="tag">
           <rect x="-30" y="-10" width="60" height="20" rx="10"/>
           <path d="M-24-2.5q2-3 4 0t4 0 4 0M-24 3q2-3 4 0t4 0 4 0"/>

@@ -68,3 +68,17 @@ test "on a phone, the map's names are 12 pixels or more, and cover no other word
     }
   }
 }
+
+test "the ring around a picked reach covers no flood tag" {
+  set_time_limit(120s)
+  seed = keeper.seeds_with(:flood(each(valley.Stretch.all)))[0]
+  tab = open_game(diary.Diary { seed, climate: :wild })
+  for width in [360, 600, 800, 1280] {
+    tab.resize(width, 740)
+
+    // Every reach has its ring, which only shows once it's picked.
+    rings = tab.bounding_boxes(css("[data-reach] .halo"))
+    tags = tab.bounding_boxes(css("[data-flood] rect"))
+    expect tags.size >= 3 and tags.all(tag => not rings.any(ring => ring.overlaps(tag)))
+  }
+}
