@@ -85,7 +85,12 @@ pub view Logbook(river: River, on.close) {
     default_sort: "-when",
   )
 
-  <dialog.Dialog class="logbook" aria-label="Logbook" on.close={on.close()}>
+  <dialog.Dialog
+    class="logbook"
+    class.with-floods={river.climate == :wild}
+    aria-label="Logbook"
+    on.close={on.close()}
+  >
     <header>
       <h2>"Logbook"</h2>
       <button on.click={on.close()}>"Close"</button>
@@ -95,11 +100,26 @@ pub view Logbook(river: River, on.close) {
         if field == "when" {
           "{row.date}"
         } else if field == "taken" and row.taken != "" {
-          <span class="taken">{row.taken}</span>
+          <Taken text={row.taken}/>
         } else {
           "{@table.cell_text(row, field)}"
         }
       }
     </DataTable>
   </dialog.Dialog>
+}
+
+// A name such as "Opal II" is never split across two lines.
+view Taken(text: Str) {
+  (toll, names) = text.cut_text("Grown: ")
+
+  <span class="taken">
+    {toll}
+    if names is some(listed) {
+      for at, name in listed.split_text(", ").list() key at {
+        if at == 0 { "Grown: " } else { ", " }
+        <span class="name">{name}</span>
+      }
+    }
+  </span>
 }
