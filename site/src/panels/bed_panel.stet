@@ -10,8 +10,8 @@ import ../rules/mussel { Mussel }
 import ../rules/valley { Reach }
 import ./taste_chart { TasteChart }
 
-// `children` have the panel's whole width. Keeping a mussel changes the count of young there, and if
-// that took another line, the cards would move from under the pointer.
+// `children` have the panel's whole width. Keeping a mussel changes the count of young there, and
+// if that took another line, the cards would move from under the pointer.
 pub view BedPanel(reach: Reach, bed: Bed, children: view()) {
   var pointed: Int? = none
   live can_breed = not chronicle.is_too_late(game.river.year)

@@ -66,7 +66,13 @@ view Axes() {
 }
 
 view KeptSquare(half_side: F64) {
-  <rect class="kept-square" x={-half_side} y={-half_side} width={2.0 * half_side} height={2.0 * half_side}/>
+  <rect
+    class="kept-square"
+    x={-half_side}
+    y={-half_side}
+    width={2.0 * half_side}
+    height={2.0 * half_side}
+  />
 }
 
 view Dot(one: Mussel, is_kept: Bool, edit pointed: Int?) {

@@ -66,7 +66,8 @@ pub fn Bed.let_go(edit self, id: Size) { @kept.retain(one => one.id != id) }
 // Whether a mussel never has to make way for young.
 fn Bed.holds(self, one: Mussel) -> Bool { one == @mother or one == @father or @kept.has(one) }
 
-// How many of one year's young the bed can take. All but the parents and the kept make way for them.
+// How many of one year's young the bed can take. All but the parents and the kept make way for
+// them.
 pub fn Bed.room_for_young(self) -> Int { capacity - @mussels.count(one => @holds(one)) }
 
 // In a full bed, the oldest mussel that's neither a parent nor kept makes way. If there's none, the
