@@ -78,7 +78,18 @@ pub fn Bed.welcome(edit self, newcomer: Mussel) {
     == (old @mussels.size < 12 or (old @mussels).any(one => not @holds(one)))
   claim @mussels.size == min(old @mussels.size + 1, 12)
   claim every one in @mussels { one == newcomer or (old @mussels).has(one) }
-  claim @has_plan_of(old self) and @first_ride == old @first_ride
+  claim @has_plan_of(old self) and @first_ride == old @first_ride and @kept == old @kept
+
+  // Just one makes way, and the rest stay in their order of age.
+  spec before = old @mussels
+  claim if before.size < 12 {
+    @mussels == before + [newcomer]
+  } else if before.find_where(it => it != @mother and it != @father and not @kept.has(it))
+      is some(at) {
+    @mussels == before[..at] + before[at + 1..] + [newcomer]
+  } else {
+    @mussels == before
+  }
 
   if @mussels.size >= capacity {
     oldest = @mussels.find_where(one => not @holds(one)) else return
@@ -97,12 +108,14 @@ pub fn Bed.others(self) -> List<Mussel> {
   @mussels.filter(one => one != @mother and one != @father)
 }
 
-// It's the earlier bed, with just its two parents.
+// It's the earlier bed, with just its two parents, who are kept if they were.
 pub spec fn Bed.is_remnant_of(self, earlier: Bed) -> Bool {
   @has_plan_of(earlier)
     and @first_ride == earlier.first_ride
     and @mussels.size == 2
     and every one in @mussels { one == @mother or one == @father }
+    and @kept.has(@mother) == earlier.kept.has(@mother)
+    and @kept.has(@father) == earlier.kept.has(@father)
 }
 
 pub fn Bed.lose_all_but_parents(edit self) {

@@ -50,7 +50,17 @@ spec fn changes_only_its_part(order: Order, before: Bed, after: Bed) -> Bool {
       } else {
         after.mother == before.mother or (is_swap and after.father.id == id)
       }
+    :keep(_, _) | :let_go(_, _) => after.has_plan_of(before)
     else => after.mother == before.mother and after.father == before.father
+  }
+}
+
+// No mussel is kept or let go unless the order names it.
+spec fn keeps_only_its_mussel(order: Order, reach: Reach, before: Bed, after: Bed) -> Bool {
+  every one in before.mussels {
+    after.kept.has(one) == before.kept.has(one)
+      or order == :keep(reach, one.id)
+      or order == :let_go(reach, one.id)
   }
 }
 
@@ -82,6 +92,20 @@ spec fn keeps_plans(beds: Map<Reach, Bed>, before: Map<Reach, Bed>) -> Bool {
     match before.get(reach) {
       some(earlier) => bed.has_plan_of(earlier) and bed.first_ride == earlier.first_ride
       none => bed.month is none
+    }
+  }
+}
+
+// Every kept mussel is still in its bed and kept, unless it was in a `swept` reach and no parent.
+// No other mussel has become kept.
+spec fn keeps_its_kept(beds: Map<Reach, Bed>, before: Map<Reach, Bed>, swept: [Reach]) -> Bool {
+  every reach, bed in beds {
+    match before.get(reach) {
+      some(earlier) => bed.kept.all(one => earlier.kept.has(one)) and every one in earlier.kept {
+        (bed.mussels.has(one) and bed.kept.has(one))
+          or (swept.has(reach) and one != earlier.mother and one != earlier.father)
+      }
+      none => bed.kept.is_empty()
     }
   }
 }
@@ -280,6 +304,13 @@ pub fn River.obey(edit self, order: Order) {
     @beds.get(reach) is some(after) and changes_only_its_part(order, before, after)
   }
 
+  claim every reach, before in old @beds {
+    @beds.get(reach) is some(after) and keeps_only_its_mussel(order, reach, before, after)
+  }
+
+  // Keeping is free.
+  claim if order is :keep(_, _) | :let_go(_, _) { @passages == old @passages }
+
   // No passage is opened, shut or paid for unless the order names it.
   claim every barrier: Barrier {
     order == :open(barrier)
@@ -373,6 +404,21 @@ pub fn River.run_year(edit self) {
       and (bed.mussels.size >= before.mussels.size or not @boulders.has(reach))
   }
 
+  // A kept mussel leaves its bed only in a flood, and stays kept for as long as it's there.
+  claim every reach, before in old @beds {
+    every one in before.kept {
+      (@beds.get(reach) is some(bed) and bed.mussels.has(one) and bed.kept.has(one))
+        or (old @is_exposed(reach, old @year) and one != before.mother and one != before.father)
+    }
+  }
+
+  // No mussel is kept that the keeper didn't keep.
+  claim every reach, bed in @beds {
+    every one in bed.kept {
+      (old @beds).get(reach) is some(before) and before.kept.has(one)
+    }
+  }
+
   // A swept bed is left with two. Any other reach keeps its number, and gains its young.
   claim if not old @is_over() {
     every reach: Reach {
@@ -435,6 +481,7 @@ fn end_year(
   claim has_no_lost_young(beds, bites, sweeps)
   claim every reach, _ in old beds { beds.has(reach) }
   claim beds.size >= old beds.size and keeps_plans(beds, old beds)
+  claim keeps_its_kept(beds, old beds, exposed)
   claim (old sweeps).is_prefix_of(sweeps)
   claim every sweep in sweeps[(old sweeps.size)..] {
     sweep.year == year
@@ -492,6 +539,7 @@ proof fn remnants_are_sound(
   claim has_ids_below(beds, next_id)
   claim has_no_lost_young(beds, bites, sweeps)
   claim keeps_plans(beds, before)
+  claim keeps_its_kept(beds, before, exposed)
   claim every reach: Reach {
     headcount(beds, reach)
       == if exposed.has(reach) {
@@ -526,6 +574,7 @@ fn settle(
   claim gains_its_young(beds, old beds, year, bites, sweeps)
   claim every reach, _ in old beds { beds.has(reach) }
   claim keeps_plans(beds, old beds)
+  claim keeps_its_kept(beds, old beds, [])
   claim every bite in bites {
     if bite.year + ledger.years_to_grow == year and bite.drop() is some(drop) {
       beds.has(drop.reach) or flood.is_lost(bite, sweeps)
