@@ -106,6 +106,7 @@ fn survey(state: River) -> List<Text> {
   for reach, bed in state.beds {
     lines.push("{reach.name} {bed.mother.id} {bed.father.id} {bed.month?.name else "resting"}")
     lines += bed.mussels.map(mussel_line)
+    lines += bed.mussels.filter(one => bed.kept.has(one)).map(one => "{one.id} kept")
   }
 
   lines
@@ -138,8 +139,20 @@ fn drawn_orders(state: River, edit rng: Rng) -> List<Order> {
   orders
 }
 
+// Most mussels are kept, so that some beds have no room for young.
+fn drawn_keeping(state: River, edit rng: Rng) -> List<Order> {
+  var orders = List<Order>()
+  for reach, bed in state.beds {
+    for one in bed.mussels {
+      orders.push(if rng.below(6) == 0 { :let_go(reach, one.id) } else { :keep(reach, one.id) })
+    }
+  }
+
+  orders
+}
+
 // Every year of a saved game, and then of drawn orders until retirement.
-fn history(saved: Diary, seed: Int) -> Text {
+fn history(saved: Diary, seed: Int, keeps: Bool = false) -> Text {
   var state = River(saved.seed, climate: saved.climate)
   var rng = random.new(seed)
   var lines = List<Text>()
@@ -147,6 +160,7 @@ fn history(saved: Diary, seed: Int) -> Text {
   while not state.is_over() {
     orders = years.get(state.year - 1) else drawn_orders(state, edit rng)
     state = diary.obeying(state, orders)
+    if keeps { state = diary.obeying(state, drawn_keeping(state, edit rng)) }
     state.run_year()
     lines += survey(state)
   }
@@ -178,4 +192,13 @@ test "thirty drawn games on wild rivers turn out as they did" {
   })
 
   expect fingerprint(histories) == "375edbfffa7a"
+}
+
+test "twenty drawn games with kept mussels turn out as they did" {
+  set_time_limit(120s)
+  histories = List.filled_by(20, seed => {
+    history(Diary { seed, climate: if seed % 2 == 0 { :gentle } else { :wild } }, seed, keeps: true)
+  })
+
+  expect fingerprint(histories) == "a7756032b924"
 }
