@@ -4,3 +4,4 @@ header { display: flex; align-items: center; justify-content: space-between; }
 h3 { margin-block: 1rem 0.3rem; }
 ol, ul { display: grid; gap: 0.4rem; margin-block: 0.7rem; }
 .stretches { gap: 0; padding: 0; list-style: none; font-size: 0.85rem; }
+p + p { margin-top: 0.6rem; }
