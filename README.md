@@ -60,12 +60,14 @@ These are proved, for every game:
 
 - **The weather is always as forecast.** It depends only on the seed and the kind of river, and no order, year or take-back changes those. The forecast is this year's and the next two's, up to year 30. A gentle river is always fair, and a wild one has two fair years and then the stated mix in each run of seven.
 - **A flood sweeps just the reaches of its stretch that have no boulders, and never takes a parent.** A swept bed is left with its two parents, and no bed or mussel ever comes from a ride that ended there that year or the year before. No other bed shrinks, and no other ride is lost. Which reaches make up each stretch is only tested.
+- **A kept mussel leaves its bed only in a flood,** and stays kept until then or until you let it go. A kept parent stays kept through a flood too. A mussel is only kept or let go by an order that names it, which costs nothing, moves no mussel and changes no parent or month.
+- **When a youngster comes to a full bed, just one mussel makes way:** the first in the bed that's neither a parent nor kept. If there's none, the bed stays as it is. That a bed's mussels are in order of age is only tested.
 - **A passage works just if it's open, and in a drought, pumped that year.** A pump needs a drought, an open passage and a grant, and boulders need a wild river and a grant. Each costs one grant, is never paid for twice over, and can't be undone by another order.
 - **A fish decides from the lure and its own past.** Shown a lure, it bites exactly when the lure's appeal to its kind is more than its wariness, and every bite and refusal on record was decided that way. Its wariness comes from its own bites on earlier dates, and never from a later one or another fish's. It never bites outside its kind's taste, or the same lure twice in a year, and three quiet years end its wariness.
 - **No fish is passed over.** In each year that's run, every fish that's at a bed on any day of its month comes to the lure on one of those days. If it's willing, it bites, unless the mother has given all three of her broods by the end of that day. No mother gives more than three in a year.
 - **Larvae survive only on a host, and drop off where that fish is after the stated days.** They die on carp and sunfish, and on nothing else. Two years on, each ride that no flood took raises the number of mussels in that reach by three, up to twelve.
 - **Every new bed traces to actual rides.** Each bed but the first three, and each mussel but the founders, comes from a recorded bite whose larvae dropped off in that reach at least two years before. That bite's parents got to their own reach in the same way, so the chain always ends at a founder. The other way round, wherever larvae have had two years and no flood took them, there's a bed, and no bed is ever lost.
-- **Each bite is at a lure that you put out:** that bed's chosen parents, in its chosen month, with that year's weather and passages. An order changes only the month, the parent, the passage, the pump or the boulders that it names, though giving one parent the other's role swaps the two. No mussel is its own mate, and running a year changes none of your plans.
+- **Each bite is at a lure that you put out:** that bed's chosen parents, in its chosen month, with that year's weather and passages. An order changes only the month, the parent, the kept mussel, the passage, the pump or the boulders that it names, though giving one parent the other's role swaps the two. No mussel is its own mate, and running a year changes none of your plans, except that a mussel that a flood took is no longer kept.
 - **You start with two grants, and get one for each year and one for each new bed,** however many appear at once. A passage costs its price once, and grants are never overspent.
 - **No fish is ever beyond a shut barrier or a dry passage,** and a passage is only open if it was built.
 - **Each mussel born in the river has a shape and a twitch within 12 of the average of its own parents',** rounded down.
@@ -81,10 +83,10 @@ These are only tested:
 - That a warm or a cold year moves a fish's climb by 15 days, and leaves its way home alone.
 - That fish swim one reach at a time and winter at home, and that chance can pick any day of a fish's stay.
 - Which fish gets a mother's last brood when several come on one day, and that a refusal is recorded just once.
-- Which mussels make way in a full bed, and that the young's markings are mostly a parent's.
-- That whole games, gentle and wild, go as a slow, plain version of the year says (rules/model.tests).
-- That saved games turn out as they did. rules/fingerprints.tests has recorded answers for every fish's place on every day, every taste and memory, the weather of 200 seeds, and each year of five saved games, sixty drawn gentle ones and thirty wild ones.
-- That the young promised by the map and the panels are those that then come, that the advice warns of young at risk first, and that otherwise year 30's advice urges no order.
+- That the young's markings are mostly a parent's.
+- That whole games, gentle and wild, with and without kept mussels, go as a slow, plain version of the year says (rules/model.tests).
+- That saved games turn out as they did. rules/fingerprints.tests has recorded answers for every fish's place on every day, every taste and memory, the weather of 200 seeds, and each year of five saved games, sixty drawn gentle ones, thirty wild ones and twenty with kept mussels.
+- That the young promised by the map and the panels are those that then come, however many mussels are kept, that the advice warns of young at risk first, and that otherwise year 30's advice urges no order.
 - The figures and names that the tally and the logbook give for a flood.
 - The rank of each winning year, and the ending for each set of settled headwaters.
 - That the timetable agrees with what then happens: no more fish bite than it says, and those of a count with no ? all do, for as long as the broods last.
@@ -96,7 +98,7 @@ These are only tested:
 - The stated days are the host's: bass 30, darter 25, walleye 27 and trout 45. Every month has 30 days.
 - Any mussel can be either parent, and none dies of age.
 - A fish remembers only the lures that it bit. Chance decides just the day on which it looks, and the young's lures.
-- "At risk" counts the young that are already in the gravel, and not rides that are only planned. The map's rings warn of those: one is on each pool that a forecast flood would sweep, with the year, and goes once the reach has boulders.
+- "At risk" counts the young that are already in the gravel, whether or not the bed has room for them, and not rides that are only planned. The map's rings warn of those: one is on each pool that a forecast flood would sweep, with the year on the far bank from the reach's sign, and goes once the reach has boulders.
 - A flood comes on 11 December. The logbook has a row for each reach that lost something, or one for the stretch if none did. The tally leaves out a count that's 0.
 - A flood in year 30 counts that year's rides among its young, though they also came too late to grow.
 - In a drought, the advice doesn't urge a first passage, since it would be dry.
@@ -108,7 +110,7 @@ These are only tested:
 
 ## The code
 
-It's all in site/src. rules/ has the rules and their claims, with no vars or views: start at wariness.stet, ledger.stet, season.stet and river.stet, and for wild rivers, weather.stet and flood.stet. game.stet and playback.stet have the state, and map/, panels/ and art/ draw it.
+It's all in site/src. rules/ has the rules and their claims, with no vars or views: start at wariness.stet, ledger.stet, season.stet, bed.stet and river.stet, and for wild rivers, weather.stet and flood.stet. game.stet and playback.stet have the state, and map/, panels/ and art/ draw it.
 
 The page uses Stet's look, icons, dialogs, tabs and tooltips, extra/data_table for the timetable and the logbook, and extra/zoomable for the map. It leaves out these parts:
 
