@@ -99,6 +99,20 @@ pub fn Bed.welcome(edit self, newcomer: Mussel) {
   @mussels.push(newcomer)
 }
 
+pub fn Bed.welcome_all(edit self, young: [Mussel]) {
+  proved require young.all_distinct(one => one.id)
+  proved require every newcomer in young { @mussels.all(one => one.id != newcomer.id) }
+  claim @mussels.size == min(old @mussels.size + young.size, 12)
+  claim every one in @mussels { young.has(one) or (old @mussels).has(one) }
+  claim @has_plan_of(old self) and @first_ride == old @first_ride and @kept == old @kept
+
+  for at, newcomer in young {
+    invariant every one in @mussels { young[..at].has(one) or (old @mussels).has(one) }
+
+    @welcome(newcomer)
+  }
+}
+
 // The mussels that aren't parents.
 pub fn Bed.others(self) -> List<Mussel> {
   claim not result.has(@mother) and not result.has(@father)

@@ -110,6 +110,10 @@ spec fn keeps_its_kept(beds: Map<Reach, Bed>, before: Map<Reach, Bed>, swept: [R
   }
 }
 
+spec fn kept_at(beds: Map<Reach, Bed>, reach: Reach) -> List<Mussel> {
+  beds.get(reach)?.kept else []
+}
+
 spec fn has_ids_below(beds: Map<Reach, Bed>, next_id: Size) -> Bool {
   every _, bed in beds {
     every one in bed.mussels { one.id < next_id }
@@ -574,7 +578,7 @@ fn settle(
   claim gains_its_young(beds, old beds, year, bites, sweeps)
   claim every reach, _ in old beds { beds.has(reach) }
   claim keeps_plans(beds, old beds)
-  claim keeps_its_kept(beds, old beds, [])
+  claim every reach: Reach { kept_at(beds, reach) == kept_at(old beds, reach) }
   claim every bite in bites {
     if bite.year + ledger.years_to_grow == year and bite.drop() is some(drop) {
       beds.has(drop.reach) or flood.is_lost(bite, sweeps)
@@ -582,17 +586,26 @@ fn settle(
   }
 
   for ride, bite in bites {
-    invariant has_ids_below(beds, next_id)
+    invariant every reach, bed in beds { is_traced(bed, reach, year, bites) }
+    invariant has_ids_below(beds, next_id) and has_no_lost_young(beds, bites, sweeps)
+    invariant keeps_plans(beds, old beds)
+    invariant every reach: Reach { kept_at(beds, reach) == kept_at(old beds, reach) }
     invariant gains_its_young(beds, old beds, year, bites[..ride], sweeps)
 
     if bite.year + ledger.years_to_grow != year or flood.is_lost(bite, sweeps) { continue }
     drop = bite.drop() else continue
+    spec earlier = beds
     young = grow(bite, ride, next_id, edit rng)
     next_id += young.size
     if edit beds.get(drop.reach) is some(bed) {
-      for one in young { bed.welcome(one) }
+      bed.welcome_all(young)
     } else {
       beds[drop.reach] = Bed(young)
+    }
+
+    prove headcount(beds, drop.reach) == min(headcount(earlier, drop.reach) + 3, 12)
+    prove every reach: Reach {
+      reach == drop.reach or headcount(beds, reach) == headcount(earlier, reach)
     }
   }
 }
