@@ -106,11 +106,7 @@ pub fn Bed.welcome_all(edit self, young: [Mussel]) {
   claim every one in @mussels { young.has(one) or (old @mussels).has(one) }
   claim @has_plan_of(old self) and @first_ride == old @first_ride and @kept == old @kept
 
-  for at, newcomer in young {
-    invariant every one in @mussels { young[..at].has(one) or (old @mussels).has(one) }
-
-    @welcome(newcomer)
-  }
+  for newcomer in young { @welcome(newcomer) }
 }
 
 // The mussels that aren't parents.

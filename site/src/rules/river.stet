@@ -587,9 +587,7 @@ fn settle(
 
   for ride, bite in bites {
     invariant every reach, bed in beds { is_traced(bed, reach, year, bites) }
-    invariant has_ids_below(beds, next_id) and has_no_lost_young(beds, bites, sweeps)
     invariant keeps_plans(beds, old beds)
-    invariant every reach: Reach { kept_at(beds, reach) == kept_at(old beds, reach) }
     invariant gains_its_young(beds, old beds, year, bites[..ride], sweeps)
 
     if bite.year + ledger.years_to_grow != year or flood.is_lost(bite, sweeps) { continue }
