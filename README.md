@@ -59,23 +59,24 @@ A new river is gentle or wild. A gentle one has no weather, and so is a first vi
 These are proved, for every game:
 
 - **The weather is always as forecast.** It depends only on the seed and the kind of river, and no order, year or take-back changes those. The forecast is this year's and the next two's, up to year 30. A gentle river is always fair, and a wild one has two fair years and then the stated mix in each run of seven.
-- **A flood sweeps just the reaches of its stretch that have no boulders, and never takes a parent.** A swept bed is left with its two parents, and no bed or mussel ever comes from a ride that ended there that year or the year before. No other bed shrinks, and no other ride is lost. Which reaches make up each stretch is only tested.
+- **A flood sweeps every reach of its stretch that has no boulders, and no other.** A swept bed is left with just its two parents, and nothing ever grows from a ride that ended there that year or the year before. No other bed shrinks, and a flood takes no other ride. Which reaches make up each stretch is only tested.
 - **A kept mussel leaves its bed only in a flood,** and stays kept until then or until you let it go. A kept parent stays kept through a flood too. A mussel is only kept or let go by an order that names it, which costs nothing, moves no mussel and changes no parent or month.
-- **When a youngster comes to a full bed, just one mussel makes way:** the first in the bed that's neither a parent nor kept. If there's none, the bed stays as it is. That a bed's mussels are in order of age is only tested.
-- **A passage works just if it's open, and in a drought, pumped that year.** A pump needs a drought, an open passage and a grant, and boulders need a wild river and a grant. Each costs one grant, is never paid for twice over, and can't be undone by another order.
+- **In a full bed, the oldest mussel that's neither a parent nor kept makes way for a youngster.** If there's none, the bed stays as it is. That's proved for adding one youngster to a bed that's in order of age. That beds are in that order, and that running a year adds each of its young in this way, is only tested.
+- **A passage works when it's open, and in a drought it must also be pumped that year.** A pump needs a drought, an open passage and a grant, and boulders need a wild river and a grant. Each costs one grant, is never paid for twice over, and can't be undone by another order.
 - **A fish decides from the lure and its own past.** Shown a lure, it bites exactly when the lure's appeal to its kind is more than its wariness, and every bite and refusal on record was decided that way. Its wariness comes from its own bites on earlier dates, and never from a later one or another fish's. It never bites outside its kind's taste, or the same lure twice in a year, and three quiet years end its wariness.
 - **No fish is passed over.** In each year that's run, every fish that's at a bed on any day of its month comes to the lure on one of those days. If it's willing, it bites, unless the mother has given all three of her broods by the end of that day. No mother gives more than three in a year.
 - **Larvae survive only on a host, and drop off where that fish is after the stated days.** They die on carp and sunfish, and on nothing else. Two years on, each ride that no flood took raises the number of mussels in that reach by three, up to twelve.
 - **Every new bed traces to actual rides.** Each bed but the first three, and each mussel but the founders, comes from a recorded bite whose larvae dropped off in that reach at least two years before. That bite's parents got to their own reach in the same way, so the chain always ends at a founder. The other way round, wherever larvae have had two years and no flood took them, there's a bed, and no bed is ever lost.
-- **Each bite is at a lure that you put out:** that bed's chosen parents, in its chosen month, with that year's weather and passages. An order changes only the month, the parent, the kept mussel, the passage, the pump or the boulders that it names, though giving one parent the other's role swaps the two. No mussel is its own mate, and running a year changes none of your plans, except that a mussel that a flood took is no longer kept.
+- **Each bite is at a lure that you put out:** that bed's chosen parents, in its chosen month, with that year's weather and passages. No mussel is its own mate.
+- **An order changes only what it names,** though giving one parent the other's role swaps the two. Running a year changes none of your plans, except that a mussel that a flood took is no longer kept.
 - **You start with two grants, and get one for each year and one for each new bed,** however many appear at once. A passage costs its price once, and grants are never overspent.
 - **No fish is ever beyond a shut barrier or a dry passage,** and a passage is only open if it was built.
 - **Each mussel born in the river has a shape and a twitch within 12 of the average of its own parents',** rounded down.
-- **The page drops none of your orders, and swaps no river for another, unless you've said yes to a question.** That's proved of what it asks to have saved. The saving itself is only tested.
-- **Once you've retired, only taking back a year or starting a new river changes the save.** That too is proved of what the page asks to have saved.
-- **A reach is counted as having as many growing rides as will bring young there next year,** and as many late rides as ended there in year 30. It has none growing after retirement, or if this year's flood would sweep it, which puts three young at risk for each of last year's rides that's still there. Turning those counts into the figures on the page is only tested.
+- **The page drops none of your saved orders, and swaps no river for another, unless you've said yes to a question.** That a new order gets into the save, and that each order is saved under the right year, is only tested.
+- **Once you've retired, only taking back a year or starting a new river changes the save.**
+- **The rides that are growing in a reach are counted correctly:** they're last year's rides that ended there, and that no flood has taken. If this year's flood would sweep the reach, each counts instead as three young at risk. Year 30's rides count as too late, and never as growing. How many young the page then promises, allowing for the room in the bed, is only tested.
 
-Otherwise the proofs stop at the river. They take the amounts of appeal and wariness, each fish's travels and the passages' prices from the code. They don't cover how a click becomes an order, how a save is replayed or what the page draws. Nor do they show that nothing panics: indexes and sums that the compiler can't prove safe are checked at run time.
+The proofs take the amounts of appeal and wariness, each fish's travels and the passages' prices as the code gives them. The two rules about the save are proved of what the page asks the browser to store, and not of the storing itself. No proof covers how a click becomes an order, how a save is replayed or what the page draws. Nor does any show that nothing panics: indexes and sums that the compiler can't prove safe are checked at run time.
 
 These are only tested:
 
