@@ -6,8 +6,20 @@ import ./rules/river { Order }
 import ./rules/weather { Weather }
 
 // Opens the page on a saved game.
-pub fn open_game(diary: Diary) -> BrowserTab {
+pub fn open_game(diary: Diary) -> BrowserTab { load(open_blank_tab(), diary) }
+
+// The same, in a window of this size. One that's under 500 pixels either way is a phone's, and has a
+// touch screen.
+pub fn open_sized(diary: Diary, size: (Int, Int)) -> BrowserTab {
   tab = open_blank_tab()
+  if is_phone(size) { tab.add_touch_screen() }
+  tab.resize(size.0, size.1)
+  load(tab, diary)
+}
+
+pub fn is_phone(size: (Int, Int)) -> Bool { min(size.0, size.1) < 500 }
+
+fn load(tab: BrowserTab, diary: Diary) -> BrowserTab {
   tab.store(:local, "river-diary", json.encode(diary))
   tab.visit("/")
   tab

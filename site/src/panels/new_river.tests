@@ -1,0 +1,53 @@
+import test_tabs { BrowserTab, css, wait }
+import ../helpers { first_plan_after, open_sized, saved_diary }
+
+with test_tabs
+
+// Touches or clicks whatever is at this point of the window. While a dialog is open, that's always
+// part of the topmost one, since its backdrop is too.
+fn press_spot(tab: BrowserTab, dialog: Str, x: F64, y: F64, by_finger: Bool) {
+  box = tab.bounding_box(dialog)
+  if by_finger {
+    tab.finger_down(dialog, x - box.x, y - box.y)
+    tab.finger_up()
+  } else {
+    tab.point_at(dialog, x - box.x, y - box.y)
+    tab.pointer_down()
+    tab.pointer_up()
+  }
+}
+
+test "a second press on the spot where a kind of river was picked leaves the river alone" {
+  set_time_limit(120s)
+  size = each((390, 844), (320, 568), (844, 390), (1440, 900))
+  before = first_plan_after(12)
+  tab = open_sized(before, size)
+  for (title, gap) in [("Wild river", 400ms), ("Wild river", 2s), ("Gentle river", 400ms)] {
+    tab.click("New river")
+    wait(1s)
+    button = tab.bounding_box(title)
+    (x, y) = (button.x + button.width - 8.0, button.y + button.height - 8.0)
+    for _ in 0..2 {
+      press_spot(tab, css("dialog"), x, y, helpers.is_phone(size))
+      wait(gap)
+    }
+
+    expect saved_diary(tab) == before and tab.is_visible("Start a new river?")
+    tab.click("Cancel")
+    expect tab.texts(css(".year")) == ["Year 13 of 30"] and saved_diary(tab) == before
+  }
+}
+
+test "one press of Start again starts the river, by finger, mouse or keyboard" {
+  way = each("finger", "mouse", "keyboard")
+  tab = open_sized(first_plan_after(12), if way == "finger" { (390, 844) } else { (1440, 900) })
+  for target in ["New river", "Wild river", "Start again"] {
+    match way {
+      "finger" => tab.tap(target)
+      "mouse" => tab.click(target)
+      else => tab.press_in(target, "enter")
+    }
+  }
+
+  expect tab.texts(css(".year")) == ["Year 1 of 30"] and saved_diary(tab).climate == :wild
+}
