@@ -1,5 +1,5 @@
 import json
-import test_tabs { BrowserTab, css, open_blank_tab }
+import test_tabs { BoundingBox, BrowserTab, css, open_blank_tab }
 import ./rules/diary { Diary }
 import ./rules/keeper
 import ./rules/river { Order }
@@ -64,3 +64,23 @@ pub fn third_year(
 }
 
 pub const rest_landing: List<Order> = [:schedule(:landing, none)]
+
+// The smallest phones that the page is for, each way up, and windows of every shape beyond them,
+// with one on each side of every width at which the layout changes.
+pub const phones: List<(Int, Int)> = [
+  (320, 568), (360, 740), (390, 844), (412, 915), (667, 375), (844, 390), (932, 430),
+]
+pub const windows: List<(Int, Int)> = [
+  (543, 568), (544, 568), (767, 500), (768, 1024), (1093, 530), (1151, 640), (1151, 720),
+  (1152, 500), (1366, 600), (1440, 900), (2560, 1440),
+]
+
+// Whether there's this much room between two boxes, across or down.
+pub fn are_apart(one: BoundingBox, other: BoundingBox, room: F64) -> Bool {
+  not other.overlaps(BoundingBox {
+    x: one.x - room,
+    y: one.y - room,
+    width: one.width + 2.0 * room,
+    height: one.height + 2.0 * room,
+  })
+}

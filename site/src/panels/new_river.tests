@@ -1,5 +1,6 @@
 import test_tabs { BrowserTab, css, wait }
-import ../helpers { first_plan_after, open_sized, saved_diary }
+import ../helpers { are_apart, first_plan_after, open_sized, saved_diary }
+import ../rules/diary { Diary }
 
 with test_tabs
 
@@ -50,4 +51,38 @@ test "one press of Start again starts the river, by finger, mouse or keyboard" {
   }
 
   expect tab.texts(css(".year")) == ["Year 1 of 30"] and saved_diary(tab).climate == :wild
+}
+
+// A second tap may land this many pixels from the first, and a browser gives a tap to a button that
+// it nearly hit.
+const slip = 24.0
+
+// Each list has the presses that lead to a question whose yes throws work away.
+const ways_to_a_question: List<List<Text>> = [
+  ["New river", "Gentle river"],
+  ["New river", "Wild river"],
+  ["How it ended", "Start a new river", "Gentle river"],
+  ["How it ended", "Start a new river", "Wild river"],
+  ["Take back last year"],
+]
+
+test "in any window, a question's answers come up well clear of the button that raised it" {
+  set_time_limit(120s)
+  sizes = each(helpers.phones, helpers.windows)
+  retired = Diary { ..first_plan_after(30), pending: [:schedule(:heron, :may)] }
+  tab = open_sized(retired, sizes[0])
+  for (width, height) in sizes {
+    tab.resize(width, height)
+    for presses in ways_to_a_question {
+      last = presses[presses.size - 1]
+      for target in presses[..presses.size - 1] { tab.click(target) }
+      wait(1s)
+      pressed = tab.bounding_box(last)
+      tab.click(last)
+      wait(1s)
+      answers = tab.bounding_boxes(css(".confirm button"))
+      expect answers.size == 2 and answers.all(answer => are_apart(pressed, answer, slip))
+      while tab.count(css("dialog")) > 0 { tab.press("escape") }
+    }
+  }
 }
