@@ -103,7 +103,7 @@ These are only tested:
 - A flood comes on 11 December. The logbook has a row for each reach that lost something, or one for the stretch if none did. The tally leaves out a count that's 0.
 - A flood in year 30 counts that year's rides among its young, though they also came too late to grow.
 - In a drought, the advice doesn't urge a first passage, since it would be dry.
-- After you pick a kind of new river, the page still asks before it throws the old one away.
+- After you pick a kind of new river, the page still asks before it throws the old one away. The answers come up below both kinds' buttons, so a second tap on the same spot does nothing.
 - On the chart, a fish's name moves if a dot would cover it. If the parents are too close, the father's badge steps aside, with a line to his true place. So does either parent's, if it would hide a kept mussel's dot.
 - A new bed rests until you give it a month. Other plans carry over from year to year.
 - Tabs share one river. If a tab has missed another's saves, a click in it only brings it up to date.

@@ -21,7 +21,11 @@ claim before game.save(seen, next) { next.keeps_retirement_of(seen) }
 claim never uses Storage.set except [game.save]
 
 view Page() {
-  <div class="app light" class.wild={game.river.climate == :wild}>
+  <div
+    class="app light"
+    class.wild={game.river.climate == :wild}
+    class.starting-again={game.start_again.running}
+  >
     <TopBar/>
     <Notice/>
     <main>

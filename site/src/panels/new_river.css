@@ -3,4 +3,6 @@ li { display: grid; gap: 0.25rem; margin: 0; }
 li button { min-height: 3rem; background: #dcefee; font-weight: 700; }
 li button:hover { background: #c6e3e1; }
 li p { font-size: 0.88rem; text-align: center; color: var(--muted-foreground); }
-footer { display: flex; justify-content: end; }
+
+/* "Start again" comes up at the other end of this row. */
+footer { display: flex; justify-content: start; }

@@ -15,7 +15,7 @@ pub view NewRiver(on.close) {
     game.start_again(climate)
   }
 
-  <dialog.Dialog aria-label="Which kind of river?" on.close={on.close()}>
+  <dialog.Dialog class="new-river" aria-label="Which kind of river?" on.close={on.close()}>
     <h2>"Which kind of river?"</h2>
     <p class="hint">"It will take the place of this one."</p>
     <ul>

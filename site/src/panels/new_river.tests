@@ -86,3 +86,11 @@ test "in any window, a question's answers come up well clear of the button that 
     }
   }
 }
+
+test "a keeper who picks a river, and at once goes for that dialog's Cancel, doesn't start again" {
+  tab = open_sized(first_plan_after(1), each((320, 568), (667, 375), (1440, 900)))
+  tab.click("New river")
+  cancel = tab.bounding_box("Cancel")
+  tab.click("Wild river")
+  expect are_apart(cancel, tab.bounding_box("Start again"), slip)
+}
