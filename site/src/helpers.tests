@@ -84,3 +84,8 @@ pub fn are_apart(one: BoundingBox, other: BoundingBox, room: F64) -> Bool {
     height: one.height + 2.0 * room,
   })
 }
+
+// Whether every match lies between the window's sides.
+pub fn is_whole(tab: BrowserTab, target: Str, width: Int) -> Bool {
+  tab.bounding_boxes(target).all(box => 0.0 <= box.x and box.x + box.width <= F64(width))
+}

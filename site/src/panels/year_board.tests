@@ -1,0 +1,35 @@
+import test_tabs { BrowserTab, becomes_true, css }
+import ../helpers { is_whole, open_sized }
+import ../rules/diary { Diary }
+
+with test_tabs
+
+// The day that's on show, from 0 for the first of January.
+fn day_shown(tab: BrowserTab) -> Int {
+  date = tab.texts(css(".date"))[0]
+  for day in 0..calendar.days_in_year {
+    if calendar.date_text(day) == date { return day }
+  }
+
+  panic("that isn't a date")
+}
+
+// Runs the year that's being shown on to this day, or a little past it.
+fn pause_on(tab: BrowserTab, day: Int) {
+  expect becomes_true(2m, () => day_shown(tab) >= day)
+  tab.click("Pause")
+}
+
+test "paused in September on a narrow phone, the date and the buttons are whole" {
+  set_time_limit(120s)
+  width = each(320, 360, 390)
+  tab = open_sized(Diary { seed: 1, pending: [:schedule(:landing, :september)] }, (width, 740))
+  tab.set_frame_rate(10)
+  tab.tap("Run year 1")
+  pause_on(tab, 250)
+  expect tab.texts(css(".date"))[0].ends_with("September")
+  for target in [css(".date"), "Resume", "Faster", "Skip"] { expect is_whole(tab, target, width) }
+  expect not tab.overflows_horizontally(css("html"))
+  tab.tap("Skip")
+  expect tab.texts(css(".year")) == ["Year 2 of 30"]
+}
