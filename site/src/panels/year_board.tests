@@ -33,3 +33,32 @@ test "paused in September on a narrow phone, the date and the buttons are whole"
   tab.tap("Skip")
   expect tab.texts(css(".year")) == ["Year 2 of 30"]
 }
+
+// The page doesn't scroll sideways, and each of these parts is on it, uncut and clear of the rest.
+fn expect_whole(tab: BrowserTab, parts: Str, width: Int) {
+  expect not tab.overflows_horizontally(css("html"))
+  expect is_whole(tab, parts, width) and not tab.overflows_horizontally(parts)
+  boxes = tab.bounding_boxes(parts)
+  for at, box in boxes { expect boxes[..at].all(other => not other.overlaps(box)) }
+}
+
+test "in any window, the date and the buttons are whole in every month, paused or not" {
+  set_time_limit(120s)
+  sizes = each(helpers.phones, helpers.windows)
+  tab = open_sized(Diary { seed: 1 }, sizes[0])
+  tab.set_frame_rate(10)
+  tab.click("Run year 1")
+
+  // Late in each month, the date has two digits.
+  for day in 50..340 by 30 {
+    expect becomes_true(2m, () => day_shown(tab) >= day)
+    for button in ["Pause", "Resume"] {
+      for (width, height) in sizes {
+        tab.resize(width, height)
+        expect_whole(tab, css(".board :is(.date, button)"), width)
+      }
+
+      tab.click(button)
+    }
+  }
+}
