@@ -46,6 +46,12 @@ A new river is gentle or wild. A gentle one has no weather, and so is a first vi
 - **A win stays on show.** The ending comes up by itself after the year that wins, and at retirement. In between, "See your win" in the top bar opens it, except while a year is being shown. The button goes if the win is taken back.
 - **A retired keeper only looks.** No parent, month or passage can be changed, no mussel can be kept or let go, no boulders or pump can be bought, nothing invites it, and the map draws no planned rides. Taking back year 30 lets you give orders again. A save that already has orders from after retirement opens with them carried out.
 
+## Small screens
+
+The page is for phones from 320 × 568 upright and 667 × 375 sideways, and for every larger window.
+
+- **While a year is shown, the page never scrolls sideways.** The date, Pause, Faster and Skip are whole on every day. On an upright phone, the date has a line of its own.
+
 ## What the owner has settled
 
 - **A saved game must turn out the same in every later version,** with the same bites, beds, mussels and grants. A save holds just the seed, the kind of river and your orders, so a change to any rule or number would rewrite its past. Keeping only added orders, which no older save has. No rule has changed for a saved game yet, so a save has no version. Before one does, saves need a version, and the old ones need their old rules. So if a test in rules/fingerprints.tests fails, don't record a new answer.

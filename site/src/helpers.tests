@@ -75,6 +75,9 @@ pub const windows: List<(Int, Int)> = [
   (1152, 500), (1366, 600), (1440, 900), (2560, 1440),
 ]
 
+// A test that calls this runs once for each of them.
+pub fn any_size() -> (Int, Int) { (phones + windows)[each(0..phones.size + windows.size)] }
+
 // Whether there's this much room between two boxes, across or down.
 pub fn are_apart(one: BoundingBox, other: BoundingBox, room: F64) -> Bool {
   not other.overlaps(BoundingBox {

@@ -16,3 +16,10 @@ ul { margin: 0; padding: 1.4rem 0 0; list-style: none; }
 
 /* A ride late in the year has its caption before it, where there's room. */
 .late .caption { translate: -100% 0; }
+
+/* On a phone the date has a line of its own, so that a long one never pushes the buttons along. */
+@media (width < 34rem) {
+  header { flex-wrap: wrap; row-gap: 0.2rem; }
+  .date { width: 100%; }
+  header button { flex: 1; }
+}
