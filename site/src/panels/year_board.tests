@@ -58,3 +58,21 @@ test "in any window, the date and the buttons are whole in every month, paused o
     }
   }
 }
+
+test "on a phone, the labels of July's rides are whole" {
+  set_time_limit(120s)
+  width = each(320, 360, 390, 412)
+  tab = open_sized(helpers.first_plan_after(0), (width, 844))
+  tab.click("Iris as mother")
+  for year in [1, 2] { helpers.skip_year(tab, year) }
+  for target in ["Rest this year", "Go to Willow Pool", "Linnet as mother", "July"] {
+    tab.click(target)
+  }
+
+  tab.set_frame_rate(4)
+  tab.click("Run year 3")
+  pause_on(tab, 270)
+  expect tab.texts(css(".caption")).sorted()
+    == ["Tilda Willow → Willow", "Tobias Willow → Willow", "Tom Willow → Willow"]
+  expect_whole(tab, css(".caption"), width)
+}
