@@ -1,6 +1,9 @@
 import test_tabs { BrowserTab, becomes_true, css }
 import ../helpers { is_whole, open_sized }
+import ../rules/calendar { Month }
 import ../rules/diary { Diary }
+import ../rules/keeper
+import ../rules/valley { Reach }
 
 with test_tabs
 
@@ -75,4 +78,28 @@ test "on a phone, the labels of July's rides are whole" {
   expect tab.texts(css(".caption")).sorted()
     == ["Tilda Willow → Willow", "Tobias Willow → Willow", "Tom Willow → Willow"]
   expect_whole(tab, css(".caption"), width)
+}
+
+test "whatever its month, a ride's label is whole and covers no fish, during the ride and after" {
+  set_time_limit(120s)
+  month = each(Month.all)
+  var game = keeper.busy_game(1, 20, climate: :wild)
+  for reach in Reach.all { game.add(:schedule(reach, month)) }
+  tab = open_sized(game, (320, 568))
+  tab.set_frame_rate(4)
+  tab.click("Run year 21")
+  tab.click("Faster")
+  for days in [29, 50, 74] {
+    pause_on(tab, month.first_day + days)
+    for width in [320, 412, 544, 767, 768, 1152] {
+      tab.resize(width, 568)
+      expect_whole(tab, css(".caption"), width)
+      expect not tab.overflows_horizontally(css(".board"))
+      fish = tab.bounding_boxes(css(".bar .body"))
+      expect tab.bounding_boxes(css(".caption b"))
+        .all(name => not fish.any(it => it.overlaps(name)))
+    }
+
+    tab.click("Resume")
+  }
 }
