@@ -2,7 +2,7 @@
 header { display: flex; align-items: center; gap: 0.4rem; margin-bottom: 0.4rem; }
 .date { margin-right: auto; font-size: 1.25rem; white-space: nowrap; }
 
-.chart { position: relative; min-height: 12rem; }
+.chart { container-type: inline-size; position: relative; min-height: 12rem; }
 .months { display: grid; grid-auto-columns: 1fr; grid-auto-flow: column; position: absolute; inset: 0; font-size: 0.75rem; text-align: center; color: var(--muted-foreground); }
 .months span:nth-child(odd) { background: #f7f2e3; }
 .now { position: absolute; inset-block: 0; border-left: 2px solid var(--gold); }
@@ -12,10 +12,18 @@ ul { margin: 0; padding: 1.4rem 0 0; list-style: none; }
 .ride { position: relative; height: 1.4rem; margin: 0; font-size: 0.78rem; }
 .bar { position: absolute; top: 0.5rem; height: 0.4rem; border-radius: 1rem; background: color-mix(in oklab, var(--kind), white 35%); }
 .bar :global(svg) { position: absolute; top: -0.5rem; right: -1.3rem; max-width: none; }
-.caption { position: absolute; padding-inline: 1.7rem 0.5rem; white-space: nowrap; }
 
-/* A ride late in the year has its caption before it, where there's room. */
-.late .caption { translate: -100% 0; }
+/* A caption goes as near to --at as it can without leaving the chart. That's after its bar, or
+   before it late in the year, where there's room. */
+.caption { --at: var(--end); position: absolute; padding-inline: 1.7rem 0.5rem; translate: clamp(0px, var(--at), 100cqw - 100%) 0; white-space: nowrap; }
+.late .caption { --at: var(--start) - 100%; }
+
+/* A narrow chart may have room on neither side, so there it goes over its bar. */
+@media (width < 48rem) {
+  .ride { height: 2.6rem; }
+  .bar { top: 1.4rem; }
+  .ride .caption { --at: var(--start); padding-inline: 0; }
+}
 
 /* On a phone the date has a line of its own, so that a long one never pushes the buttons along. */
 @media (width < 34rem) {

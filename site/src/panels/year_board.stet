@@ -60,7 +60,7 @@ view RideBar(ride: Encounter) {
     <span class="bar" style.left="{start}%" style.width="{end - start}%">
       <FishIcon kind={ride.fish.kind}/>
     </span>
-    <span class="caption" style.left="{if start > 55.0 { start } else { end }}%">
+    <span class="caption" style.--start="{start}cqw" style.--end="{end}cqw">
       <b>{ride.fish.title}</b>
       " {ride.reach().short_title} → {if has_arrived { drop.reach.short_title } else { "…" }}"
     </span>
