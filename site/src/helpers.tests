@@ -92,3 +92,15 @@ pub fn are_apart(one: BoundingBox, other: BoundingBox, room: F64) -> Bool {
 pub fn is_whole(tab: BrowserTab, target: Str, width: Int) -> Bool {
   tab.bounding_boxes(target).all(box => 0.0 <= box.x and box.x + box.width <= F64(width))
 }
+
+// Whether all of the one box is inside the other, to within the half pixel that scrolling rounds.
+pub fn lies_in(inner: BoundingBox, outer: BoundingBox) -> Bool {
+  outer.x - 0.5 <= inner.x
+    and outer.y - 0.5 <= inner.y
+    and inner.x + inner.width <= outer.x + outer.width + 0.5
+    and inner.y + inner.height <= outer.y + outer.height + 0.5
+}
+
+pub fn window_box(size: (Int, Int)) -> BoundingBox {
+  BoundingBox { x: 0.0, y: 0.0, width: F64(size.0), height: F64(size.1) }
+}
