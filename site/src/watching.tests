@@ -1,7 +1,8 @@
 // What's in view as a year starts.
-import test_tabs { BrowserTab, css }
+import test_tabs { BrowserTab, css, wait }
 import ./helpers { first_plan_after, lies_in, open_sized, window_box }
 import ./rules/diary { Diary }
+import ./rules/keeper
 import ./rules/weather { Climate }
 
 with test_tabs
@@ -39,4 +40,38 @@ test "in a large window, running a year leaves the map's size and place alone" {
   before = tab.bounding_box(css(".map"))
   tab.click("Run year 2")
   expect tab.bounding_box(css(".map")) == before and before.width > 900.0
+}
+
+// This has the most above the map: "See your win", the warning of the last years, and a forecast.
+fn crowded_game() -> Diary {
+  var played = keeper.play(0, 30, climate: :wild)
+  while played.past.size < 27 { played.close_year() }
+  played
+}
+
+test "in any window, however it's scrolled or zoomed, a year starts in view and can be read" {
+  set_time_limit(120s)
+  size = helpers.any_size()
+  tab = open_sized(crowded_game(), size)
+  tab.set_frame_rate(4)
+
+  // A name's box is 13.5 pixels tall when its letters are 12.
+  readable = min(tab.bounding_box(css("[data-reach=mill] .name")).height, 13.5)
+  for (year, scroll) in [(28, 0.0), (29, 5000.0), (30, 150.0)] {
+    if year == 28 { tab.click("Zoom in") }
+    tab.scroll_by(css(".top"), 0.0, scroll)
+    wait(1s)
+    run = tab.bounding_box("Run year {year}")
+    tab.click("Run year {year}")
+    expect_year_in_view(tab, size)
+
+    names = tab.bounding_boxes(css(".map .name"))
+    for at, name in names {
+      expect name.height >= readable - 0.5 and not names[..at].any(other => other.overlaps(name))
+    }
+
+    // Otherwise two taps on Run would skip the year, and two on Skip would run the next.
+    expect not tab.bounding_box("Skip").overlaps(run)
+    tab.click("Skip")
+  }
 }
