@@ -50,6 +50,7 @@ A new river is gentle or wild. A gentle one has no weather, and so is a first vi
 
 The page is for phones from 320 × 568 upright and 667 × 375 sideways, and for every larger window.
 
+- **A year starts with the whole map, Pause, Faster and Skip in view,** wherever the page was scrolled to. A zoomed map zooms out. In a short window the top bar scrolls away, and the map shrinks if it still has to, with larger names. When the year ends, the page goes back to its top, where the news is.
 - **While a year is shown, the page never scrolls sideways.** The date, Pause, Faster and Skip are whole on every day. On an upright phone, the date has a line of its own.
 - **Every ride's label is whole, all year.** It's beside its bar, or above it in a narrow window.
 

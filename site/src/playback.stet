@@ -29,10 +29,22 @@ pub fn run_year() {
   @before = start
   @is_paused = false
   @is_ending_shown = false
+  bring_into_view()
+}
+
+// Goes to the top of the page, and then down just far enough for the buttons under the map. The
+// last step gives up the room below them if the map needs it.
+fn bring_into_view() {
+  Window.scroll("html", 0, 0)
+  Window.scroll_into_view("year-controls")
+  Window.scroll_into_view("map")
 }
 
 pub fn finish() {
   @before = none
+
+  // The year's news is at the top, which `bring_into_view` may have scrolled past.
+  Window.scroll("html", 0, 0)
   Window.focus("run")
   show_ending(game.river.is_over() or chronicle.winning_year(game.river) == game.river.year)
 }

@@ -73,5 +73,7 @@ test "in any window, however it's scrolled or zoomed, a year starts in view and 
     // Otherwise two taps on Run would skip the year, and two on Skip would run the next.
     expect not tab.bounding_box("Skip").overlaps(run)
     tab.click("Skip")
+    expect not tab.bounding_box(css(".notice")).overlaps(tab.bounding_box(css(".top")))
+    expect lies_in(tab.bounding_box(css(".tally")), window_box(size))
   }
 }

@@ -14,7 +14,7 @@
 @keyframes rise { from { opacity: 0; } }
 @keyframes rush { to { stroke-dashoffset: 30; } }
 
-@media (width < 48rem) {
+@container map (width < 46.8rem) {
   .rocks, .tag { scale: 1.5; }
 
   /* A larger tag needs the middle of its pool. */

@@ -1,4 +1,4 @@
-import extra/zoomable { Zoomable }
+import extra/zoomable { Zoom, Zoomable }
 import ../game
 import ../panels/passage_dialog { PassageDialog }
 import ../playback
@@ -30,10 +30,24 @@ fn flood_note(river: River, reach: Reach) -> Text? {
 
 pub view RiverMap() {
   var inspected: Barrier? = none
+  var zoom = Zoom()
   live season = if playback.is_playing { season_of(playback.reel.today()) } else { :spring }
   live arrivals = if playback.is_playing { playback.reel.arrivals() } else { [] }
 
-  <Zoomable label="Map of the river" most={4.0} class="frame">
+  task start_year_with_whole_map {
+    run while playback.is_playing
+
+    @zoom = Zoom()
+  }
+
+  <Zoomable
+    label="Map of the river"
+    zoom={edit @zoom}
+    most={4.0}
+    id="map"
+    class="frame"
+    class.playing={playback.is_playing}
+  >
     <svg
       class="map {@season.name}"
       viewBox="0 0 {course.width} {course.height}"

@@ -21,6 +21,11 @@ h1 { font-size: 1.4rem; color: inherit; white-space: nowrap; }
 .tools button { color: inherit; }
 .tools button:hover { background: #ffffff2c; }
 
+/* In a short window, the bar gives up its room to the map while a year is shown. */
+@media (height < 45rem) {
+  .playing { position: static; }
+}
+
 @media (width < 72rem) {
   .goals span { display: none; }
   .goals button { padding: 0.4rem; }

@@ -17,7 +17,7 @@ pub view YearBoard() {
   live rides = playback.reel.told.filter(event => event.outcome == :boarded)
 
   <section class="board sheet" aria-label="The year so far">
-    <header>
+    <header id="year-controls">
       <h2 class="date">{calendar.date_text(playback.reel.today())}</h2>
       <button class="small" on.click={playback.toggle_pause()}>
         if playback.is_paused {
