@@ -1,5 +1,5 @@
-import test_tabs { css }
-import ../helpers { open_game, skip_year }
+import test_tabs { BrowserTab, css, wait }
+import ../helpers { lies_in, open_game, open_sized, skip_year }
 import ../rules/diary { Diary }
 import ../rules/keeper
 import ../rules/saves
@@ -141,4 +141,36 @@ test "an ending that another tab took back doesn't come up again before its year
   expect first.count(css("dialog")) == 0
   first.click("Skip")
   expect first.is_visible("The keeper retires")
+}
+
+fn expect_news_in_view(tab: BrowserTab, news: [Str]) {
+  wait(1s)
+  expect tab.texts(css(".ending :is(h2, .result)")).join(" / ") == news.join(" / ")
+  ending = tab.bounding_box(css(".ending"))
+  expect tab.bounding_boxes(css(".ending :is(h2, .result)")).all(line => lies_in(line, ending))
+}
+
+test "on a phone held sideways, a win opens with its headline and rank in view, each time" {
+  set_time_limit(120s)
+  news = [
+    "Every headwater has mussels",
+    "You did it by year 14, which makes you a Master of Ferries.",
+  ]
+  var played = saves.won_game()
+  played.reopen_year()
+  tab = open_sized(played, each((844, 390), (667, 375)))
+  skip_year(tab, 13)
+  expect_news_in_view(tab, news)
+  for target in ["Keep tending", "See your win"] { tab.tap(target) }
+  expect_news_in_view(tab, news)
+}
+
+test "on a phone held sideways, retirement opens with its headline and result in view, each time" {
+  set_time_limit(120s)
+  news = ["The keeper retires", "In 30 years, mussels reached 0 of the 3 headwaters."]
+  tab = open_sized(helpers.first_plan_after(29), (667, 375))
+  skip_year(tab, 30)
+  expect_news_in_view(tab, news)
+  for target in ["Look around", "How it ended"] { tab.tap(target) }
+  expect_news_in_view(tab, news)
 }
