@@ -53,6 +53,7 @@ The page is for phones from 320 × 568 upright and 667 × 375 sideways, and for 
 - **A year starts with the whole map, Pause, Faster and Skip in view,** wherever the page was scrolled to. A zoomed map zooms out. In a short window the top bar scrolls away, and the map shrinks if it still has to, with larger names. When the year ends, the page goes back to its top, where the news is.
 - **While a year is shown, the page never scrolls sideways.** The date, Pause, Faster and Skip are whole on every day. On an upright phone, the date has a line of its own.
 - **Every ride's label is whole, all year.** It's beside its bar, or above it in a narrow window.
+- **The ending opens at its top, with its headline and the result in view,** and so does every other dialog. If it's too tall for the window, the buttons at its foot stay put while the rest scrolls.
 
 ## What the owner has settled
 

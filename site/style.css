@@ -21,6 +21,10 @@ p { margin: 0; }
 .sheet { border: 1px solid var(--rule); border-radius: 0.75rem; background: var(--sheet); }
 .hint { font-size: 0.8rem; color: var(--muted-foreground); }
 
+/* A dialog opens scrolled to its first button, so its footer stays in view while the rest scrolls.
+   The footer also covers the dialog's padding, where that would show through. */
+dialog > footer { position: sticky; bottom: -1.5rem; margin-bottom: -1.5rem; padding-bottom: 1.5rem; background: inherit; box-shadow: 0 -0.4rem 0.4rem var(--popover); }
+
 .kind-bass { --kind: #4a9447; }
 .kind-darter { --kind: #7560d4; }
 .kind-walleye { --kind: #c99612; }
