@@ -6,3 +6,8 @@ li p { font-size: 0.88rem; text-align: center; color: var(--muted-foreground); }
 
 /* "Start again" comes up at the other end of this row. */
 footer { display: flex; justify-content: start; }
+
+/* A sideways phone's own bars can leave so little room that "Wild river" would touch that row. */
+@media (height < 23rem) {
+  ul { grid-template-columns: 1fr 1fr; align-items: start; }
+}

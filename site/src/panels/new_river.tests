@@ -68,7 +68,9 @@ const ways_to_a_question: List<List<Text>> = [
 
 test "in any window, a question's answers come up well clear of the button that raised it" {
   set_time_limit(120s)
-  sizes = each(helpers.phones, helpers.windows)
+
+  // The one that's added is what a browser's bars leave of the smallest sideways phone.
+  sizes = each(helpers.phones + [(667, 300)], helpers.windows)
   retired = Diary { ..first_plan_after(30), pending: [:schedule(:heron, :may)] }
   tab = open_sized(retired, sizes[0])
   for (width, height) in sizes {
