@@ -26,7 +26,7 @@ Every mussel's card has a Keep button, on both kinds of river. One press keeps t
 - **A parent can be kept too,** and stays kept when it stops being a parent. Keeping changes no parent or month.
 - **Keeping is no shelter.** A flood takes a kept mussel as it would any other, and that's the only way for one to leave its bed.
 - **A kept mussel's card says "Kept", and its dot on the chart has a square around it.** A retired keeper still sees both.
-- **You can keep a whole bed, and then it has no room for young.** The ticket set no limit, and a bed still holds twelve. So if all twelve are parents or kept, the young that are due there are lost, and the reach's panel says so beforehand.
+- **You can keep a whole bed, and then it has no room for young.** A bed still holds twelve, so if all twelve are parents or kept, the young that are due there are lost, and the reach's panel says so beforehand.
 
 ## Wild rivers
 
@@ -58,7 +58,9 @@ The page is for phones from 320 × 568 upright and 667 × 375 sideways, and for 
 ## What the owner has settled
 
 - **A saved game must turn out the same in every later version,** with the same bites, beds, mussels and grants. A save holds just the seed, the kind of river and your orders, so a change to any rule or number would rewrite its past. Keeping only added orders, which no older save has. No rule has changed for a saved game yet, so a save has no version. Before one does, saves need a version, and the old ones need their old rules. So if a test in rules/fingerprints.tests fails, don't record a new answer.
-- **The page never promises young that won't come.** The + on the map and a reach's panel count only the young that will be grown by retirement, that no flood would take, and that the bed has room for.
+- **The page never promises young that won't come.** The + on the map and a reach's panel count only the young that will be grown by retirement, that no flood would take, and that the bed has room for. While a year is shown, the + adds two years' young, and so can pass twelve.
+- **A whole bed may be kept.** The young that are due there are then lost, and "at risk" still counts them.
+- **A river is only replaced when you go to "Start again" and press it.** One press is enough. The question's answers come up below both kinds of river, so a second tap or click where you picked one does nothing, however soon or late it comes.
 - **A ride may leave no mussel.** A bed has room for ten of a year's young, less one for each kept mussel that isn't a parent, or twelve if it's new, and later rides push out earlier ones.
 - **Fish that come on one day take turns in the field guide's order,** which settles who gets a mother's last brood.
 - **A browser that's killed can lose its last minute of play.**
@@ -101,6 +103,7 @@ These are only tested:
 - The rank of each winning year, and the ending for each set of settled headwaters.
 - That the timetable agrees with what then happens: no more fish bite than it says, and those of a count with no ? all do, for as long as the broods last.
 - That the game can be won. A simple automatic keeper wins it from three different seeds, on each kind of river.
+- Where a question's answers come up, and all that "Small screens" says. Those are measured in Chromium, in up to eighteen windows from 320 to 2560 pixels wide, and the rides' labels in six widths for each month.
 - All that the page shows, including where the fish are drawn, and saving, two tabs at once, the keyboard and narrow screens.
 
 ## Where the brief was silent
@@ -112,7 +115,7 @@ These are only tested:
 - A flood comes on 11 December. The logbook has a row for each reach that lost something, or one for the stretch if none did. The tally leaves out a count that's 0.
 - A flood in year 30 counts that year's rides among its young, though they also came too late to grow.
 - In a drought, the advice doesn't urge a first passage, since it would be dry.
-- After you pick a kind of new river, the page still asks before it throws the old one away. The answers come up below both kinds' buttons, so a second tap on the same spot does nothing.
+- After you pick a kind of new river, the page still asks before it throws the old one away.
 - On the chart, a fish's name moves if a dot would cover it. If the parents are too close, the father's badge steps aside, with a line to his true place. So does either parent's, if it would hide a kept mussel's dot.
 - A new bed rests until you give it a month. Other plans carry over from year to year.
 - Tabs share one river. If a tab has missed another's saves, a click in it only brings it up to date.
