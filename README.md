@@ -103,7 +103,7 @@ These are only tested:
 - The rank of each winning year, and the ending for each set of settled headwaters.
 - That the timetable agrees with what then happens: no more fish bite than it says, and those of a count with no ? all do, for as long as the broods last.
 - That the game can be won. A simple automatic keeper wins it from three different seeds, on each kind of river.
-- Where a question's answers come up, and all that "Small screens" says. Those are measured in Chromium, in up to eighteen windows from 320 to 2560 pixels wide, and the rides' labels in six widths for each month.
+- Where a question's answers come up, and all that "Small screens" says. Those are measured in Chromium, in windows from 320 to 2560 pixels wide, and the rides' labels in six widths for each month.
 - All that the page shows, including where the fish are drawn, and saving, two tabs at once, the keyboard and narrow screens.
 
 ## Where the brief was silent

@@ -8,8 +8,8 @@ import ./rules/weather { Weather }
 // Opens the page on a saved game.
 pub fn open_game(diary: Diary) -> BrowserTab { load(open_blank_tab(), diary) }
 
-// The same, in a window of this size. One that's under 500 pixels either way is a phone's, and has a
-// touch screen.
+// The same, in a window of this size. One that's under 500 pixels either way is a phone's, and has
+// a touch screen.
 pub fn open_sized(diary: Diary, size: (Int, Int)) -> BrowserTab {
   tab = open_blank_tab()
   if is_phone(size) { tab.add_touch_screen() }
@@ -70,6 +70,7 @@ pub const rest_landing: List<Order> = [:schedule(:landing, none)]
 pub const phones: List<(Int, Int)> = [
   (320, 568), (360, 740), (390, 844), (412, 915), (667, 375), (844, 390), (932, 430),
 ]
+
 pub const windows: List<(Int, Int)> = [
   (543, 568), (544, 568), (767, 500), (768, 1024), (1093, 530), (1151, 640), (1151, 720),
   (1152, 500), (1366, 600), (1440, 900), (2560, 1440),
