@@ -1,6 +1,7 @@
 import test_tabs { BrowserTab, becomes_true, css, open_tab, role }
-import ./rules/diary { Diary }
 import ./helpers { beds_on_map, skip_year }
+import ./layout { are_all_clear }
+import ./rules/diary { Diary }
 import ./rules/keeper
 import ./rules/river
 import ./rules/valley { Barrier, Reach }
@@ -80,8 +81,7 @@ fn expect_no_overlap(tab: BrowserTab) {
     tab.resize(width, 600)
     for parts in ["main > *", ".valley > *", "aside > *", ".page > *", "aside :is(b, .traits)"] {
       if tab.count(css(parts)) == 0 { continue }
-      boxes = tab.bounding_boxes(css(parts))
-      for at, box in boxes { expect boxes[..at].all(other => not other.overlaps(box)) }
+      expect are_all_clear(tab.bounding_boxes(css(parts)))
     }
 
     if tab.count(css(".sailing")) > 0 { expect not tab.overflows_horizontally(css(".sailing")) }

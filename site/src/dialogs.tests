@@ -1,5 +1,6 @@
 import test_tabs { css, wait }
-import ./helpers { lies_in, open_sized, window_box }
+import ./helpers { open_sized }
+import ./layout { lies_in, window_box }
 import ./rules/diary { Diary }
 import ./rules/keeper
 
@@ -19,7 +20,7 @@ fn game_and_openers() -> (Diary, List<Text>) {
 
 test "in any window, every dialog opens at its top, with its headline and the focus in view" {
   set_time_limit(120s)
-  sizes = each(helpers.phones, helpers.windows)
+  sizes = each(layout.phones, layout.windows)
   (game, openers) = game_and_openers()
   tab = open_sized(game, sizes[0])
   for size in sizes {

@@ -1,6 +1,7 @@
 // What's in view as a year starts.
 import test_tabs { BrowserTab, css, wait }
-import ./helpers { first_plan_after, lies_in, open_sized, window_box }
+import ./helpers { first_plan_after, open_sized }
+import ./layout { are_all_clear, lies_in, window_box }
 import ./rules/diary { Diary }
 import ./rules/keeper
 import ./rules/weather { Climate }
@@ -51,7 +52,7 @@ fn crowded_game() -> Diary {
 
 test "in any window, however it's scrolled or zoomed, a year starts in view and can be read" {
   set_time_limit(120s)
-  size = helpers.any_size()
+  size = layout.any_size()
   tab = open_sized(crowded_game(), size)
   tab.set_frame_rate(4)
 
@@ -66,9 +67,7 @@ test "in any window, however it's scrolled or zoomed, a year starts in view and 
     expect_year_in_view(tab, size)
 
     names = tab.bounding_boxes(css(".map .name"))
-    for at, name in names {
-      expect name.height >= readable - 0.5 and not names[..at].any(other => other.overlaps(name))
-    }
+    expect names.all(name => name.height >= readable - 0.5) and are_all_clear(names)
 
     // Otherwise two taps on Run would skip the year, and two on Skip would run the next.
     expect not tab.bounding_box("Skip").overlaps(run)

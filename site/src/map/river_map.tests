@@ -1,5 +1,6 @@
 import test_tabs { BrowserTab, becomes_true, css }
 import ../helpers { open_game }
+import ../layout { are_all_clear, are_clear_of, is_whole }
 import ../rules/diary
 import ../rules/keeper
 import ../rules/river { River }
@@ -60,12 +61,11 @@ test "on a phone, the map's names are 12 pixels or more, and cover no other word
     names = tab.bounding_boxes(css(".map .name"))
     months = tab.bounding_boxes(css(".map .month"))
     expect names.size == 13 and not tab.overflows_horizontally(css("html"))
-    for at, name in names {
-      // A line's box is a little taller than its letters.
-      expect name.height >= 13.5
-      expect 0.0 <= name.x and name.x + name.width <= F64(width)
-      expect not (names[..at] + months).any(other => other.overlaps(name))
-    }
+    expect is_whole(tab, css(".map .name"), width)
+    expect are_all_clear(names) and are_clear_of(names, months)
+
+    // A line's box is a little taller than its letters.
+    expect names.all(name => name.height >= 13.5)
   }
 }
 
@@ -79,6 +79,6 @@ test "the ring around a picked reach covers no flood tag" {
     // Every reach has its ring, which only shows once it's picked.
     rings = tab.bounding_boxes(css("[data-reach] .halo"))
     tags = tab.bounding_boxes(css("[data-flood] rect"))
-    expect tags.size >= 3 and tags.all(tag => not rings.any(ring => ring.overlaps(tag)))
+    expect tags.size >= 3 and are_clear_of(tags, rings)
   }
 }

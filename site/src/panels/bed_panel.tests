@@ -1,5 +1,6 @@
 import test_tabs { css }
 import ../helpers { open_game }
+import ../layout { are_clear_of }
 import ../rules/diary { Diary }
 import ../rules/keeper
 import ../rules/river
@@ -59,7 +60,7 @@ test "a long name doesn't cover a mussel's shape and twitch" {
   tab.resize(1180, 740)
   tab.click(css("[data-reach=willow]"))
   name = tab.bounding_box(css(".mussels .name", text: "Thimble XIII"))
-  expect tab.bounding_boxes(css(".traits")).all(traits => not traits.overlaps(name))
+  expect are_clear_of(tab.bounding_boxes(css(".traits")), [name])
 }
 
 test "the keyboard can find a mussel's dot on the chart, and what its numbers mean" {
@@ -78,10 +79,9 @@ test "a kept mussel's marks cover no name or number, on the chart or on its card
     tab.press_in(css("[data-reach={reach}]"), "enter")
     if tab.count(css(".kept-tag")) == 0 { continue }
     words = tab.bounding_boxes(css(".taste text, .mussels :is(.name, .traits)"))
-    for mark in tab.bounding_boxes(css(".kept-square, .kept-tag")) {
-      expect not words.any(word => word.overlaps(mark))
-      marks += 1
-    }
+    found = tab.bounding_boxes(css(".kept-square, .kept-tag"))
+    expect are_clear_of(found, words)
+    marks += found.size
   }
 
   expect marks > 12
@@ -96,7 +96,7 @@ test "on the chart, no dot covers a fish's name, and neither parent hides the ot
     tab.press_in(css("[data-reach={reach.name}]"), "enter")
     dots = tab.bounding_boxes(css(".dot circle"))
     names = tab.bounding_boxes(css(".taste text"))
-    expect names.size == 6 and names.all(name => not dots.any(dot => dot.overlaps(name)))
+    expect names.size == 6 and are_clear_of(names, dots)
     badges = tab.bounding_boxes(css(".parent-badge"))
     expect not badges[0].overlaps(badges[1])
     stepped_aside += tab.count(css(".tie"))

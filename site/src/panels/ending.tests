@@ -1,5 +1,6 @@
 import test_tabs { BrowserTab, css, wait }
-import ../helpers { lies_in, open_game, open_sized, skip_year }
+import ../helpers { open_game, open_sized, skip_year }
+import ../layout { lies_in }
 import ../rules/diary { Diary }
 import ../rules/keeper
 import ../rules/saves

@@ -1,5 +1,6 @@
 import test_tabs { BrowserTab, css, wait }
-import ../helpers { are_apart, first_plan_after, open_sized, saved_diary }
+import ../helpers { first_plan_after, open_sized, saved_diary }
+import ../layout { are_apart }
 import ../rules/diary { Diary }
 
 with test_tabs
@@ -29,7 +30,7 @@ test "a second press on the spot where a kind of river was picked leaves the riv
     button = tab.bounding_box(title)
     (x, y) = (button.x + button.width - 8.0, button.y + button.height - 8.0)
     for _ in 0..2 {
-      press_spot(tab, css("dialog"), x, y, helpers.is_phone(size))
+      press_spot(tab, css("dialog"), x, y, layout.is_phone(size))
       wait(gap)
     }
 
@@ -70,7 +71,7 @@ test "in any window, a question's answers come up well clear of the button that 
   set_time_limit(120s)
 
   // The one that's added is what a browser's bars leave of the smallest sideways phone.
-  sizes = each(helpers.phones + [(667, 300)], helpers.windows)
+  sizes = each(layout.phones + [(667, 300)], layout.windows)
   retired = Diary { ..first_plan_after(30), pending: [:schedule(:heron, :may)] }
   tab = open_sized(retired, sizes[0])
   for (width, height) in sizes {

@@ -1,5 +1,6 @@
 import test_tabs { BrowserTab, css }
 import ../helpers { open_game, skip_year }
+import ../layout { are_all_clear, is_whole }
 import ../rules/diary { Diary }
 import ../rules/saves
 import ../rules/keeper
@@ -80,12 +81,8 @@ test "the top bar fits a phone with the button in it, and covers none of its own
   for width in [320, 360, 800, 1180] {
     tab.resize(width, 740)
     expect not tab.overflows_horizontally(css("html"))
-    boxes = tab.bounding_boxes(css(".top > *"))
-    for at, box in boxes {
-      expect 0.0 <= box.x and box.x + box.width <= F64(width)
-      expect boxes[..at].all(other => not other.overlaps(box))
-    }
-
+    parts = css(".top > *")
+    expect is_whole(tab, parts, width) and are_all_clear(tab.bounding_boxes(parts))
     expect win_on_show(tab).size == 1
   }
 }

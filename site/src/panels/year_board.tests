@@ -1,5 +1,6 @@
 import test_tabs { BrowserTab, becomes_true, css }
-import ../helpers { is_whole, open_sized }
+import ../helpers { open_sized }
+import ../layout { are_all_clear, are_clear_of, is_whole }
 import ../rules/calendar { Month }
 import ../rules/diary { Diary }
 import ../rules/keeper
@@ -41,13 +42,12 @@ test "paused in September on a narrow phone, the date and the buttons are whole"
 fn expect_whole(tab: BrowserTab, parts: Str, width: Int) {
   expect not tab.overflows_horizontally(css("html"))
   expect is_whole(tab, parts, width) and not tab.overflows_horizontally(parts)
-  boxes = tab.bounding_boxes(parts)
-  for at, box in boxes { expect boxes[..at].all(other => not other.overlaps(box)) }
+  expect are_all_clear(tab.bounding_boxes(parts))
 }
 
 test "in any window, the date and the buttons are whole in every month, paused or not" {
   set_time_limit(120s)
-  size = helpers.any_size()
+  size = layout.any_size()
   tab = open_sized(Diary { seed: 1 }, size)
   tab.set_frame_rate(10)
   tab.click("Run year 1")
@@ -96,8 +96,7 @@ test "whatever its month, a ride's label is whole and covers no fish, during the
       expect_whole(tab, css(".caption"), width)
       expect not tab.overflows_horizontally(css(".board"))
       fish = tab.bounding_boxes(css(".bar .body"))
-      expect tab.bounding_boxes(css(".caption b"))
-        .all(name => not fish.any(it => it.overlaps(name)))
+      expect are_clear_of(tab.bounding_boxes(css(".caption b")), fish)
     }
 
     tab.click("Resume")
