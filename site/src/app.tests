@@ -1,5 +1,5 @@
 import test_tabs { BrowserTab, becomes_true, css, open_tab, role }
-import ./helpers { beds_on_map, skip_year }
+import ./helpers { beds_on_map, mussels, skip_year }
 import ./layout { are_all_clear }
 import ./rules/diary { Diary }
 import ./rules/keeper
@@ -161,7 +161,7 @@ test "whatever resting the pointer shows, the keyboard's focus shows too" {
     expect tab.count(css("[title], svg title, [data-tip]:not(button, [tabindex='0'])")) == 0
   }
 
-  for name in tab.texts(css(".mussels .name")) {
+  for name in mussels(tab) {
     tab.focus("{name} as mother")
     lit = tab.attribute(css(".dot.pointed"), "transform")
     tab.hover("{name} as father")

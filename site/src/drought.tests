@@ -1,6 +1,6 @@
 // Droughts, and the pumps that keep a passage working.
 import test_tabs { BrowserTab, becomes_true, css }
-import ./helpers { open_game, rest_landing, skip_year, third_year, trails }
+import ./helpers { fish_across, grants, open_game, rest_landing, skip_year, third_year, trails }
 import ./rules/diary { Diary }
 import ./rules/river { Order }
 
@@ -13,8 +13,6 @@ fn with_ladder(pending: List<Order> = []) -> Diary {
 }
 
 fn may_ticket(tab: BrowserTab) -> List<Text> { tab.texts(css("[data-slot='bass may']")) }
-
-fn grants(tab: BrowserTab) -> Text { tab.texts(css(".grants"))[0] }
 
 test "a pump costs a grant, and keeps a passage working even if it's shut and opened again" {
   set_time_limit(120s)
@@ -54,8 +52,7 @@ test "a drought's rides pass the weir just if it's pumped, and next year it work
   expect trails(tab, ".ridden") == List.filled(3, "bass heron {stop}")
 
   // The weir is about 480 across.
-  spot = tab.attribute(css(".swimmer[data-fish=bonnie]"), "transform") else ""
-  expect ((spot[10..13].to_int() else 0) > 480) == (stop == "mill")
+  expect (fish_across(tab, :bonnie) > 480) == (stop == "mill")
 
   tab.click("Skip")
   expect tab.is_visible("Mill Weir, open") and tab.count(css(".flow-tag")) == 0

@@ -1,6 +1,8 @@
 // Floods, and the boulders that shelter a reach from them.
 import test_tabs { BrowserTab, becomes_true, css }
-import ./helpers { open_game, rest_landing, skip_year, third_year, trails }
+import ./helpers {
+  grants, mussels_at, open_game, plus, rest_landing, skip_year, third_year, trails, visit,
+}
 import ./rules/diary { Diary }
 import ./rules/keeper
 import ./rules/river { Order }
@@ -13,26 +15,13 @@ with test_tabs
 const boulders = "Put boulders for 1 grant"
 const in_may: List<Order> = [:schedule(:landing, :may)]
 
-fn visit(tab: BrowserTab, reach: Reach) { tab.press_in(css("[data-reach={reach.name}]"), "enter") }
-
-fn mussels(tab: BrowserTab, reach: Reach) -> List<Text> {
-  visit(tab, reach)
-  tab.texts(css(".mussels .name"))
-}
-
-fn grants(tab: BrowserTab) -> Text { tab.texts(css(".grants"))[0] }
-
-fn plus(tab: BrowserTab, reach: Reach) -> Text {
-  tab.texts(css("[data-reach={reach.name}] .young")).join("")
-}
-
 fn marked(tab: BrowserTab, mark: Str) -> List<Reach> {
   Reach.all.filter(reach => tab.count(css("[data-{mark}={reach.name}]")) > 0)
 }
 
 test "a flood leaves a bed its two parents, and takes the young that were at risk" {
   tab = open_game(third_year(:flood(:millstream), [], []))
-  before = mussels(tab, :willow)
+  before = mussels_at(tab, :willow)
   expect grants(tab) == "5 grants" and before.size == 9 and plus(tab, :willow) == ""
   expect tab.texts(css(".at-risk")) == ["9 young at risk"] and tab.count(css(".growing")) == 0
   expect tab.texts(css(".advice")) == [
@@ -42,7 +31,7 @@ test "a flood leaves a bed its two parents, and takes the young that were at ris
   visit(tab, :landing)
   tab.click("Rest this year")
   skip_year(tab, 3)
-  expect mussels(tab, :willow) == before[..2] and grants(tab) == "6 grants"
+  expect mussels_at(tab, :willow) == before[..2] and grants(tab) == "6 grants"
   expect tab.texts(css(".tally")) == ["Last year: 0 rides, flood took 7 mussels and 9 young"]
 
   tab.click("Logbook")
@@ -90,7 +79,7 @@ test "boulders shelter a bed and its young at once" {
   expect tab.is_focused(css("#shelter"))
 
   skip_year(tab, 3)
-  expect mussels(tab, :willow).size == 12 and grants(tab) == "5 grants"
+  expect mussels_at(tab, :willow).size == 12 and grants(tab) == "5 grants"
   expect tab.texts(css(".tally")) == ["Last year: 0 rides"]
   tab.click("Logbook")
   expect tab.texts(css("dialog tbody tr"))[0] == "Year 3, 11 December The Millstream Flood Nothing"
@@ -119,7 +108,7 @@ test "rides that next year's flood would take are never promised, and start no b
   expect tab.texts(css(".at-risk")) == ["9 young at risk"]
   if is_sheltered { tab.click(boulders) }
   skip_year(tab, 3)
-  expect mussels(tab, :willow).size == if is_sheltered { 9 } else { 0 }
+  expect mussels_at(tab, :willow).size == if is_sheltered { 9 } else { 0 }
   expect grants(tab) == "5 grants" and plus(tab, :willow) == ""
 }
 
@@ -129,8 +118,8 @@ test "a flood spares the parents as they're chosen that year, and taking it back
   visit(tab, :mouth)
   tab.click(boulders)
   skip_year(tab, 3)
-  expect mussels(tab, :mouth).size == 4 and mussels(tab, :heron).size == 2
-  expect mussels(tab, :landing) == ["Olive", "Iris"]
+  expect mussels_at(tab, :mouth).size == 4 and mussels_at(tab, :heron).size == 2
+  expect mussels_at(tab, :landing) == ["Olive", "Iris"]
   expect tab.texts(css(".tally")) == ["Last year: 0 rides, flood took 4 mussels"]
   tab.click("Logbook")
   expect tab.texts(css("dialog tbody td:nth-child(4)")) == ["Old Landing", "Heron Bend"]
@@ -138,7 +127,7 @@ test "a flood spares the parents as they're chosen that year, and taking it back
   tab.click("Close")
 
   tab.click("Take back last year")
-  for reach in [Reach.mouth, :landing, :heron] { expect mussels(tab, reach).size == 4 }
+  for reach in [Reach.mouth, :landing, :heron] { expect mussels_at(tab, reach).size == 4 }
 }
 
 test "the map marks just the unsheltered reaches of the floods in the forecast" {
@@ -200,5 +189,5 @@ test "in year 30 the advice warns of young at risk, and boulders still save them
   tab.click(boulders)
   skip_year(tab, 30)
   tab.click("Look around")
-  expect mussels(tab, :willow).size == 9
+  expect mussels_at(tab, :willow).size == 9
 }

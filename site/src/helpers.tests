@@ -2,8 +2,10 @@ import json
 import test_tabs { BrowserTab, css, open_blank_tab }
 import ./layout
 import ./rules/diary { Diary }
+import ./rules/fish { Fish }
 import ./rules/keeper
 import ./rules/river { Order }
+import ./rules/valley { Reach }
 import ./rules/weather { Weather }
 
 // Opens the page on a saved game.
@@ -33,6 +35,37 @@ pub fn first_plan_after(years: Int) -> Diary {
   var diary = Diary { seed: 1, pending: [:schedule(:landing, :may)] }
   for _ in 0..years { diary.close_year() }
   diary
+}
+
+// This goes by the keyboard, which gets to a sign wherever the page is scrolled.
+pub fn visit(tab: BrowserTab, reach: Reach) {
+  tab.press_in(css("[data-reach={reach.name}]"), "enter")
+}
+
+// The names on the cards of the bed that's on show, oldest first.
+pub fn mussels(tab: BrowserTab) -> List<Text> { tab.texts(css(".mussels .name")) }
+
+pub fn mussels_at(tab: BrowserTab, reach: Reach) -> List<Text> {
+  visit(tab, reach)
+  mussels(tab)
+}
+
+// Such as "5 grants".
+pub fn grants(tab: BrowserTab) -> Text {
+  [shown] = tab.texts(css(".grants")) else panic("the grants aren't shown just once")
+  shown
+}
+
+// The young that the map promises a reach, such as "+9". It's empty if there are none.
+pub fn plus(tab: BrowserTab, reach: Reach) -> Text {
+  tab.texts(css("[data-reach={reach.name}] .young")).join("")
+}
+
+// How far across the map a fish is drawn, in whole units of the map.
+pub fn fish_across(tab: BrowserTab, fish: Fish) -> Int {
+  place = tab.attribute(css(".swimmer[data-fish={fish.name}]"), "transform") else panic("no fish")
+  across = place.strip_prefix("translate(")?.cut(' ').0.to_float() else panic("no place")
+  across.floor().to_int() else panic("no place")
 }
 
 pub fn beds_on_map(tab: BrowserTab) -> List<Text> { tab.texts(css(".has-bed .name")) }

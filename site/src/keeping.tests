@@ -1,6 +1,6 @@
 // Keeping a mussel, so that it never makes way for young.
 import test_tabs { BrowserTab, css }
-import ./helpers { open_game, saved_diary, skip_year, third_year }
+import ./helpers { grants, mussels, open_game, saved_diary, skip_year, third_year, visit }
 import ./rules/diary { Diary }
 
 with test_tabs
@@ -17,17 +17,13 @@ const fourth_years_young: List<Text> = [
   "Hazel", "Rowan", "Ash", "Marl", "Thimble", "Fawn", "Pip", "Ada", "Juniper",
 ]
 
-fn visit_willow(tab: BrowserTab) { tab.press_in(css("[data-reach=willow]"), "enter") }
-
 // Willow Pool in year 3 of the first plan, on each of three gentle rivers.
 fn open_willow() -> BrowserTab {
   tab = open_game(Diary { ..helpers.first_plan_after(2), seed: each(1..=3) })
-  visit_willow(tab)
+  visit(tab, :willow)
   expect mussels(tab) == first_nine and kept(tab).is_empty()
   tab
 }
-
-fn mussels(tab: BrowserTab) -> List<Text> { tab.texts(css(".mussels .name")) }
 
 fn parents_and(third: Text, young: [Text]) -> List<Text> { first_nine[..2] + [third] + young }
 
@@ -45,15 +41,15 @@ fn kept(tab: BrowserTab) -> List<Text> {
 }
 
 fn rest_old_landing(tab: BrowserTab) {
-  tab.press_in(css("[data-reach=landing]"), "enter")
+  visit(tab, :landing)
   tab.click("Rest this year")
-  visit_willow(tab)
+  visit(tab, :willow)
 }
 
 test "keeping is free, and a kept mussel stays while younger ones make way" {
   tab = open_willow()
   tab.click("Keep Amber")
-  expect tab.texts(css(".grants")) == ["5 grants"] and kept(tab) == ["Amber"]
+  expect grants(tab) == "5 grants" and kept(tab) == ["Amber"]
   expect tab.texts(css(".kept-tag")) == ["Kept"]
   skip_year(tab, 3)
   expect mussels(tab) == parents_and("Amber", the_nine) and kept(tab) == ["Amber"]
@@ -93,7 +89,7 @@ test "keeping is saved, and taken back, like any other plan" {
   tab.click("Keep Amber")
   skip_year(tab, 3)
   tab.reload()
-  visit_willow(tab)
+  visit(tab, :willow)
   expect kept(tab) == ["Amber"]
   tab.click("Keep Amber")
   tab.click("Take back last year")
@@ -106,7 +102,7 @@ test "keeping is saved, and taken back, like any other plan" {
 test "a flood takes a kept mussel, unless its reach has boulders" {
   has_boulders = each(false, true)
   tab = open_game(third_year(:flood(:millstream), [], []))
-  visit_willow(tab)
+  visit(tab, :willow)
   tab.click("Keep Amber")
   rest_old_landing(tab)
   if has_boulders { tab.click("Put boulders for 1 grant") }
@@ -138,7 +134,7 @@ test "a retired keeper sees which mussels are kept, and can't change that" {
 test "the keyboard keeps a mussel and lets it go, and its button holds the focus" {
   key = each("enter", "space")
   tab = open_game(helpers.first_plan_after(2))
-  visit_willow(tab)
+  visit(tab, :willow)
   tab.focus("Amber as father")
   tab.press("tab")
   for is_kept in [true, false] {
@@ -166,7 +162,7 @@ test "the cards stay where they are as the room for young runs out" {
   set_time_limit(120s)
   tab = open_game(Diary { seed: 1, past: [[:schedule(:landing, :may)], [], []] })
   tab.resize(each(360, 1180), 740)
-  visit_willow(tab)
+  visit(tab, :willow)
   depth = depth_of_cards(tab)
   expect tab.texts(css(".growing")) == ["9 young next year"]
   for name in mussels(tab) {
@@ -186,7 +182,7 @@ fn depth_of_cards(tab: BrowserTab) -> F64 {
 test "two tabs that each keep a mussel share both" {
   first = open_game(helpers.first_plan_after(2))
   second = test_tabs.open_tab("/")
-  for tab in [first, second] { visit_willow(tab) }
+  for tab in [first, second] { visit(tab, :willow) }
   first.click("Keep Amber")
   second.click("Keep Teal")
   expect kept(first) == ["Amber", "Teal"] and kept(second) == ["Amber", "Teal"]

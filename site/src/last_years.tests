@@ -1,6 +1,6 @@
 // The end of the keeper's thirty years.
 import test_tabs { BrowserTab, becomes_true, css, role }
-import ./helpers { first_plan_after, open_game, skip_year, trails }
+import ./helpers { first_plan_after, open_game, skip_year, trails, visit }
 import ./rules/diary { Diary }
 import ./rules/saves
 import ./rules/river
@@ -95,7 +95,7 @@ test "whatever a retired keeper looks at, it names no year after the thirtieth" 
   for page in ["Fish", "Story", "Bed"] {
     tab.press_in(role(:tab, page), "enter")
     for goal in valley.headwaters {
-      tab.press_in(css("[data-reach={goal.name}]"), "enter")
+      visit(tab, goal)
       years += years_named(tab)
     }
   }

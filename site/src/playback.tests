@@ -1,5 +1,5 @@
 import test_tabs { becomes_true, css, open_tab, wait }
-import ./helpers { beds_on_map, open_game, skip_year, trails }
+import ./helpers { beds_on_map, fish_across, grants, open_game, skip_year, trails }
 import ./rules/diary { Diary }
 
 with test_tabs
@@ -26,11 +26,11 @@ test "a year plays out: fish take on passengers, carry them, and drop them" {
 test "the map gives nothing away until the year is over" {
   tab = open_game(Diary { seed: 1, past: [in_may.pending] })
   tab.click("Run year 2")
-  expect beds_on_map(tab).size == 3 and tab.texts(css(".grants")) == ["3 grants"]
+  expect beds_on_map(tab).size == 3 and grants(tab) == "3 grants"
   tab.click("Mill Weir, shut")
   expect tab.count(css("dialog")) == 0
   tab.click("Skip")
-  expect beds_on_map(tab).size == 4 and tab.texts(css(".grants")) == ["5 grants"]
+  expect beds_on_map(tab).size == 4 and grants(tab) == "5 grants"
 }
 
 test "a pause stops the date, and doesn't carry over to the next year" {
@@ -84,8 +84,7 @@ test "the fish on the map swim through an open passage" {
   expect becomes_true(20s, () => tab.texts(css(".date"))[0].ends_with("July"))
 
   // The Forks is at 652 across, and the weir at about 480.
-  spot = tab.attribute(css(".swimmer[data-fish=bonnie]"), "transform") else ""
-  expect 620 < (spot[10..13].to_int() else 0) < 690
+  expect 620 < fish_across(tab, :bonnie) < 690
 }
 
 test "a long list of events doesn't cover the close-up" {

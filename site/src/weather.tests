@@ -1,6 +1,8 @@
 // A wild river's forecast, and the years that change how the fish travel.
 import test_tabs { BrowserTab, becomes_true, css, open_tab }
-import ./helpers { open_game, rest_landing, saved_diary, skip_year, third_year, trails }
+import ./helpers {
+  fish_across, open_game, rest_landing, saved_diary, skip_year, third_year, trails,
+}
 import ./rules/diary { Diary }
 import ./rules/saves
 import ./rules/weather { Weather }
@@ -123,9 +125,7 @@ test "the fish on the map set out with the weather" {
   tab.set_frame_rate(20)
   tab.click("Run year 3")
   expect becomes_true(20s, () => tab.texts(css(".date"))[0].ends_with("May"))
-  spot = tab.attribute(css(".swimmer[data-fish=bonnie]"), "transform") else ""
-  across = spot[10..].cut('.').0.to_int() else panic("no place")
-  expect (across - pool).abs() < 45
+  expect (fish_across(tab, :bonnie) - pool).abs() < 45
 }
 
 test "the help explains the weather, and names each stretch's reaches" {

@@ -1,5 +1,5 @@
 import test_tabs { css }
-import ../helpers { open_game }
+import ../helpers { mussels, open_game, visit }
 import ../layout { are_clear_of }
 import ../rules/diary { Diary }
 import ../rules/keeper
@@ -11,7 +11,7 @@ with test_tabs
 test "each mussel is listed with the fish that its lure tempts" {
   tab = open_game(Diary { seed: 1 })
   tab.click("Reed Mouth, 4 mussels")
-  expect tab.texts(css(".mussels .name")) == ["Pearl", "Clay", "Jasper", "Sedge"]
+  expect mussels(tab) == ["Pearl", "Clay", "Jasper", "Sedge"]
   expect tab.texts(css(".traits")) == ["60·42", "66·36", "55·33", "63·52"]
   expect tab.texts(css(".admirers")) == ["bass", "bass", "bass carp", "bass"]
 }
@@ -75,8 +75,8 @@ test "a kept mussel's marks cover no name or number, on the chart or on its card
   tab = open_game(keeper.busy_game(2, 29, keeps: true))
   tab.resize(each(360, 1180), 740)
   var marks = 0
-  for reach in ["landing", "heron", "willow", "mill"] {
-    tab.press_in(css("[data-reach={reach}]"), "enter")
+  for reach in [Reach.landing, :heron, :willow, :mill] {
+    visit(tab, reach)
     if tab.count(css(".kept-tag")) == 0 { continue }
     words = tab.bounding_boxes(css(".taste text, .mussels :is(.name, .traits)"))
     found = tab.bounding_boxes(css(".kept-square, .kept-tag"))
@@ -93,7 +93,7 @@ test "on the chart, no dot covers a fish's name, and neither parent hides the ot
   tab = open_game(played)
   var stepped_aside = 0
   for reach in diary.replay(played.seed, played.past).beds.keys() {
-    tab.press_in(css("[data-reach={reach.name}]"), "enter")
+    visit(tab, reach)
     dots = tab.bounding_boxes(css(".dot circle"))
     names = tab.bounding_boxes(css(".taste text"))
     expect names.size == 6 and are_clear_of(names, dots)

@@ -1,5 +1,5 @@
 import test_tabs { css }
-import ../helpers { open_game }
+import ../helpers { grants, open_game }
 import ../rules/diary { Diary }
 import ../rules/fish { Fish }
 
@@ -12,18 +12,18 @@ test "a passage can't be built without the grants" {
   expect tab.has_text(css(".price"), "costs 3 grants, and you have 2.")
   expect tab.is_disabled("Build it for 3 grants")
   tab.press("escape")
-  expect tab.count(css("dialog")) == 0 and tab.texts(css(".grants")) == ["2 grants"]
+  expect tab.count(css("dialog")) == 0 and grants(tab) == "2 grants"
 }
 
 test "a passage is paid for once, and changes where the ferries go" {
   tab = open_game(Diary { seed: 1, past: [[], []] })
   tab.click("Heron Bend, 4 mussels")
   may = css("[data-slot='bass may']")
-  expect tab.texts(may) == ["6 ↑ Willow"] and tab.texts(css(".grants")) == ["4 grants"]
+  expect tab.texts(may) == ["6 ↑ Willow"] and grants(tab) == "4 grants"
 
   tab.click("Mill Weir, shut")
   tab.click("Build it for 3 grants")
-  expect tab.texts(may) == ["6 ↑ Mill"] and tab.texts(css(".grants")) == ["1 grant"]
+  expect tab.texts(may) == ["6 ↑ Mill"] and grants(tab) == "1 grant"
 
   tab.click("Mill Weir, open")
   tab.click("Shut the passage")
@@ -31,7 +31,7 @@ test "a passage is paid for once, and changes where the ferries go" {
 
   tab.click("Mill Weir, shut")
   tab.click("Open the passage")
-  expect tab.texts(may) == ["6 ↑ Mill"] and tab.texts(css(".grants")) == ["1 grant"]
+  expect tab.texts(may) == ["6 ↑ Mill"] and grants(tab) == "1 grant"
 }
 
 test "the grants that it promises arrive: one for the year, and one for each new bed" {
@@ -40,9 +40,9 @@ test "the grants that it promises arrive: one for the year, and one for each new
     past: [[], [:open(:weir), :schedule(:landing, :april), :schedule(:heron, :may)]],
   })
 
-  expect tab.texts(css(".grants")) == ["1 grant"]
+  expect grants(tab) == "1 grant"
   helpers.skip_year(tab, 3)
-  expect helpers.beds_on_map(tab).size == 5 and tab.texts(css(".grants")) == ["4 grants"]
+  expect helpers.beds_on_map(tab).size == 5 and grants(tab) == "4 grants"
   tab.click("Iron Sluice, shut")
   expect tab.texts(css(".price")) == [
     "A bypass channel costs 5 grants, and you have 4. You get one each year, and another for each new bed.",

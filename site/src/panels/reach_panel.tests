@@ -1,5 +1,5 @@
 import test_tabs { css }
-import ../helpers { open_game }
+import ../helpers { mussels, open_game, plus, visit }
 import ../rules/diary { Diary }
 import ../rules/keeper
 import ../rules/calendar
@@ -54,11 +54,11 @@ test "a kept mussel leaves room for one young fewer, unless it's a parent, and a
   pending = residents[..kept_count].map(one => river.Order.keep(:willow, one.id))
   tab = open_game(Diary { seed: 1, past, pending })
   tab.click("Willow Pool, 12 mussels")
-  before = tab.texts(css(".mussels .name"))
+  before = mussels(tab)
   expect tab.texts(css(".growing")) == [promise]
-  expect tab.texts(css("[data-reach=willow] .young")).join("") == badge
+  expect plus(tab, :willow) == badge
   helpers.skip_year(tab, 3)
-  after = tab.texts(css(".mussels .name"))
+  after = mussels(tab)
   expect after.size == 12 and after.filter(name => before.has(name)) == before[..kept_count]
 }
 
@@ -69,7 +69,7 @@ test "in a busy game too, every reach gets just the young that it was promised" 
   next = diary.replay(played.seed, played.past + [played.pending])
   tab = open_game(played)
   for reach in Reach.all {
-    tab.press_in(css("[data-reach={reach.name}]"), "enter")
+    visit(tab, reach)
     promised = tab.texts(css(".growing")).first()?.cut(' ').0.to_int() else 0
     residents = now.beds.get(reach)?.mussels else []
     expect promised == (next.beds.get(reach)?.mussels else []).count(one => not residents.has(one))

@@ -1,5 +1,5 @@
 import test_tabs { css }
-import ../helpers { open_game, trails }
+import ../helpers { mussels, open_game, trails }
 import ../rules/diary { Diary }
 
 with test_tabs
@@ -31,7 +31,7 @@ test "a bed's story goes back to a founder, ride by ride" {
 test "any mussel can be traced, and the choice is dropped on leaving its bed" {
   tab = open_game(two_hops)
   tab.click(css("[data-reach=willow]"))
-  youngest = tab.texts(css(".mussels .name"))[8]
+  youngest = mussels(tab)[8]
   tab.click("Story")
   first_settlers = tab.texts(css(".legs p"))
   tab.type("Trace", youngest)
