@@ -2,6 +2,7 @@ import test_tabs { BrowserTab, becomes_true, css, open_tab, role }
 import ./helpers { beds_on_map, mussels, skip_year }
 import ./layout { are_all_clear }
 import ./rules/diary { Diary }
+import ./rules/games { first_plan_after }
 import ./rules/keeper
 import ./rules/river
 import ./rules/valley { Barrier, Reach }
@@ -20,7 +21,7 @@ test "two years after the first ride, a bed appears on the map, and it's there a
 }
 
 test "the advice leads to a new bed" {
-  tab = helpers.open_game(Diary { seed: 1, past: [[:schedule(:landing, :may)], []] })
+  tab = helpers.open_game(first_plan_after(2))
   tab.click("Go to Willow Pool")
   expect tab.texts(css("aside h2")) == ["Willow Pool"] and not tab.is_visible("Go to Willow Pool")
 }
@@ -106,7 +107,7 @@ test "no part of a crowded page covers another, between years or during one" {
 }
 
 test "two tabs share one river, even while one is showing a year" {
-  first = helpers.open_game(Diary { seed: 1, pending: [:schedule(:landing, :may)] })
+  first = helpers.open_game(first_plan_after(0))
   second = open_tab("/")
   first.click("Run year 1")
   first.click("Pause")

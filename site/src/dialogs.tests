@@ -2,6 +2,7 @@ import test_tabs { css, wait }
 import ./helpers { open_sized }
 import ./layout { lies_in, window_box }
 import ./rules/diary { Diary }
+import ./rules/games { first_plan_after }
 import ./rules/keeper
 
 with test_tabs
@@ -14,7 +15,7 @@ fn game_and_openers() -> (Diary, List<Text>) {
       ["How to play", "Logbook", "New river", "Mill Weir, shut", "Quarry Falls, shut"],
     )
     "won" => (keeper.play(0, 30, climate: :wild), ["See your win"])
-    else => (Diary { ..helpers.first_plan_after(30), climate: :wild }, ["How it ended"])
+    else => (Diary { ..first_plan_after(30), climate: :wild }, ["How it ended"])
   }
 }
 

@@ -1,7 +1,8 @@
 // Droughts, and the pumps that keep a passage working.
 import test_tabs { BrowserTab, becomes_true, css }
-import ./helpers { fish_across, grants, open_game, rest_landing, skip_year, third_year, trails }
+import ./helpers { fish_across, grants, open_game, skip_year, trails }
 import ./rules/diary { Diary }
+import ./rules/games { rest_landing, third_year }
 import ./rules/river { Order }
 
 with test_tabs

@@ -1,9 +1,8 @@
 // Floods, and the boulders that shelter a reach from them.
 import test_tabs { BrowserTab, becomes_true, css }
-import ./helpers {
-  grants, mussels_at, open_game, plus, rest_landing, skip_year, third_year, trails, visit,
-}
+import ./helpers { grants, mussels_at, open_game, plus, skip_year, trails, visit }
 import ./rules/diary { Diary }
+import ./rules/games { first_plan, rest_landing, third_year }
 import ./rules/keeper
 import ./rules/river { Order }
 import ./rules/saves
@@ -13,7 +12,6 @@ import ./rules/weather
 with test_tabs
 
 const boulders = "Put boulders for 1 grant"
-const in_may: List<Order> = [:schedule(:landing, :may)]
 
 fn marked(tab: BrowserTab, mark: Str) -> List<Reach> {
   Reach.all.filter(reach => tab.count(css("[data-{mark}={reach.name}]")) > 0)
@@ -88,7 +86,7 @@ test "boulders shelter a bed and its young at once" {
 test "rides that next year's flood would take are never promised, and start no bed unless sheltered" {
   set_time_limit(120s)
   is_sheltered = each(false, true)
-  var played = third_year(:flood(:millstream), rest_landing, in_may)
+  var played = third_year(:flood(:millstream), rest_landing, first_plan)
   played.reopen_year()
   tab = open_game(played)
   tab.set_frame_rate(4)
@@ -182,7 +180,12 @@ test "in year 30 the advice warns of young at risk, and boulders still save them
     weather.almanac(it, :wild)[28..] == [:fair, :flood(:millstream)]
   }) else panic("no such river")
 
-  tab = open_game(Diary { seed, climate: :wild, past: List.filled(28, List<Order>()) + [in_may] })
+  tab = open_game(Diary {
+    seed,
+    climate: :wild,
+    past: List.filled(28, List<Order>()) + [first_plan],
+  })
+
   expect tab.texts(css(".advice"))[0]
     .starts_with("This year’s flood will take 9 young at Willow Pool.")
   tab.click("Go to Willow Pool")

@@ -1,12 +1,10 @@
+// Opening the page on a game, working its controls, and reading back what it shows.
 import json
 import test_tabs { BrowserTab, css, open_blank_tab }
 import ./layout
 import ./rules/diary { Diary }
 import ./rules/fish { Fish }
-import ./rules/keeper
-import ./rules/river { Order }
 import ./rules/valley { Reach }
-import ./rules/weather { Weather }
 
 // Opens the page on a saved game.
 pub fn open_game(diary: Diary) -> BrowserTab { load(open_blank_tab(), diary) }
@@ -28,13 +26,6 @@ fn load(tab: BrowserTab, diary: Diary) -> BrowserTab {
 
 pub fn saved_diary(tab: BrowserTab) -> Diary {
   json.decode<Diary>(tab.stored(:local, "river-diary") else panic("nothing is saved"))
-}
-
-// The first plan of a new river, kept for so many years.
-pub fn first_plan_after(years: Int) -> Diary {
-  var diary = Diary { seed: 1, pending: [:schedule(:landing, :may)] }
-  for _ in 0..years { diary.close_year() }
-  diary
 }
 
 // This goes by the keyboard, which gets to a sign wherever the page is scrolled.
@@ -81,18 +72,3 @@ pub fn skip_year(tab: BrowserTab, year: Int) {
   tab.click("Run year {year}")
   tab.click("Skip")
 }
-
-// A wild river whose year 3 has this weather, as that year begins. It starts with the first plan,
-// as a new river does, and each test runs on three such rivers.
-pub fn third_year(
-  weather: Weather,
-  first: List<Order>,
-  second: List<Order>,
-  pending: List<Order> = [],
-) -> Diary {
-  plan: List<Order> = [:schedule(:landing, :may)]
-  seed = keeper.seeds_with(weather)[each(0..3)]
-  Diary { seed, climate: :wild, past: [plan + first, second], pending }
-}
-
-pub const rest_landing: List<Order> = [:schedule(:landing, none)]

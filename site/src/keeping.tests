@@ -1,7 +1,8 @@
 // Keeping a mussel, so that it never makes way for young.
 import test_tabs { BrowserTab, css }
-import ./helpers { grants, mussels, open_game, saved_diary, skip_year, third_year, visit }
+import ./helpers { grants, mussels, open_game, saved_diary, skip_year, visit }
 import ./rules/diary { Diary }
+import ./rules/games { first_plan_after, third_year }
 
 with test_tabs
 
@@ -19,7 +20,7 @@ const fourth_years_young: List<Text> = [
 
 // Willow Pool in year 3 of the first plan, on each of three gentle rivers.
 fn open_willow() -> BrowserTab {
-  tab = open_game(Diary { ..helpers.first_plan_after(2), seed: each(1..=3) })
+  tab = open_game(Diary { ..first_plan_after(2), seed: each(1..=3) })
   visit(tab, :willow)
   expect mussels(tab) == first_nine and kept(tab).is_empty()
   tab
@@ -133,7 +134,7 @@ test "a retired keeper sees which mussels are kept, and can't change that" {
 
 test "the keyboard keeps a mussel and lets it go, and its button holds the focus" {
   key = each("enter", "space")
-  tab = open_game(helpers.first_plan_after(2))
+  tab = open_game(first_plan_after(2))
   visit(tab, :willow)
   tab.focus("Amber as father")
   tab.press("tab")
@@ -160,7 +161,7 @@ test "on a phone, a finger keeps a mussel and lets it go" {
 // If the cards moved, a second press would land on a parent's button.
 test "the cards stay where they are as the room for young runs out" {
   set_time_limit(120s)
-  tab = open_game(Diary { seed: 1, past: [[:schedule(:landing, :may)], [], []] })
+  tab = open_game(first_plan_after(3))
   tab.resize(each(360, 1180), 740)
   visit(tab, :willow)
   depth = depth_of_cards(tab)
@@ -180,7 +181,7 @@ fn depth_of_cards(tab: BrowserTab) -> F64 {
 }
 
 test "two tabs that each keep a mussel share both" {
-  first = open_game(helpers.first_plan_after(2))
+  first = open_game(first_plan_after(2))
   second = test_tabs.open_tab("/")
   for tab in [first, second] { visit(tab, :willow) }
   first.click("Keep Amber")

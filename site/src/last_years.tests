@@ -1,7 +1,8 @@
 // The end of the keeper's thirty years.
 import test_tabs { BrowserTab, becomes_true, css, role }
-import ./helpers { first_plan_after, open_game, skip_year, trails, visit }
+import ./helpers { open_game, skip_year, trails, visit }
 import ./rules/diary { Diary }
+import ./rules/games { first_plan_after }
 import ./rules/saves
 import ./rules/river
 import ./rules/keeper

@@ -1,13 +1,12 @@
 import test_tabs { becomes_true, css, open_tab, wait }
 import ./helpers { beds_on_map, fish_across, grants, open_game, skip_year, trails }
 import ./rules/diary { Diary }
+import ./rules/games { first_plan_after }
 
 with test_tabs
 
-const in_may = Diary { seed: 1, pending: [:schedule(:landing, :may)] }
-
 test "a year plays out: fish take on passengers, carry them, and drop them" {
-  tab = open_game(in_may)
+  tab = open_game(first_plan_after(0))
   tab.set_frame_rate(10)
   tab.click("Run year 1")
   expect tab.is_disabled("Run year 1") and tab.count(css(".passengers")) == 0
@@ -24,7 +23,7 @@ test "a year plays out: fish take on passengers, carry them, and drop them" {
 }
 
 test "the map gives nothing away until the year is over" {
-  tab = open_game(Diary { seed: 1, past: [in_may.pending] })
+  tab = open_game(first_plan_after(1))
   tab.click("Run year 2")
   expect beds_on_map(tab).size == 3 and grants(tab) == "3 grants"
   tab.click("Mill Weir, shut")
@@ -34,7 +33,7 @@ test "the map gives nothing away until the year is over" {
 }
 
 test "a pause stops the date, and doesn't carry over to the next year" {
-  tab = open_game(in_may)
+  tab = open_game(first_plan_after(0))
   tab.set_frame_rate(10)
   tab.click("Run year 1")
   wait(500ms)
@@ -48,7 +47,7 @@ test "a pause stops the date, and doesn't carry over to the next year" {
 }
 
 test "pressing Run twice runs one year, and a reload lands at its end" {
-  tab = open_game(in_may)
+  tab = open_game(first_plan_after(0))
   tab.double_click("Run year 1")
   tab.reload()
   expect tab.texts(css(".year")) == ["Year 2 of 30"]

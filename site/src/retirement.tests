@@ -1,8 +1,9 @@
 // A retired keeper can look at everything, and change nothing.
 import json
 import test_tabs { BrowserTab, css, role }
-import ./helpers { first_plan_after, grants, open_game, saved_diary, skip_year, trails, visit }
+import ./helpers { grants, open_game, saved_diary, skip_year, trails, visit }
 import ./rules/diary { Diary }
+import ./rules/games { first_plan_after }
 import ./rules/river
 import ./rules/valley { Barrier, Reach }
 

@@ -1,8 +1,9 @@
 // What's in view as a year starts.
 import test_tabs { BrowserTab, css, wait }
-import ./helpers { first_plan_after, open_sized }
+import ./helpers { open_sized }
 import ./layout { are_all_clear, lies_in, window_box }
 import ./rules/diary { Diary }
+import ./rules/games { first_plan_after }
 import ./rules/keeper
 import ./rules/weather { Climate }
 

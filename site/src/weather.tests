@@ -1,9 +1,8 @@
 // A wild river's forecast, and the years that change how the fish travel.
 import test_tabs { BrowserTab, becomes_true, css, open_tab }
-import ./helpers {
-  fish_across, open_game, rest_landing, saved_diary, skip_year, third_year, trails,
-}
+import ./helpers { fish_across, open_game, saved_diary, skip_year, trails }
 import ./rules/diary { Diary }
+import ./rules/games { rest_landing, third_year }
 import ./rules/saves
 import ./rules/weather { Weather }
 

@@ -2,6 +2,7 @@ import test_tabs { BrowserTab, css, wait }
 import ../helpers { open_game, open_sized, skip_year }
 import ../layout { lies_in }
 import ../rules/diary { Diary }
+import ../rules/games { first_plan_after }
 import ../rules/keeper
 import ../rules/saves
 
@@ -169,7 +170,7 @@ test "on a phone held sideways, a win opens with its headline and rank in view, 
 test "on a phone held sideways, retirement opens with its headline and result in view, each time" {
   set_time_limit(120s)
   news = ["The keeper retires", "In 30 years, mussels reached 0 of the 3 headwaters."]
-  tab = open_sized(helpers.first_plan_after(29), (667, 375))
+  tab = open_sized(first_plan_after(29), (667, 375))
   skip_year(tab, 30)
   expect_news_in_view(tab, news)
   for target in ["Look around", "How it ended"] { tab.tap(target) }

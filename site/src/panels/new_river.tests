@@ -1,7 +1,8 @@
 import test_tabs { BrowserTab, css, wait }
-import ../helpers { first_plan_after, open_sized, saved_diary }
+import ../helpers { open_sized, saved_diary }
 import ../layout { are_apart }
 import ../rules/diary { Diary }
+import ../rules/games { first_plan_after }
 
 with test_tabs
 

@@ -3,6 +3,7 @@ import ../helpers { open_sized }
 import ../layout { are_all_clear, are_clear_of, is_whole }
 import ../rules/calendar { Month }
 import ../rules/diary { Diary }
+import ../rules/games { first_plan_after }
 import ../rules/keeper
 import ../rules/valley { Reach }
 
@@ -65,7 +66,7 @@ test "in any window, the date and the buttons are whole in every month, paused o
 test "on a phone, the labels of July's rides are whole" {
   set_time_limit(120s)
   width = each(320, 360, 390, 412)
-  tab = open_sized(helpers.first_plan_after(0), (width, 844))
+  tab = open_sized(first_plan_after(0), (width, 844))
   tab.click("Iris as mother")
   for year in [1, 2] { helpers.skip_year(tab, year) }
   for target in ["Rest this year", "Go to Willow Pool", "Linnet as mother", "July"] {

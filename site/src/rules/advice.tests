@@ -1,10 +1,9 @@
 import ./diary { Diary }
+import ./games { first_plan }
 import ./keeper
 import ./river { Order }
 import ./saves
 import ./weather
-
-const in_may: List<Order> = [:schedule(:landing, :may)]
 
 fn advice_after(past: [List<Order>], pending: [Order] = []) -> Advice {
   advise(diary.obeying(diary.replay(1, past), pending))
@@ -12,11 +11,11 @@ fn advice_after(past: [List<Order>], pending: [Order] = []) -> Advice {
 
 test "the advice follows a first game" {
   expect advice_after([]).text.starts_with("Every bed is resting.")
-  expect advice_after([], pending: in_may).text.starts_with("Mussels can’t swim")
-  expect advice_after([in_may]).text.starts_with("You have the grants")
-  expect advice_after([in_may], pending: [:open(:weir)]).text
+  expect advice_after([], pending: first_plan).text.starts_with("Mussels can’t swim")
+  expect advice_after([first_plan]).text.starts_with("You have the grants")
+  expect advice_after([first_plan], pending: [:open(:weir)]).text
     .starts_with("Only the trout goes to Snow Well, and no lure")
-  expect advice_after([in_may, []]).reach == :willow
+  expect advice_after([first_plan, []]).reach == :willow
 }
 
 test "a lure that's out when no host is near gets a warning" {
@@ -44,12 +43,12 @@ fn urges_an_order(tip: Advice) -> Bool {
 test "in year 30, whatever state the river is in, the advice urges no order" (seed: Int) {
   set_time_limit(120s)
   idle = Diary { seed, past: List.filled(29, List<Order>()) }
-  new_bed = Diary { seed, past: idle.past[2..] + [in_may, []] }
+  new_bed = Diary { seed, past: idle.past[2..] + [first_plan, []] }
   for game in [idle, new_bed, keeper.busy_game(seed, 29), saves.too_late(), saves.just_in_time()] {
     state = diary.replay(game.seed, game.past)
     rest = Reach.all.map(reach => Order.schedule(reach, none))
     shut = Barrier.all.map(barrier => Order.shut(barrier))
-    for orders in [[], game.pending, rest, shut, rest + in_may] {
+    for orders in [[], game.pending, rest, shut, rest + first_plan] {
       expect not urges_an_order(advise(diary.obeying(state, orders)))
     }
   }
@@ -59,7 +58,7 @@ test "in year 30, whatever state the river is in, the advice urges no order" (se
 
 test "in year 30, the advice still tells of a new bed, of young that will make one, and of a win" {
   idle = List.filled(27, List<Order>())
-  expect advice_after(idle + [in_may, []])
+  expect advice_after(idle + [first_plan, []])
     == Advice { text: "There’s a new bed at Willow Pool!", reach: :willow }
 
   game = saves.just_in_time()
