@@ -24,7 +24,7 @@ pub live is_save_unreadable = @saved.is_unreadable
 live seed = @saved.value.seed
 live climate = @saved.value.climate
 live past = @saved.value.past
-live thawed = diary.replay(@seed, @past, climate: @climate)
+live thawed = diary.replay(@seed, @climate, @past)
 
 pub live river = diary.obeying(@thawed, @saved.value.pending)
 pub var reach = Reach.landing

@@ -2,30 +2,15 @@ import test_tabs { BrowserTab, becomes_true, css }
 import ../helpers { open_game }
 import ../layout { are_all_clear, are_clear_of, is_whole }
 import ../rules/diary
+import ../rules/games { a_year_on, newcomers, river_of }
 import ../rules/keeper
-import ../rules/river { River }
 import ../rules/saves
 
 with test_tabs
 
-// How many mussels each reach gains if the river goes on for so many years.
-fn newcomers(take state: River, years: Int) -> List<Int> {
-  var counts = List.filled(Reach.all.size, 0)
-  for _ in 0..years {
-    before = copy state.beds
-    state.run_year()
-    for reach, bed in state.beds {
-      residents = before.get(reach)?.mussels else []
-      counts[Int(reach)] += bed.mussels.count(one => not residents.has(one))
-    }
-  }
-
-  counts
-}
-
-fn expect_promises(tab: BrowserTab, counts: [Int]) {
+fn expect_promises(tab: BrowserTab, young: fn(Reach) -> Int) {
   for reach in Reach.all {
-    count = counts[Int(reach)]
+    count = young(reach)
     badges: List<Text> = if count == 0 { [] } else { ["+{count}"] }
     expect tab.texts(css("[data-reach={reach.name}] .young")) == badges
   }
@@ -34,23 +19,25 @@ fn expect_promises(tab: BrowserTab, counts: [Int]) {
 test "between years, the map promises each reach just the young that come next" {
   set_time_limit(120s)
   played = keeper.busy_game(each(1..=3), each(1, 4, 28, 29, 30))
-  now = diary.obeying(diary.replay(played.seed, played.past), played.pending)
-  expect_promises(open_game(played), newcomers(now, 1))
+  now = river_of(played)
+  next = a_year_on(now)
+  expect_promises(open_game(played), reach => newcomers(now, next, reach))
 }
 
 test "once a year's rides have all ended, it promises just the young of that year and the last" {
   set_time_limit(120s)
   played = keeper.busy_game(each(1, 2), each(1, 28, 29))
-  now = diary.obeying(diary.replay(played.seed, played.past), played.pending)
-  bites = diary.replay(played.seed, played.past + [played.pending]).book.bites
-  rides = bites.count(bite => bite.year == now.year and bite.fish.kind.is_host())
+  now = river_of(played)
+  next = a_year_on(now)
+  later = a_year_on(next)
+  rides = next.book.bites.count(bite => bite.year == now.year and bite.fish.kind.is_host())
 
   tab = open_game(played)
   tab.set_frame_rate(4)
   tab.click("Run year {now.year}")
   tab.click("Faster")
   expect rides > 0 and becomes_true(5m, () => tab.count(css(".ridden .trail")) == rides)
-  expect_promises(tab, newcomers(now, 2))
+  expect_promises(tab, reach => newcomers(now, next, reach) + newcomers(next, later, reach))
 }
 
 test "on a phone, the map's names are 12 pixels or more, and cover no other words" {

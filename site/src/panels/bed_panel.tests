@@ -2,6 +2,7 @@ import test_tabs { css }
 import ../helpers { mussels, open_game, visit }
 import ../layout { are_clear_of }
 import ../rules/diary { Diary }
+import ../rules/games { river_of }
 import ../rules/keeper
 import ../rules/river
 import ../rules/saves
@@ -92,7 +93,7 @@ test "on the chart, no dot covers a fish's name, and neither parent hides the ot
   played = saves.won_in_year_11()
   tab = open_game(played)
   var stepped_aside = 0
-  for reach in diary.replay(played.seed, played.past).beds.keys() {
+  for reach in river_of(played).beds.keys() {
     visit(tab, reach)
     dots = tab.bounding_boxes(css(".dot circle"))
     names = tab.bounding_boxes(css(".taste text"))

@@ -1,6 +1,7 @@
 import test_tabs { css }
 import ../helpers { mussels, open_game, plus, visit }
 import ../rules/diary { Diary }
+import ../rules/games { a_year_on, newcomers, river_of }
 import ../rules/keeper
 import ../rules/calendar
 
@@ -50,7 +51,7 @@ test "a kept mussel leaves room for one young fewer, unless it's a parent, and a
   )
 
   past: List<List<river.Order>> = [[:schedule(:landing, :may), :schedule(:heron, :may)], []]
-  residents = diary.replay(1, past).beds.get(:willow)?.mussels else panic("no bed")
+  residents = river_of(Diary { seed: 1, past }).beds.get(:willow)?.mussels else panic("no bed")
   pending = residents[..kept_count].map(one => river.Order.keep(:willow, one.id))
   tab = open_game(Diary { seed: 1, past, pending })
   tab.click("Willow Pool, 12 mussels")
@@ -65,14 +66,13 @@ test "a kept mussel leaves room for one young fewer, unless it's a parent, and a
 test "in a busy game too, every reach gets just the young that it was promised" {
   set_time_limit(5m)
   played = keeper.busy_game(each(1..=4), each(1, 4, 9, 29, 30))
-  now = diary.obeying(diary.replay(played.seed, played.past), played.pending)
-  next = diary.replay(played.seed, played.past + [played.pending])
+  now = river_of(played)
+  next = a_year_on(now)
   tab = open_game(played)
   for reach in Reach.all {
     visit(tab, reach)
     promised = tab.texts(css(".growing")).first()?.cut(' ').0.to_int() else 0
-    residents = now.beds.get(reach)?.mussels else []
-    expect promised == (next.beds.get(reach)?.mussels else []).count(one => not residents.has(one))
+    expect promised == newcomers(now, next, reach)
   }
 }
 

@@ -1,12 +1,12 @@
 import ./diary { Diary }
-import ./games { first_plan }
+import ./games { a_year_on, first_plan, first_river, river_of }
 import ./keeper
 import ./river { Order }
 import ./saves
 import ./weather
 
 fn advice_after(past: [List<Order>], pending: [Order] = []) -> Advice {
-  advise(diary.obeying(diary.replay(1, past), pending))
+  advise(river_of(Diary { seed: 1, past, pending }))
 }
 
 test "the advice follows a first game" {
@@ -26,8 +26,7 @@ test "a lure that's out when no host is near gets a warning" {
 
 test "a mussel that's named as a ferry's favorite does live there and tempt it" {
   set_time_limit(120s)
-  game = keeper.play(1, 8)
-  state = diary.replay(1, game.past)
+  state = river_of(keeper.play(1, 8))
   tip = next_headwater(state)
   bed = state.beds.get(tip.reach else panic("{tip.text}")) else panic("{tip.text}")
   named = bed.mussels.first_where(one => tip.text.contains("likes {one.name()}’s"))
@@ -45,7 +44,7 @@ test "in year 30, whatever state the river is in, the advice urges no order" (se
   idle = Diary { seed, past: List.filled(29, List<Order>()) }
   new_bed = Diary { seed, past: idle.past[2..] + [first_plan, []] }
   for game in [idle, new_bed, keeper.busy_game(seed, 29), saves.too_late(), saves.just_in_time()] {
-    state = diary.replay(game.seed, game.past)
+    state = river_of(Diary { ..game, pending: [] })
     rest = Reach.all.map(reach => Order.schedule(reach, none))
     shut = Barrier.all.map(barrier => Order.shut(barrier))
     for orders in [[], game.pending, rest, shut, rest + first_plan] {
@@ -53,7 +52,7 @@ test "in year 30, whatever state the river is in, the advice urges no order" (se
     }
   }
 
-  expect urges_an_order(advise(diary.replay(seed, idle.past[1..])))
+  expect urges_an_order(advise(river_of(Diary { seed, past: idle.past[1..] })))
 }
 
 test "in year 30, the advice still tells of a new bed, of young that will make one, and of a win" {
@@ -61,12 +60,11 @@ test "in year 30, the advice still tells of a new bed, of young that will make o
   expect advice_after(idle + [first_plan, []])
     == Advice { text: "There’s a new bed at Willow Pool!", reach: :willow }
 
-  game = saves.just_in_time()
-  expect advice_after(game.past, pending: game.pending).text
+  expect advise(river_of(saves.just_in_time())).text
     == "Young mussels are growing at Fern Spring. Give them one more year."
 
-  won = keeper.winning_in(29)
-  expect advise(diary.replay(won.seed, won.past + [[]])).text.starts_with("All three headwaters")
+  won = river_of(keeper.winning_in(29))
+  expect advise(a_year_on(won)).text.starts_with("All three headwaters")
 }
 
 test "in a drought, the advice is to pump the way to a bed, and not to build a dry passage" {
@@ -77,21 +75,20 @@ test "in a drought, the advice is to pump the way to a bed, and not to build a d
       )
     else panic("no such river")
   past: List<List<Order>> = [[], [:open(:weir), :schedule(:heron, :may)], [:schedule(:heron, none)]]
-  state = diary.obeying(diary.replay(seed, past, climate: :wild), [:schedule(:mill, :june)])
+  state = river_of(Diary { seed, climate: :wild, past, pending: [:schedule(:mill, :june)] })
   expect advise(state).text
     == "No fish can get to Mill Pond in this drought until you pump the way."
   expect not advise(diary.obeying(state, [:pump(:weir)])).text.starts_with("No fish can get")
 
-  unbuilt =
-    [2, 3].map(years => diary.replay(seed, List.filled(years, List<Order>()), climate: :wild))
+  unbuilt = [2, 3].map(years => diary.replay(seed, :wild, List.filled(years, List<Order>())))
   expect unbuilt.map(it => passage_to_build(it) is none) == [false, true]
 }
 
 test "young at risk come before any other advice, and each reach that has some is named" {
   set_time_limit(120s)
-  seed = each(1..=4)
-  var state = River(seed, climate: :wild), warnings = 0
-  for orders in keeper.busy_game(seed, 30, climate: :wild).past {
+  game = keeper.busy_game(each(1..=4), 30, climate: :wild)
+  var state = first_river(game), warnings = 0
+  for orders in game.past {
     state = diary.obeying(state, orders)
     tip = advise(state)
     for reach in Reach.all {

@@ -1,12 +1,13 @@
 import ./diary
 import ./fish { Fish }
+import ./games { a_year_on, first_river, newcomers, river_of }
 import ./keeper
 import ./weather
 
 test "a year's events are in order, and every passenger gets off after its stated days" (
   seed: Int,
 ) {
-  told = events(diary.replay(seed, [[:schedule(:landing, :may)]]), 1)
+  told = events(diary.replay(seed, :gentle, [[:schedule(:landing, :may)]]), 1)
   expect told.map(event => event.day) == told.map(event => event.day).sorted()
   expect told.size == 6
   for event in told.filter(event => event.outcome == :boarded) {
@@ -17,7 +18,7 @@ test "a year's events are in order, and every passenger gets off after its state
 
 test "larvae are growing for one winter, and then are a new bed for one year" {
   orders: List<List<river.Order>> = [[:schedule(:landing, :may)], [:schedule(:landing, none)], []]
-  years = [1, 2, 3].map(count => diary.replay(1, orders[..count]))
+  years = [1, 2, 3].map(count => diary.replay(1, :gentle, orders[..count]))
   expect years.map(it => growing(it, :willow).size) == [3, 0, 0]
   expect years.map(it => new_beds(it).size) == [0, 1, 0]
   expect founding_year(years[2], :willow) == 3 and founding_year(years[2], :landing) is none
@@ -27,7 +28,7 @@ test "a fish that turns away at two beds is one wary fish" {
   orders: List<river.Order> = [
     :choose(:mouth, :mother, 3), :schedule(:mouth, :april), :schedule(:landing, :may),
   ]
-  state = diary.replay(1, [orders, []])
+  state = diary.replay(1, :gentle, [orders, []])
   refusals = events(state, 2).filter(event => event.outcome == :refused)
   expect refusals.size == 2 and refusals[0].encounter.fish == refusals[1].encounter.fish
   expect tally(state, 2) == "6 rides, 1 fish too wary"
@@ -35,7 +36,7 @@ test "a fish that turns away at two beds is one wary fish" {
 
 test "each figure in a tally counts the things that it names" (seed: Int) {
   set_time_limit(120s)
-  state = diary.replay(seed, keeper.busy_game(seed, 8).past)
+  state = river_of(keeper.busy_game(seed, 8))
   for year in 1..state.year {
     bites = state.book.bites.filter(bite => bite.year == year)
     rides = bites.count(bite => bite.fish.kind.is_host())
@@ -49,25 +50,19 @@ test "each figure in a tally counts the things that it names" (seed: Int) {
 
 test "a bed that's still to appear has room for twelve of its first young, and ten of the next" {
   orders: List<river.Order> = [:schedule(:landing, :may), :schedule(:heron, :may)]
-  arrivals = growing(diary.replay(1, [orders, []]), :willow)
-  expect arrivals.size == 6 and young_to_come(diary.replay(1, [orders]), :willow, arrivals) == 22
-}
-
-fn newcomers(before: River, after: River, reach: Reach) -> Int {
-  residents = before.beds.get(reach)?.mussels else []
-  (after.beds.get(reach)?.mussels else []).count(one => not residents.has(one))
+  arrivals = growing(diary.replay(1, :gentle, [orders, []]), :willow)
+  expect arrivals.size == 6
+    and young_to_come(diary.replay(1, :gentle, [orders]), :willow, arrivals) == 22
 }
 
 test "on a wild river, the young that are promised come, and those at risk are what boulders would save" {
   set_time_limit(120s)
-  seed = each(1..=8)
-  var now = River(seed, climate: :wild)
-  for orders in keeper.busy_game(seed, 30, climate: :wild, keeps: each(false, true)).past {
+  game = keeper.busy_game(each(1..=8), 30, climate: :wild, keeps: each(false, true))
+  var now = first_river(game)
+  for orders in game.past {
     now = diary.obeying(now, orders)
-    var next = copy now
-    next.run_year()
-    var later = copy next
-    later.run_year()
+    next = a_year_on(now)
+    later = a_year_on(next)
     arrivals = next.book.bites[now.book.bites.size..]
     for reach in Reach.all {
       first = newcomers(now, next, reach)
@@ -88,14 +83,13 @@ test "a stretch that floods two years running loses each ride's young just once"
   }) else panic("no such river")
 
   rides: List<List<river.Order>> = [[:schedule(:landing, :may)], []]
-  state = diary.replay(seed, List.filled(8, List<river.Order>()) + rides, climate: :wild)
+  state = diary.replay(seed, :wild, List.filled(8, List<river.Order>()) + rides)
   for year in [9, 10] { expect tally(state, year) == "3 rides, flood took 9 young" }
 }
 
 test "over a whole wild game, each loss to a flood is told just once" {
   set_time_limit(120s)
-  seed = each(1..=8)
-  state = diary.replay(seed, keeper.busy_game(seed, 30, climate: :wild).past, climate: :wild)
+  state = river_of(keeper.busy_game(each(1..=8), 30, climate: :wild))
   rides = state.book.bites.filter(bite => bite.fish.kind.is_host())
   losses = List.filled_by(30, at => flood_of(state, at + 1)?.losses else []).flat_map(it => it)
   lost = rides.count(ride => flood.is_lost(ride, state.sweeps))

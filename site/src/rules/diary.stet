@@ -52,7 +52,7 @@ pub fn Diary.reopen_year(edit self) {
   @pending = @past.pop() else return
 }
 
-pub fn replay(seed: Int, past: [List<Order>], climate: Climate = :gentle) -> River {
+pub fn replay(seed: Int, climate: Climate, past: [List<Order>]) -> River {
   // The weather doesn't depend on the orders, or on how many years they cover.
   claim result.almanac == weather.almanac(seed, climate)
 
@@ -74,12 +74,12 @@ test "a year that's reopened and run again turns out the same" {
   var diary = Diary { seed: 9 }
   diary.add(:schedule(:landing, :may))
   diary.close_year()
-  before = replay(diary.seed, diary.past)
+  before = replay(diary.seed, diary.climate, diary.past)
   diary.add(:schedule(:heron, :may))
   diary.reopen_year()
   expect diary == Diary { seed: 9, pending: [:schedule(:landing, :may)] }
   diary.close_year()
-  expect replay(diary.seed, diary.past) == before
+  expect replay(diary.seed, diary.climate, diary.past) == before
 }
 
 test "there's nothing to reopen in the first year" {

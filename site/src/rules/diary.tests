@@ -1,4 +1,5 @@
 import ./chronicle
+import ./games { river_of }
 import ./lure { Lure }
 import ./saves
 import ./valley
@@ -6,8 +7,7 @@ import ./valley
 // The answers are recorded from the game as it first landed. If this fails, players' saved games
 // will turn out differently too, so mend the code.
 test "a game that was saved before still turns out the same" {
-  diary = saves.won_game()
-  river = replay(diary.seed, diary.past)
+  river = river_of(saves.won_game())
   settled = river.beds.keys()[3..]
     .map(reach => "{reach.name} {chronicle.founding_year(river, reach) else 0}")
 
@@ -23,8 +23,7 @@ test "a game that was saved before still turns out the same" {
 }
 
 test "a late trout in a saved game still leaves her larvae at The Forks" {
-  diary = saves.late_trout()
-  river = replay(diary.seed, diary.past)
+  river = river_of(saves.late_trout())
   rides = river.book.bites.filter(bite => bite.year == 6 and bite.fish == :tilda)
   expect river.year == 7 and rides.size == 1
   expect rides[0].reach() == :forks and calendar.date_text(rides[0].day) == "26 September"
@@ -35,9 +34,9 @@ test "a late trout in a saved game still leaves her larvae at The Forks" {
 test "after the last year, no more are added, so taking one back reopens year 30" {
   var diary = Diary { seed: 1 }
   for _ in 0..31 { diary.close_year() }
-  expect replay(diary.seed, diary.past).is_over()
+  expect river_of(diary).is_over()
   diary.reopen_year()
-  expect replay(diary.seed, diary.past).year == 30
+  expect river_of(diary).year == 30
 }
 
 test "a save from before there were wild rivers is gentle, and a wild one stays wild" {

@@ -1,4 +1,5 @@
 import ./diary
+import ./games { first_river }
 import ./keeper
 import ./weather { Climate }
 
@@ -59,9 +60,9 @@ test "with every lure out, each bed gets the bites that were sure, and only ones
   seed: Int,
 ) {
   set_time_limit(120s)
-  climate = each(Climate.gentle, Climate.wild)
-  var river = River(seed, climate: climate)
-  for orders in keeper.busy_game(seed, 8, climate: climate).past {
+  game = keeper.busy_game(seed, 8, climate: each(Climate.gentle, Climate.wild))
+  var river = first_river(game)
+  for orders in game.past {
     before = diary.obeying(river, orders)
     river = before
     river.run_year()

@@ -1,8 +1,9 @@
-// Games that many tests start from. Those that players saved are in saves.tests, and those that an
-// automatic keeper plays are in keeper.tests.
+// Games that many tests start from, and the river that any game comes to. Games that players saved
+// are in saves.tests, and those that an automatic keeper plays are in keeper.tests.
 import ./diary { Diary }
 import ./keeper
-import ./river { Order }
+import ./river { Order, River }
+import ./valley { Reach }
 import ./weather { Weather }
 
 // A new river starts with this plan, which is Old Landing in May.
@@ -27,4 +28,23 @@ pub fn third_year(
 ) -> Diary {
   seed = keeper.seeds_with(weather)[each(0..3)]
   Diary { seed, climate: :wild, past: [first_plan + first, second], pending }
+}
+
+// The river as the page shows it, with the next year's orders given.
+pub fn river_of(game: Diary) -> River {
+  diary.obeying(diary.replay(game.seed, game.climate, game.past), game.pending)
+}
+
+// The river before any of the game's orders, for a test that goes through them itself.
+pub fn first_river(game: Diary) -> River { River(game.seed, climate: game.climate) }
+
+pub fn a_year_on(take river: River) -> River {
+  river.run_year()
+  river
+}
+
+// How many mussels are in a reach that weren't there before.
+pub fn newcomers(before: River, after: River, reach: Reach) -> Int {
+  residents = before.beds.get(reach)?.mussels else []
+  (after.beds.get(reach)?.mussels else []).count(one => not residents.has(one))
 }

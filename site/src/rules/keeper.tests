@@ -7,6 +7,7 @@ import ./chronicle
 import ./diary { Diary }
 import ./fish { Kind }
 import ./forecast
+import ./games { river_of }
 import ./mussel { Mussel }
 import ./river { Order, River }
 import ./travels
@@ -41,8 +42,8 @@ pub fn winning_in(year: Int) -> Diary {
   rest = Reach.all.map(reach => Order.schedule(reach, none))
   pause = List.filled(year - 1 - quick.past.size, quick.past[last_rides] + rest)
   book = Diary { ..quick, past: quick.past[..last_rides] + pause + quick.past[last_rides..] }
-  expect diary.replay(book.seed, book.past).is_won()
-  expect not diary.replay(book.seed, book.past[..year - 2]).is_won()
+  expect river_of(book).is_won()
+  expect not river_of(Diary { ..book, past: book.past[..year - 2] }).is_won()
   book
 }
 
@@ -169,7 +170,7 @@ test "following the forecast wins the game, though not quickly" {
   set_time_limit(120s)
   seed = each(1, 2, 3)
   book = play(seed, calendar.last_year)
-  expect diary.replay(seed, book.past).is_won()
+  expect river_of(book).is_won()
   expect 8 <= book.past.size <= 20
 }
 
@@ -177,5 +178,5 @@ test "with boulders and pumps, it wins on a wild river too" {
   set_time_limit(120s)
   seed = each(1, 2, 3)
   book = play(seed, calendar.last_year, climate: :wild)
-  expect diary.replay(seed, book.past, climate: :wild).is_won()
+  expect river_of(book).is_won()
 }

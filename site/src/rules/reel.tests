@@ -3,7 +3,7 @@ import ./river
 
 test "every event is told on its day, however slow the frames" (seed: Int, hundredths: u8) {
   orders: List<river.Order> = [:schedule(:mouth, :march), :schedule(:heron, :may)]
-  events = chronicle.events(diary.replay(seed, [orders]), 1)
+  events = chronicle.events(diary.replay(seed, :gentle, [orders]), 1)
   var reel = Reel(events)
   while not reel.is_finished() {
     told = reel.told.size
@@ -22,7 +22,7 @@ test "a flood comes after the last event, and is dwelt on, however slow the fram
   hundredths: u8,
 ) {
   orders: List<river.Order> = [:schedule(:mouth, :march), :schedule(:heron, :may)]
-  events = chronicle.events(diary.replay(seed, [orders]), 1)
+  events = chronicle.events(diary.replay(seed, :gentle, [orders]), 1)
   seconds = (F64(hundredths) + 1.0) / 100.0
   var reel = Reel(events, flood: Flood { stretch: :brook, losses: [] }), seen = 0.0
   while not reel.is_finished() {
