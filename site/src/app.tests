@@ -5,6 +5,7 @@ import ./rules/diary { Diary }
 import ./rules/games { first_plan_after }
 import ./rules/keeper
 import ./rules/river
+import ./rules/saves
 import ./rules/valley { Barrier, Reach }
 import ./rules/weather { Climate }
 
@@ -24,6 +25,12 @@ test "the advice leads to a new bed" {
   tab = helpers.open_game(first_plan_after(2))
   tab.click("Go to Willow Pool")
   expect tab.texts(css("aside h2")) == ["Willow Pool"] and not tab.is_visible("Go to Willow Pool")
+}
+
+test "the advice tells of a headwater that has just been reached" {
+  tab = helpers.open_game(saves.won_game())
+  expect tab.texts(css(".year")) == ["Year 14 of 30"]
+  expect tab.texts(css(".advice")) == ["Mussels have reached Fern Spring!"]
 }
 
 test "taking back a year brings back its plans, and takes away its beds" {

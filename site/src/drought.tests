@@ -1,8 +1,8 @@
 // Droughts, and the pumps that keep a passage working.
 import test_tabs { BrowserTab, becomes_true, css }
-import ./helpers { fish_across, grants, open_game, skip_year, trails }
+import ./helpers { fish_across, grants, open_game, skip_year, trails, visit }
 import ./rules/diary { Diary }
-import ./rules/games { rest_landing, third_year }
+import ./rules/games { first_plan, rest_landing, third_year }
 import ./rules/river { Order }
 
 with test_tabs
@@ -96,4 +96,43 @@ test "the panels say what the drought stops, until it's pumped" {
   tab.click("Bed")
   expect tab.texts(css(".hosts p"))[0] == "Likes a steady minnow. The way is open."
   expect not tab.has_text(css(".timetable"), "No fish can get here")
+}
+
+// Mill Weir's passage was built last year, and the walleye has Iron Sluice to pass too.
+const dry_way_to_the_tarn = Diary { seed: 3, climate: :wild, past: [first_plan, [:open(:weir)]] }
+
+fn way_to_the_tarn(tab: BrowserTab) -> Text {
+  visit(tab, :tarn)
+  tab.texts(css(".hosts p")).join("|").strip_prefix("Likes a lazy crayfish. ")
+    else panic("no walleye")
+}
+
+test "the forecast says what a drought does, and a far reach lists all that its ferry needs" {
+  tab = open_game(dry_way_to_the_tarn)
+  expect tab.texts(css(".forecast b")) == ["Drought", "Flood in the Millstream", "Fair"]
+  expect tab.texts(css(".forecast small"))
+    == ["Passages need pumps", "At the year’s end", "Fish travel as usual"]
+  expect way_to_the_tarn(tab)
+    == "Needs a passage at Iron Sluice. In this drought, it needs a pump at Mill Weir and at Iron Sluice."
+  tab.click("Story")
+  expect tab.is_visible("No mussels have settled in Otter Tarn, so there’s no story to tell yet.")
+}
+
+test "a pump that's paid for isn't asked for again, even while its passage is shut" {
+  paid = "Its pump is paid for until the year ends."
+  tab = open_game(dry_way_to_the_tarn)
+  tab.press_in("Mill Weir, dry", "enter")
+  tab.click(pump)
+  expect way_to_the_tarn(tab)
+    == "Needs a passage at Iron Sluice. In this drought, it needs a pump at Iron Sluice."
+  tab.press_in("Mill Weir, pumped", "enter")
+  expect tab.texts(css("dialog p"))
+    == ["The fish ladder is open, so these fish swim on into Mill Pond.", paid]
+
+  tab.click("Shut the passage")
+  expect way_to_the_tarn(tab)
+    == "Needs a passage at Mill Weir and at Iron Sluice. In this drought, it needs a pump at Iron Sluice."
+  tab.press_in("Mill Weir, shut", "enter")
+  expect tab.texts(css("dialog p"))
+    == ["These fish would swim on into Mill Pond, but have to wait below.", paid]
 }

@@ -2,7 +2,7 @@
 import test_tabs { BrowserTab, becomes_true, css }
 import ./helpers { grants, mussels_at, open_game, plus, skip_year, trails, visit }
 import ./rules/diary { Diary }
-import ./rules/games { first_plan, rest_landing, third_year }
+import ./rules/games { first_plan, first_plan_after, rest_landing, third_year }
 import ./rules/keeper
 import ./rules/river { Order }
 import ./rules/saves
@@ -193,4 +193,32 @@ test "in year 30 the advice warns of young at risk, and boulders still save them
   skip_year(tab, 30)
   tab.click("Look around")
   expect mussels_at(tab, :willow).size == 9
+}
+
+// On this river, the Hills flood in years 9 and 10.
+fn hills_flood_twice(years: Int) -> Diary {
+  Diary { ..first_plan_after(years), seed: 61, climate: :wild }
+}
+
+test "a reach's panel names each flood in the forecast, and its tag on the map names the first" {
+  tab = open_game(hills_flood_twice(7))
+  visit(tab, :tarn)
+  expect tab.texts(css("#shelter")) == ["In the Hills. A flood will hit in year 9 and year 10."]
+  expect tab.texts(css("[data-flood=tarn]")) == ["yr 9"]
+  tab.click(boulders)
+  expect tab.texts(css("#shelter")) == ["In the Hills. Boulders shelter it from every flood."]
+  visit(tab, :fern)
+  expect tab.texts(css("#shelter")) == ["In the Brook. No flood is forecast here."]
+}
+
+test "a flood that takes nothing says so, in the advice and in place of the close-up" {
+  set_time_limit(120s)
+  tab = open_game(hills_flood_twice(8))
+  tab.set_frame_rate(4)
+  tab.click("Run year 9")
+  expect tab.count(css(".scene")) == 1
+  expect becomes_true(60s, () => tab.count(css(".surge")) == 1)
+  expect tab.texts(css(".advice")) == ["A flood sweeps the Hills, and takes nothing."]
+  expect tab.texts(css(".flood > *")) == ["Flood in the Hills", "It takes nothing."]
+  expect tab.count(css(".scene")) == 0
 }

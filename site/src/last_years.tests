@@ -109,3 +109,13 @@ test "whatever a retired keeper looks at, it names no year after the thirtieth" 
 
   expect years.max() == 30
 }
+
+test "the advice tells of the last year, and then it and the timetable say that it's over" {
+  tab = open_game(first_plan_after(29))
+  expect tab.texts(css(".advice")) == ["This is your last year as keeper."]
+  skip_year(tab, 30)
+  tab.click("Look around")
+  expect tab.texts(css(".advice")) == ["Your 30 years as keeper are over."]
+  expect tab.texts(css(".timetable .hint"))
+    == ["The fish keep to this timetable, though you’ve put out your last lure."]
+}

@@ -93,3 +93,47 @@ test "a long list of events doesn't cover the close-up" {
   expect becomes_true(60s, () => tab.count(css(".events li")) == 12)
   expect not tab.bounding_box(css(".scene")).overlaps(tab.bounding_box(css(".events")))
 }
+
+test "as the first year starts, its mother is waiting, and there are no passengers" {
+  tab = open_game(first_plan_after(0))
+  tab.click("Run year 1")
+  expect tab.is_visible("Cinder is waiting for a fish…") and tab.is_visible("No passengers yet.")
+}
+
+test "a year in which every bed rests says so, and has no passengers by October" {
+  tab = open_game(first_plan_after(0))
+  tab.click("Rest this year")
+  tab.set_frame_rate(10)
+  tab.click("Run year 1")
+  expect becomes_true(20s, () => tab.texts(css(".date"))[0].ends_with("October"))
+  expect tab.is_visible("Every bed is resting this year.") and tab.is_visible("No passengers yet.")
+}
+
+test "a fish that turns away gets no larvae in the close-up, and the newest event is first" {
+  tab = open_game(first_plan_after(0))
+  for target in ["Rest this year", "Reed Mouth, 4 mussels", "Jasper as mother", "May"] {
+    tab.click(target)
+  }
+
+  tab.set_frame_rate(10)
+  tab.click("Run year 1")
+  expect becomes_true(20s, () => tab.count(css(".scene .larvae")) == 1)
+  tab.click("Skip")
+  tab.click("Run year 2")
+  expect becomes_true(20s, () => tab.texts(css(".date"))[0].ends_with("July"))
+  expect tab.texts(css(".cry")) == ["Not again!"] and tab.count(css(".scene .larvae")) == 0
+  expect tab.texts(css(".events small")) == ["13 May", "3 May", "2 May"]
+  expect tab.texts(css(".events span"))
+    == ["Clover the carp", "Cyril the carp", "Birdie the bass"].map(fish => {
+      "{fish} has been fooled before, and turns away from Jasper’s lure at Reed Mouth."
+    })
+}
+
+test "Faster carries over to the next year, but not past a reload" {
+  tab = open_game(first_plan_after(0))
+  for target in ["Run year 1", "Faster", "Skip", "Run year 2"] { tab.click(target) }
+  expect tab.attribute("Faster", "aria-pressed") == "true"
+  tab.reload()
+  tab.click("Run year 3")
+  expect tab.attribute("Faster", "aria-pressed") == "false"
+}

@@ -115,6 +115,19 @@ test "the Fish tab says when a kind leaves this year" {
   expect tab.texts(css(".weather-note")).join("") == note
 }
 
+test "the forecast and the help say how far a warm or a cold year moves the fish" {
+  (third, effect) =
+    each((Weather.warm, "Fish set out 15 days early"), (Weather.cold, "Fish set out 15 days late"))
+
+  tab = open_game(third_year(third, [], []))
+  expect tab.texts(css(".forecast small"))[0] == effect
+  tab.click("How to play")
+  expect tab.has_text(
+    css("dialog"),
+    "Fish set out 15 days early if it’s warm, and 15 late if it’s cold.",
+  )
+}
+
 test "the fish on the map set out with the weather" {
   set_time_limit(120s)
 

@@ -1,7 +1,7 @@
 import test_tabs { css }
 import ../helpers { mussels, open_game, plus, visit }
 import ../rules/diary { Diary }
-import ../rules/games { a_year_on, newcomers, river_of }
+import ../rules/games { a_year_on, first_plan_after, newcomers, river_of }
 import ../rules/keeper
 import ../rules/calendar
 
@@ -100,5 +100,14 @@ test "every empty reach lists just the fish that can bring larvae there from els
     tab.click("{reach.title}, no bed")
     ferries = Kind.all.filter(kind => can_bring_larvae(kind, reach))
     expect tab.texts(css(".hosts h3")) == ferries.map(kind => Text(kind.title))
+  }
+}
+
+test "a keeper's first lesson is there in years 1 and 2, and not in year 3" {
+  tab = open_game(first_plan_after(0))
+  for year in 1..=3 {
+    expect tab.texts(css("aside h2")) == ["Old Landing"]
+    expect tab.is_visible("A keeper’s first lesson") == (year < 3)
+    helpers.skip_year(tab, year)
   }
 }
