@@ -13,10 +13,10 @@ import ./panels/year_board { YearBoard }
 import ./playback
 
 // No river and no order is thrown away unless the keeper has said yes.
-claim before game.save(seen, next) { next.keeps_work_of(seen) or dialog.confirm returned true }
+claim before game.save(seen, next) { next.preserves_work_of(seen) or dialog.confirm returned true }
 
 // Once the keeper has retired, only taking back a year or starting a new river changes the save.
-claim before game.save(seen, next) { next.keeps_retirement_of(seen) }
+claim before game.save(seen, next) { next.preserves_retirement_of(seen) }
 
 claim never uses Storage.set except [game.save]
 

@@ -41,7 +41,7 @@ pub fn pool_radius(reach: Reach) -> F64 {
   if reach is :tarn | :mill { 36.0 } else { 14.0 + breadth(reach) * 0.85 }
 }
 
-// A point on the stretch that leads up to a reach, from 0 at the pool below to 1 at its own.
+// A point on the channel that leads up to a reach, from 0 at the pool below to 1 at its own.
 pub fn along(reach: Reach, part: F64) -> Point {
   upper = site(reach)
   lower = site(reach.below else return upper.pool)
@@ -62,9 +62,10 @@ pub fn heading(reach: Reach, part: F64) -> F64 {
   (to.y - from.y).atan2(to.x - from.x) * 180.0 / 3.14159265
 }
 
-pub fn stretch(reach: Reach) -> List<Point> { point.steps(24).map(part => along(reach, part)) }
+// The water between a reach's pool and the one below.
+pub fn channel(reach: Reach) -> List<Point> { point.steps(24).map(part => along(reach, part)) }
 
-test "each stretch joins its pool to the one below" {
+test "each channel joins its pool to the one below" {
   for reach in Reach.all {
     expect along(reach, 1.0) == pool(reach) and along(reach, 0.0) == pool(reach.below else reach)
   }

@@ -22,7 +22,7 @@ pub view Surge(stretch: Stretch) {
     }
     for reach in reaches {
       if not (reach.below is some(below) and reaches.has(below)) { continue }
-      line = point.path(course.stretch(reach))
+      line = point.path(course.channel(reach))
       <path class="torrent" d={line} stroke-width={course.breadth(reach) + 26.0}/>
       <path class="foam" d={line}/>
     }

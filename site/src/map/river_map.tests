@@ -30,7 +30,7 @@ test "once a year's rides have all ended, it promises just the young of that yea
   now = river_of(played)
   next = a_year_on(now)
   later = a_year_on(next)
-  rides = next.book.bites.count(bite => bite.year == now.year and bite.fish.kind.is_host())
+  rides = next.ledger.bites.count(bite => bite.year == now.year and bite.fish.kind.is_host())
 
   tab = open_game(played)
   tab.set_frame_rate(4)

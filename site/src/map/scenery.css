@@ -11,7 +11,7 @@
 .banks { color: #efe3bd; }
 .water { color: var(--water); }
 .pool { fill: currentColor; stroke: currentColor; }
-.stretch { fill: none; stroke: currentColor; stroke-linecap: round; stroke-linejoin: round; }
+.channel { fill: none; stroke: currentColor; stroke-linecap: round; stroke-linejoin: round; }
 .current, .waves { fill: none; stroke: white; stroke-width: 1.8; stroke-linecap: round; opacity: 0.55; }
 
 /* The paths run upstream, so the dashes move backward along them. */

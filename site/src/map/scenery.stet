@@ -19,7 +19,7 @@ const trees = plant()
 
 // Trees grow in clumps, and keep clear of the water, the signs and the peaks.
 fn plant() -> List<Tree> {
-  water = Reach.all.flat_map(course.stretch)
+  water = Reach.all.flat_map(course.channel)
   signs = Reach.all.map(reach => course.sign(reach).plus(Point(0.0, 18.0)))
   var rng = random.new(11), planted = List<Tree>()
   for _ in 0..75 {
@@ -60,10 +60,10 @@ pub view Scenery() {
 }
 
 view Water() {
-  <g class="banks"><Channel extra={9.0}/></g>
-  <g class="water"><Channel extra={0.0}/></g>
+  <g class="banks"><WaterShape extra={9.0}/></g>
+  <g class="water"><WaterShape extra={0.0}/></g>
   for reach in Reach.all {
-    <path class="current" d={point.path(course.stretch(reach))}/>
+    <path class="current" d={point.path(course.channel(reach))}/>
   }
   <path
     class="waves"
@@ -71,14 +71,14 @@ view Water() {
   />
 }
 
-view Channel(extra: F64) {
+view WaterShape(extra: F64) {
   <path class="pool" d={coast} stroke-width={extra}/>
   for reach in Reach.all {
     pool = course.pool(reach)
     radius = course.pool_radius(reach)
     <path
-      class="stretch"
-      d={point.path(course.stretch(reach))}
+      class="channel"
+      d={point.path(course.channel(reach))}
       stroke-width={course.breadth(reach) + extra}
     />
     <ellipse

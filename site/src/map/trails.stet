@@ -1,7 +1,7 @@
 // Arrows that show rides on the map.
 import ../art/point { Point }
 import ../rules/fish { Kind }
-import ../rules/forecast
+import ../rules/outlook
 import ../rules/ledger { Encounter }
 import ../rules/river { River }
 import ../rules/valley { Reach }
@@ -11,13 +11,13 @@ import ./course
 pub view PlannedRides(river: River) {
   <g class="planned" aria-hidden="true">
     for reach in river.beds.keys() {
-      for outlook in forecast.takers(river, reach) {
-        for drop in outlook.drops {
+      for expected in outlook.takers(river, reach) {
+        for drop in expected.drops {
           <Trail
-            kind={outlook.kind}
+            kind={expected.kind}
             from={reach}
             to={drop}
-            is_unusual={drop != outlook.usual_drop}
+            is_unusual={drop != expected.usual_drop}
           />
         }
       }

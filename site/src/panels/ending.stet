@@ -22,7 +22,7 @@ table rank(climate: Climate, year: Int) -> Str {
 
 pub view Ending(river: River, on.close) {
   var shows_new_river = false
-  rides = river.book.bites.count(bite => bite.fish.kind.is_host())
+  rides = river.ledger.bites.count(bite => bite.fish.kind.is_host())
 
   <dialog.Dialog class="ending" aria-label="The river’s story" on.close={on.close()}>
     if chronicle.winning_year(river) is some(year) {

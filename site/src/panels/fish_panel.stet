@@ -74,7 +74,7 @@ table verdict_text(verdict: Verdict) -> Str {
 
 view Individual(fish: Fish, lure: Lure?) {
   year = game.river.year
-  memories = ledger.memories(game.river.book.bites, fish)
+  memories = ledger.memories(game.river.ledger.bites, fish)
   recent = memories.filter(memory => memory.is_fresh(year))
 
   <li class="kind-{fish.kind.name}" data-fish={fish.name}>

@@ -7,7 +7,7 @@ import ../game
 import ../rules/advice
 import ../rules/calendar { Month }
 import ../rules/fish { Kind }
-import ../rules/forecast { Outlook }
+import ../rules/outlook { Outlook }
 import ../rules/season
 import ../rules/valley { Reach }
 
@@ -70,7 +70,7 @@ pub view Timetable(reach: Reach) {
           >
             <Sailing
               from={reach}
-              outlook={forecast.outlook(game.river, reach, @tended?.mother.lure, line.kind, month)}
+              expected={outlook.of(game.river, reach, @tended?.mother.lure, line.kind, month)}
             />
           </div>
         } else {
@@ -91,26 +91,29 @@ view KindLabel(kind: Kind) {
   </div>
 }
 
-view Sailing(from: Reach, outlook: Outlook) {
-  if outlook.visitors == 0 { return }
-  if outlook.takers > 0 {
-    <span class="sailing taken kind-{outlook.kind.name}" class.wasted={not outlook.kind.is_host()}>
-      <b>"{outlook.takers}{if outlook.sure_takers < outlook.takers { "?" } else { "" }}"</b>
-      if outlook.kind.is_host() { "{journey(from, outlook)}" } else { "bite, no ride" }
+view Sailing(from: Reach, expected: Outlook) {
+  if expected.visitors == 0 { return }
+  if expected.takers > 0 {
+    <span
+      class="sailing taken kind-{expected.kind.name}"
+      class.wasted={not expected.kind.is_host()}
+    >
+      <b>"{expected.takers}{if expected.sure_takers < expected.takers { "?" } else { "" }}"</b>
+      if expected.kind.is_host() { "{journey(from, expected)}" } else { "bite, no ride" }
     </span>
-  } else if outlook.is_tempted {
-    <span class="sailing wary kind-{outlook.kind.name}">"too wary"</span>
+  } else if expected.is_tempted {
+    <span class="sailing wary kind-{expected.kind.name}">"too wary"</span>
   } else {
     <span class="sailing">
-      if outlook.kind.is_host() { "{journey(from, outlook)}" } else { "nearby" }
+      if expected.kind.is_host() { "{journey(from, expected)}" } else { "nearby" }
     </span>
   }
 }
 
 // Such as "↑ Willow", with a question mark if that depends on the fish and the day.
-fn journey(from: Reach, outlook: Outlook) -> Text {
-  stop = outlook.usual_drop else return ""
-  doubt = if outlook.drops.size > 1 { "?" } else { "" }
+fn journey(from: Reach, expected: Outlook) -> Text {
+  stop = expected.usual_drop else return ""
+  doubt = if expected.drops.size > 1 { "?" } else { "" }
   if stop == from { return "stays here{doubt}" }
   "{if stop.height() > from.height() { "↑" } else { "↓" }} {stop.short_title}{doubt}"
 }

@@ -75,7 +75,7 @@ test "a ticket's count is in doubt if its fish may be fooled at another bed firs
   // As year 2 begins, two bass would bite at Heron Bend. By the time that they get there, none
   // does.
   after = diary.replay(1, :gentle, [alike, []])
-  expect not after.book.bites.any(bite => bite.year == 2 and bite.reach() == :heron)
+  expect not after.ledger.bites.any(bite => bite.year == 2 and bite.reach() == :heron)
   tab = open_game(Diary { seed: 1, past: [alike] })
   tab.click(css("[data-reach=heron]"))
   expect tab.texts(css(".chosen .taken")) == ["2? ↑ Willow"]

@@ -2,7 +2,7 @@
 import ./calendar
 import ./chronicle
 import ./fish { Kind }
-import ./forecast
+import ./outlook
 import ./ledger
 import ./river { River }
 import ./travels
@@ -91,7 +91,7 @@ fn idle_lure(river: River) -> Advice? {
       return Advice { text: "No fish can get to {reach.title} {until}.", reach }
     }
 
-    if forecast.takers(river, reach).any(outlook => outlook.kind.is_host()) { continue }
+    if outlook.takers(river, reach).any(it => it.kind.is_host()) { continue }
     return Advice {
       text: "No host will bite at {reach.title} in {month.title()}. Try another mother or month, or rest the bed.",
       reach,

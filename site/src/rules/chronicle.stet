@@ -59,7 +59,7 @@ pub fn flood_of(river: River, year: Int) -> Flood? {
 // A stretch may flood two years running, and the second can't take what the first already has.
 fn loss(river: River, sweep: Sweep) -> Loss {
   earlier = river.sweeps.filter(other => other.year < sweep.year)
-  rides = river.book.bites.count(bite => sweep.catches(bite) and not flood.is_lost(bite, earlier))
+  rides = river.ledger.bites.count(bite => sweep.catches(bite) and not flood.is_lost(bite, earlier))
   Loss { reach: sweep.reach, mussels: sweep.mussels, young: rides * young_a_ride }
 }
 
@@ -102,14 +102,14 @@ fn leaves_young(ride: Encounter, reach: Reach) -> Bool {
 
 // The rides whose larvae are in this reach's gravel, and are due to be grown next year.
 fn in_gravel(river: River, reach: Reach) -> List<Encounter> {
-  claim result.size == river.book.bites.count(bite => {
+  claim result.size == river.ledger.bites.count(bite => {
     not river.is_over()
       and bite.year + 2 == river.year + 1
       and bite.drop()?.reach == reach
       and not flood.is_lost(bite, river.sweeps)
   })
 
-  river.book.bites.filter(bite => {
+  river.ledger.bites.filter(bite => {
     leaves_young(bite, reach)
       and not bite.has_settled(reach, river.year)
       and not flood.is_lost(bite, river.sweeps)
@@ -123,7 +123,7 @@ pub fn growing(river: River, reach: Reach) -> List<Encounter> {
     == if river.is_over() or river.is_exposed(reach, river.year) {
       0
     } else {
-      rides_grown(reach, river.year + 1, river.book.bites, river.sweeps)
+      rides_grown(reach, river.year + 1, river.ledger.bites, river.sweeps)
     }
 
   if river.is_exposed(reach, river.year) { [] } else { in_gravel(river, reach) }
@@ -133,7 +133,7 @@ pub fn growing(river: River, reach: Reach) -> List<Encounter> {
 pub fn young_at_risk(river: River, reach: Reach) -> Int {
   claim result
     == if river.is_exposed(reach, river.year) {
-      3 * rides_grown(reach, river.year + 1, river.book.bites, river.sweeps)
+      3 * rides_grown(reach, river.year + 1, river.ledger.bites, river.sweeps)
     } else {
       0
     }
@@ -149,9 +149,9 @@ pub fn floods_ahead(river: River, reach: Reach) -> List<Int> {
 
 // How many rides ended in this reach too late to grow.
 pub fn late_rides(river: River, reach: Reach) -> Int {
-  claim result == river.book.bites.count(bite => bite.year == 30 and bite.drop()?.reach == reach)
+  claim result == river.ledger.bites.count(bite => bite.year == 30 and bite.drop()?.reach == reach)
 
-  river.book.bites.count(bite => bite.drop()?.reach == reach and is_too_late(bite.year))
+  river.ledger.bites.count(bite => bite.drop()?.reach == reach and is_too_late(bite.year))
 }
 
 // Where there's no bed yet, an earlier year's young may have started one, and be its two parents.
@@ -182,7 +182,7 @@ pub fn new_beds(river: River) -> List<Reach> {
 // It's none for a reach that has no bed, or has always had one.
 pub fn founding_year(river: River, reach: Reach) -> Int? {
   ride = try river.beds.get(reach)?.first_ride
-  river.book.bites[ride].year + ledger.years_to_grow
+  river.ledger.bites[ride].year + ledger.years_to_grow
 }
 
 // The year in which the last of the headwaters got its bed.
@@ -193,7 +193,7 @@ pub fn winning_year(river: River) -> Int? {
 
 spec fn ends_with_ride(legs: [Encounter], ride: Size?, river: River) -> Bool {
   at = ride else return legs.is_empty()
-  legs.last() == river.book.bites.get(at)
+  legs.last() == river.ledger.bites.get(at)
 }
 
 // The rides that led to one of a bed's mussels, or to the bed itself if it has none with this id.
@@ -213,5 +213,5 @@ pub fn story(river: River, reach: Reach, id: Size?) -> List<Encounter> {
   bed = river.beds.get(reach) else return []
   subject = bed.mussels.first_where(one => one.id == id)
   ride = if subject is some(one) { one.ride } else { bed.first_ride }
-  river.book.lineage(ride else return [])
+  river.ledger.lineage(ride else return [])
 }

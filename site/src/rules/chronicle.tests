@@ -38,7 +38,7 @@ test "each figure in a tally counts the things that it names" (seed: Int) {
   set_time_limit(120s)
   state = river_of(keeper.busy_game(seed, 8))
   for year in 1..state.year {
-    bites = state.book.bites.filter(bite => bite.year == year)
+    bites = state.ledger.bites.filter(bite => bite.year == year)
     rides = bites.count(bite => bite.fish.kind.is_host())
     refusals = state.looks.filter(look => look.encounter.year == year and look.verdict == :too_wary)
     wary = Fish.all.count(one => refusals.any(look => look.encounter.fish == one))
@@ -63,7 +63,7 @@ test "on a wild river, the young that are promised come, and those at risk are w
     now = diary.obeying(now, orders)
     next = a_year_on(now)
     later = a_year_on(next)
-    arrivals = next.book.bites[now.book.bites.size..]
+    arrivals = next.ledger.bites[now.ledger.bites.size..]
     for reach in Reach.all {
       first = newcomers(now, next, reach)
       expect young_next_year(now, reach) == first
@@ -90,7 +90,7 @@ test "a stretch that floods two years running loses each ride's young just once"
 test "over a whole wild game, each loss to a flood is told just once" {
   set_time_limit(120s)
   state = river_of(keeper.busy_game(each(1..=8), 30, climate: :wild))
-  rides = state.book.bites.filter(bite => bite.fish.kind.is_host())
+  rides = state.ledger.bites.filter(bite => bite.fish.kind.is_host())
   losses = List.filled_by(30, at => flood_of(state, at + 1)?.losses else []).flat_map(it => it)
   lost = rides.count(ride => flood.is_lost(ride, state.sweeps))
   expect lost > 0 and losses.sum(it => it.young) == 3 * lost

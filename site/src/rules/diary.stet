@@ -23,13 +23,13 @@ spec fn Diary.is_same_river(self, other: Diary) -> Bool {
 }
 
 // It's the same river, and has every order that the earlier diary had.
-pub spec fn Diary.keeps_work_of(self, earlier: Diary) -> Bool {
+pub spec fn Diary.preserves_work_of(self, earlier: Diary) -> Bool {
   @is_same_river(earlier) and earlier.orders().is_prefix_of(@orders())
 }
 
 // If the earlier diary's keeper had retired, this is that diary, or it with its last year taken
 // back, or a new river.
-pub spec fn Diary.keeps_retirement_of(self, earlier: Diary) -> Bool {
+pub spec fn Diary.preserves_retirement_of(self, earlier: Diary) -> Bool {
   is_taken_back = @is_same_river(earlier) and @past + [@pending] == earlier.past
   earlier.past.size < 30 or self == earlier or is_taken_back or @past.is_empty()
 }

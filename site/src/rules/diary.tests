@@ -13,7 +13,7 @@ test "a game that was saved before still turns out the same" {
 
   expect settled.join(", ")
     == "willow 3, mill 4, forks 6, glide 9, alder 10, tarn 11, cress 12, source 12, fern 14"
-  expect river.book.bites.size == 98 and river.passages.grants() == 8
+  expect river.ledger.bites.size == 98 and river.passages.grants() == 8
   expect river.looks.size == 197 and river.looks.sum(look => look.encounter.day) == 26_820
   expect valley.headwaters.filter_map(reach => river.beds.get(reach)?.mother.lure) == [
     Lure { shape: 24, twitch: 61, markings: :plain },
@@ -24,7 +24,7 @@ test "a game that was saved before still turns out the same" {
 
 test "a late trout in a saved game still leaves her larvae at The Forks" {
   river = river_of(saves.late_trout())
-  rides = river.book.bites.filter(bite => bite.year == 6 and bite.fish == :tilda)
+  rides = river.ledger.bites.filter(bite => bite.year == 6 and bite.fish == :tilda)
   expect river.year == 7 and rides.size == 1
   expect rides[0].reach() == :forks and calendar.date_text(rides[0].day) == "26 September"
   drop = rides[0].drop() else panic("no drop")

@@ -1,4 +1,4 @@
-// A plain-minded keeper who plays by the forecast. It shows that the game can be won, and gives
+// A plain-minded keeper who plays by the timetable. It shows that the game can be won, and gives
 // the page tests a whole game to look at.
 import random { Rng }
 import ./bed { Role }
@@ -6,7 +6,7 @@ import ./calendar { Month }
 import ./chronicle
 import ./diary { Diary }
 import ./fish { Kind }
-import ./forecast
+import ./outlook
 import ./games { river_of }
 import ./mussel { Mussel }
 import ./river { Order, River }
@@ -23,15 +23,15 @@ pub fn play(
   goals: [Reach] = valley.headwaters,
   climate: Climate = :gentle,
 ) -> Diary {
-  var book = Diary { seed, climate }, state = River(seed, climate: climate)
+  var game = Diary { seed, climate }, state = River(seed, climate: climate)
   while state.year <= years and not goals.all(goal => state.beds.has(goal)) {
-    book.pending = orders_for(state, goals)
-    state = diary.obeying(state, book.pending)
+    game.pending = orders_for(state, goals)
+    state = diary.obeying(state, game.pending)
     state.run_year()
-    book.close_year()
+    game.close_year()
   }
 
-  book
+  game
 }
 
 // A game that has just been won, in a year from 12 on. It's a quick win, with every bed rested for
@@ -41,10 +41,10 @@ pub fn winning_in(year: Int) -> Diary {
   last_rides = quick.past.size - 2
   rest = Reach.all.map(reach => Order.schedule(reach, none))
   pause = List.filled(year - 1 - quick.past.size, quick.past[last_rides] + rest)
-  book = Diary { ..quick, past: quick.past[..last_rides] + pause + quick.past[last_rides..] }
-  expect river_of(book).is_won()
-  expect not river_of(Diary { ..book, past: book.past[..year - 2] }).is_won()
-  book
+  game = Diary { ..quick, past: quick.past[..last_rides] + pause + quick.past[last_rides..] }
+  expect river_of(game).is_won()
+  expect not river_of(Diary { ..game, past: game.past[..year - 2] }).is_won()
+  game
 }
 
 fn orders_for(state: River, goals: [Reach]) -> List<Order> {
@@ -81,10 +81,10 @@ fn plans(state: River, reach: Reach, ferry: Kind) -> List<Plan> {
     miss = (distance(mother, ferry) + distance(father, ferry)) / 2.0
     for host in fish.admirers(mother.lure).filter(kind => kind.is_host()) {
       for month in Month.all {
-        outlook = forecast.outlook(state, reach, mother.lure, host, month)
-        if outlook.takers == 0 { continue }
-        stop = travels.route(ferry).find(outlook.drops.last() else continue) else -1
-        worth = F64(stop) * 4.0 + F64(min(outlook.takers, 3)) - max(miss, 12.0)
+        expected = outlook.of(state, reach, mother.lure, host, month)
+        if expected.takers == 0 { continue }
+        stop = travels.route(ferry).find(expected.drops.last() else continue) else -1
+        worth = F64(stop) * 4.0 + F64(min(expected.takers, 3)) - max(miss, 12.0)
         found.push(Plan { reach, mother, father, month, worth })
       }
     }
@@ -145,38 +145,38 @@ pub fn seeds_with(third: Weather) -> List<Int> {
 // That keeper's game after so many years, with the next year planned. To keep the river busy, each
 // lure is moved to a month when a fish that likes it is passing.
 pub fn busy_game(seed: Int, years: Int, climate: Climate = :gentle, keeps: Bool = false) -> Diary {
-  var book = Diary { seed, climate }, state = River(seed, climate: climate), rng = random.new(seed)
+  var game = Diary { seed, climate }, state = River(seed, climate: climate), rng = random.new(seed)
   loop {
-    book.pending = meddling_orders(state, edit rng)
-    if keeps { book.pending += keeping_orders(state, edit rng) }
-    ready = diary.obeying(state, book.pending)
+    game.pending = meddling_orders(state, edit rng)
+    if keeps { game.pending += keeping_orders(state, edit rng) }
+    ready = diary.obeying(state, game.pending)
     for reach, bed in ready.beds {
       admirers = fish.admirers(bed.mother.lure).flat_map(kind => kind.fish())
       months = Month.all.filter(month => {
         admirers.any(one => travels.place(one, month.first_day, ready.waters()) == reach)
       })
 
-      if not months.is_empty() { book.add(:schedule(reach, months[rng.below(months.size)])) }
+      if not months.is_empty() { game.add(:schedule(reach, months[rng.below(months.size)])) }
     }
 
-    if book.past.size == years { return book }
-    state = diary.obeying(state, book.pending)
+    if game.past.size == years { return game }
+    state = diary.obeying(state, game.pending)
     state.run_year()
-    book.close_year()
+    game.close_year()
   }
 }
 
-test "following the forecast wins the game, though not quickly" {
+test "following the timetable wins the game, though not quickly" {
   set_time_limit(120s)
   seed = each(1, 2, 3)
-  book = play(seed, calendar.last_year)
-  expect river_of(book).is_won()
-  expect 8 <= book.past.size <= 20
+  game = play(seed, calendar.last_year)
+  expect river_of(game).is_won()
+  expect 8 <= game.past.size <= 20
 }
 
 test "with boulders and pumps, it wins on a wild river too" {
   set_time_limit(120s)
   seed = each(1, 2, 3)
-  book = play(seed, calendar.last_year, climate: :wild)
-  expect river_of(book).is_won()
+  game = play(seed, calendar.last_year, climate: :wild)
+  expect river_of(game).is_won()
 }

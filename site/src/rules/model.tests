@@ -37,7 +37,7 @@ fn plain_verdict(meeting: Encounter, bites: [Encounter]) -> Verdict {
 // bed, the fish that's first in the field guide.
 fn plain_looks(river: River) -> List<Look> {
   meetings = river.meetings()
-  var bites = copy river.book.bites, looks = List<Look>(), given = Map<Reach, Int>()
+  var bites = copy river.ledger.bites, looks = List<Look>(), given = Map<Reach, Int>()
   for day in 0..360 {
     today = meetings.filter(meeting => meeting.day == day)
     if today.is_empty() { continue }
@@ -69,7 +69,7 @@ fn residents(river: River) -> Map<Reach, List<Resident>> {
 
 // What the model tracks for itself. `lost` has the rides whose young a flood took, and `kept` the
 // id of each mussel that was kept and hasn't been let go, even if it has gone.
-data Wilds {
+data Tracked {
   boulders: List<Reach> = [],
   pumped: List<Barrier> = [],
   lost: List<Int> = [],
@@ -80,7 +80,7 @@ fn lives_at(river: River, reach: Reach, id: Int) -> Bool {
   river.beds.get(reach) is some(bed) and bed.mussels.any(one => one.id == id)
 }
 
-fn obey_and_compare(edit river: River, edit wilds: Wilds, order: Order) {
+fn obey_and_compare(edit river: River, edit tracked: Tracked, order: Order) {
   grants = river.passages.grants()
   is_drought = river.almanac[river.year - 1] == :drought
   river.obey(order)
@@ -89,34 +89,34 @@ fn obey_and_compare(edit river: River, edit wilds: Wilds, order: Order) {
       is_paid = grants > 0
         and is_drought
         and river.passages.open.has(barrier)
-        and not wilds.pumped.has(barrier)
-      if is_paid { wilds.pumped.push(barrier) }
+        and not tracked.pumped.has(barrier)
+      if is_paid { tracked.pumped.push(barrier) }
       expect river.passages.grants() == grants - Int(is_paid)
     }
     :shelter(reach) => {
-      is_paid = grants > 0 and river.climate == :wild and not wilds.boulders.has(reach)
-      if is_paid { wilds.boulders.push(reach) }
+      is_paid = grants > 0 and river.climate == :wild and not tracked.boulders.has(reach)
+      if is_paid { tracked.boulders.push(reach) }
       expect river.passages.grants() == grants - Int(is_paid)
     }
     :keep(reach, id) => {
-      if lives_at(river, reach, id) { wilds.kept.push(id) }
+      if lives_at(river, reach, id) { tracked.kept.push(id) }
       expect river.passages.grants() == grants
     }
     :let_go(reach, id) => {
-      if lives_at(river, reach, id) { wilds.kept.retain(other => other != id) }
+      if lives_at(river, reach, id) { tracked.kept.retain(other => other != id) }
       expect river.passages.grants() == grants
     }
     else => {}
   }
 }
 
-fn plain_waters(river: River, wilds: Wilds) -> travels.Waters {
+fn plain_waters(river: River, tracked: Tracked) -> travels.Waters {
   open = river.passages.open
   match river.almanac[river.year - 1] {
     :fair | :flood(_) => travels.Waters { open }
     :warm => travels.Waters { open, delay: -15 }
     :cold => travels.Waters { open, delay: 15 }
-    :drought => travels.Waters { open: open.filter(barrier => wilds.pumped.has(barrier)) }
+    :drought => travels.Waters { open: open.filter(barrier => tracked.pumped.has(barrier)) }
   }
 }
 
@@ -127,20 +127,20 @@ table reaches_of(stretch: Stretch) -> List<Reach> {
   :hills      => [:glide, :tarn, :gorge, :source]
 }
 
-fn plain_flood(river: River, wilds: Wilds) -> List<Reach> {
+fn plain_flood(river: River, tracked: Tracked) -> List<Reach> {
   :flood(stretch) = river.almanac[river.year - 1] else return []
-  reaches_of(stretch).filter(reach => not wilds.boulders.has(reach))
+  reaches_of(stretch).filter(reach => not tracked.boulders.has(reach))
 }
 
 // Who lives where once this year is over, any flood has been, and last year's passengers are grown.
 fn plain_residents(
   river: River,
   bites: [Encounter],
-  edit wilds: Wilds,
+  edit tracked: Tracked,
 ) -> Map<Reach, List<Resident>> {
   var beds = residents(river), next_id = 12
   var parents = river.beds.values().flat_map(bed => [bed.mother.id, bed.father.id])
-  flooded = plain_flood(river, wilds)
+  flooded = plain_flood(river, tracked)
   for reach in flooded {
     if edit beds.get(reach) is some(bed) { bed.retain(one => parents.has(one.id)) }
   }
@@ -148,8 +148,8 @@ fn plain_residents(
   for ride, bite in bites {
     days = bite.fish.kind.ride_days else continue
     reach = travels.place(bite.fish, bite.day + days, bite.waters)
-    if flooded.has(reach) and bite.year >= river.year - 1 { wilds.lost.push(ride) }
-    if wilds.lost.has(ride) { continue }
+    if flooded.has(reach) and bite.year >= river.year - 1 { tracked.lost.push(ride) }
+    if tracked.lost.has(ride) { continue }
 
     ids = [next_id, next_id + 1, next_id + 2]
     next_id += 3
@@ -160,7 +160,7 @@ fn plain_residents(
     for id in ids {
       bed.push(Resident { id, ride })
       if bed.size <= 12 { continue }
-      oldest = bed.find_where(one => not parents.has(one.id) and not wilds.kept.has(one.id))
+      oldest = bed.find_where(one => not parents.has(one.id) and not tracked.kept.has(one.id))
       _ = bed.remove(oldest else panic("the newcomer is neither a parent nor kept"))
     }
   }
@@ -168,18 +168,18 @@ fn plain_residents(
   beds
 }
 
-fn run_and_compare(edit river: River, edit wilds: Wilds, orders: [Order]) {
-  for order in orders { obey_and_compare(edit river, edit wilds, order) }
+fn run_and_compare(edit river: River, edit tracked: Tracked, orders: [Order]) {
+  for order in orders { obey_and_compare(edit river, edit tracked, order) }
   before = copy river
   river.run_year()
   expect river.looks == before.looks + plain_looks(before)
-  expect before.meetings().all(meeting => meeting.waters == plain_waters(before, wilds))
-  expect residents(river) == plain_residents(before, river.book.bites, edit wilds)
+  expect before.meetings().all(meeting => meeting.waters == plain_waters(before, tracked))
+  expect residents(river) == plain_residents(before, river.ledger.bites, edit tracked)
   for _, bed in river.beds {
-    expect Set.of(bed.kept) == Set.of(bed.mussels.filter(one => wilds.kept.has(one.id)))
+    expect Set.of(bed.kept) == Set.of(bed.mussels.filter(one => tracked.kept.has(one.id)))
   }
 
-  wilds.pumped.clear()
+  tracked.pumped.clear()
 
   new_beds = Reach.all.count(reach => river.beds.has(reach) and not before.beds.has(reach))
   expect river.passages.grants() == before.passages.grants() + 1 + new_beds
@@ -187,29 +187,29 @@ fn run_and_compare(edit river: River, edit wilds: Wilds, orders: [Order]) {
 
 test "a meddling keeper's years go as the plain year says" (seed: Int) {
   set_time_limit(120s)
-  var river = River(seed), rng = random.new(seed), wilds = Wilds {}
+  var river = River(seed), rng = random.new(seed), tracked = Tracked {}
   for _ in 0..10 {
-    run_and_compare(edit river, edit wilds, keeper.meddling_orders(river, edit rng))
+    run_and_compare(edit river, edit tracked, keeper.meddling_orders(river, edit rng))
   }
 }
 
 test "so do a busy keeper's thirty years on a wild river" {
   set_time_limit(120s)
   seed = each(1..=12)
-  var river = River(seed, climate: :wild), wilds = Wilds {}
+  var river = River(seed, climate: :wild), tracked = Tracked {}
   for orders in keeper.busy_game(seed, 30, climate: :wild).past {
-    run_and_compare(edit river, edit wilds, orders)
+    run_and_compare(edit river, edit tracked, orders)
   }
 
-  expect not wilds.lost.is_empty() and not wilds.boulders.is_empty()
+  expect not tracked.lost.is_empty() and not tracked.boulders.is_empty()
 }
 
 test "so do those of one who keeps mussels, and at times a whole bed" {
   set_time_limit(120s)
   (seed, climate) = (each(1..=6), each(Climate.gentle, Climate.wild))
-  var river = River(seed, climate: climate), wilds = Wilds {}, was_all_kept = false
+  var river = River(seed, climate: climate), tracked = Tracked {}, was_all_kept = false
   for orders in keeper.busy_game(seed, 30, climate: climate, keeps: true).past {
-    run_and_compare(edit river, edit wilds, orders)
+    run_and_compare(edit river, edit tracked, orders)
     if river.beds.any((_, bed) => bed.kept.size == 12) { was_all_kept = true }
   }
 
@@ -221,21 +221,21 @@ test "so do any orders, on either kind of river" (
   climate: Climate,
   years: List<List<Order>>,
 ) {
-  var river = River(seed, climate: climate), wilds = Wilds {}
-  for orders in years[..min(years.size, 30)] { run_and_compare(edit river, edit wilds, orders) }
+  var river = River(seed, climate: climate), tracked = Tracked {}
+  for orders in years[..min(years.size, 30)] { run_and_compare(edit river, edit tracked, orders) }
 }
 
 test "so does a winning game, which takes every kind of host, and then the rest of its 30 years" {
   set_time_limit(120s)
-  var river = River(1), rng = random.new(1), wilds = Wilds {}
-  for orders in keeper.play(1, 30).past { run_and_compare(edit river, edit wilds, orders) }
+  var river = River(1), rng = random.new(1), tracked = Tracked {}
+  for orders in keeper.play(1, 30).past { run_and_compare(edit river, edit tracked, orders) }
 
   while not river.is_over() {
-    run_and_compare(edit river, edit wilds, keeper.meddling_orders(river, edit rng))
+    run_and_compare(edit river, edit tracked, keeper.meddling_orders(river, edit rng))
   }
 
   expect river.is_won() and river.year == 31
-  expect Set.of(river.book.bites.map(bite => bite.fish.kind)) == Set.of(fish.Kind.all)
+  expect Set.of(river.ledger.bites.map(bite => bite.fish.kind)) == Set.of(fish.Kind.all)
 }
 
 test "a fish may come on any day that it's at the bed" {

@@ -56,7 +56,12 @@ spec fn changes_only_its_part(order: Order, before: Bed, after: Bed) -> Bool {
 }
 
 // No mussel is kept or let go unless the order names it.
-spec fn keeps_only_its_mussel(order: Order, reach: Reach, before: Bed, after: Bed) -> Bool {
+spec fn keeps_or_lets_go_only_its_mussel(
+  order: Order,
+  reach: Reach,
+  before: Bed,
+  after: Bed,
+) -> Bool {
   every one in before.mussels {
     after.kept.has(one) == before.kept.has(one)
       or order == :keep(reach, one.id)
@@ -87,7 +92,7 @@ spec fn is_spared(ride: Size?, bites: [Encounter], sweeps: [Sweep]) -> Bool {
   at < bites.size and not flood.is_lost(bites[at], sweeps)
 }
 
-spec fn keeps_plans(beds: Map<Reach, Bed>, before: Map<Reach, Bed>) -> Bool {
+spec fn preserves_plans(beds: Map<Reach, Bed>, before: Map<Reach, Bed>) -> Bool {
   every reach, bed in beds {
     match before.get(reach) {
       some(earlier) => bed.has_plan_of(earlier) and bed.first_ride == earlier.first_ride
@@ -98,7 +103,11 @@ spec fn keeps_plans(beds: Map<Reach, Bed>, before: Map<Reach, Bed>) -> Bool {
 
 // Every kept mussel is still in its bed and kept, unless it was in a `swept` reach and no parent.
 // No other mussel has become kept.
-spec fn keeps_its_kept(beds: Map<Reach, Bed>, before: Map<Reach, Bed>, swept: [Reach]) -> Bool {
+spec fn preserves_kept_mussels(
+  beds: Map<Reach, Bed>,
+  before: Map<Reach, Bed>,
+  swept: [Reach],
+) -> Bool {
   every reach, bed in beds {
     match before.get(reach) {
       some(earlier) => bed.kept.all(one => earlier.kept.has(one)) and every one in earlier.kept {
@@ -161,30 +170,30 @@ pub type River {
   pub readonly pumps: List<Pump> = [],
   pub readonly boulders: List<Reach> = [],
   pub readonly sweeps: List<Sweep> = [],
-  pub readonly book: Ledger = Ledger(),
+  pub readonly ledger: Ledger = Ledger(),
   pub readonly looks: List<Look> = [],
 }
   // The weather is the seed's, whatever has been ordered or run.
   claim @almanac == weather.almanac(@seed, @climate)
   // Every bed, and every mussel in it, traces to an actual ride or to the founders.
-  claim every reach, bed in @beds { is_traced(bed, reach, @year, @book.bites) }
+  claim every reach, bed in @beds { is_traced(bed, reach, @year, @ledger.bites) }
   claim has_ids_below(@beds, @next_id)
-  claim has_no_lost_young(@beds, @book.bites, @sweeps)
+  claim has_no_lost_young(@beds, @ledger.bites, @sweeps)
   // A reach was only ever swept by a flood that the almanac has for its stretch.
   claim every sweep in @sweeps {
     sweep.year < @year and @almanac.get(sweep.year - 1) == :flood(valley.stretch_of(sweep.reach))
   }
   // Every bite on record is from a year that's over.
-  claim every bite in @book.bites { bite.year < @year }
+  claim every bite in @ledger.bites { bite.year < @year }
   // The looks are what the page tells of a year. They have just the ledger's bites, and each was
   // fair.
-  claim @book.bites == season.bites_among(@looks)
+  claim @ledger.bites == season.bites_among(@looks)
   claim every look in @looks {
-    look.encounter.year < @year and season.is_fair(look, @book.bites)
+    look.encounter.year < @year and season.is_fair(look, @ledger.bites)
   }
   // No mother ever gave more than three broods in a year.
-  claim every bite in @book.bites {
-    season.broods_given(bite, calendar.days_in_year, @book.bites) <= 3
+  claim every bite in @ledger.bites {
+    season.broods_given(bite, calendar.days_in_year, @ledger.bites) <= 3
   }
   // The keeper began with two grants, and has had one for each year and each bed but the first
   // three.
@@ -198,7 +207,7 @@ pub type River {
     pump.year <= @year and @almanac.get(pump.year - 1) == :drought
   }
   // No ride is lost but to a flood: wherever other larvae have had time to grow, there's a bed.
-  claim every bite in @book.bites {
+  claim every bite in @ledger.bites {
     every reach: Reach {
       @beds.has(reach) or not bite.has_settled(reach, @year) or flood.is_lost(bite, @sweeps)
     }
@@ -268,7 +277,7 @@ pub fn River.obey(edit self, order: Order) {
   // No order changes the weather, the past, or which mussels live where.
   claim @almanac == old @almanac and @climate == old @climate
   claim @year == old @year
-    and @book == old @book
+    and @ledger == old @ledger
     and @looks == old @looks
     and @sweeps == old @sweeps
   claim every reach: Reach { @beds.get(reach)?.mussels == (old @beds).get(reach)?.mussels }
@@ -309,7 +318,8 @@ pub fn River.obey(edit self, order: Order) {
   }
 
   claim every reach, before in old @beds {
-    @beds.get(reach) is some(after) and keeps_only_its_mussel(order, reach, before, after)
+    @beds.get(reach) is some(after)
+      and keeps_or_lets_go_only_its_mussel(order, reach, before, after)
   }
 
   // Keeping is free.
@@ -358,22 +368,22 @@ pub fn River.meetings(self) -> List<Encounter> {
 pub fn River.run_year(edit self) {
   // History is only added to, and each new bite is at a bed's chosen lure, with this year's
   // weather and passages.
-  claim (old @book.bites).is_prefix_of(@book.bites)
-  claim every at in (old @book.bites.size)..@book.bites.size {
-    season.is_at_bed(@book.bites[at], old @beds, old @year, old @waters())
+  claim (old @ledger.bites).is_prefix_of(@ledger.bites)
+  claim every at in (old @ledger.bites.size)..@ledger.bites.size {
+    season.is_at_bed(@ledger.bites[at], old @beds, old @year, old @waters())
   }
 
   // No fish is passed over: each that comes to a lure bites, unless it's unwilling or the broods
   // are gone.
   claim if not old @is_over() {
-    every encounter in old @meetings() { season.had_its_turn(encounter, @looks, @book.bites) }
+    every encounter in old @meetings() { season.had_its_turn(encounter, @looks, @ledger.bites) }
   }
 
   claim if not old @is_over() {
     every encounter in old @meetings() {
-      @book.bites.has(encounter)
-        or not ledger.is_willing(encounter, @book.bites)
-        or season.broods_given(encounter, encounter.day, @book.bites) == 3
+      @ledger.bites.has(encounter)
+        or not ledger.is_willing(encounter, @ledger.bites)
+        or season.broods_given(encounter, encounter.day, @ledger.bites) == 3
     }
   }
 
@@ -423,7 +433,7 @@ pub fn River.run_year(edit self) {
     }
   }
 
-  // A swept bed is left with two. Any other reach keeps its number, and gains its young.
+  // A swept bed is left with two. Any other reach loses none of its number, and gains its young.
   claim if not old @is_over() {
     every reach: Reach {
       before = headcount(old @beds, reach)
@@ -431,35 +441,35 @@ pub fn River.run_year(edit self) {
         == if old @is_exposed(reach, old @year) {
           min(before, 2)
         } else {
-          min(before + 3 * rides_grown(reach, @year, @book.bites, @sweeps), 12)
+          min(before + 3 * rides_grown(reach, @year, @ledger.bites, @sweeps), 12)
         }
     }
   }
 
-  // The keeper's plans carry over, a bed keeps the ride that started it, and a new bed rests.
+  // The keeper's plans carry over, as does the ride that started each bed, and a new bed rests.
   claim @passages.open == old @passages.open and @pumps == old @pumps and @boulders == old @boulders
-  claim keeps_plans(@beds, old @beds)
+  claim preserves_plans(@beds, old @beds)
 
   if @is_over() { return }
   exposed = Reach.all.filter(reach => @is_exposed(reach, @year))
   var rng = random.stream(@seed, @year)
   meetings = season.encounters(@beds, @year, @waters(), edit rng)
-  @looks.append(season.play(edit @book, meetings))
-  spec new_bites = @book.bites[(old @book.bites.size)..]
-  prove every look in old @looks { season.is_fair(look, @book.bites) } by {
-    season.stays_fair(look, old @book.bites, new_bites)
+  @looks.append(season.play(edit @ledger, meetings))
+  spec new_bites = @ledger.bites[(old @ledger.bites.size)..]
+  prove every look in old @looks { season.is_fair(look, @ledger.bites) } by {
+    season.stays_fair(look, old @ledger.bites, new_bites)
   }
 
-  prove every bite in old @book.bites {
+  prove every bite in old @ledger.bites {
     season.broods_given(bite, calendar.days_in_year, new_bites) == 0
   }
 
-  prove every bite in @book.bites {
-    season.broods_given(bite, calendar.days_in_year, @book.bites) <= 3
+  prove every bite in @ledger.bites {
+    season.broods_given(bite, calendar.days_in_year, @ledger.bites) <= 3
   }
 
   bed_count = @beds.size
-  end_year(edit @beds, edit @sweeps, exposed, @book.bites, @year, edit @next_id, edit rng)
+  end_year(edit @beds, edit @sweeps, exposed, @ledger.bites, @year, edit @next_id, edit rng)
   @year += 1
 
   // There's a grant for each year, and another for each new bed.
@@ -484,8 +494,8 @@ fn end_year(
   claim has_ids_below(beds, next_id)
   claim has_no_lost_young(beds, bites, sweeps)
   claim every reach, _ in old beds { beds.has(reach) }
-  claim beds.size >= old beds.size and keeps_plans(beds, old beds)
-  claim keeps_its_kept(beds, old beds, exposed)
+  claim beds.size >= old beds.size and preserves_plans(beds, old beds)
+  claim preserves_kept_mussels(beds, old beds, exposed)
   claim (old sweeps).is_prefix_of(sweeps)
   claim every sweep in sweeps[(old sweeps.size)..] {
     sweep.year == year
@@ -542,8 +552,8 @@ proof fn remnants_are_sound(
   claim every reach, bed in beds { is_traced(bed, reach, year + 1, bites) }
   claim has_ids_below(beds, next_id)
   claim has_no_lost_young(beds, bites, sweeps)
-  claim keeps_plans(beds, before)
-  claim keeps_its_kept(beds, before, exposed)
+  claim preserves_plans(beds, before)
+  claim preserves_kept_mussels(beds, before, exposed)
   claim every reach: Reach {
     headcount(beds, reach)
       == if exposed.has(reach) {
@@ -577,7 +587,7 @@ fn settle(
   claim has_no_lost_young(beds, bites, sweeps)
   claim gains_its_young(beds, old beds, year, bites, sweeps)
   claim every reach, _ in old beds { beds.has(reach) }
-  claim keeps_plans(beds, old beds)
+  claim preserves_plans(beds, old beds)
   claim every reach: Reach { kept_at(beds, reach) == kept_at(old beds, reach) }
   claim every bite in bites {
     if bite.year + ledger.years_to_grow == year and bite.drop() is some(drop) {
@@ -587,7 +597,7 @@ fn settle(
 
   for ride, bite in bites {
     invariant every reach, bed in beds { is_traced(bed, reach, year, bites) }
-    invariant keeps_plans(beds, old beds)
+    invariant preserves_plans(beds, old beds)
     invariant gains_its_young(beds, old beds, year, bites[..ride], sweeps)
 
     if bite.year + ledger.years_to_grow != year or flood.is_lost(bite, sweeps) { continue }

@@ -7,7 +7,7 @@ fn after(years: Int, orders: [Order], seed: Int = 1) -> River {
 
 test "left alone, the mussels never move" {
   river = after(30, [])
-  expect river.beds.keys() == [:mouth, :landing, :heron] and river.book.bites.is_empty()
+  expect river.beds.keys() == [:mouth, :landing, :heron] and river.ledger.bites.is_empty()
   expect river.is_over() and river.passages.grants() == 32
 }
 
@@ -39,32 +39,32 @@ test "two beds that appear in one year earn a grant each" (seed: Int) {
 
 test "a mother gives three broods a year, though more fish would bite" {
   river = after(1, [:schedule(:mouth, :march)])
-  expect river.book.bites.size == 3
+  expect river.ledger.bites.size == 3
 }
 
 test "a fish that turns away leaves the brood for the next" (seed: Int) {
   // Jasper tempts six bass and two carp in March, and none of them two years running.
   river = after(2, [:choose(:mouth, :mother, 2), :schedule(:mouth, :march)], seed: seed)
-  expect river.book.bites.map(bite => bite.year) == [1, 1, 1, 2, 2, 2]
-  expect Set.of(river.book.bites.map(bite => bite.fish)).size == 6
+  expect river.ledger.bites.map(bite => bite.year) == [1, 1, 1, 2, 2, 2]
+  expect Set.of(river.ledger.bites.map(bite => bite.fish)).size == 6
 }
 
 test "each mother has her own three broods" (seed: Int) {
   river = after(1, [:schedule(:mouth, :march), :schedule(:landing, :may)], seed: seed)
-  expect river.book.bites.map(bite => bite.mother.id) == [0, 0, 0, 4, 4, 4]
+  expect river.ledger.bites.map(bite => bite.mother.id) == [0, 0, 0, 4, 4, 4]
 }
 
 test "larvae on a carp come to nothing" {
   // In May the bass have left Reed Mouth, and this lure tempts both carp.
   river = after(3, [:choose(:mouth, :mother, 2), :schedule(:mouth, :may)])
-  expect river.book.bites.count(bite => bite.year == 1 and bite.fish.kind == :carp) == 2
-  on_bass = river.book.bites.count(bite => bite.year < 3 and bite.fish.kind == :bass)
+  expect river.ledger.bites.count(bite => bite.year == 1 and bite.fish.kind == :carp) == 2
+  on_bass = river.ledger.bites.count(bite => bite.year < 3 and bite.fish.kind == :bass)
   expect river.next_id == mussel.founder_count + on_bass * young_a_ride
 }
 
 test "no year is played after the last" {
   orders: List<Order> = [:schedule(:landing, :may)]
-  expect after(33, orders).book.bites == after(30, orders).book.bites
+  expect after(33, orders).ledger.bites == after(30, orders).ledger.bites
 }
 
 test "whatever the keeper does, the beds and the looks stay sound" (
@@ -84,7 +84,7 @@ test "whatever the keeper does, the beds and the looks stay sound" (
   }
 
   taken = river.looks.filter(look => look.verdict == :bites)
-  expect taken.map(look => look.encounter) == river.book.bites
+  expect taken.map(look => look.encounter) == river.ledger.bites
 
   ids = river.beds.values().flat_map(bed => bed.mussels.map(one => one.id))
   expect Set.of(ids).size == ids.size
@@ -97,7 +97,7 @@ test "each youngster takes after the parents of its own ride" (seed: Int) {
   ]
   river = after(6, orders, seed: seed)
   for one in river.beds.values().flat_map(bed => bed.mussels) {
-    bite = river.book.bites[one.ride else continue]
+    bite = river.ledger.bites[one.ride else continue]
     (mother, father) = (bite.mother.lure, bite.father.lure)
     expect (2 * one.lure.shape - mother.shape - father.shape).abs() <= 25
     expect (2 * one.lure.twitch - mother.twitch - father.twitch).abs() <= 25

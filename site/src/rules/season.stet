@@ -3,7 +3,7 @@ import random { Rng }
 import ./bed { Bed }
 import ./calendar { LureDay, Month, Year }
 import ./fish { Fish }
-import ./ledger { Encounter, Ledger }
+import ./ledger { Encounter, Ledger, can_follow, has_true_parents, is_in_date_order }
 import ./travels { Waters }
 import ./valley { Reach }
 import ./wariness { Verdict }
@@ -72,7 +72,7 @@ pub fn encounters(
   edit rng: Rng,
 ) -> List<Encounter> {
   claim every encounter in result { is_at_bed(encounter, beds, year, waters) }
-  claim ledger.is_in_date_order(result)
+  claim is_in_date_order(result)
   claim result.all_distinct(encounter => (encounter.fish, encounter.reach()))
   claim every reach: Reach {
     every fish: Fish {
@@ -156,58 +156,58 @@ pub proof fn stays_fair(look: Look, bites: [Encounter], later: [Encounter]) {
 }
 
 // Offers each lure in turn, for as long as its mother has a brood to give.
-pub fn play(edit book: Ledger, meetings: [Encounter]) -> List<Look> {
-  proved require every encounter in meetings { ledger.has_true_parents(encounter, book.bites) }
-  proved require ledger.is_in_date_order(meetings)
+pub fn play(edit ledger: Ledger, meetings: [Encounter]) -> List<Look> {
+  proved require every encounter in meetings { has_true_parents(encounter, ledger.bites) }
+  proved require is_in_date_order(meetings)
   proved require every encounter in meetings { encounter.year == meetings[0].year }
-  proved require every bite in book.bites {
+  proved require every bite in ledger.bites {
     every encounter in meetings { bite.year < encounter.year }
   }
 
-  claim (old book.bites).is_prefix_of(book.bites)
-  claim every at in (old book.bites.size)..book.bites.size { meetings.has(book.bites[at]) }
-  claim book.bites == old book.bites + bites_among(result)
-  claim every look in result { meetings.has(look.encounter) and is_fair(look, book.bites) }
-  claim every encounter in meetings { had_its_turn(encounter, result, book.bites) }
+  claim (old ledger.bites).is_prefix_of(ledger.bites)
+  claim every at in (old ledger.bites.size)..ledger.bites.size { meetings.has(ledger.bites[at]) }
+  claim ledger.bites == old ledger.bites + bites_among(result)
+  claim every look in result { meetings.has(look.encounter) and is_fair(look, ledger.bites) }
+  claim every encounter in meetings { had_its_turn(encounter, result, ledger.bites) }
   claim every encounter in meetings {
-    broods_given(encounter, calendar.days_in_year, book.bites) <= 3
+    broods_given(encounter, calendar.days_in_year, ledger.bites) <= 3
   }
 
   var looks = List<Look>()
   for at, encounter in meetings {
-    invariant book.bites == old book.bites + bites_among(looks)
-    invariant every bite in book.bites {
-      every next in meetings[at..] { ledger.can_follow(bite, next) }
+    invariant ledger.bites == old ledger.bites + bites_among(looks)
+    invariant every bite in ledger.bites {
+      every next in meetings[at..] { can_follow(bite, next) }
     }
 
     invariant every look in looks {
-      every next in meetings[at..] { ledger.can_follow(look.encounter, next) }
+      every next in meetings[at..] { can_follow(look.encounter, next) }
     }
 
     invariant every next in meetings[at..] {
-      broods_given(next, next.day, book.bites)
+      broods_given(next, next.day, ledger.bites)
         == looks.count(look => look.verdict == :bites and look.encounter.mother == next.mother)
     }
 
     invariant every other in meetings {
-      broods_given(other, calendar.days_in_year, book.bites) <= 3
+      broods_given(other, calendar.days_in_year, ledger.bites) <= 3
     }
 
     invariant every look in looks { meetings.has(look.encounter) }
-    invariant every look in looks { is_fair(look, book.bites) }
-    invariant every done in meetings[..at] { had_its_turn(done, looks, book.bites) }
+    invariant every look in looks { is_fair(look, ledger.bites) }
+    invariant every done in meetings[..at] { had_its_turn(done, looks, ledger.bites) }
 
     spent =
       looks.count(look => look.verdict == :bites and look.encounter.mother == encounter.mother)
     if spent >= broods_a_year { continue }
-    prove broods_given(encounter, calendar.days_in_year, book.bites) == spent
-    prove broods_given(encounter, encounter.day - 1, book.bites) <= spent
-    spec before = book.bites
-    looks.push(Look { encounter, verdict: book.offer(encounter) })
+    prove broods_given(encounter, calendar.days_in_year, ledger.bites) == spent
+    prove broods_given(encounter, encounter.day - 1, ledger.bites) <= spent
+    spec before = ledger.bites
+    looks.push(Look { encounter, verdict: ledger.offer(encounter) })
 
     // Each look was fair before this bite, the new one included, and so still is.
-    prove every look in looks { is_fair(look, book.bites) } by {
-      stays_fair(look, before, book.bites[before.size..])
+    prove every look in looks { is_fair(look, ledger.bites) } by {
+      stays_fair(look, before, ledger.bites[before.size..])
     }
   }
 

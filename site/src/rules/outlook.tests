@@ -11,7 +11,7 @@ test "the bass pass Old Landing in spring, on their way up" {
   river = River(1)
 
   // Basil and Birdie, the last two, arrive on days 119 and 123, and Bruno has left by day 118.
-  expect outlook(river, :landing, minnow, :bass, :april) == Outlook {
+  expect of(river, :landing, minnow, :bass, :april) == Outlook {
     kind: :bass,
     visitors: 5,
     takers: 5,
@@ -21,24 +21,20 @@ test "the bass pass Old Landing in spring, on their way up" {
     usual_drop: :willow,
   }
 
-  expect outlook(river, :landing, minnow, :bass, :may).visitors == 5
-  expect outlook(river, :landing, minnow, :bass, :july).visitors == 0
-  expect outlook(river, :landing, minnow, :walleye, :march).takers == 0
+  expect of(river, :landing, minnow, :bass, :may).visitors == 5
+  expect of(river, :landing, minnow, :bass, :july).visitors == 0
+  expect of(river, :landing, minnow, :walleye, :march).takers == 0
 }
 
 test "opening the weir lets the bass carry larvae further" {
   var river = River(1)
   river.run_year()
-  expect outlook(river, :heron, minnow, :bass, :may).drops == [:willow]
+  expect of(river, :heron, minnow, :bass, :may).drops == [:willow]
   river.obey(:open(:weir))
-  expect outlook(river, :heron, minnow, :bass, :may).drops == [:mill]
+  expect of(river, :heron, minnow, :bass, :may).drops == [:mill]
 }
 
-test "a lone bed's bites are all ones that were forecast" (
-  seed: Int,
-  month: Month,
-  mother: FounderId,
-) {
+test "a lone bed's bites are all ones in its outlook" (seed: Int, month: Month, mother: FounderId) {
   reach = Reach.all[mother / 4]
   var river = River(seed)
   river.obey(:choose(reach, :mother, mother))
@@ -47,16 +43,17 @@ test "a lone bed's bites are all ones that were forecast" (
     expected = takers(river, reach)
     expect expected.all(it => it.sure_takers == it.takers)
     river.run_year()
-    bites = river.book.bites.filter(bite => bite.year == year)
+    bites = river.ledger.bites.filter(bite => bite.year == year)
     expect bites.size == min(expected.sum(it => it.takers), season.broods_a_year)
     for bite in bites {
-      foreseen = expected.first_where(it => it.kind == bite.fish.kind) else panic("not forecast")
+      foreseen =
+        expected.first_where(it => it.kind == bite.fish.kind) else panic("not in the outlook")
       if bite.drop() is some(drop) { expect foreseen.drops.has(drop.reach) }
     }
   }
 }
 
-test "with every lure out, each bed gets the bites that were sure, and only ones that were forecast" (
+test "with every lure out, each bed gets the bites that were sure, and only ones in its outlook" (
   seed: Int,
 ) {
   set_time_limit(120s)
@@ -68,7 +65,7 @@ test "with every lure out, each bed gets the bites that were sure, and only ones
     river.run_year()
     for reach in before.beds.keys() {
       expected = takers(before, reach)
-      bites = river.book.bites[before.book.bites.size..].filter(bite => bite.reach() == reach)
+      bites = river.ledger.bites[before.ledger.bites.size..].filter(bite => bite.reach() == reach)
       for kind in Kind.all {
         taken = bites.filter(bite => bite.fish.kind == kind)
         foreseen = expected.filter(it => it.kind == kind)

@@ -1,5 +1,5 @@
-// What the keeper can expect from a lure in a given month, going by what the fish remember now and
-// by the other lures that they may bite first.
+// The timetable's outlook: what the keeper can expect from a lure in a given month, going by what
+// the fish remember now and by the other lures that they may bite first.
 import ./calendar { Month }
 import ./fish { Fish, Kind }
 import ./ledger
@@ -25,11 +25,11 @@ pub data Outlook {
 }
 
 // With no lure, it just says who passes and where they go.
-pub fn outlook(river: River, reach: Reach, lure: Lure?, kind: Kind, month: Month) -> Outlook {
+pub fn of(river: River, reach: Reach, lure: Lure?, kind: Kind, month: Month) -> Outlook {
   waters = river.waters()
   visitors = kind.fish().filter(fish => not season.days_at(reach, fish, month, waters).is_empty())
   takers = visitors.filter(
-    fish => lure is some(it) and ledger.verdict(river.book.bites, fish, it, river.year) == :bites
+    fish => lure is some(it) and ledger.verdict(river.ledger.bites, fish, it, river.year) == :bites
   )
 
   // If any will bite, it's only their journeys that matter.
@@ -51,7 +51,7 @@ pub fn outlook(river: River, reach: Reach, lure: Lure?, kind: Kind, month: Month
 fn is_sure(river: River, reach: Reach, lure: Lure, fish: Fish, month: Month) -> Bool {
   (year, waters) = (river.year, river.waters())
   last_day = season.days_at(reach, fish, month, waters).last() else return false
-  memories = ledger.memories(river.book.bites, fish)
+  memories = ledger.memories(river.ledger.bites, fish)
   var to_come = List<Memory>()
   for other, bed in river.beds {
     rival = bed.mother.lure
@@ -74,6 +74,6 @@ fn drops_from(river: River, reach: Reach, fish: Fish, month: Month) -> List<Reac
 pub fn takers(river: River, reach: Reach) -> List<Outlook> {
   bed = river.beds.get(reach) else return []
   month = bed.month else return []
-  outlooks = Kind.all.map(kind => outlook(river, reach, bed.mother.lure, kind, month))
+  outlooks = Kind.all.map(kind => of(river, reach, bed.mother.lure, kind, month))
   outlooks.filter(it => it.takers > 0)
 }
