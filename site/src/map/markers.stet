@@ -82,7 +82,6 @@ fn flow_at(barrier: Barrier, river: River) -> Flow {
 }
 
 pub view BarrierSign(barrier: Barrier, river: River, on.select) {
-  passages = river.passages
   flow = flow_at(barrier, river)
   is_open = flow != :shut
   spot = course.along(barrier.above, 0.5)
@@ -126,10 +125,10 @@ pub view BarrierSign(barrier: Barrier, river: River, on.select) {
         </g>
       </g>
     }
-    if not river.is_over() and not passages.built.has(barrier) {
+    if not river.is_over() and not river.passages.built.has(barrier) {
       <g
         class="cost"
-        class.affordable={passages.can_open(barrier)}
+        class.affordable={river.can_open(barrier)}
         transform="translate(-6 {span + 12.0})"
       >
         <circle r="11"/>

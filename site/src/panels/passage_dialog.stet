@@ -9,6 +9,7 @@ import ../rules/valley { Barrier }
 
 pub view PassageDialog(barrier: Barrier, on.close) {
   live passages = game.river.passages
+  live grants = game.river.grants.in_hand()
   live is_retired = game.river.is_over()
   live is_dry = game.river.is_dry(barrier)
   live is_pumped = game.river.is_pumped(barrier)
@@ -45,7 +46,7 @@ pub view PassageDialog(barrier: Barrier, on.close) {
     </ul>
     if not @is_retired and not @passages.built.has(barrier) {
       <p class="price">
-        "A {barrier.passage} costs {cost}, and you have {@passages.grants()}. "
+        "A {barrier.passage} costs {cost}, and you have {@grants}. "
         "You get one each year, and another for each new bed."
       </p>
     }
@@ -54,7 +55,7 @@ pub view PassageDialog(barrier: Barrier, on.close) {
     } else if game.river.weather() == :drought {
       <p class="drought">
         "In this year’s drought, an open passage only works if it’s pumped. "
-        "That costs 1 grant, and you have {@passages.grants()}."
+        "That costs 1 grant, and you have {@grants}."
       </p>
     }
     <footer>
@@ -76,7 +77,7 @@ pub view PassageDialog(barrier: Barrier, on.close) {
         } else {
           <button
             class="primary"
-            disabled={not @passages.can_open(barrier)}
+            disabled={not game.river.can_open(barrier)}
             on.click={decide(:open(barrier))}
           >
             if @passages.built.has(barrier) { "Open the passage" } else { "Build it for {cost}" }

@@ -20,7 +20,7 @@ pub view TopBar() {
       if @river.is_over() { "Retired" } else { "Year {@river.year} of {calendar.last_year}" }
     </p>
     <p class="grants">
-      <Icon name={icons.coins}/>{@river.passages.grants().with_noun("grant", "grants")}
+      <Icon name={icons.coins}/>{@river.grants.in_hand().with_noun("grant", "grants")}
     </p>
     if @river.is_won() and not @river.is_over() {
       <button class="win" disabled={playback.is_playing} on.click={playback.show_ending(true)}>

@@ -113,7 +113,7 @@ fn first_year(river: River) -> Advice? {
 // was built in a drought would be dry.
 fn passage_to_build(river: River) -> Advice? {
   if not river.passages.built.is_empty() or river.weather() == :drought { return none }
-  barrier = try Barrier.all.first_where(it => river.passages.can_open(it))
+  barrier = try Barrier.all.first_where(it => river.can_open(it))
   Advice {
     text: "You have the grants for a fish passage. Pick a striped barrier on the map, such as {barrier.title}.",
   }

@@ -96,7 +96,7 @@ test "young at risk come before any other advice, and each reach that has some i
       expect tip.text.contains(" {at_risk} young at {reach.title}") == (at_risk > 0)
       if at_risk == 0 { continue }
       warnings += 1
-      expect tip.text.ends_with("no grant left for boulders.") == (state.passages.grants() == 0)
+      expect tip.text.ends_with("no grant left for boulders.") == (state.grants.in_hand() == 0)
     }
 
     state.run_year()

@@ -13,7 +13,7 @@ test "a game that was saved before still turns out the same" {
 
   expect settled.join(", ")
     == "willow 3, mill 4, forks 6, glide 9, alder 10, tarn 11, cress 12, source 12, fern 14"
-  expect river.ledger.bites.size == 98 and river.passages.grants() == 8
+  expect river.ledger.bites.size == 98 and river.grants.in_hand() == 8
   expect river.looks.size == 197 and river.looks.sum(look => look.encounter.day) == 26_820
   expect valley.headwaters.filter_map(reach => river.beds.get(reach)?.mother.lure) == [
     Lure { shape: 24, twitch: 61, markings: :plain },

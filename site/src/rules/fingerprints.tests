@@ -94,7 +94,7 @@ fn mussel_line(one: Mussel) -> Text {
 
 // All that a keeper can see of a river: last year's looks and rides, the beds and the grants.
 fn survey(state: River) -> List<Text> {
-  var lines: List<Text> = ["year {state.year}, {state.passages.grants()} grants"]
+  var lines: List<Text> = ["year {state.year}, {state.grants.in_hand()} grants"]
   lines += state.passages.open.map(barrier => Text(barrier.name))
   for look in state.looks.filter(look => look.encounter.year == state.year - 1) {
     met = look.encounter

@@ -81,7 +81,7 @@ fn lives_at(river: River, reach: Reach, id: Int) -> Bool {
 }
 
 fn obey_and_compare(edit river: River, edit tracked: Tracked, order: Order) {
-  grants = river.passages.grants()
+  grants = river.grants.in_hand()
   is_drought = river.almanac[river.year - 1] == :drought
   river.obey(order)
   match order {
@@ -91,20 +91,20 @@ fn obey_and_compare(edit river: River, edit tracked: Tracked, order: Order) {
         and river.passages.open.has(barrier)
         and not tracked.pumped.has(barrier)
       if is_paid { tracked.pumped.push(barrier) }
-      expect river.passages.grants() == grants - Int(is_paid)
+      expect river.grants.in_hand() == grants - Int(is_paid)
     }
     :shelter(reach) => {
       is_paid = grants > 0 and river.climate == :wild and not tracked.boulders.has(reach)
       if is_paid { tracked.boulders.push(reach) }
-      expect river.passages.grants() == grants - Int(is_paid)
+      expect river.grants.in_hand() == grants - Int(is_paid)
     }
     :keep(reach, id) => {
       if lives_at(river, reach, id) { tracked.kept.push(id) }
-      expect river.passages.grants() == grants
+      expect river.grants.in_hand() == grants
     }
     :let_go(reach, id) => {
       if lives_at(river, reach, id) { tracked.kept.retain(other => other != id) }
-      expect river.passages.grants() == grants
+      expect river.grants.in_hand() == grants
     }
     else => {}
   }
@@ -182,7 +182,7 @@ fn run_and_compare(edit river: River, edit tracked: Tracked, orders: [Order]) {
   tracked.pumped.clear()
 
   new_beds = Reach.all.count(reach => river.beds.has(reach) and not before.beds.has(reach))
-  expect river.passages.grants() == before.passages.grants() + 1 + new_beds
+  expect river.grants.in_hand() == before.grants.in_hand() + 1 + new_beds
 }
 
 test "a meddling keeper's years go as the plain year says" (seed: Int) {

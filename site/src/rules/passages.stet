@@ -1,55 +1,37 @@
-// The fish passages that the keeper has built, and the grants that are left to spend.
+// The fish passages that the keeper has built, and which of them are open.
+import ./grants { Grants }
 import ./valley { Barrier }
 
-const first_grants = 2
-
-// `spent` is the grants that went on anything but passages.
-pub type Passages {
-  pub readonly built: List<Barrier> = [],
-  pub readonly open: List<Barrier> = [],
-  pub readonly earned: Int = first_grants,
-  pub readonly spent: Size = 0,
-}
+pub type Passages { pub readonly built: List<Barrier> = [], pub readonly open: List<Barrier> = [] }
   claim @built.all_distinct(barrier => barrier)
   claim every barrier in @open { @built.has(barrier) }
-  claim @built.sum(barrier => barrier.cost) + @spent <= @earned
 
 pub fn Passages.new() -> Passages { Passages {} }
 
-pub fn Passages.grants(self) -> Int {
-  claim result >= 0
-  claim result + @built.sum(barrier => barrier.cost) + @spent == @earned
-
-  @earned - @built.sum(barrier => barrier.cost) - @spent
-}
-
-pub fn Passages.earn(edit self, grants: Size) { @earned += grants }
-
-pub fn Passages.spend_grant(edit self) {
-  proved require @grants() >= 1
-
-  @spent += 1
-}
-
-pub fn Passages.can_open(self, barrier: Barrier) -> Bool {
-  @built.has(barrier) or barrier.cost <= @grants()
+pub fn Passages.can_open(self, barrier: Barrier, grants: Grants) -> Bool {
+  @built.has(barrier) or barrier.cost <= grants.in_hand()
 }
 
 // A passage is paid for once, when it's first opened.
-pub fn Passages.let_through(edit self, barrier: Barrier) {
-  claim @open.has(barrier) == old @can_open(barrier)
-  claim if (old @built).has(barrier) { @grants() == old @grants() }
+pub fn Passages.let_through(edit self, barrier: Barrier, edit grants: Grants) {
+  claim @open.has(barrier) == (old self).can_open(barrier, old grants)
+  claim if (old @built).has(barrier) { grants.in_hand() == old grants.in_hand() }
   claim if not (old @built).has(barrier) {
-    @open.has(barrier) == (old @grants() >= barrier.cost)
-      and @grants() == old @grants() - if @open.has(barrier) { barrier.cost } else { 0 }
+    @open.has(barrier) == (old grants.in_hand() >= barrier.cost)
+      and grants.in_hand()
+        == old grants.in_hand() - if @open.has(barrier) { barrier.cost } else { 0 }
   }
 
   claim every other: Barrier {
     other == barrier or @open.has(other) == (old @open).has(other)
   }
 
-  if not @can_open(barrier) { return }
-  if not @built.has(barrier) { @built.push(barrier) }
+  if not @can_open(barrier, grants) { return }
+  if not @built.has(barrier) {
+    grants.spend(barrier.cost)
+    @built.push(barrier)
+  }
+
   if not @open.has(barrier) { @open.push(barrier) }
 }
 
@@ -59,21 +41,21 @@ pub fn Passages.shut(edit self, barrier: Barrier) {
     other == barrier or @open.has(other) == (old @open).has(other)
   }
 
-  claim @built == old @built and @grants() == old @grants()
+  claim @built == old @built
 
   @open.retain(other => other != barrier)
 }
 
 test "a passage needs its grants, and is only paid for once" {
-  var passages = Passages()
-  passages.let_through(:weir)
-  expect passages.open.is_empty() and passages.grants() == 2
-  passages.earn(1)
-  passages.let_through(:weir)
-  expect passages.open == [:weir] and passages.grants() == 0
+  var passages = Passages(), grants = Grants()
+  passages.let_through(:weir, edit grants)
+  expect passages.open.is_empty() and grants.in_hand() == 2
+  grants.earn(1)
+  passages.let_through(:weir, edit grants)
+  expect passages.open == [:weir] and grants.in_hand() == 0
   passages.shut(:weir)
   expect passages.open.is_empty()
-  passages.let_through(:weir)
-  passages.let_through(:weir)
-  expect passages.open == [:weir] and passages.grants() == 0
+  passages.let_through(:weir, edit grants)
+  passages.let_through(:weir, edit grants)
+  expect passages.open == [:weir] and grants.in_hand() == 0
 }

@@ -5,6 +5,7 @@ import ./bed { Bed, Role }
 import ./calendar { Month, Year }
 import ./fish { Fish }
 import ./flood { Sweep }
+import ./grants { Grants }
 import ./ledger { Encounter, Ledger }
 import ./lure
 import ./mussel { Mussel }
@@ -166,6 +167,7 @@ pub type River {
   pub readonly almanac: List<Weather>,
   pub readonly year: Year = 1,
   pub readonly beds: Map<Reach, Bed>,
+  pub readonly grants: Grants = Grants(),
   pub readonly passages: Passages = Passages(),
   pub readonly pumps: List<Pump> = [],
   pub readonly boulders: List<Reach> = [],
@@ -197,9 +199,10 @@ pub type River {
   }
   // The keeper began with two grants, and has had one for each year and each bed but the first
   // three.
-  claim @passages.earned == 2 + (@year - 1) + (@beds.size - 3)
-  // Each pump and each reach's boulders cost one grant, and none was paid for twice.
-  claim @passages.spent == @pumps.size + @boulders.size
+  claim @grants.earned == 2 + (@year - 1) + (@beds.size - 3)
+  // Each passage cost its price, each pump and each reach's boulders cost one grant, and none was
+  // paid for twice.
+  claim @grants.spent == @passages.built.sum(barrier => barrier.cost) + @pumps.size + @boulders.size
   claim @pumps.all_distinct(pump => pump) and @boulders.all_distinct(reach => reach)
   // Boulders are only for a wild river, and a pump for a drought that has come.
   claim @climate == :wild or @boulders.is_empty()
@@ -239,6 +242,8 @@ pub fn River.forecast(self) -> List<Weather> {
   @almanac[@year - 1..min(@year - 1 + forecast_years, calendar.last_year)]
 }
 
+pub fn River.can_open(self, barrier: Barrier) -> Bool { @passages.can_open(barrier, @grants) }
+
 pub fn River.is_pumped(self, barrier: Barrier) -> Bool { @pumps.has(Pump { year: @year, barrier }) }
 
 // Whether a passage is open, and only the drought stops the fish.
@@ -247,7 +252,7 @@ pub fn River.is_dry(self, barrier: Barrier) -> Bool {
 }
 
 pub fn River.can_pump(self, barrier: Barrier) -> Bool {
-  @is_dry(barrier) and @passages.grants() >= 1
+  @is_dry(barrier) and @grants.in_hand() >= 1
 }
 
 pub fn River.waters(self) -> Waters {
@@ -263,7 +268,7 @@ pub fn River.waters(self) -> Waters {
 }
 
 pub fn River.can_shelter(self, reach: Reach) -> Bool {
-  @climate == :wild and not @boulders.has(reach) and @passages.grants() >= 1
+  @climate == :wild and not @boulders.has(reach) and @grants.in_hand() >= 1
 }
 
 // Whether a flood would sweep this reach at the end of `year`, with the boulders that there are
@@ -289,13 +294,13 @@ pub fn River.obey(edit self, order: Order) {
       (if role == :mother { bed.mother } else { bed.father }).id == id
     }
     :schedule(reach, month) => if @beds.get(reach) is some(bed) { bed.month == month }
-    :open(barrier) => @passages.open.has(barrier) == (old @passages).can_open(barrier)
+    :open(barrier) => @passages.open.has(barrier) == old @can_open(barrier)
     :shut(barrier) => not @passages.open.has(barrier)
     :pump(barrier) => @is_pumped(barrier)
       == (old @is_pumped(barrier)
-        or (@weather() == :drought and @passages.open.has(barrier) and old @passages.grants() >= 1))
+        or (@weather() == :drought and @passages.open.has(barrier) and old @grants.in_hand() >= 1))
     :shelter(reach) => @boulders.has(reach)
-      == ((old @boulders).has(reach) or (@climate == :wild and old @passages.grants() >= 1))
+      == ((old @boulders).has(reach) or (@climate == :wild and old @grants.in_hand() >= 1))
     :keep(reach, id) => if @beds.get(reach) is some(bed) {
       every one in bed.mussels { one.id != id or bed.kept.has(one) }
     }
@@ -323,7 +328,9 @@ pub fn River.obey(edit self, order: Order) {
   }
 
   // Keeping is free.
-  claim if order is :keep(_, _) | :let_go(_, _) { @passages == old @passages }
+  claim if order is :keep(_, _) | :let_go(_, _) {
+    @grants == old @grants and @passages == old @passages
+  }
 
   // No passage is opened, shut or paid for unless the order names it.
   claim every barrier: Barrier {
@@ -336,14 +343,14 @@ pub fn River.obey(edit self, order: Order) {
   match order {
     :choose(reach, role, id) => if edit @beds.get(reach) is some(bed) { bed.choose(role, id) }
     :schedule(reach, month) => if edit @beds.get(reach) is some(bed) { bed.schedule(month) }
-    :open(barrier) => @passages.let_through(barrier)
+    :open(barrier) => @passages.let_through(barrier, edit @grants)
     :shut(barrier) => @passages.shut(barrier)
     :pump(barrier) => if @can_pump(barrier) {
-      @passages.spend_grant()
+      @grants.spend(1)
       @pumps.push(Pump { year: @year, barrier })
     }
     :shelter(reach) => if @can_shelter(reach) {
-      @passages.spend_grant()
+      @grants.spend(1)
       @boulders.push(reach)
     }
     :keep(reach, id) => if edit @beds.get(reach) is some(bed) { bed.keep(id) }
@@ -395,8 +402,8 @@ pub fn River.run_year(edit self) {
   // One year passes, until the last. No bed is lost, and each new one brings a grant.
   claim @year == min(old @year + 1, calendar.last_year + 1)
   claim every reach, _ in old @beds { @beds.has(reach) }
-  claim @passages.grants()
-    == old @passages.grants() + (@year - old @year) + (@beds.size - old @beds.size)
+  claim @grants.in_hand()
+    == old @grants.in_hand() + (@year - old @year) + (@beds.size - old @beds.size)
 
   // This year's flood sweeps just the reaches of its stretch that have no boulders, and takes the
   // grown mussels there that aren't parents.
@@ -473,7 +480,7 @@ pub fn River.run_year(edit self) {
   @year += 1
 
   // There's a grant for each year, and another for each new bed.
-  @passages.earn(1 + @beds.size - bed_count)
+  @grants.earn(1 + @beds.size - bed_count)
 }
 
 // Any flood sweeps the `exposed` reaches, and only then are last year's young grown.

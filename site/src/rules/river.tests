@@ -8,7 +8,7 @@ fn after(years: Int, orders: [Order], seed: Int = 1) -> River {
 test "left alone, the mussels never move" {
   river = after(30, [])
   expect river.beds.keys() == [:mouth, :landing, :heron] and river.ledger.bites.is_empty()
-  expect river.is_over() and river.passages.grants() == 32
+  expect river.is_over() and river.grants.in_hand() == 32
 }
 
 test "a bed appears two years after its ride, and earns a grant" (seed: Int) {
@@ -19,7 +19,7 @@ test "a bed appears two years after its ride, and earns a grant" (seed: Int) {
   bed = river.beds.get(:willow) else panic("no bed")
   expect bed.first_ride == 0 and bed.month is none
   expect bed.mussels.map(one => one.ride) == [0, 0, 0, 1, 1, 1, 2, 2, 2]
-  expect river.passages.grants() == 2 + 2 + 1
+  expect river.grants.in_hand() == 2 + 2 + 1
 }
 
 test "two beds that appear in one year earn a grant each" (seed: Int) {
@@ -28,13 +28,13 @@ test "two beds that appear in one year earn a grant each" (seed: Int) {
   river.obey(:schedule(:landing, :april))
   river.obey(:schedule(:heron, :may))
   river.run_year()
-  expect river.beds.size == 3 and river.passages.grants() == 1
+  expect river.beds.size == 3 and river.grants.in_hand() == 1
   river.run_year()
-  expect river.beds.keys()[3..] == [:willow, :mill] and river.passages.grants() == 1 + 1 + 2
+  expect river.beds.keys()[3..] == [:willow, :mill] and river.grants.in_hand() == 1 + 1 + 2
 
   // More young join those beds, and earn nothing more.
   river.run_year()
-  expect river.beds.size == 5 and river.passages.grants() == 4 + 1
+  expect river.beds.size == 5 and river.grants.in_hand() == 4 + 1
 }
 
 test "a mother gives three broods a year, though more fish would bite" {
@@ -113,13 +113,13 @@ fn awaiting(wanted: Weather, seed: Int) -> River {
 
 test "a pump needs a drought, an open passage and a grant, and is paid for once" (seed: Int) {
   var river = awaiting(:drought, seed)
-  grants = river.passages.grants()
+  grants = river.grants.in_hand()
   river.obey(:pump(:weir))
-  expect river.passages.grants() == grants
+  expect river.grants.in_hand() == grants
   river.obey(:open(:weir))
   expect river.waters().open.is_empty()
   for _ in 0..2 { river.obey(:pump(:weir)) }
-  expect river.waters().open == [:weir] and river.passages.grants() == grants - 4
+  expect river.waters().open == [:weir] and river.grants.in_hand() == grants - 4
 
   // The next drought needs a pump of its own, and none can be bought ahead.
   river.run_year()
@@ -137,7 +137,7 @@ test "with no grant in hand, a dry passage stays dry" {
   var river = awaiting(:drought, seed else panic("no such river"))
   orders: List<Order> = [:open(:weir), :open(:culvert), :pump(:weir)]
   for order in orders { river.obey(order) }
-  expect river.passages.grants() == 0 and river.is_dry(:weir) and not river.can_pump(:weir)
+  expect river.grants.in_hand() == 0 and river.is_dry(:weir) and not river.can_pump(:weir)
 }
 
 test "boulders need a wild river and a grant, but no bed, and are paid for once" {
@@ -146,5 +146,5 @@ test "boulders need a wild river and a grant, but no bed, and are paid for once"
 
   var river = River(1, climate: :wild)
   for order in orders { river.obey(order) }
-  expect river.boulders == [:tarn, :mouth] and river.passages.grants() == 0
+  expect river.boulders == [:tarn, :mouth] and river.grants.in_hand() == 0
 }
