@@ -1,7 +1,7 @@
 // The saved game, and the part of the river that the keeper is looking at.
 import storage
 import widgets/dialog
-import ./rules/chronicle
+import ./rules/ancestry
 import ./rules/diary { Diary }
 import ./rules/river { Order }
 import ./rules/valley { Reach }
@@ -32,7 +32,7 @@ pub var tab = Tab.bed
 
 // The id of the mussel whose story is told. With none, it's the story of the bed itself.
 pub var traced: Size? = none
-pub live story = chronicle.story(@river, @reach, @traced)
+pub live story = ancestry.story(@river, @reach, @traced)
 
 // One bed starts with a good plan, so that the first year shows a ride.
 fn fresh_diary(seed: Int, climate: Climate) -> Diary {

@@ -2,6 +2,7 @@
 // reloading the page can't change how it turns out.
 import ./game
 import ./rules/chronicle
+import ./rules/milestones
 import ./rules/reel { Reel }
 import ./rules/river { River }
 
@@ -46,7 +47,7 @@ pub fn finish() {
   // The year's news is at the top, which `bring_into_view` may have scrolled past.
   Window.scroll("html", 0, 0)
   Window.focus("run")
-  show_ending(game.river.is_over() or chronicle.winning_year(game.river) == game.river.year)
+  show_ending(game.river.is_over() or milestones.winning_year(game.river) == game.river.year)
 }
 
 pub fn show_ending(is_shown: Bool) { @is_ending_shown = is_shown }

@@ -1,6 +1,6 @@
 // Boulders, the floods that are forecast, and the one that has come.
 import ../art/point
-import ../rules/chronicle
+import ../rules/prospects
 import ../rules/river { River }
 import ../rules/valley { Reach, Stretch }
 import ./course
@@ -49,7 +49,7 @@ pub view Boulders(reaches: List<Reach>) {
 // Each pool that a forecast flood would sweep is ringed, and tagged with the first such year.
 pub view FloodWarnings(river: River) {
   for reach in Reach.all {
-    year = chronicle.floods_ahead(river, reach).first() else continue
+    year = prospects.floods_ahead(river, reach).first() else continue
     radius = course.pool_radius(reach)
 
     // The tag goes on the far bank from the reach's sign, whose ring would cover it.

@@ -3,7 +3,7 @@ import ../game
 import ../panels/passage_dialog { PassageDialog }
 import ../playback
 import ../rules/calendar { Day }
-import ../rules/chronicle
+import ../rules/prospects
 import ../rules/river { River }
 import ../rules/valley { Barrier, Reach }
 import ./course
@@ -25,7 +25,7 @@ table season_of(day: Day) -> Season {
 // What the marks on a reach's pool say, for those who can't see them.
 fn flood_note(river: River, reach: Reach) -> Text? {
   if river.boulders.has(reach) { return "boulders" }
-  "flood in year {try chronicle.floods_ahead(river, reach).first()}"
+  "flood in year {try prospects.floods_ahead(river, reach).first()}"
 }
 
 pub view RiverMap() {
@@ -86,7 +86,7 @@ pub view RiverMap() {
         <ReachSign
           reach={reach}
           bed={playback.shown.beds.get(reach)}
-          young={chronicle.young_to_come(playback.shown, reach, @arrivals)}
+          young={prospects.young_to_come(playback.shown, reach, @arrivals)}
           flood_note={flood_note(playback.shown, reach)}
           is_selected={game.reach == reach}
           on.select={game.visit(reach)}

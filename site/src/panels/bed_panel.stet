@@ -3,10 +3,10 @@ import ../art/lure_art { LureIcon }
 import ../art/riverbed { Riverbed }
 import ../game
 import ../rules/bed { Bed, Role }
-import ../rules/chronicle
 import ../rules/fish
 import ../rules/lure { Lure }
 import ../rules/mussel { Mussel }
+import ../rules/prospects
 import ../rules/valley { Reach }
 import ./taste_chart { TasteChart }
 
@@ -14,7 +14,7 @@ import ./taste_chart { TasteChart }
 // if that took another line, the cards would move from under the pointer.
 pub view BedPanel(reach: Reach, bed: Bed, children: view()) {
   var pointed: Int? = none
-  live can_breed = not chronicle.is_too_late(game.river.year)
+  live can_breed = not prospects.is_too_late(game.river.year)
   live is_retired = game.river.is_over()
 
   <div class="pairing">

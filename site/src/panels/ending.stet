@@ -3,8 +3,9 @@ import icons { Icon }
 import widgets/dialog
 import ../art/creatures { FishIcon }
 import ../art/riverbed { Riverbed }
+import ../rules/ancestry
 import ../rules/calendar
-import ../rules/chronicle
+import ../rules/milestones
 import ../rules/river { River }
 import ../rules/valley { Reach }
 import ../rules/weather { Climate }
@@ -25,7 +26,7 @@ pub view Ending(river: River, on.close) {
   rides = river.ledger.bites.count(bite => bite.fish.kind.is_host())
 
   <dialog.Dialog class="ending" aria-label="The river’s story" on.close={on.close()}>
-    if chronicle.winning_year(river) is some(year) {
+    if milestones.winning_year(river) is some(year) {
       when = if year > calendar.last_year { "as you retired" } else { "by year {year}" }
       <h2>"Every headwater has mussels"</h2>
       <p class="result">
@@ -60,8 +61,8 @@ pub view Ending(river: River, on.close) {
 view Headwater(river: River, reach: Reach) {
   <li>
     if river.beds.get(reach) is some(bed) {
-      legs = chronicle.story(river, reach, none)
-      year = chronicle.founding_year(river, reach) else 1
+      legs = ancestry.story(river, reach, none)
+      year = milestones.founding_year(river, reach) else 1
       when = if year > calendar.last_year { "At retirement" } else { "Year {year}" }
       <svg class="portrait" viewBox="-85 -42 170 132" aria-hidden="true">
         <Riverbed lure={bed.mother.lure}/>

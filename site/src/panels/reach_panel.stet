@@ -2,9 +2,9 @@
 import ../art/creatures { FishIcon }
 import ../art/lure_art { LureIcon }
 import ../game
-import ../rules/chronicle
 import ../rules/fish { Kind }
 import ../rules/ledger
+import ../rules/prospects
 import ../rules/river
 import ../rules/travels
 import ../rules/valley { Barrier, Reach }
@@ -36,10 +36,10 @@ view Primer() {
 }
 
 view Growing(reach: Reach) {
-  young = chronicle.growing(game.river, reach).size * river.young_a_ride
-  with_room = chronicle.young_next_year(game.river, reach)
-  at_risk = chronicle.young_at_risk(game.river, reach)
-  late = chronicle.late_rides(game.river, reach)
+  young = prospects.growing(game.river, reach).size * river.young_a_ride
+  with_room = prospects.young_next_year(game.river, reach)
+  at_risk = prospects.young_at_risk(game.river, reach)
+  late = prospects.late_rides(game.river, reach)
 
   if young > 0 {
     <div class="growing">

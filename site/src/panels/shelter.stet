@@ -1,11 +1,11 @@
 // Where the keeper puts boulders in a reach of a wild river.
 import ../game
-import ../rules/chronicle
+import ../rules/prospects
 import ../rules/valley { Reach }
 
 pub view Shelter(reach: Reach) {
   is_sheltered = game.river.boulders.has(reach)
-  floods = chronicle.floods_ahead(game.river, reach).map(year => "year {year}")
+  floods = prospects.floods_ahead(game.river, reach).map(year => "year {year}")
 
   if game.river.is_over() and not is_sheltered { return }
 

@@ -1,9 +1,10 @@
 // The most useful thing to tell the keeper now.
 import ./calendar
-import ./chronicle
 import ./fish { Kind }
+import ./milestones
 import ./outlook
 import ./ledger
+import ./prospects
 import ./river { River }
 import ./travels
 import ./valley { Barrier, Reach }
@@ -25,15 +26,15 @@ pub fn advise(river: River) -> Advice {
 // The warning that goes beside the advice, as time runs out.
 pub fn deadline(river: River) -> Text? {
   if river.year == ledger.last_year_to_ride { return "This is the last year whose rides can grow." }
-  if river.is_over() or not chronicle.is_too_late(river.year) { return none }
+  if river.is_over() or not prospects.is_too_late(river.year) { return none }
   "Rides this year come too late to grow."
 }
 
 // It leads to the reach that has the most to lose.
 fn flood_warning(river: River) -> Advice? {
-  threatened = Reach.all.filter(reach => chronicle.young_at_risk(river, reach) > 0)
-  worst = try threatened.max_by(reach => chronicle.young_at_risk(river, reach))
-  losses = threatened.map(reach => "{chronicle.young_at_risk(river, reach)} young at {reach.title}")
+  threatened = Reach.all.filter(reach => prospects.young_at_risk(river, reach) > 0)
+  worst = try threatened.max_by(reach => prospects.young_at_risk(river, reach))
+  losses = threatened.map(reach => "{prospects.young_at_risk(river, reach)} young at {reach.title}")
   remedy = if river.can_shelter(worst) {
     "Boulders would shelter them, for 1 grant a reach."
   } else {
@@ -49,20 +50,20 @@ fn farewell(river: River) -> Advice? {
 }
 
 fn new_bed(river: River) -> Advice? {
-  resting = chronicle.new_beds(river).filter(reach => river.beds.get(reach)?.month is none)
+  resting = milestones.new_beds(river).filter(reach => river.beds.get(reach)?.month is none)
   reach = try resting.max_by(it => it.height())
   if valley.headwaters.has(reach) {
     return Advice { text: "Mussels have reached {reach.title}!", reach }
   }
 
   news = "There’s a new bed at {reach.title}!"
-  if chronicle.is_too_late(river.year) { return Advice { text: news, reach } }
+  if prospects.is_too_late(river.year) { return Advice { text: news, reach } }
   Advice { text: "{news} Choose its parents, and a month for the lure.", reach }
 }
 
 // No lure can bring young now, so none is urged.
 fn last_year(river: River) -> Advice? {
-  if not chronicle.is_too_late(river.year) { return none }
+  if not prospects.is_too_late(river.year) { return none }
   if river.is_won() { return next_headwater(river) }
   unsettled = valley.headwaters.filter(reach => not river.beds.has(reach))
   unsettled.filter_map(goal => young_at(river, goal)).first()
@@ -70,7 +71,7 @@ fn last_year(river: River) -> Advice? {
 }
 
 fn young_at(river: River, goal: Reach) -> Advice? {
-  if chronicle.growing(river, goal).is_empty() { return none }
+  if prospects.growing(river, goal).is_empty() { return none }
   Advice {
     text: "Young mussels are growing at {goal.title}. Give them one more year.",
     reach: goal,

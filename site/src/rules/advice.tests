@@ -92,7 +92,7 @@ test "young at risk come before any other advice, and each reach that has some i
     state = diary.obeying(state, orders)
     tip = advise(state)
     for reach in Reach.all {
-      at_risk = chronicle.young_at_risk(state, reach)
+      at_risk = prospects.young_at_risk(state, reach)
       expect tip.text.contains(" {at_risk} young at {reach.title}") == (at_risk > 0)
       if at_risk == 0 { continue }
       warnings += 1

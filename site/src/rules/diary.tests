@@ -1,6 +1,6 @@
-import ./chronicle
 import ./games { river_of }
 import ./lure { Lure }
+import ./milestones
 import ./saves
 import ./valley
 
@@ -9,7 +9,7 @@ import ./valley
 test "a game that was saved before still turns out the same" {
   river = river_of(saves.won_game())
   settled = river.beds.keys()[3..]
-    .map(reach => "{reach.name} {chronicle.founding_year(river, reach) else 0}")
+    .map(reach => "{reach.name} {milestones.founding_year(river, reach) else 0}")
 
   expect settled.join(", ")
     == "willow 3, mill 4, forks 6, glide 9, alder 10, tarn 11, cress 12, source 12, fern 14"

@@ -3,12 +3,12 @@
 import random { Rng }
 import ./bed { Role }
 import ./calendar { Month }
-import ./chronicle
 import ./diary { Diary }
 import ./fish { Kind }
 import ./outlook
 import ./games { river_of }
 import ./mussel { Mussel }
+import ./prospects
 import ./river { Order, River }
 import ./travels
 import ./valley { Barrier, Reach }
@@ -49,7 +49,7 @@ pub fn winning_in(year: Int) -> Diary {
 
 fn orders_for(state: River, goals: [Reach]) -> List<Order> {
   unbuilt = Barrier.all.filter(barrier => not state.passages.built.has(barrier))
-  at_risk = Reach.all.filter(reach => chronicle.young_at_risk(state, reach) > 0)
+  at_risk = Reach.all.filter(reach => prospects.young_at_risk(state, reach) > 0)
   var orders = at_risk.map(reach => Order.shelter(reach))
   orders += Barrier.all.filter(barrier => state.is_dry(barrier)).map(barrier => Order.pump(barrier))
   orders += unbuilt.map(barrier => Order.open(barrier))
