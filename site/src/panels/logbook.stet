@@ -6,7 +6,9 @@ import ../rules/calendar
 import ../rules/chronicle { Event, Flood }
 import ../rules/river { River }
 
-// `when` counts days from the keeper's first, so that the dates sort in order.
+// `when` counts days from the keeper's first, so that the dates sort in order. `taken` is all that
+// a flood's cell says, for the search, and `opening` and `names` are the pieces that it's drawn
+// from.
 data Entry {
   when: Int,
   date: Text,
@@ -16,6 +18,8 @@ data Entry {
   outcome: Text,
   to: Text = "",
   taken: Text = "",
+  opening: Text = "",
+  names: List<Text> = [],
 }
 
 Entry is fields.Fields
@@ -38,10 +42,17 @@ fn flood_entries(flood: Flood, year: Int) -> List<Entry> {
     from: "The {flood.stretch.title}",
     outcome: "Flood",
     taken: "Nothing",
+    opening: "Nothing",
   }
 
   if flood.losses.is_empty() { return [harmless] }
-  flood.losses.map(loss => Entry { ..harmless, from: loss.reach.title, taken: loss.details() })
+  flood.losses.map(loss => Entry {
+    ..harmless,
+    from: loss.reach.title,
+    taken: loss.details(),
+    opening: loss.opening(),
+    names: loss.names(),
+  })
 }
 
 // A ride has one entry, for the day that it began.
@@ -100,7 +111,7 @@ pub view Logbook(river: River, on.close) {
         if field == "when" {
           "{row.date}"
         } else if field == "taken" and row.taken != "" {
-          <Taken text={row.taken}/>
+          <Taken opening={row.opening} names={row.names}/>
         } else {
           "{@table.cell_text(row, field)}"
         }
@@ -110,16 +121,12 @@ pub view Logbook(river: River, on.close) {
 }
 
 // A name such as "Opal II" is never split across two lines.
-view Taken(text: Str) {
-  (toll, names) = text.cut_text("Grown: ")
-
+view Taken(opening: Str, names: List<Text>) {
   <span class="taken">
-    {toll}
-    if names is some(listed) {
-      for at, name in listed.split_text(", ").list() key at {
-        if at == 0 { "Grown: " } else { ", " }
-        <span class="name">{name}</span>
-      }
+    {opening}
+    for at, name in names key at {
+      if at > 0 { ", " }
+      <span class="name">{name}</span>
     }
   </span>
 }

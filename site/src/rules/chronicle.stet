@@ -71,11 +71,15 @@ pub fn toll(losses: [Loss]) -> Text {
   if parts.is_empty() { "nothing" } else { parts.join(" and ") }
 }
 
-// Such as "2 mussels and 9 young. Grown: Yarrow, Iris".
-pub fn Loss.details(self) -> Text {
-  names = @mussels.map(one => one.name()).join(", ")
-  if names.is_empty() { toll([self]) } else { "{toll([self])}. Grown: {names}" }
+pub fn Loss.names(self) -> List<Text> { @mussels.map(one => one.name()) }
+
+// The words that come before those names.
+pub fn Loss.opening(self) -> Text {
+  if @mussels.is_empty() { toll([self]) } else { "{toll([self])}. Grown: " }
 }
+
+// Such as "2 mussels and 9 young. Grown: Yarrow, Iris".
+pub fn Loss.details(self) -> Text { @opening() + @names().join(", ") }
 
 // Such as "3 rides, 1 brood lost".
 pub fn tally(river: River, year: Int) -> Text {
