@@ -74,15 +74,8 @@ view Star(is_earned: Bool) {
   />
 }
 
-type Flow = shut | open | dry | pumped
-
-fn flow_at(barrier: Barrier, river: River) -> Flow {
-  if not river.passages.open.has(barrier) { return :shut }
-  if river.is_dry(barrier) { :dry } else if river.is_pumped(barrier) { :pumped } else { :open }
-}
-
 pub view BarrierSign(barrier: Barrier, river: River, on.select) {
-  flow = flow_at(barrier, river)
+  flow = river.flow_at(barrier)
   is_open = flow != :shut
   spot = course.along(barrier.above, 0.5)
   span = course.breadth(barrier.above) / 2.0 + 10.0

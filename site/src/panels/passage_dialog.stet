@@ -8,11 +8,10 @@ import ../rules/travels
 import ../rules/valley { Barrier }
 
 pub view PassageDialog(barrier: Barrier, on.close) {
-  live passages = game.river.passages
+  live flow = game.river.flow_at(barrier)
+  live is_built = game.river.passages.built.has(barrier)
   live grants = game.river.grants.in_hand()
   live is_retired = game.river.is_over()
-  live is_dry = game.river.is_dry(barrier)
-  live is_pumped = game.river.is_pumped(barrier)
   live kinds = Kind.all.filter(kind => travels.barriers_met(kind).has(barrier))
   live lower = @kinds
     .flat_map(kind => travels.in_the_way(kind, barrier.above, game.river.waters().open))
@@ -27,13 +26,13 @@ pub view PassageDialog(barrier: Barrier, on.close) {
   <dialog.Dialog aria-label={barrier.title} on.close={on.close()}>
     <h2>{barrier.title}</h2>
     <p>
-      if @lower is some(lower) and game.river.is_dry(lower) {
+      if @lower is some(lower) and game.river.flow_at(lower) == :dry {
         "These fish can’t get this far until the passage at {lower.title} is pumped."
       } else if @lower is some(lower) {
         "These fish can’t get this far until there’s an open passage at {lower.title}."
-      } else if @is_dry {
+      } else if @flow == :dry {
         "The {barrier.passage} is dry, so these fish have to wait below."
-      } else if @passages.open.has(barrier) {
+      } else if @flow != :shut {
         "The {barrier.passage} is open, so these fish swim on into {barrier.above.title}."
       } else {
         "These fish would swim on into {barrier.above.title}, but have to wait below."
@@ -44,15 +43,15 @@ pub view PassageDialog(barrier: Barrier, on.close) {
         <li><FishIcon kind={kind}/>{kind.title}</li>
       }
     </ul>
-    if not @is_retired and not @passages.built.has(barrier) {
+    if not @is_retired and not @is_built {
       <p class="price">
         "A {barrier.passage} costs {cost}, and you have {@grants}. "
         "You get one each year, and another for each new bed."
       </p>
     }
-    if @is_pumped {
+    if game.river.is_pumped(barrier) {
       <p class="drought">"Its pump is paid for until the year ends."</p>
-    } else if game.river.weather() == :drought {
+    } else if game.river.needs_pump(barrier) {
       <p class="drought">
         "In this year’s drought, an open passage only works if it’s pumped. "
         "That costs 1 grant, and you have {@grants}."
@@ -61,11 +60,11 @@ pub view PassageDialog(barrier: Barrier, on.close) {
     <footer>
       <button on.click={on.close()}>"Leave it"</button>
       if not @is_retired {
-        if @passages.open.has(barrier) {
-          <button class.primary={not @is_dry} on.click={decide(:shut(barrier))}>
+        if @flow != :shut {
+          <button class.primary={@flow != :dry} on.click={decide(:shut(barrier))}>
             "Shut the passage"
           </button>
-          if @is_dry {
+          if @flow == :dry {
             <button
               class="primary"
               disabled={not game.river.can_pump(barrier)}
@@ -80,7 +79,7 @@ pub view PassageDialog(barrier: Barrier, on.close) {
             disabled={not game.river.can_open(barrier)}
             on.click={decide(:open(barrier))}
           >
-            if @passages.built.has(barrier) { "Open the passage" } else { "Build it for {cost}" }
+            if @is_built { "Open the passage" } else { "Build it for {cost}" }
           </button>
         }
       }

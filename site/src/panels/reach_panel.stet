@@ -75,9 +75,9 @@ view Vacancy(reach: Reach) {
 }
 
 view Host(kind: Kind, reach: Reach) {
-  in_the_way = travels.in_the_way(kind, reach, game.river.passages.open)
-  unpumped = travels.in_the_way(kind, reach, [])
-    .filter(barrier => game.river.weather() == :drought and not game.river.is_pumped(barrier))
+  on_the_way = travels.in_the_way(kind, reach, [])
+  shut = on_the_way.filter(barrier => game.river.flow_at(barrier) == :shut)
+  unpumped = on_the_way.filter(barrier => game.river.needs_pump(barrier))
 
   <li>
     <div class="tank"><LureIcon lure={kind.favorite()}/></div>
@@ -85,8 +85,8 @@ view Host(kind: Kind, reach: Reach) {
       <h3><FishIcon kind={kind}/>{kind.title}</h3>
       <p>
         "Likes a {kind.favorite().likeness()}. "
-        if in_the_way.is_empty() and unpumped.is_empty() { "The way is open." }
-        if not in_the_way.is_empty() { "Needs a passage {at_each(in_the_way)}. " }
+        if shut.is_empty() and unpumped.is_empty() { "The way is open." }
+        if not shut.is_empty() { "Needs a passage {at_each(shut)}. " }
         if not unpumped.is_empty() { "In this drought, it needs a pump {at_each(unpumped)}." }
       </p>
     </div>

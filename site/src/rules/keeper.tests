@@ -51,7 +51,9 @@ fn orders_for(state: River, goals: [Reach]) -> List<Order> {
   unbuilt = Barrier.all.filter(barrier => not state.passages.built.has(barrier))
   at_risk = Reach.all.filter(reach => prospects.young_at_risk(state, reach) > 0)
   var orders = at_risk.map(reach => Order.shelter(reach))
-  orders += Barrier.all.filter(barrier => state.is_dry(barrier)).map(barrier => Order.pump(barrier))
+  orders += Barrier.all
+    .filter(barrier => state.flow_at(barrier) == :dry)
+    .map(barrier => Order.pump(barrier))
   orders += unbuilt.map(barrier => Order.open(barrier))
   orders += state.beds.keys().map(reach => Order.schedule(reach, none))
 

@@ -138,13 +138,21 @@ pub fn River.can_open(self, barrier: Barrier) -> Bool { @passages.can_open(barri
 
 pub fn River.is_pumped(self, barrier: Barrier) -> Bool { @pumps.has(Pump { year: @year, barrier }) }
 
-// Whether a passage is open, and only the drought stops the fish.
-pub fn River.is_dry(self, barrier: Barrier) -> Bool {
-  @weather() == :drought and @passages.open.has(barrier) and not @is_pumped(barrier)
+// Whether the drought would stop the fish at a barrier, even if its passage were open.
+pub fn River.needs_pump(self, barrier: Barrier) -> Bool {
+  @weather() == :drought and not @is_pumped(barrier)
+}
+
+// A barrier is shut if it has no open passage, even if a pump has been paid for there.
+pub type Flow = shut | open | dry | pumped
+
+pub fn River.flow_at(self, barrier: Barrier) -> Flow {
+  if not @passages.open.has(barrier) { return :shut }
+  if @needs_pump(barrier) { :dry } else if @is_pumped(barrier) { :pumped } else { :open }
 }
 
 pub fn River.can_pump(self, barrier: Barrier) -> Bool {
-  @is_dry(barrier) and @grants.in_hand() >= 1
+  @flow_at(barrier) == :dry and @grants.in_hand() >= 1
 }
 
 pub fn River.waters(self) -> Waters {
@@ -156,7 +164,10 @@ pub fn River.waters(self) -> Waters {
 
   claim result.delay == if @weather() == :warm { -15 } else if @weather() == :cold { 15 } else { 0 }
 
-  Waters { open: @passages.open.filter(it => not @is_dry(it)), delay: weather.delay(@weather()) }
+  Waters {
+    open: @passages.open.filter(it => @flow_at(it) != :dry),
+    delay: weather.delay(@weather()),
+  }
 }
 
 pub fn River.can_shelter(self, reach: Reach) -> Bool {

@@ -137,7 +137,7 @@ test "with no grant in hand, a dry passage stays dry" {
   var river = awaiting(:drought, seed else panic("no such river"))
   orders: List<Order> = [:open(:weir), :open(:culvert), :pump(:weir)]
   for order in orders { river.obey(order) }
-  expect river.grants.in_hand() == 0 and river.is_dry(:weir) and not river.can_pump(:weir)
+  expect river.grants.in_hand() == 0 and river.flow_at(:weir) == :dry and not river.can_pump(:weir)
 }
 
 test "boulders need a wild river and a grant, but no bed, and are paid for once" {
