@@ -41,6 +41,12 @@ pub fn pool_radius(reach: Reach) -> F64 {
   if reach is :tarn | :mill { 36.0 } else { 14.0 + breadth(reach) * 0.85 }
 }
 
+// The radii of a pool's ellipse, across and down, or of one that's `margin` outside it.
+pub fn pool_radii(reach: Reach, margin: F64 = 0.0) -> (F64, F64) {
+  radius = pool_radius(reach)
+  (radius * 1.2 + margin, radius * 0.85 + margin)
+}
+
 // A point on the channel that leads up to a reach, from 0 at the pool below to 1 at its own.
 pub fn along(reach: Reach, part: F64) -> Point {
   upper = site(reach)

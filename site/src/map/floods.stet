@@ -11,13 +11,14 @@ pub view Surge(stretch: Stretch) {
 
   <g class="surge" aria-hidden="true">
     for reach in reaches {
-      (pool, radius) = (course.pool(reach), course.pool_radius(reach))
+      pool = course.pool(reach)
+      (across, down) = course.pool_radii(reach, margin: 16.0)
       <ellipse
         data-surge={reach.name}
         cx={pool.x}
         cy={pool.y}
-        rx={radius * 1.2 + 16.0}
-        ry={radius * 0.85 + 16.0}
+        rx={across}
+        ry={down}
       />
     }
     for reach in reaches {
@@ -50,10 +51,11 @@ pub view Boulders(reaches: List<Reach>) {
 pub view FloodWarnings(river: River) {
   for reach in Reach.all {
     year = prospects.floods_ahead(river, reach).first() else continue
-    radius = course.pool_radius(reach)
+    (across, down) = course.pool_radii(reach, margin: 4.0)
 
     // The tag goes on the far bank from the reach's sign, whose ring would cover it.
-    bank = if course.sign(reach).y > course.pool(reach).y { -1.0 } else { 1.0 }
+    (_, to_bank) = course.pool_radii(reach)
+    bank = if course.sign(reach).y > course.pool(reach).y { -to_bank } else { to_bank }
     <g
       class="warning"
       class.imminent={year == river.year}
@@ -61,8 +63,8 @@ pub view FloodWarnings(river: River) {
       aria-hidden="true"
       transform="translate({course.pool(reach).text()})"
     >
-      <ellipse rx={radius * 1.2 + 4.0} ry={radius * 0.85 + 4.0}/>
-      <g class="mooring" transform="translate(0 {bank * radius * 0.85})">
+      <ellipse rx={across} ry={down}/>
+      <g class="mooring" transform="translate(0 {bank})">
         <g class="tag">
           <rect x="-30" y="-10" width="60" height="20" rx="10"/>
           <path d="M-24-2.5q2-3 4 0t4 0 4 0M-24 3q2-3 4 0t4 0 4 0"/>

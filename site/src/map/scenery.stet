@@ -75,7 +75,7 @@ view WaterShape(extra: F64) {
   <path class="pool" d={coast} stroke-width={extra}/>
   for reach in Reach.all {
     pool = course.pool(reach)
-    radius = course.pool_radius(reach)
+    (across, down) = course.pool_radii(reach)
     <path
       class="channel"
       d={point.path(course.channel(reach))}
@@ -85,8 +85,8 @@ view WaterShape(extra: F64) {
       class="pool"
       cx={pool.x}
       cy={pool.y}
-      rx={radius * 1.2}
-      ry={radius * 0.85}
+      rx={across}
+      ry={down}
       stroke-width={extra}
     />
   }

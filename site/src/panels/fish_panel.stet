@@ -58,9 +58,10 @@ fn habits(kind: Kind, waters: Waters) -> Text {
 }
 
 fn weather_note(kind: Kind, river: River) -> Text? {
-  match river.weather() {
-    :warm => "This year is warm, so it sets out 15 days early."
-    :cold => "This year is cold, so it sets out 15 days late."
+  weather = river.weather()
+  match weather {
+    :warm => "This year is warm, so it sets out {weather.days_moved()} days early."
+    :cold => "This year is cold, so it sets out {weather.days_moved()} days late."
     :drought => "In this year’s drought, it gets as far as {travels.highest_reach(kind, river.waters().open).title}."
     :fair | :flood(_) => none
   }

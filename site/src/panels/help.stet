@@ -7,6 +7,7 @@ import ../rules/lure { Lure, Markings }
 import ../rules/river
 import ../rules/season
 import ../rules/valley { Reach, Stretch }
+import ../rules/weather { Weather }
 
 pub view Help(on.close) {
   <dialog.Dialog class="help" aria-label="How to play" on.close={on.close()}>
@@ -65,7 +66,7 @@ pub view Help(on.close) {
     <ul>
       <li>
         <b>"Warm or cold. "</b>
-        "Fish set out 15 days early if it’s warm, and 15 late if it’s cold. They come home as usual."
+        "Fish set out {Weather.warm.days_moved()} days early if it’s warm, and {Weather.cold.days_moved()} late if it’s cold. They come home as usual."
       </li>
       <li>
         <b>"Drought. "</b>

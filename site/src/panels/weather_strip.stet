@@ -3,12 +3,14 @@ import icons { Icon }
 import ../rules/river { River }
 import ../rules/weather { Weather }
 
-table effect(weather: Weather) -> Str {
-  :fair     => "Fish travel as usual"
-  :warm     => "Fish set out 15 days early"
-  :cold     => "Fish set out 15 days late"
-  :drought  => "Passages need pumps"
-  :flood(_) => "At the year’s end"
+fn effect(weather: Weather) -> Text {
+  match weather {
+    :fair => "Fish travel as usual"
+    :warm => "Fish set out {weather.days_moved()} days early"
+    :cold => "Fish set out {weather.days_moved()} days late"
+    :drought => "Passages need pumps"
+    :flood(_) => "At the year’s end"
+  }
 }
 
 pub view WeatherStrip(river: River) {

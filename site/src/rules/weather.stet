@@ -29,6 +29,9 @@ pub table delay(weather: Weather) -> Delay {
   else  => 0
 }
 
+// How many days it moves their setting out, whether early or late.
+pub fn Weather.days_moved(self) -> Int { delay(self).abs() }
+
 // Seven years have two fair, one warm, one cold, one drought, and floods on two stretches.
 spec fn is_wild_run(years: [Weather]) -> Bool {
   years.size == 7
