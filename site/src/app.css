@@ -3,14 +3,6 @@ main { display: grid; grid-template-columns: minmax(0, 1fr); gap: 0.6rem; paddin
 .valley { display: grid; grid-template-columns: minmax(0, 1fr); align-content: start; gap: 0.6rem; }
 aside { display: grid; grid-template-columns: minmax(0, 1fr); align-content: start; gap: 0.5rem; padding: 0.75rem; }
 
-/* The choice of river and the question after it end on the same line. So "Start again" comes up in
-   the row of the first one's footer, and never under a finger that has just picked a river. */
-.app :global(.new-river), .starting-again :global(.confirm) {
-  --below: max(1.2rem, 50dvh - 12rem);
-  max-height: calc(100dvh - var(--below) - 1.2rem);
-  margin-bottom: var(--below);
-}
-
 @media (width < 72rem) {
   main { max-width: 56rem; margin-inline: auto; }
 }

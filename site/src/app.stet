@@ -4,6 +4,7 @@ import ./game
 import ./map/river_map { RiverMap }
 import ./panels/ending { Ending }
 import ./panels/lure_cam { LureCam }
+import ./panels/new_river { ClearOfChoice }
 import ./panels/notice { Notice }
 import ./panels/side_panel { SidePanel }
 import ./panels/timetable { Timetable }
@@ -21,11 +22,7 @@ claim before game.save(seen, next) { next.preserves_retirement_of(seen) }
 claim never uses Storage.set except [game.save]
 
 view Page() {
-  <div
-    class="app light"
-    class.wild={game.river.climate == :wild}
-    class.starting-again={game.start_again.running}
-  >
+  <div class="app light" class.wild={game.river.climate == :wild}>
     <TopBar/>
     <Notice/>
     <main>
@@ -42,7 +39,7 @@ view Page() {
     if playback.is_ending_shown and (game.river.is_won() or game.river.is_over()) {
       <Ending river={game.river} on.close={playback.show_ending(false)}/>
     }
-    <dialog.ConfirmDialog/>
+    <ClearOfChoice><dialog.ConfirmDialog/></ClearOfChoice>
     <tooltips.Tooltips/>
   </div>
 }

@@ -32,3 +32,9 @@ pub view NewRiver(on.close) {
     <footer><button on.click={on.close()}>"Cancel"</button></footer>
   </dialog.Dialog>
 }
+
+// This goes around the page's questions, so that new_river.css can place the one that follows the
+// choice of river. Any other is left in the middle of the window.
+pub view ClearOfChoice(children: view()) {
+  <div class.starting-again={game.start_again.running}>children()</div>
+}
