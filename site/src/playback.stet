@@ -5,6 +5,7 @@ import ./rules/chronicle
 import ./rules/milestones
 import ./rules/reel { Reel }
 import ./rules/river { River }
+import ./year_in_view
 
 const fast_speed = 3.0
 
@@ -30,22 +31,12 @@ pub fn run_year() {
   @before = start
   @is_paused = false
   @is_ending_shown = false
-  bring_into_view()
-}
-
-// Goes to the top of the page, and then down just far enough for the buttons under the map. The
-// last step gives up the room below them if the map needs it.
-fn bring_into_view() {
-  Window.scroll("html", 0, 0)
-  Window.scroll_into_view("year-controls")
-  Window.scroll_into_view("map")
+  year_in_view.scroll_to_year()
 }
 
 pub fn finish() {
   @before = none
-
-  // The year's news is at the top, which `bring_into_view` may have scrolled past.
-  Window.scroll("html", 0, 0)
+  year_in_view.scroll_to_news()
   Window.focus("run")
   show_ending(game.river.is_over() or milestones.winning_year(game.river) == game.river.year)
 }

@@ -2,6 +2,7 @@
 import ../art/point { Point }
 import ../rules/valley { Reach }
 
+// The map's size in its own units. Style sheets have these as --map-width and --map-height.
 pub const width = 1000.0
 pub const height = 520.0
 

@@ -14,6 +14,7 @@
 @keyframes rise { from { opacity: 0; } }
 @keyframes rush { to { stroke-dashoffset: 30; } }
 
+/* These grow on a small map, at the same width as the signs in markers.css, which says why. */
 @container map (width < 46.8rem) {
   .rocks, .tag { scale: 1.5; }
 

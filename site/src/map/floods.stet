@@ -13,13 +13,7 @@ pub view Surge(stretch: Stretch) {
     for reach in reaches {
       pool = course.pool(reach)
       (across, down) = course.pool_radii(reach, margin: 16.0)
-      <ellipse
-        data-surge={reach.name}
-        cx={pool.x}
-        cy={pool.y}
-        rx={across}
-        ry={down}
-      />
+      <ellipse data-surge={reach.name} cx={pool.x} cy={pool.y} rx={across} ry={down}/>
     }
     for reach in reaches {
       if not (reach.below is some(below) and reaches.has(below)) { continue }

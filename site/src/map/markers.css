@@ -38,6 +38,8 @@ text { paint-order: stroke; stroke: #f6f3dcd0; stroke-width: 4; stroke-linejoin:
 .young rect { fill: #fff0b8; stroke: #8a6410; stroke-width: 1.2; animation: surface 0.5s cubic-bezier(0.3, 1.8, 0.5, 1); }
 .young text { stroke: none; font-size: 13px; font-weight: 700; text-anchor: middle; fill: #5d430a; }
 
+/* A small map's signs grow. 46.8rem is its width in a 48rem window, less the page's two margins of
+   0.6rem. It's repeated in floods.css, and ../year_in_view.css says when the map is a container. */
 @container map (width < 46.8rem) {
   .name { font-size: 24px; translate: 0 5px; }
   .month { font-size: 22px; }

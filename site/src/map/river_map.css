@@ -1,14 +1,5 @@
-.frame { overflow: hidden; border-radius: 0.75rem; scroll-margin-top: 0.3rem; }
-
-/* While a year is shown, the map leaves room in the window for the buttons under it. */
-@media (width >= 34rem) {
-  .playing { justify-self: center; width: min(100%, (100svh - 4.2rem) * 1000 / 520); }
-}
-
-/* In these windows the map may be small, and then its signs grow. */
-@media (width < 72rem) or (height < 29rem) {
-  .frame { container: map / inline-size; }
-}
+/* ../year_in_view.css shrinks the frame for a year, and makes it the container called "map". */
+.frame { overflow: hidden; border-radius: 0.75rem; }
 
 /* The zoom buttons go over the sea and the woods, where they hide no bed. */
 .frame :global(div:has(> button[aria-label="Zoom in"])) { inset: 0.4rem auto auto 0.4rem; }

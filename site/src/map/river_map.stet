@@ -34,20 +34,14 @@ pub view RiverMap() {
   live season = if playback.is_playing { season_of(playback.reel.today()) } else { :spring }
   live arrivals = if playback.is_playing { playback.reel.arrivals() } else { [] }
 
+  // The rest of keeping a year in view is in ../year_in_view.stet.
   task start_year_with_whole_map {
     run while playback.is_playing
 
     @zoom = Zoom()
   }
 
-  <Zoomable
-    label="Map of the river"
-    zoom={edit @zoom}
-    most={4.0}
-    id="map"
-    class="frame"
-    class.playing={playback.is_playing}
-  >
+  <Zoomable label="Map of the river" zoom={edit @zoom} most={4.0} id="map" class="frame">
     <svg
       class="map {@season.name}"
       viewBox="0 0 {course.width} {course.height}"

@@ -81,14 +81,7 @@ view WaterShape(extra: F64) {
       d={point.path(course.channel(reach))}
       stroke-width={course.breadth(reach) + extra}
     />
-    <ellipse
-      class="pool"
-      cx={pool.x}
-      cy={pool.y}
-      rx={across}
-      ry={down}
-      stroke-width={extra}
-    />
+    <ellipse class="pool" cx={pool.x} cy={pool.y} rx={across} ry={down} stroke-width={extra}/>
   }
 }
 

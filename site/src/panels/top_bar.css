@@ -1,3 +1,4 @@
+/* ../year_in_view.css lets the bar scroll away while a short window shows a year. */
 .top { position: sticky; top: 0; z-index: 5; display: flex; flex-wrap: wrap; justify-content: flex-end; align-items: center; gap: 0.3rem 1rem; padding: 0.45rem 0.9rem; background: var(--deep); color: #f6f1e1; }
 h1 { font-size: 1.4rem; color: inherit; white-space: nowrap; }
 
@@ -21,11 +22,6 @@ h1 { font-size: 1.4rem; color: inherit; white-space: nowrap; }
 .tools button { color: inherit; }
 .tools button:hover { background: #ffffff2c; }
 
-/* In a short window, the bar gives up its room to the map while a year is shown. */
-@media (height < 45rem) {
-  .playing { position: static; }
-}
-
 @media (width < 72rem) {
   .goals span { display: none; }
   .goals button { padding: 0.4rem; }
@@ -37,6 +33,8 @@ h1 { font-size: 1.4rem; color: inherit; white-space: nowrap; }
   .goals { margin: 0; }
   .year, .grants { font-size: 0.8rem; }
   .tools { margin-right: auto; }
+
+  /* If its size or place changes, so does its spot in ../app.css. */
   .run { position: fixed; inset: auto 0.8rem 0.8rem auto; min-height: 3rem; border-radius: 2rem; box-shadow: 0 2px 10px #0005; }
   .run:disabled { display: none; }
 }

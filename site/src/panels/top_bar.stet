@@ -10,7 +10,7 @@ import ./new_river { NewRiver }
 pub view TopBar() {
   live river = playback.shown
 
-  <header class="top" class.playing={playback.is_playing}>
+  <header class="top">
     <h1>"Mussels Need a Ferry"</h1>
     <ul class="goals" aria-label="Headwaters to settle">
       for goal in valley.headwaters { <Goal reach={goal} is_settled={@river.beds.has(goal)}/> }

@@ -1,8 +1,7 @@
 .board { padding: 0.5rem 0.75rem 0.75rem; }
 
-/* A year starts with room below the buttons, for the first rides. That also keeps Skip off the spot
-   where a phone's Run button floats, so that a second tap on one doesn't press the other. */
-header { display: flex; align-items: center; gap: 0.4rem; margin-bottom: 0.4rem; scroll-margin-bottom: 4.5rem; }
+/* ../year_in_view.css keeps these buttons in view, and off the spot where Run floats. */
+header { display: flex; align-items: center; gap: 0.4rem; margin-bottom: 0.4rem; }
 .date { margin-right: auto; font-size: 1.25rem; white-space: nowrap; }
 
 .chart { container-type: inline-size; position: relative; min-height: 12rem; }
@@ -33,9 +32,4 @@ ul { margin: 0; padding: 1.4rem 0 0; list-style: none; }
   header { flex-wrap: wrap; row-gap: 0.2rem; }
   .date { width: 100%; }
   header button { flex: 1; }
-}
-
-/* Held sideways, it has no room below the buttons, so they keep to the left of Run's spot. */
-@media (40rem <= width < 48rem) and (height < 45rem) {
-  header { padding-right: 9.5rem; }
 }
