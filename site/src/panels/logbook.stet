@@ -125,7 +125,7 @@ view Taken(opening: Str, names: List<Text>) {
   <span class="taken">
     {opening}
     for at, name in names key at {
-      if at > 0 { ", " }
+      if at == 0 { "{chronicle.names_label}" } else { ", " }
       <span class="name">{name}</span>
     }
   </span>

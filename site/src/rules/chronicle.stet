@@ -73,13 +73,17 @@ pub fn toll(losses: [Loss]) -> Text {
 
 pub fn Loss.names(self) -> List<Text> { @mussels.map(one => one.name()) }
 
-// The words that come before those names.
+pub const names_label = "Grown: "
+
+// Its toll, which ends a sentence if there are names to follow.
 pub fn Loss.opening(self) -> Text {
-  if @mussels.is_empty() { toll([self]) } else { "{toll([self])}. Grown: " }
+  if @mussels.is_empty() { toll([self]) } else { "{toll([self])}. " }
 }
 
 // Such as "2 mussels and 9 young. Grown: Yarrow, Iris".
-pub fn Loss.details(self) -> Text { @opening() + @names().join(", ") }
+pub fn Loss.details(self) -> Text {
+  if @mussels.is_empty() { @opening() } else { "{@opening()}{names_label}{@names().join(", ")}" }
+}
 
 // Such as "3 rides, 1 brood lost".
 pub fn tally(river: River, year: Int) -> Text {
