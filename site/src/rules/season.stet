@@ -26,11 +26,6 @@ pub spec fn is_passing(
 }
 
 pub fn days_at(reach: Reach, fish: Fish, month: Month, waters: Waters) -> List<LureDay> {
-  claim every day in result { travels.place(fish, day, waters) == reach }
-  claim every day in result {
-    month.first_day <= day < month.first_day + calendar.days_in_month
-  }
-
   claim every day: LureDay {
     result.has(day) == is_passing(fish, reach, month, day, waters)
   }
