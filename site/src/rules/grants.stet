@@ -14,7 +14,11 @@ pub fn Grants.in_hand(self) -> Int {
   @earned - @spent
 }
 
-pub fn Grants.earn(edit self, count: Size) { @earned += count }
+pub fn Grants.earn(edit self, count: Size) {
+  claim @in_hand() == old @in_hand() + count
+
+  @earned += count
+}
 
 pub fn Grants.spend(edit self, count: Size) {
   proved require count <= @in_hand()

@@ -119,6 +119,7 @@ pub fn River.run_year(edit self) {
   }
 
   bed_count = @beds.size
+  prove bed_count == old @beds.size and @grants == old @grants
   end_year(edit @beds, edit @sweeps, exposed, @ledger.bites, @year, edit @next_id, edit rng)
   @year += 1
 
