@@ -1,5 +1,5 @@
 import test_tabs { BrowserTab, becomes_true, css, open_tab, role }
-import ./helpers { beds_on_map, mussels, skip_year }
+import ./helpers { beds_on_map, grants, mussels, plus, skip_year }
 import ./layout { are_all_clear }
 import ./rules/diary { Diary }
 import ./rules/games { first_plan_after }
@@ -19,6 +19,16 @@ test "two years after the first ride, a bed appears on the map, and it's there a
   tab.reload()
   expect beds_on_map(tab) == ["Reed Mouth", "Old Landing", "Heron Bend", "Willow Pool"]
   expect tab.is_visible("Willow Pool, 9 mussels")
+}
+
+test "README.md's example runs as it says on a first visit" {
+  tab = open_tab("/")
+  skip_year(tab, 1)
+  expect tab.texts(css(".tally")) == ["Last year: 3 rides"] and plus(tab, :willow) == "+9"
+  skip_year(tab, 2)
+  expect tab.texts(css(".advice"))[0].starts_with("There’s a new bed at Willow Pool!")
+  tab.click("Go to Willow Pool")
+  expect mussels(tab).size == 9 and grants(tab) == "5 grants"
 }
 
 test "the advice leads to a new bed" {

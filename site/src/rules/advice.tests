@@ -1,5 +1,5 @@
 import ./diary { Diary }
-import ./games { a_year_on, first_plan, first_river, river_of }
+import ./games { a_year_on, first_plan, first_plan_after, first_river, river_of }
 import ./keeper
 import ./river { Order }
 import ./saves
@@ -16,6 +16,16 @@ test "the advice follows a first game" {
   expect advice_after([first_plan], pending: [:open(:weir)]).text
     .starts_with("Only the trout goes to Snow Well, and no lure")
   expect advice_after([first_plan, []]).reach == :willow
+}
+
+test "README.md's example holds whichever seed a first visit draws" (seed: Int) {
+  second = river_of(Diary { ..first_plan_after(1), seed })
+  expect second.ledger.bites.map(bite => bite.fish.kind) == [:bass, :bass, :bass]
+  expect prospects.young_to_come(second, :willow, []) == 9
+
+  third = a_year_on(second)
+  expect advise(third).text.starts_with("There’s a new bed at Willow Pool!")
+  expect third.beds.get(:willow)?.mussels.size == 9 and third.grants.in_hand() == 5
 }
 
 test "a lure that's out when no host is near gets a warning" {
